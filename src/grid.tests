@@ -1,0 +1,57 @@
+const meter = 1_000_000_000
+const station = Position { east: 345_000 * meter, north: 6_300_000 * meter }
+
+fn angle(text: Str) -> Angle { parse_angle(text) else panic("not an angle") }
+
+// Returns how far east and north of the station a shot of 10 m lands, in millimeters.
+fn offset(backsight: Position?, turned: Str) -> (Int, Int) {
+  (target, start) =
+    (shoot(station, backsight, angle(turned), 10 * meter).rounded(), station.rounded())
+  (target.east - start.east, target.north - start.north)
+}
+
+test "an azimuth runs clockwise from north" {
+  expect offset(none, "0g") == (0, 10_000) and offset(none, "400g") == (0, 10_000)
+  expect offset(none, "100g") == (10_000, 0)
+  expect offset(none, "180d") == (0, -10_000)
+  expect offset(none, "270-00-00") == (-10_000, 0)
+  expect offset(none, "30d") == (5000, 8660)
+}
+
+test "an angle runs clockwise from the backsight" {
+  backsight = Position { east: station.east + 3 * meter, north: station.north + 4 * meter }
+  expect offset(backsight, "0g") == (6000, 8000)
+  expect offset(backsight, "100g") == (8000, -6000)
+  expect offset(backsight, "300g") == (-8000, 6000)
+}
+
+test "a shot needs a direction, and has to stay on the grid" {
+  too_close = Position { ..station, east: station.east + 999_999 }
+  expect shoot(station, too_close, 0, meter) fails :no_direction
+  expect shoot(station, none, 0, max_nanometers) fails :off_grid
+}
+
+test "no shot panics" (from: Position, backsight: Position?, turned: Angle, distance: Distance) {
+  _ = shoot(from, backsight, turned, distance) catch _ { from }
+}
+
+test "half a millimeter rounds up" {
+  expect to_millimeters(499_999) == 0 and to_millimeters(500_000) == 1
+  expect to_millimeters(-500_000) == 0 and to_millimeters(-500_001) == -1
+  expect meters_text(-5) == "-0.005" and meters_text(6_300_000_120) == "6300000.120"
+}
+
+test "lengths take a decimal point or a decimal comma" {
+  expect parse_coordinate("6300000.123") == 6_300_000_123_000_000
+  expect parse_coordinate("-12,5") == -12_500_000_000
+  expect parse_coordinate(each("", "-", "6.300.000", "1.234,5", "1e3", "12m", "100000001")) is none
+  expect parse_distance("-1") is none
+}
+
+test "an angle has to have its unit" {
+  expect angle("50.25g") == angle("45,225d") and angle("45.225d") == angle("45-13-30")
+  expect angle("0-00-00.36") == angle("0.0001d")
+  expect parse_angle(
+    each("90", "g", "-1g", "400.0001g", "361d", "360-00-01", "1-60-00", "1-00-60", "1-2", "1-2--3")
+  ) is none
+}
