@@ -1,0 +1,49 @@
+// A field book's readings.
+import ./grid { Angle, Distance, Position }
+import ./sheets { BadEntry, Sheet }
+
+// Without a backsight, the angle is an azimuth from grid north.
+pub data Shot { station: Text, backsight: Text?, angle: Angle, distance: Distance }
+
+pub type Source = known(Position) | shot(Shot)
+pub data Reading { point: Text, source: Source }
+
+pub fn parse(contents: [u8]) -> Sheet<Reading> { sheets.parse(contents, parse_reading) }
+
+fn parse_reading(words: [Str]) -> Reading {
+  match words {
+    ["known", point, east, north] => Reading {
+      point: parse_point(point),
+      source: :known(parse_position(east, north)),
+    }
+    ["shot", point, station, backsight, angle, distance] => {
+      shot = Shot {
+        station: parse_point(station),
+        backsight: if backsight == "north" { none } else { parse_point(backsight) },
+        angle: grid.parse_angle(angle) else fail BadEntry {
+          message: "{angle} isn't an angle such as 50.25g, 45.225d or 45-13-30",
+        },
+        distance: grid.parse_distance(distance)
+          else fail BadEntry { message: "{distance} isn't a distance in meters" },
+      }
+
+      Reading { point: parse_point(point), source: :shot(shot) }
+    }
+    else => fail BadEntry {
+      message: "expected `known POINT EAST NORTH` or `shot POINT STATION BACKSIGHT ANGLE DISTANCE`",
+    }
+  }
+}
+
+fn parse_point(name: Str) -> Text {
+  if name == "north" { fail BadEntry { message: "a point can't be named north" } }
+  name
+}
+
+pub fn parse_position(east: Str, north: Str) -> Position {
+  Position { east: parse_coordinate(east), north: parse_coordinate(north) }
+}
+
+fn parse_coordinate(text: Str) -> grid.Nanometers {
+  grid.parse_coordinate(text) else fail BadEntry { message: "{text} isn't a coordinate in meters" }
+}

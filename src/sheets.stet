@@ -1,0 +1,67 @@
+// What field books and the stake log have in common: an entry on each line, comments after #, and
+// an optional last line `end N`, which shows that the whole file has arrived.
+
+pub data Sheet<T> {
+  entries: List<T> = [],
+  is_closed: Bool = false,       // It has an `end` line that counts its entries.
+  unfinished_line: Int? = none,  // The number of a last line that has no line break yet.
+}
+
+pub data BadEntry { message: Text }
+pub data BadLine { line_number: Int, message: Text }
+
+pub fn parse<T: Owned>(contents: [u8], parse_entry: fn([Str]) -> T fails BadEntry) -> Sheet<T> {
+  var sheet = Sheet<T> {}
+  lines = (contents.strip_prefix("\u{feff}") else contents).split('\n').list()
+  for index, line in lines {
+    line_number = index + 1
+
+    // A comment is cut off as bytes, so it may be in any encoding.
+    code = line.cut('#').0.trim()
+    if code.is_empty() { continue }
+
+    // A line with no line break may have lost its last digits, and would still read as a number.
+    // An `end` line is safe, since a count that has lost digits is wrong.
+    is_right_end = is_end_line(code, sheet.entries.size)
+    if line_number == lines.size and (sheet.is_closed or not is_right_end) {
+      sheet.is_closed = false
+      sheet.unfinished_line = line_number
+      break
+    }
+
+    // If entries could follow an `end`, a file that was cut off there would look complete.
+    if sheet.is_closed {
+      fail BadLine { line_number, message: "nothing may follow the `end` line" }
+    }
+
+    if is_right_end {
+      sheet.is_closed = true
+    } else {
+      entry = parse_entry(entry_words(code, sheet.entries.size)) catch BadEntry { message } {
+        fail BadLine { line_number, message }
+      }
+
+      sheet.entries.push(entry)
+    }
+  }
+
+  sheet
+}
+
+fn is_end_line(code: [u8], entry_count: Int) -> Bool {
+  code.words().list() is ["end", count] and count.to_int() == entry_count
+}
+
+fn entry_words(code: [u8], entries_above: Int) -> List<Str> {
+  text = code.utf8() else fail BadEntry { message: "the line isn't UTF-8" }
+  if text.char_list().any(char => char != '\t' and char.is_unsafe_to_print()) {
+    fail BadEntry { message: "the line has a control character" }
+  }
+
+  words = text.words().list()
+  if words is ["end", ..] {
+    fail BadEntry { message: "expected `end {entries_above}`, to count the entries above it" }
+  }
+
+  words
+}
