@@ -1,0 +1,180 @@
+// Works out every point's position from the readings of all the books.
+import ./books { Reading, Shot, Source }
+import ./grid { Position }
+
+// A point's reading, and the book that it's in. `rival` is a book, perhaps the same one, that has a
+// different reading of the point.
+data Definition { source: Source, book: Text, rival: Text? = none }
+
+// `legs` is the number of shots in the longest chain from a known point.
+data Fix { position: Position, legs: Int }
+
+pub type Fault = missing | conflict(book: Text, rival: Text) | looped | misfire(grid.Misfire)
+
+// What went wrong, and at which point of the chain.
+pub data Cause { point: Text, fault: Fault }
+
+pub type Survey {
+  definitions: Map<Text, Definition>,
+  fixes: Map<Text, Fix>,
+  causes: Map<Text, Cause>,
+}
+  claim is_sound(@definitions, @fixes)
+
+// Every position follows from the point's only reading. A shot's station and backsight have
+// positions too, with fewer legs, so the chain ends at known points and has no loop.
+spec fn is_sound(definitions: Map<Text, Definition>, fixes: Map<Text, Fix>) -> Bool {
+  every point, fix in fixes {
+    definitions.get(point) is some(definition)
+      and definition.rival is none
+      and follows_from(fix, definition.source, fixes)
+  }
+}
+
+spec fn follows_from(fix: Fix, source: Source, fixes: Map<Text, Fix>) -> Bool {
+  match source {
+    :known(position) => fix.position == position and fix.legs == 0
+    :shot(shot) => {
+      station = fixes.get(shot.station) else return false
+      if not (0 <= station.legs < fix.legs) { return false }
+      name = shot.backsight else return aim(shot, station.position, none) == :hit(fix.position)
+      backsight = fixes.get(name) else return false
+      backsight.legs < fix.legs
+        and aim(shot, station.position, backsight.position) == :hit(fix.position)
+    }
+  }
+}
+
+// Takes each book's readings, by the book's name.
+pub fn Survey.of(readings: Map<Text, List<Reading>>) -> Survey {
+  definitions = define_points(readings)
+  fixes = locate_all(definitions)
+  causes = explain_all(definitions, fixes)
+  Survey { definitions, fixes, causes }
+}
+
+// Returns the name of each point that has a reading, whether or not it's resolved.
+pub fn Survey.points(self) -> List<Text> { @definitions.keys() }
+
+pub fn Survey.has(self, point: Str) -> Bool { @definitions.has(point) }
+
+pub fn Survey.position(self, point: Str) -> Position? { @fixes.get(point)?.position }
+
+// Says why a point has no position.
+pub fn Survey.cause(self, point: Str) -> Cause {
+  require @position(point) is none
+
+  if not @has(point) { return Cause { point, fault: :missing } }
+  @causes.get(point) else panic("every unresolved point was given a cause")
+}
+
+fn define_points(readings: Map<Text, List<Reading>>) -> Map<Text, Definition> {
+  var definitions = Map<Text, Definition>()
+  for book in readings.keys().sorted() {
+    for reading in readings[book] {
+      edit first =
+        definitions.get_or_insert(reading.point, Definition { source: reading.source, book })
+      if first.source != reading.source and first.rival is none { first.rival = book }
+    }
+  }
+
+  definitions
+}
+
+// A point that can't be located yet is set aside until the one that it needs has been. So each is
+// tried at most three times, however long the chains are and in whatever order they were written.
+fn locate_all(definitions: Map<Text, Definition>) -> Map<Text, Fix> {
+  claim is_sound(definitions, result)
+
+  var fixes = Map<Text, Fix>(), waiting = Map<Text, List<Text>>()
+  var ready = definitions.keys().reversed()
+  while ready.pop() is some(point) {
+    invariant is_sound(definitions, fixes)
+
+    if fixes.has(point) { continue }
+    match locate(definitions[point], fixes) {
+      :located(fix) => {
+        ready.append(waiting.swap_remove(point) else [])
+        fixes[point] = fix
+      }
+      :needs(other) => waiting.get_or_insert(other, []).push(point)
+      :failed(_) => {}
+    }
+  }
+
+  fixes
+}
+
+type Attempt = located(Fix) | needs(Text) | failed(Fault)
+
+fn locate(definition: Definition, fixes: Map<Text, Fix>) -> Attempt {
+  if definition.rival is some(rival) { return :failed(:conflict(definition.book, rival)) }
+  shot = match definition.source {
+    :known(position) => return :located(Fix { position, legs: 0 })
+    :shot(measured) => measured
+  }
+
+  station = fixes.get(shot.station) else return :needs(shot.station)
+  var backsight: Position? = none, legs = station.legs
+  if shot.backsight is some(name) {
+    fix = fixes.get(name) else return :needs(name)
+    (backsight, legs) = (fix.position, max(legs, fix.legs))
+  }
+
+  match aim(shot, station.position, backsight) {
+    :hit(position) => :located(Fix { position, legs: legs + 1 })
+    :missed(misfire) => :failed(:misfire(misfire))
+  }
+}
+
+type Aim = hit(Position) | missed(grid.Misfire)
+
+fn aim(shot: Shot, station: Position, backsight: Position?) -> Aim {
+  :hit(grid.shoot(station, backsight, shot.angle, shot.distance) catch e { return :missed(e) })
+}
+
+// Follows each unresolved point's chain to where it goes wrong, and gives that cause to every point
+// on the way, so that no part of a chain is followed twice.
+fn explain_all(definitions: Map<Text, Definition>, fixes: Map<Text, Fix>) -> Map<Text, Cause> {
+  var causes = Map<Text, Cause>()
+  for start, _ in definitions {
+    if fixes.has(start) { continue }
+    var chain = Set<Text>()
+    cause = follow_chain(start, definitions, fixes, causes, edit chain)
+    for point in chain { causes[point] = cause }
+  }
+
+  causes
+}
+
+fn follow_chain(
+  start: Str,
+  definitions: Map<Text, Definition>,
+  fixes: Map<Text, Fix>,
+  causes: Map<Text, Cause>,
+  edit chain: Set<Text>,
+) -> Cause {
+  var point: Text = start
+  loop {
+    if causes.get(point) is some(cause) { return cause }
+    if chain.has(point) { return Cause { point, fault: :looped } }
+    definition = definitions.get(point) else return Cause { point, fault: :missing }
+    chain.add(point)
+    match locate(definition, fixes) {
+      :needs(other) => point = other
+      :failed(fault) => return Cause { point, fault }
+      :located(_) => panic("every point that can be located has been")
+    }
+  }
+}
+
+pub fn Cause.text(self) -> Text {
+  match @fault {
+    :missing => "{@point} is in no field book"
+    :conflict(book, rival) if book == rival => "{@point} has different readings in {book}"
+    :conflict(book, rival) => "{@point} has different readings in {book} and {rival}"
+    :looped => "the chain loops through {@point}"
+    :misfire(:no_direction) => "the station of {@point} is within 1 mm of its backsight"
+    :misfire(:off_grid) => "{@point} would be over 100,000 km from the grid's origin"
+  }
+}
