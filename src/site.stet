@@ -1,0 +1,179 @@
+// The versions of the books and the stake log that are in use, and when newer ones replace them.
+import ./books { Reading }
+import ./offers { Objection, Offer }
+import ./stakes
+import ./survey { Survey }
+
+// Each book's readings, by its file's name.
+pub type Shelf = Map<Text, List<Reading>>
+
+pub data BookOffer { name: Text, offer: Offer<Reading> }
+
+pub type Site {
+  pub readonly shelf: Shelf,
+  pub readonly stake_log: List<stakes.Entry>,
+  pub readonly current: Survey,
+}
+  // The positions are never out of date.
+  claim identical(@current, Survey.of(@shelf))
+
+pub fn Site.new(take shelf: Shelf = Map(), take stake_log: List<stakes.Entry> = []) -> Site {
+  Site { current: Survey.of(shelf), shelf, stake_log }
+}
+
+// Returns none if the log was accepted.
+pub fn Site.offer_stake_log(edit self, offer: Offer<stakes.Entry>) -> Objection? {
+  claim @stake_log == if result is none { offer.entries } else { old @stake_log }
+  claim if offer.arrival is :closed {
+    result is none
+  } else {
+    offers.loses_nothing(
+      (old @stake_log).map(entry => entry.point),
+      @stake_log.map(entry => entry.point),
+    )
+  }
+
+  objection = offers.objection(
+    offer.arrival,
+    offers.has_only_grown(@stake_log, offer.entries),
+    @stake_log.map(entry => entry.point),
+    offer.entries.map(entry => entry.point),
+  )
+  if objection is none { @stake_log = offer.entries }
+  objection
+}
+
+// Accepts all the books that it safely can, and returns what's wrong with each of the others.
+pub fn Site.offer_books(edit self, offered: [BookOffer]) -> Map<Text, Objection> {
+  // Only a change to a closed book can withdraw a point.
+  claim keeps_points(old @current, @current) or any book in offered {
+    book.offer.arrival is :closed and book.offer.entries != (old self).readings(book.name)
+  }
+
+  var held = Map<Text, Objection>()
+  var waiting = @screen(offered, edit held)
+
+  // One book can make way for another, as by adding the station that the other now uses.
+  loop {
+    refused = @accept_each(waiting, edit held)
+    if refused.size == waiting.size { return held }
+    waiting = refused
+  }
+}
+
+// No point has been withdrawn, or lost its position.
+spec fn keeps_points(before: Survey, after: Survey) -> Bool {
+  every point: Text {
+    (not before.has(point) or after.has(point))
+      and (before.position(point) is none or after.position(point) is not none)
+  }
+}
+
+// Returns the books that have changed, apart from those that can be held without working out any
+// positions. Closed books come last, so that the others are judged by what they alone would break.
+fn Site.screen(self, offered: [BookOffer], edit held: Map<Text, Objection>) -> List<BookOffer> {
+  claim every book in result {
+    offered.has(book) and book.offer.entries != @readings(book.name)
+  }
+
+  var changed = List<BookOffer>(), points_on_disk = Set<Text>()
+  for book in offered {
+    for reading in book.offer.entries { points_on_disk.add(reading.point) }
+  }
+
+  for book in offered {
+    accepted = @readings(book.name)
+    if book.offer.entries == accepted { continue }
+    objection = offers.objection(
+      book.offer.arrival,
+      offers.has_only_grown(accepted, book.offer.entries),
+      accepted.map(reading => reading.point),
+      book.offer.entries.map(reading => reading.point),
+    )
+
+    // A book may go if its points are in others, as when it was renamed or was a spare copy.
+    is_spare =
+      book.offer.arrival is :gone and accepted.all(reading => points_on_disk.has(reading.point))
+    if objection is some(reason) and not is_spare {
+      held[book.name] = reason
+    } else {
+      changed.push(book)
+    }
+  }
+
+  changed.sorted_by(book => book.offer.arrival is :closed)
+}
+
+pub fn Site.readings(self, book: Str) -> [Reading] { @shelf.get(book) else [] }
+
+// Tries the books together, and splits them in half if they're refused. So the positions are
+// usually worked out once, and only a few more times for each book that's held. Returns those
+// books.
+fn Site.accept_each(
+  edit self,
+  group: [BookOffer],
+  edit held: Map<Text, Objection>,
+) -> List<BookOffer> {
+  claim if group.all(book => book.offer.arrival is not :closed) {
+    keeps_points(old @current, @current)
+  }
+
+  claim every book in result { group.has(book) }
+
+  if group.is_empty() { return [] }
+  objection = @accept_all(group) else {
+    for book in group { _ = held.swap_remove(book.name) }
+    return []
+  }
+
+  if group is [book] {
+    held[book.name] = objection
+    return [book]
+  }
+
+  half = group.size / 2
+  refused = @accept_each(group[..half], edit held)
+  refused + @accept_each(group[half..], edit held)
+}
+
+// This is the only place where the readings change.
+fn Site.accept_all(edit self, group: [BookOffer]) -> Objection? {
+  claim if group.all(book => book.offer.arrival is :closed) {
+    result is none
+  } else {
+    keeps_points(old @current, @current)
+  }
+
+  claim if result is not none { identical(self, old self) }
+
+  var shelf = copy @shelf
+  for book in group {
+    if book.offer.entries.is_empty() {
+      _ = shelf.swap_remove(book.name)
+    } else {
+      shelf[book.name] = book.offer.entries
+    }
+  }
+
+  next = Survey.of(shelf)
+  if group.any(book => book.offer.arrival is not :closed)
+      and first_loss(@current, next) is some(loss) {
+    return loss
+  }
+
+  (@shelf, @current) = (shelf, next)
+  none
+}
+
+fn first_loss(before: Survey, after: Survey) -> Objection? {
+  claim (result is none) == keeps_points(before, after)
+
+  for point in before.points() {
+    if not after.has(point) { return :lacks(point) }
+    if before.position(point) is not none and after.position(point) is none {
+      return :unresolves(point, after.cause(point).text())
+    }
+  }
+
+  none
+}

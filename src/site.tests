@@ -1,0 +1,125 @@
+const monday = "known A 0 0\nshot B A north 100g 10\nshot C B A 100g 5\n"
+
+fn book(name: Str, contents: [u8]) -> BookOffer {
+  sheet = books.parse(contents)
+  arrival: offers.Arrival = if sheet.is_closed { :closed } else { :open }
+  BookOffer { name, offer: Offer { entries: sheet.entries, arrival } }
+}
+
+fn gone(name: Str) -> BookOffer {
+  BookOffer { name, offer: Offer { entries: [], arrival: :gone } }
+}
+
+fn after_monday() -> Site {
+  var site = Site.new()
+  expect site.offer_books([book("mon", monday)]).is_empty()
+  site
+}
+
+fn Site.east(self, point: Str) -> Int? { @current.position(point)?.rounded().east }
+
+test "a correction needs no end line, and moves what depends on it" {
+  var site = after_monday()
+  expect site.offer_books([book("mon", monday.replace("g 10", "g 10.02"))]).is_empty()
+  expect site.east("A") == 0 and site.east("B") == 10_020 and site.east("C") == 10_020
+}
+
+test "only a closed book can withdraw a point" {
+  var site = after_monday()
+  expect site.offer_books([book("mon", "known A 1 1\n")])["mon"] == :lacks("B")
+  expect site.offer_books([gone("mon")])["mon"] == :gone
+  expect site.east("A") == 0 and site.east("C") == 10_000
+  expect site.offer_books([book("mon", "known A 1 1\nend 1\n")]).is_empty()
+  expect site.current.points() == ["A"]
+}
+
+test "only a closed book can break a chain, or make it loop" {
+  var site = after_monday()
+  broken = monday.replace("shot B A", each("shot B X", "shot B C"))
+  expect site.offer_books([book("mon", broken)])["mon"] is :unresolves("B", _)
+  expect site.offer_books([book("mon", "{broken}end 3\n")]).is_empty()
+  expect site.east("B") is none and site.east("C") is none
+}
+
+test "a corrected book that's cut off at any byte withdraws nothing" {
+  var site = after_monday()
+  corrected = "{monday.replace("shot B A", "shot B X")}known X 0.25 0\nend 4\n"
+  _ = site.offer_books([book("mon", corrected.bytes[..each(0..=corrected.size)])])
+  expect site.east("C") == 10_000 or site.east("C") == 10_250
+}
+
+test "a book that's held doesn't hold up the others" {
+  var site = after_monday()
+  held = site.offer_books([
+    book("tue", "shot D C north 100g 1\n"),
+    book("wed", "known B 7 7\n"),
+    book("thu", "shot E D north 100g 1\nend 1\n"),
+  ])
+  expect held.keys() == ["wed"] and site.east("E") == 12_000
+}
+
+test "a book is tried again once another has made way for it" {
+  var site = after_monday()
+  held = site.offer_books([
+    book("mon", monday.replace("shot B A", "shot B X")),
+    book("tue", "known A 7 7\n"),
+    book("wed", "known X 1 0\nend 1\n"),
+  ])
+  expect held.keys() == ["tue"] and site.east("C") == 11_000
+}
+
+test "a book can be renamed, but the old name stays until the new one has every point" {
+  var site = after_monday()
+  expect site.offer_books([gone("mon"), book("day1", "known A 0 0\n")]).keys() == ["mon"]
+  expect site.offer_books([gone("mon"), book("day1", monday.replace("g 10", "g 11"))]).is_empty()
+  expect site.shelf.keys() == ["day1"] and site.east("C") == 11_000
+}
+
+test "a stake log can be corrected, but only shortened once it's closed" {
+  var site = Site.new()
+  entries = stakes.parse("placed A 0 0\nplaced B 1 1\n").entries
+  corrected = stakes.parse("placed A 0 2\nplaced B 1 1\n").entries
+  expect site.offer_stake_log(Offer { entries, arrival: :being_written }) is none
+  expect site.offer_stake_log(Offer { entries: corrected, arrival: :being_written })
+    == :being_written
+  expect site.offer_stake_log(Offer { entries: corrected, arrival: :open }) is none
+  expect site.offer_stake_log(Offer { entries: entries[..1], arrival: :open }) == :lacks("B")
+  expect site.stake_log == corrected
+  expect site.offer_stake_log(Offer { entries: entries[..1], arrival: :closed }) is none
+}
+
+type Name = a | b | c | d
+type Small = Int where 0 <= it <= 2
+type Line = known(Name, Small) | shot(Name, Name, Small)
+data Version { lines: List<Line>, is_closed: Bool }
+
+fn Version.offer(self, name: Str) -> BookOffer {
+  lines = @lines.map(line => match line {
+    :known(point, east) => "known {point} {east} 0\n"
+    :shot(point, station, distance) => "shot {point} {station} north 100g {distance}\n"
+  })
+
+  book(name, lines.join("") + if @is_closed { "end {lines.size}\n" } else { "" })
+}
+
+test "each book is in use or held, and offering it again changes nothing" (
+  syncs: List<[Version?; 3]>,
+) {
+  var site = Site.new()
+  for versions in syncs {
+    offered = List.filled_by(3, index => versions[index]?.offer("{index}") else gone("{index}"))
+    before = copy site
+    held = site.offer_books(offered)
+    for each_book in offered {
+      if held.has(each_book.name) {
+        expect site.readings(each_book.name) == before.readings(each_book.name)
+        expect each_book.offer.arrival is not :closed
+      } else {
+        expect site.readings(each_book.name) == each_book.offer.entries
+      }
+    }
+
+    settled = copy site.shelf
+    expect site.offer_books(offered) == held and site.shelf == settled
+  }
+}
