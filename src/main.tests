@@ -1,5 +1,7 @@
 // These tests run the real main on a simulated machine.
-import server/scenarios { CommandResult, remove_file, run_command, write_file }
+import server/scenarios {
+  CommandResult, check_concurrent, read_file, remove_file, run_command, write_file,
+}
 
 const monday = "known A 100 200\nshot B A north 100g 10\nshot C B A 100g 5\n"
 const placed = "placed B 110 200\nplaced C 110 205\n"
@@ -18,7 +20,7 @@ fn with_site(scene: fn()) {
   scenarios.run(main, autostart: false, files: files, scene)
 }
 
-fn once(options: Str = "") -> CommandResult { run_command("site {options}") }
+fn once(options: Str = "") -> CommandResult { run_command("site out {options}") }
 
 fn corrected(distance: Str) -> Text { monday.replace("g 10\n", "g {distance}\n") }
 
@@ -81,7 +83,110 @@ test "the list names each file that isn't used as it stands" with scenarios {
 test "a wrong command line is refused" with scenarios {
   with_site(() => {
     expect once("--tolerance -1").exit_code == 2
-    expect run_command("nowhere")
+    expect run_command("nowhere out")
       == CommandResult { exit_code: 1, stderr: "stakewatch: \"nowhere\": no such file or folder\n" }
+  })
+}
+
+fn saved_list() -> Text { read_file("out/return-visit.txt") else "no list" }
+
+test "the lists are saved, and the site's files are left alone" with scenarios {
+  with_site(() => {
+    out = each("out", "site", "site/out")
+    expect run_command("site {out}").exit_code == 0
+    expect read_file("{out}/return-visit.txt") == all_right
+    expect read_file("{out}/points.txt") == """
+      Point     East    North
+      A      100.000  200.000
+      B      110.000  200.000
+      C      110.000  205.000
+
+      """
+    expect read_file("site/mon.book") == monday and read_file("site/stakes.txt") == placed
+  })
+}
+
+test "a book that's cut off, damaged or missing keeps its points in a later run" with scenarios {
+  with_site(() => {
+    write_file("site/mon.book", corrected("10.020"))
+    _ = once()
+    points = read_file("out/points.txt")
+    contents: Str? = each(none, "", "known A 0 0\nshot B A north 100g 1", "known A 0 0\nend 3\n")
+    if contents is some(text) {
+      write_file("site/mon.book", text)
+    } else {
+      remove_file("site/mon.book")
+    }
+
+    expect once().exit_code == 3 and read_file("out/points.txt") == points
+    expect saved_list().contains("\n  mon.book: ")
+    expect saved_list().ends_with(both_off.trim_prefix("Stakes to revisit: 2 of 2\n"))
+  })
+}
+
+test "a stake log that's cut off or missing keeps its stakes in a later run" with scenarios {
+  with_site(() => {
+    _ = once()
+    write_file("site/mon.book", corrected("10.020"))
+    if each(false, true) {
+      remove_file("site/stakes.txt")
+    } else {
+      write_file("site/stakes.txt", placed[..33])
+    }
+
+    expect once().exit_code == 3 and saved_list().contains("\n  stakes.txt: ")
+    expect saved_list().ends_with(both_off.trim_prefix("Stakes to revisit: 2 of 2\n"))
+  })
+}
+
+test "closing a shortened book withdraws its points, as the notice says" with scenarios {
+  with_site(() => {
+    _ = once()
+    shortened = "known A 100 200\nshot C B A 100g 5\n"
+    write_file("site/mon.book", shortened)
+    expect once().stdout.contains(
+      "mon.book: it has lost an entry for B, so it may be half-synced. If it's complete, add the last line `end 2`"
+    )
+    write_file("site/mon.book", "{shortened}end 2\n")
+    expect once().exit_code == 0 and saved_list() == """
+      Stakes to revisit: 2 of 2
+
+      Stake  Unresolved, because
+      B      B is in no field book
+      C      B is in no field book
+
+      """
+  })
+}
+
+test "a damaged memory is reported, and isn't overwritten" with scenarios {
+  with_site(() => {
+    write_file("out/accepted.dat", "junk")
+    result = once()
+    expect result.exit_code == 1 and result.stderr.contains("is damaged")
+    expect read_file("out/accepted.dat") == "junk"
+  })
+}
+
+test "two runs at once act as if one ran after the other" with scenarios {
+  with_site(() => check_concurrent("site out", "site out", busy: ["another stakewatch"]))
+}
+
+test "whatever fails, the list is whole, and a point that was shown isn't forgotten"
+    with scenarios {
+  with_site(() => {
+    _ = once()
+    write_file("site/mon.book", "{corrected("10.020")}known D 1 2\n")
+    simulate(() => { _ = once() })
+    scenarios.power_loss()
+    expect saved_list() == all_right
+      or saved_list() == both_off
+      or saved_list().contains("can't be read")
+    was_shown = scenarios.holds(read_file("out/points.txt"), "\nD ")
+
+    write_file("site/mon.book", "")
+    expect once().exit_code == 3
+    expect scenarios.holds(read_file("out/points.txt"), "\nC ")
+    if was_shown { expect scenarios.holds(read_file("out/points.txt"), "\nD ") }
   })
 }
