@@ -1,6 +1,8 @@
 // stakewatch SITE OUT [--tolerance MM]
 import cli
 import io
+import system
+import ./changes
 import ./inputs
 import ./outputs { Output }
 import ./reports
@@ -28,8 +30,10 @@ fn run(options: Options) -> u8 {
   _ = io.Folder.open_to_read(options.site.path())
 
   output = Output.open(options.out.path())
-  var state = output.load()
+  before = output.load()
+  var state = copy before
   notices = inputs.read_into(edit state, options.site.path())
+  for line in changes.describe(before, state) { Log.line("{system.unquoted_line(line)}") }
   standing = stakes.standing(state.stake_log)
   found = visits.find(standing, state.current, options.tolerance)
   list = reports.visit_list(found, standing.size, state.current, notices)

@@ -190,3 +190,13 @@ test "whatever fails, the list is whole, and a point that was shown isn't forgot
     if was_shown { expect scenarios.holds(read_file("out/points.txt"), "\nD ") }
   })
 }
+
+test "the log tells appended readings from corrections, even across runs" with scenarios {
+  with_site(() => {
+    _ = once()
+    write_file("site/mon.book", "{corrected("10.020")}known D 1 2\n")
+    expect once().stderr
+      == "mon.book: 1 appended (D), 1 corrected (B)\npoints: 1 resolved (D), 2 moved (B C)\n"
+    expect once().stderr == ""
+  })
+}

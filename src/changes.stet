@@ -1,0 +1,93 @@
+// Describes what a sync changed, for the log.
+import ./books { Reading }
+import ./offers
+import ./site { Site }
+import ./survey { Survey }
+
+const max_names_shown = 5
+
+// Returns a line for each book that changed, and one for what that did to the points.
+pub fn describe(before: Site, after: Site) -> List<Text> {
+  var lines = List<Text>()
+  for book in Set.of(before.shelf.keys() + after.shelf.keys()).keys().sorted() {
+    if before.readings(book) != after.readings(book) {
+      lines.push("{book}: {describe_book(before.readings(book), after.readings(book))}")
+    }
+  }
+
+  if describe_points(before.current, after.current) is some(summary) {
+    lines.push("points: {summary}")
+  }
+
+  if before.stake_log != after.stake_log {
+    how = if offers.has_only_grown(before.stake_log, after.stake_log) {
+      "grown"
+    } else {
+      "corrected"
+    }
+
+    lines.push("stake log: {how}, now {after.stake_log.size.with_noun("entry", "entries")}")
+  }
+
+  lines
+}
+
+// Readings are matched by their point and not their line, so that inserting one doesn't make those
+// below it look corrected.
+fn describe_book(before: [Reading], after: [Reading]) -> Text {
+  (had, has) = (by_point(before), by_point(after))
+  var appended = List<Text>(), corrected = List<Text>()
+  for point, sources in has {
+    match had.get(point) {
+      none => appended.push(point)
+      some(earlier) if earlier == sources => {}
+      some(earlier) if offers.has_only_grown(earlier, sources) => appended.push(point)
+      some(_) => corrected.push(point)
+    }
+  }
+
+  removed = had.keys().filter(point => not has.has(point))
+  summarize([("appended", appended), ("corrected", corrected), ("removed", removed)])
+    else "reordered"
+}
+
+fn by_point(readings: [Reading]) -> Map<Text, List<books.Source>> {
+  var sources = Map<Text, List<books.Source>>()
+  for reading in readings {
+    sources.get_or_insert(reading.point, []).push(reading.source)
+  }
+
+  sources
+}
+
+fn describe_points(before: Survey, after: Survey) -> Text? {
+  var resolved = List<Text>(), moved = List<Text>(), unresolved = List<Text>()
+  for point in after.points() {
+    match (before.position(point)?.rounded(), after.position(point)?.rounded()) {
+      (some(was), some(now)) => if was != now { moved.push(point) }
+      (none, some(_)) => resolved.push(point)
+      (some(_), none) => unresolved.push(point)
+      (none, none) => if not before.has(point) { unresolved.push(point) }
+    }
+  }
+
+  withdrawn = before.points().filter(point => not after.has(point))
+  summarize([
+    ("resolved", resolved),
+    ("moved", moved),
+    ("unresolved", unresolved),
+    ("withdrawn", withdrawn),
+  ])
+}
+
+// Returns none if every group is empty.
+fn summarize(groups: [(Str, List<Text>)]) -> Text? {
+  var parts = List<Text>()
+  for (label, points) in groups {
+    if points.is_empty() { continue }
+    more = if points.size > max_names_shown { " ..." } else { "" }
+    parts.push("{points.size} {label} ({points.first_items(max_names_shown).join(" ")}{more})")
+  }
+
+  if parts.is_empty() { none } else { parts.join(", ") }
+}
