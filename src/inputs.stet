@@ -14,6 +14,8 @@ fn is_book(name: [u8]) -> Bool {
   name.lower_ascii().ends_with(".book") and not name.starts_with(".")
 }
 
+pub fn is_input(name: [u8]) -> Bool { is_book(name) or name == stake_log_name }
+
 // Brings the site up to date, and returns a notice for each file that isn't used as it stands.
 pub fn read_into(edit state: Site, path: Path) -> List<Notice> {
   folder = io.Folder.open_to_read(path)

@@ -1,18 +1,15 @@
-// stakewatch SITE OUT [--tolerance MM]
+// stakewatch SITE OUT [--once] [--tolerance MM]
 import cli
 import io
-import system
-import ./changes
-import ./inputs
-import ./outputs { Output }
-import ./reports
-import ./stakes
+import sockets
 import ./visits
+import ./watcher { Watcher }
 
-// Lists the stakes that were placed from coordinates that have since changed.
+// Watches field books, and lists the stakes that were placed from coordinates that have changed.
 data Options {
-  site: cli.File,  // the folder with the *.book files and stakes.txt
-  out: cli.File,  // the folder for the lists, and for what's remembered between runs
+  site: cli.File,                   // the folder with the *.book files and stakes.txt
+  out: cli.File,                    // the folder for the lists, and for what's remembered
+  once: Bool,                       // update the lists, print the return visits and exit
   tolerance: visits.Tolerance = 0,  // leave out stakes that are off by no more than this
 }
 
@@ -25,21 +22,20 @@ Options is cli.Cli {
 const exit_failed = 1
 const exit_out_of_date = 3
 
-fn run(options: Options) -> u8 {
-  // This comes first, so that a mistyped name doesn't leave a new folder behind.
-  _ = io.Folder.open_to_read(options.site.path())
+// How long a round has to finish after a signal. Saves are atomic, so cutting one off is safe.
+const grace = 5s
 
-  output = Output.open(options.out.path())
-  before = output.load()
-  var state = copy before
-  notices = inputs.read_into(edit state, options.site.path())
-  for line in changes.describe(before, state) { Log.line("{system.unquoted_line(line)}") }
-  standing = stakes.standing(state.stake_log)
-  found = visits.find(standing, state.current, options.tolerance)
-  list = reports.visit_list(found, standing.size, state.current, notices)
-  output.publish(state, reports.point_list(state.current), list)
-  io.write_stdout(list)
-  if notices.is_empty() { 0 } else { exit_out_of_date }
+fn run(options: Options) -> u8 {
+  var runner = Watcher.start(options.site.path(), options.out.path(), options.tolerance)
+  if options.once {
+    outcome = runner.refresh()
+    io.write_stdout(outcome.list)
+    return if outcome.notices.is_empty() { 0 } else { exit_out_of_date }
+  }
+
+  (_, received) = sockets.until_signal([:int, :term, :hup], grace, () => runner.watch())
+  if received is some(signal) { Signals.exit_with_signal(signal) }
+  0
 }
 
 fn main() -> u8 {

@@ -1,6 +1,8 @@
 // These tests run the real main on a simulated machine.
+import tasks
 import server/scenarios {
-  CommandResult, check_concurrent, read_file, remove_file, run_command, write_file,
+  CommandResult, becomes_true, check_concurrent, consistently, main_host, read_file, remove_file,
+  run_command, start_command, write_file,
 }
 
 const monday = "known A 100 200\nshot B A north 100g 10\nshot C B A 100g 5\n"
@@ -20,7 +22,7 @@ fn with_site(scene: fn()) {
   scenarios.run(main, autostart: false, files: files, scene)
 }
 
-fn once(options: Str = "") -> CommandResult { run_command("site out {options}") }
+fn once(options: Str = "") -> CommandResult { run_command("site out --once {options}") }
 
 fn corrected(distance: Str) -> Text { monday.replace("g 10\n", "g {distance}\n") }
 
@@ -93,7 +95,7 @@ fn saved_list() -> Text { read_file("out/return-visit.txt") else "no list" }
 test "the lists are saved, and the site's files are left alone" with scenarios {
   with_site(() => {
     out = each("out", "site", "site/out")
-    expect run_command("site {out}").exit_code == 0
+    expect run_command("site {out} --once").exit_code == 0
     expect read_file("{out}/return-visit.txt") == all_right
     expect read_file("{out}/points.txt") == """
       Point     East    North
@@ -169,7 +171,9 @@ test "a damaged memory is reported, and isn't overwritten" with scenarios {
 }
 
 test "two runs at once act as if one ran after the other" with scenarios {
-  with_site(() => check_concurrent("site out", "site out", busy: ["another stakewatch"]))
+  with_site(() => check_concurrent("site out --once", "site out --once", busy: [
+    "another stakewatch",
+  ]))
 }
 
 test "whatever fails, the list is whole, and a point that was shown isn't forgotten"
@@ -198,5 +202,95 @@ test "the log tells appended readings from corrections, even across runs" with s
     expect once().stderr
       == "mon.book: 1 appended (D), 1 corrected (B)\npoints: 1 resolved (D), 2 moved (B C)\n"
     expect once().stderr == ""
+  })
+}
+
+fn start_watching() -> scenarios.HostProcess {
+  process = start_command("site out")
+  expect becomes_true(1s, () => saved_list() == all_right)
+  process
+}
+
+test "the watcher follows the books and the stake log, until it's told to stop" with scenarios {
+  with_site(() => {
+    process = start_watching()
+    write_file("site/mon.book", corrected("10.020"))
+    expect becomes_true(1s, () => saved_list() == both_off)
+    write_file("site/stakes.txt", "{placed}placed B 110.02 200\nplaced C 110.02 205\n")
+    expect becomes_true(1s, () => saved_list() == all_right)
+
+    process.signal(:term)
+    expect process.wait_for_exit(1s) == 143
+    expect process.stderr() == """
+      mon.book: 3 appended (A B C)
+      points: 3 resolved (A B C)
+      stake log: grown, now 2 entries
+      stakes to revisit: 0
+      mon.book: 1 corrected (B)
+      points: 2 moved (B C)
+      stakes to revisit: 2
+      stake log: grown, now 4 entries
+      stakes to revisit: 0
+
+      """
+  })
+}
+
+test "a book that arrives a few bytes at a time never withdraws a point" with scenarios {
+  with_site(() => {
+    _ = start_watching()
+    points = read_file("out/points.txt")
+    contents = corrected("10.020")
+    for size in 0..contents.size by 6 {
+      write_file("site/mon.book", contents[..size])
+      expect consistently(500ms, () => read_file("out/points.txt") == points)
+      expect saved_list().contains("may be half-synced")
+    }
+
+    write_file("site/mon.book", contents)
+    expect becomes_true(1s, () => saved_list() == both_off)
+  })
+}
+
+test "a sync that never pauses doesn't starve the list" with scenarios {
+  with_site(() => {
+    _ = start_watching()
+    for _ in 0..30 {
+      write_file("site/mon.book", corrected("10.020"))
+      _ = tasks.sleep(100ms)
+    }
+
+    expect saved_list() == both_off
+  })
+}
+
+test "a change that the system doesn't report is found by polling" with scenarios {
+  with_site(() => {
+    can_watch = each(true, false)
+    if not can_watch { main_host().edit_disk((edit disk) => disk.max_watches = 0) }
+    process = start_watching()
+    main_host().edit_disk((edit disk) => disk.files["site/mon.book"] = corrected("10.020").bytes)
+    expect becomes_true(if can_watch { 31s } else { 3s }, () => saved_list() == both_off)
+    expect process.stderr().contains("polling") == not can_watch
+  })
+}
+
+test "the watcher reports a full disk once, and catches up when there's room" with scenarios {
+  with_site(() => {
+    process = start_watching()
+    write_file("site/mon.book", corrected("10.020"))
+    scenarios.set_disk_fault(:full)
+    expect consistently(10s, () => saved_list() == all_right)
+    expect process.stderr().count("can't be saved") == 1
+    scenarios.set_disk_fault(:ok)
+    expect becomes_true(3s, () => saved_list() == both_off)
+  })
+}
+
+test "a second watcher refuses to start" with scenarios {
+  with_site(() => {
+    _ = start_watching()
+    expect run_command("site out")
+      == CommandResult { exit_code: 1, stderr: "stakewatch: another stakewatch is using out\n" }
   })
 }

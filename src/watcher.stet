@@ -1,0 +1,114 @@
+// Keeps the lists up to date. A notification only says when to look. Each round reads all the files
+// again, so one that's lost or repeated can't make a list wrong.
+import file_watch { TreeWatch }
+import io
+import system
+import tasks
+import ./changes
+import ./inputs
+import ./outputs { Output }
+import ./reports { Notice }
+import ./site { Site }
+import ./stakes
+import ./visits { Tolerance }
+
+// A sync comes in bursts, so a round waits for a pause, but not for ever.
+const quiet_time = 200ms
+const max_settling_time = 2s
+
+// Linux doesn't report a change that another machine makes to a network disk, or a new mount.
+const poll_interval = 30s
+
+// This is used instead while the folder can't be watched, or the lists can't be saved.
+const retry_interval = 2s
+
+pub type Watcher { site_folder: Path, tolerance: Tolerance, output: Output, state: Site }
+
+pub data Outcome { list: Text, visit_count: Int, notices: List<Notice> }
+
+pub fn Watcher.start(site_folder: Path, out_folder: Path, tolerance: Tolerance) -> Watcher {
+  // This comes first, so that a mistyped name doesn't leave a new folder behind.
+  _ = io.Folder.open_to_read(site_folder)
+
+  output = Output.open(out_folder)
+  Watcher { site_folder, tolerance, state: output.load(), output }
+}
+
+// Reads the files, and saves the lists.
+pub fn Watcher.refresh(edit self) -> Outcome {
+  before = copy @state
+  notices = inputs.read_into(edit @state, @site_folder) catch e {
+    [Notice { file: "the site's folder", problem: "it can't be read: {e.reason}" }]
+  }
+
+  for line in changes.describe(before, @state) { log(line) }
+
+  standing = stakes.standing(@state.stake_log)
+  found = visits.find(standing, @state.current, @tolerance)
+  list = reports.visit_list(found, standing.size, @state.current, notices)
+  @output.publish(@state, reports.point_list(@state.current), list)
+  Outcome { list, visit_count: found.size, notices }
+}
+
+// Runs until the task is canceled, or the output folder is removed, which takes its lock with it.
+pub fn Watcher.watch(edit self) {
+  var last_status = Set<Text>()
+  while not tasks.is_canceled() {
+    var status = Set<Text>(), interval = poll_interval
+
+    // The watch begins before the files are read, so that no change can fall between the two. It's
+    // new in each round, so it follows a folder that has been replaced.
+    var notifications: TreeWatch? = file_watch.watch_tree_filtered(
+      @site_folder,
+      [],
+      skips,
+    ) catch e {
+      status.add("polling, since the folder can't be watched: {e}")
+      none
+    }
+
+    status.extend(status_lines(@refresh()) catch e {
+      if e.reason is :missing { fail e }
+      interval = retry_interval
+      ["the lists are out of date, since they can't be saved: {e}"]
+    })
+
+    // Canceling the task also makes its file calls fail, which isn't worth reporting.
+    if tasks.is_canceled() { return }
+    for line in status {
+      if not last_status.has(line) { log(line) }
+    }
+
+    last_status = status
+    if edit notifications is some(active) {
+      wait_for_sync(edit active, interval)
+    } else {
+      _ = tasks.sleep(retry_interval)
+    }
+  }
+}
+
+fn status_lines(outcome: Outcome) -> List<Text> {
+  outcome.notices.map(notice => notice.text()) + ["stakes to revisit: {outcome.visit_count}"]
+}
+
+fn log(line: Str) { Log.line("{system.unquoted_line(line)}") }
+
+// The lists may be saved in the site's folder, and mustn't start another round.
+fn skips(name: [u8], is_folder: Bool) -> Bool { is_folder or not inputs.is_input(name) }
+
+fn wait_for_sync(edit notifications: TreeWatch, limit: Duration) {
+  if not sees_change(edit notifications, limit) { return }
+  tasks.limit_waits(max_settling_time, () => {
+    while not tasks.is_canceled() and sees_change(edit notifications, quiet_time) {}
+  })
+}
+
+fn sees_change(edit notifications: TreeWatch, limit: Duration) -> Bool {
+  (tasks.limit_waits(limit, () => notifications.next_skipping(skips)) is not none) catch _ {
+    // The watch has broken, as when its folder is removed. The next round starts another, and
+    // reports it if that fails. The pause keeps a watch that always breaks from using a whole core.
+    _ = tasks.sleep(quiet_time)
+    false
+  }
+}
