@@ -1,8 +1,93 @@
 #!/bin/sh
-# Tests the built program, $PROGRAM, with real files. It runs in an empty folder.
+# Tests the built program, $PROGRAM, with real files, notifications and signals. It runs in an empty
+# folder.
 set -eu
 
+# wait_for TEST...: waits up to 20 seconds for the test to pass. That's less than the watcher's
+# polling interval, so a change has to be noticed by its notification.
+wait_for() {
+  for _ in $(seq 200); do
+    if "$@"; then return; fi
+    sleep 0.1
+  done
+  echo "still not true: $*"
+  cat out/return-visit.txt log
+  exit 1
+}
+
+listed() { grep -qs -- "$1" out/return-visit.txt; }
+is_current() { ! listed 'out of date'; }
+book() { printf 'known A 100 200\nshot B A north 100g %s\nshot C B A 100g 5\nend 3\n' "$1"; }
+start() { "$PROGRAM" site out 2>> log & watcher=$!; }
+
+# expect_exit CODE: waits for the watcher to end.
+expect_exit() {
+  status=0
+  wait $watcher || status=$?
+  test $status = "$1"
+}
+
 mkdir site
-printf 'known A 100 200\nshot B A north 100g 10.02\n' > site/mon.book
+book 10.000 > site/mon.book
 echo 'placed B 110 200' > site/stakes.txt
-"$PROGRAM" site out --once | grep -q '^B  *20 mm  W '
+start
+trap 'kill $watcher 2> /dev/null || true' EXIT
+wait_for listed 'revisit: 0 of 1'
+if "$PROGRAM" site out --once 2>> log; then echo "a second copy started"; exit 1; fi
+
+# A logger keeps the stake log open, and its entries count as they arrive.
+exec 3>> site/stakes.txt
+echo 'placed C 110 205' >&3
+wait_for listed 'revisit: 0 of 2'
+exec 3>&-
+
+# A correction arrives under a temporary name, as with rsync.
+book 10.020 > site/.mon.book.x1y2
+mv site/.mon.book.x1y2 site/mon.book
+wait_for listed '^C  *20 mm  W '
+
+# A book is overwritten in place. Partway through, it has a broken chain above its old `end` line.
+exec 3<> site/mon.book
+printf 'known Z 100 200\n' >&3
+wait_for listed "the program that's writing it"
+listed '^C  *20 mm  W '
+printf 'shot B Z north 100g 10.030\nshot C B Z' >&3
+exec 3>&-
+wait_for listed '^C  *30 mm  W '
+
+# The watcher is killed, and the book is cut off before it starts again.
+kill -KILL $watcher
+expect_exit 137
+book 10.040 | head -n 2 > site/mon.book
+start
+wait_for listed 'half-synced'
+listed '^C  *30 mm  W '
+
+# The whole folder goes away, and another takes its place.
+mv site old
+wait_for listed "the site's folder"
+listed '^C  *30 mm  W '
+book 10.050 > old/mon.book
+cp -R old new
+mv new site
+wait_for listed '^C  *50 mm  W '
+
+# A named pipe doesn't hang the watcher, and a link isn't followed.
+mkfifo site/pipe.book
+ln -s ../old/mon.book site/link.book
+wait_for listed "pipe.book: it can't be read"
+wait_for listed "link.book: it can't be read"
+rm site/pipe.book site/link.book
+wait_for is_current
+
+kill -TERM $watcher
+expect_exit 143
+
+# Without its output folder, the watcher has lost its lock, so it stops.
+rm out/return-visit.txt
+start
+wait_for test -e out/return-visit.txt
+mv out old-out
+touch site/mon.book
+expect_exit 1
+trap - EXIT
