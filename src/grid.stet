@@ -25,12 +25,13 @@ pub data Rounded { east: Millimeters, north: Millimeters }
 
 // Rounds to the nearest millimeter. A half goes up, on either side of the origin.
 fn to_millimeters(length: Nanometers) -> Millimeters {
-  claim -500_000 <= length - result * 1_000_000 < 500_000
-
   (length + nanometers_per_millimeter / 2).floor_div(nanometers_per_millimeter)
 }
 
 pub fn Position.rounded(self) -> Rounded {
+  claim -500_000 <= @east - result.east * 1_000_000 < 500_000
+  claim -500_000 <= @north - result.north * 1_000_000 < 500_000
+
   Rounded { east: to_millimeters(@east), north: to_millimeters(@north) }
 }
 

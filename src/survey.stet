@@ -47,6 +47,13 @@ spec fn follows_from(fix: Fix, source: Source, fixes: Map<Text, Fix>) -> Bool {
 
 // Takes each book's readings, by the book's name.
 pub fn Survey.of(readings: Map<Text, List<Reading>>) -> Survey {
+  // A point's position is never worked out from one reading while another says something else.
+  claim every _, book in readings {
+    every reading in book { is_heeded(reading, result.definitions) }
+  }
+
+  claim comes_from(result.definitions, readings)
+
   definitions = define_points(readings)
   fixes = locate_all(definitions)
   causes = explain_all(definitions, fixes)
@@ -68,10 +75,42 @@ pub fn Survey.cause(self, point: Str) -> Cause {
   @causes.get(point) else panic("every unresolved point was given a cause")
 }
 
+spec fn is_heeded(reading: Reading, definitions: Map<Text, Definition>) -> Bool {
+  definitions.get(reading.point) is some(definition)
+    and (definition.source == reading.source or definition.rival is not none)
+}
+
+spec fn comes_from(definitions: Map<Text, Definition>, readings: Map<Text, List<Reading>>) -> Bool {
+  every point, definition in definitions {
+    readings.get(definition.book) is some(book) and any reading in book {
+      reading.point == point and reading.source == definition.source
+    }
+  }
+}
+
 fn define_points(readings: Map<Text, List<Reading>>) -> Map<Text, Definition> {
+  claim every _, book in readings {
+    every reading in book { is_heeded(reading, result) }
+  }
+
+  claim comes_from(result, readings)
+
   var definitions = Map<Text, Definition>()
-  for book in readings.keys().sorted() {
-    for reading in readings[book] {
+  names = readings.keys().sorted()
+  for done, book in names {
+    invariant comes_from(definitions, readings)
+    invariant every name in names[..done] {
+      every reading in readings[name] { is_heeded(reading, definitions) }
+    }
+
+    for at, reading in readings[book] {
+      invariant comes_from(definitions, readings)
+      invariant every name in names[..done] {
+        every earlier in readings[name] { is_heeded(earlier, definitions) }
+      }
+
+      invariant every earlier in readings[book][..at] { is_heeded(earlier, definitions) }
+
       edit first =
         definitions.get_or_insert(reading.point, Definition { source: reading.source, book })
       if first.source != reading.source and first.rival is none { first.rival = book }
