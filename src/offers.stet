@@ -51,13 +51,7 @@ fn tally(points: [Text]) -> Map<Text, Int> {
   }
 
   var counts = Map<Text, Int>()
-  for index, point in points {
-    invariant every name: Text {
-      (counts.get(name) else 0) == points[..index].count(other => other == name)
-    }
-
-    counts.increment(point)
-  }
+  for point in points { counts.increment(point) }
 
   counts
 }

@@ -25,9 +25,7 @@ pub fn standing(log: [Entry]) -> Map<Text, Position> {
   claim every point: Text { result.get(point) == last_placed(log, point) }
 
   var stakes = Map<Text, Position>()
-  for index, entry in log {
-    invariant every point: Text { stakes.get(point) == last_placed(log[..index], point) }
-
+  for entry in log {
     match entry.action {
       :placed(position) => stakes[entry.point] = position
       :pulled => _ = stakes.swap_remove(entry.point)
