@@ -33,7 +33,9 @@ pub fn Output.load(self) -> Site {
 
 pub fn Output.publish(self, state: Site, point_list: Str, visit_list: Str) {
   // A point that has been shown is on the disk, so a crash can't make the watcher forget it.
-  claim before Output.show(_, _, _) { Output.remember returned _ }
+  claim before Output.show(_, _, _) {
+    Output.remember returned _ and (io.save returned _ or io.sync_parent returned _)
+  }
 
   @remember(state)
   @show(point_list, visit_list)
