@@ -4,6 +4,9 @@
 - **How does a half-synced book differ from one that was shortened on purpose?** Their bytes can be
   the same. So a change that would withdraw a point, or leave one unresolved, waits until the book
   has a last line `end N` that counts its entries. Every other change is taken without one.
+  One case can't be seen: a sync that overwrites a closed book in place, and dies leaving new lines
+  above old ones that are all valid and add up to the old count. Truncating or renaming syncs, which
+  are the usual kinds, can't leave that.
 - **Is there a tolerance?** The spec names none, so 1 mm is enough to list a stake. `--tolerance`
   raises that.
 - **What if a point is measured twice, with different values?** Nothing is averaged and neither
@@ -23,3 +26,24 @@
 5. A half-synced stake log never makes the watcher forget a stake.
 6. If a file of mine isn't being used as it stands, the list says so.
 7. The watcher never changes my books or my stake log, and I never see half a list.
+
+## Other rules
+- Half a millimeter rounds up. Each coordinate is rounded before the two are compared, and
+  positions aren't rounded to millimeters along a chain.
+- A point has one stake. Its latest entry in the log counts.
+- Point names are case-sensitive, have no spaces or `#`, and are shared by all the books. A book
+  can't name a point `north`. An exact repeat of a reading is harmless.
+- A point is also unresolved if its station is within 1 mm of its backsight, or a coordinate would be
+  beyond 100,000 km. A number beyond that, or an angle over a full turn, is a bad line.
+- The stakes that are farthest off are listed first, and the unresolved ones last.
+- A file is accepted or held as a whole. One that's held doesn't hold up the others.
+- While a program has a file open for writing, only appended lines are taken from it. Linux only
+  tells this for the user's own files on a local disk.
+- A missing book is forgotten if other books have all its points, as after a rename. Otherwise it
+  stays in use until it's saved as just `end 0`, after which it can be deleted.
+- Subfolders and hidden files are ignored, and `.book` may be in capitals. A link or a pipe with a
+  book's name is reported, and not read.
+- The watcher looks at the files after a 200 ms pause in a sync, or 2 s at the most, and every 30 s
+  in any case. If it can't watch the folder or save the lists, it logs that and tries every 2 s.
+- Only one watcher can use an OUT. It stops if OUT is removed, and won't start if `accepted.dat` is
+  damaged. OUT may be SITE, or inside it.
