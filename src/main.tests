@@ -294,3 +294,64 @@ test "a second watcher refuses to start" with scenarios {
       == CommandResult { exit_code: 1, stderr: "stakewatch: another stakewatch is using out\n" }
   })
 }
+
+fn day_one(east: Str) -> Text {
+  "known BM1 {east} 6300000.000\nshot P1 BM1 north 100g 25.000\n"
+}
+
+fn day_two(east: Str) -> Text {
+  "known BM1 {east} 6300000.000\nshot P2 BM1 north 0g 10.000\n"
+}
+
+fn conflict_notice(book: Str, point: Str, rivals: Str, entry_count: Int) -> Text {
+  "  {book}: it would leave {point} unresolved ({point} has different readings in {rivals}), "
+    + "so it may be half-synced. If it's complete, add the last line `end {entry_count}`\n"
+}
+
+fn expect_both_west(millimeters: Int, notices: Str) {
+  result = once()
+  expect result.exit_code == 3
+  expect result.stdout == """
+    Stakes to revisit: 2 of 2
+
+    This list may be out of date:
+    {notices}
+    Stake  Off by  To the  Move it    New east    New north
+    P1      {millimeters} mm  W       {millimeters} mm E  345025.0{millimeters}  6300000.000
+    P2      {millimeters} mm  W       {millimeters} mm E  345000.0{millimeters}  6300010.000
+
+    """
+}
+
+test "a repeated benchmark is corrected once every copy is, while other books are held"
+    with scenarios {
+  scenarios.run(main, autostart: false, () => {
+    write_file("site/01-04.book", day_one("345000.000"))
+    write_file("site/01-05.book", day_two("345000.000"))
+    write_file(
+      "site/stakes.txt",
+      "placed P1 345025.000 6300000.000\nplaced P2 345000.000 6300010.000\n",
+    )
+    first = once()
+    expect first.exit_code == 0 and first.stdout == all_right
+
+    write_file("site/01-04.book", day_one("345000.050"))
+    write_file("site/01-05.book", day_two("345000.050"))
+    write_file("site/01-06.book", "shot P1 BM1 north 100g 25.002\n")
+    held = conflict_notice("01-06.book", "P1", "01-04.book and 01-06.book", 1)
+    expect_both_west(50, held)
+
+    write_file("site/01-04.book", day_one("345000.070"))
+    expect_both_west(
+      50,
+      conflict_notice("01-04.book", "BM1", "01-04.book and 01-05.book", 2) + held,
+    )
+
+    write_file("site/01-05.book", day_two("345000.070"))
+    write_file("site/01-04b.book", "shot P2 BM1 north 0g 10.003\n")
+    expect_both_west(
+      70,
+      conflict_notice("01-04b.book", "P2", "01-04b.book and 01-05.book", 1) + held,
+    )
+  })
+}

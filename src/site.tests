@@ -75,6 +75,15 @@ test "a book can be renamed, but the old name stays until the new one has every 
   expect site.shelf.keys() == ["day1"] and site.east("C") == 11_000
 }
 
+test "a book can be renamed and corrected while another is held" {
+  var site = after_monday()
+  _ = site.offer_books([book("tue", "known D 0 0\n")])
+  name = each("a", "e", "z")
+  offered = [gone("mon"), book("day1", monday.replace("g 10", "g 11")), book(name, "known D 7 7\n")]
+  expect site.offer_books(offered.sorted_by(offer => offer.name[..])).keys() == [name]
+  expect site.readings("mon").is_empty() and site.east("C") == 11_000
+}
+
 test "a stake log can be corrected, but only shortened once it's closed" {
   var site = Site.new()
   entries = stakes.parse("placed A 0 0\nplaced B 1 1\n").entries
