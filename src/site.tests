@@ -1,3 +1,5 @@
+import random
+
 const monday = "known A 0 0\nshot B A north 100g 10\nshot C B A 100g 5\n"
 
 fn book(name: Str, contents: [u8]) -> BookOffer {
@@ -130,5 +132,100 @@ test "each book is in use or held, and offering it again changes nothing" (
 
     settled = copy site.shelf
     expect site.offer_books(offered) == held and site.shelf == settled
+  }
+}
+
+// Books that are drawn line by line seldom agree, so these are mostly copied from one set of
+// readings, and then from a corrected set.
+const drawn_points = ["A", "B", "C", "D", "E", "F"]
+
+// A shot usually starts from an earlier point, but it may break, loop or have no direction.
+fn draw_line(edit rng: random.Rng, index: Int) -> Text {
+  point = drawn_points[index]
+  if index == 0 or rng.below(4) == 0 { return "known {point} {rng.below(3)} 0\n" }
+  reach = if rng.below(4) == 0 { drawn_points.size } else { index }
+  station = drawn_points[rng.below(reach)]
+  backsight = if rng.below(3) == 0 { drawn_points[rng.below(reach)] } else { "north" }
+  "shot {point} {station} {backsight} 100g {rng.below(3)}\n"
+}
+
+// Returns a site, and its books after a sync that corrects, extends, cuts, adds and removes some.
+fn draw_sync(edit rng: random.Rng) -> (Site, List<BookOffer>) {
+  first = List.filled_by(drawn_points.size, index => draw_line(edit rng, index))
+  corrected = List.filled_by(drawn_points.size, index => {
+    if rng.below(2) == 0 { draw_line(edit rng, index) } else { first[index] }
+  })
+
+  var shelf = Shelf(), offered = List<BookOffer>()
+  for number in 0..6 {
+    var had = "", has = ""
+    is_new = rng.below(3) == 0
+    for index in 0..drawn_points.size {
+      if rng.below(3) > 0 { continue }
+      if not is_new and rng.below(5) > 0 { had += first[index] }
+      match rng.below(16) {
+        0 => {}
+        1 => has += first[index]
+        2 | 3 => has += draw_line(edit rng, index)
+        else => has += corrected[index]
+      }
+    }
+
+    if not had.is_empty() { shelf["{number}"] = books.parse(had).entries }
+    offered.push(if rng.below(6) == 0 { gone("{number}") } else { book("{number}", has) })
+  }
+
+  (Site.new(shelf), offered)
+}
+
+fn Site.survey_with(self, taken: [BookOffer]) -> Survey {
+  var shelf = copy @shelf
+  for each_book in taken { shelf[each_book.name] = each_book.offer.entries }
+  Survey.of(shelf)
+}
+
+fn is_harmed(point: Str, before: Survey, after: Survey) -> Bool {
+  (before.has(point) and not after.has(point))
+    or (before.position(point) is not none and after.position(point) is none)
+}
+
+// A book waits, whatever else changes, if it has lost an entry, or is missing along with a point.
+fn Site.is_cut_short(self, each_book: BookOffer, offered: [BookOffer]) -> Bool {
+  sources = if each_book.offer.arrival is :gone { copy offered } else { [each_book] }
+  @readings(each_book.name).any(had => {
+    not sources.any(source => source.offer.entries.any(has => has.point == had.point))
+  })
+}
+
+fn nonempty_subsets(all: [BookOffer]) -> List<List<BookOffer>> {
+  var subsets = List<List<BookOffer>>()
+  for each_book in all {
+    subsets += subsets.map(subset => subset + [each_book]) + [[each_book]]
+  }
+
+  subsets
+}
+
+test "the books that are taken are safe together, and no set of those that are held would be" (
+  seed: u64,
+) {
+  var rng = random.new(seed)
+  for _ in 0..40 {
+    (before, offered) = draw_sync(edit rng)
+    var site = copy before
+    held = site.offer_books(offered)
+    taken = offered.filter(each_book => not held.has(each_book.name))
+    expect taken.all(each_book => site.readings(each_book.name) == each_book.offer.entries)
+    expect not taken.any(each_book => before.is_cut_short(each_book, offered))
+    expect not drawn_points.any(point => is_harmed(point, before.current, site.current))
+
+    whole = offered.filter(each_book => {
+      held.has(each_book.name) and not before.is_cut_short(each_book, offered)
+    })
+
+    for more in nonempty_subsets(whole) {
+      after = before.survey_with(taken + more)
+      expect drawn_points.any(point => is_harmed(point, before.current, after))
+    }
   }
 }
