@@ -8,6 +8,12 @@ pub data Shot { station: Text, backsight: Text?, angle: Angle, distance: Distanc
 pub type Source = known(Position) | shot(Shot)
 pub data Reading { point: Text, source: Source }
 
+// Returns a shot's station, and then its backsight.
+pub fn Source.relies_on(self) -> List<Text> {
+  :shot(shot) = self else return []
+  if shot.backsight is some(backsight) { [shot.station, backsight] } else { [shot.station] }
+}
+
 pub fn parse(contents: [u8]) -> Sheet<Reading> { sheets.parse(contents, parse_reading) }
 
 fn parse_reading(words: [Str]) -> Reading {

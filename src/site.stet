@@ -1,8 +1,9 @@
 // The versions of the books and the stake log that are in use, and when newer ones replace them.
 import ./books { Reading }
+import ./choices
 import ./offers { Objection, Offer }
 import ./stakes
-import ./survey { Survey }
+import ./survey { Survey, keeps_points }
 
 // Each book's readings, by its file's name.
 pub type Shelf = Map<Text, List<Reading>>
@@ -51,26 +52,24 @@ pub fn Site.offer_books(edit self, offered: [BookOffer]) -> Map<Text, Objection>
   }
 
   var held = Map<Text, Objection>()
-  var waiting = @screen(offered, edit held)
+  changed = @screen(offered, edit held)
+  if @accept_all(changed) is none { return held }
 
-  // One book can make way for another, as by adding the station that the other now uses.
-  loop {
-    refused = @accept_each(waiting, edit held)
-    if refused.size == waiting.size { return held }
-    waiting = refused
-  }
-}
+  // Closed books come last, so that the others are judged by what they alone would break.
+  _ = @accept_all(choices.choose(@shelf, @current, changed))
+  _ = @accept_all(changed.filter(book => book.offer.arrival is :closed and @is_changed(book)))
+  _ = @accept_all(choices.choose(@shelf, @current, changed.filter(book => @is_changed(book))))
 
-// No point has been withdrawn, or lost its position.
-spec fn keeps_points(before: Survey, after: Survey) -> Bool {
-  every point: Text {
-    (not before.has(point) or after.has(point))
-      and (before.position(point) is none or after.position(point) is not none)
+  // A held book's notice says what it would do to the books that are now in use.
+  for book in changed {
+    if @is_changed(book) and @accept_all([book]) is some(objection) { held[book.name] = objection }
   }
+
+  held
 }
 
 // Returns the books that have changed, apart from those that can be held without working out any
-// positions. Closed books come last, so that the others are judged by what they alone would break.
+// positions.
 fn Site.screen(self, offered: [BookOffer], edit held: Map<Text, Objection>) -> List<BookOffer> {
   claim every book in result {
     offered.has(book) and book.offer.entries != @readings(book.name)
@@ -101,40 +100,12 @@ fn Site.screen(self, offered: [BookOffer], edit held: Map<Text, Objection>) -> L
     }
   }
 
-  changed.sorted_by(book => book.offer.arrival is :closed)
+  changed
 }
 
 pub fn Site.readings(self, book: Str) -> [Reading] { @shelf.get(book) else [] }
 
-// Tries the books together, and splits them in half if they're refused. So the positions are
-// usually worked out once, and only a few more times for each book that's held. Returns those
-// books.
-fn Site.accept_each(
-  edit self,
-  group: [BookOffer],
-  edit held: Map<Text, Objection>,
-) -> List<BookOffer> {
-  claim if group.all(book => book.offer.arrival is not :closed) {
-    keeps_points(old @current, @current)
-  }
-
-  claim every book in result { group.has(book) }
-
-  if group.is_empty() { return [] }
-  objection = @accept_all(group) else {
-    for book in group { _ = held.swap_remove(book.name) }
-    return []
-  }
-
-  if group is [book] {
-    held[book.name] = objection
-    return [book]
-  }
-
-  half = group.size / 2
-  refused = @accept_each(group[..half], edit held)
-  refused + @accept_each(group[half..], edit held)
-}
+fn Site.is_changed(self, book: BookOffer) -> Bool { book.offer.entries != @readings(book.name) }
 
 // This is the only place where the readings change.
 fn Site.accept_all(edit self, group: [BookOffer]) -> Objection? {
@@ -146,7 +117,23 @@ fn Site.accept_all(edit self, group: [BookOffer]) -> Objection? {
 
   claim if result is not none { identical(self, old self) }
 
-  var shelf = copy @shelf
+  if group.is_empty() { return none }
+  shelf = with_books(@shelf, group)
+  next = Survey.of(shelf)
+  if group.any(book => book.offer.arrival is not :closed)
+      and survey.first_lost(@current, next) is some(point) {
+    return if next.has(point) {
+      :unresolves(point, next.cause(point).text())
+    } else {
+      :lacks(point)
+    }
+  }
+
+  (@shelf, @current) = (shelf, next)
+  none
+}
+
+pub fn with_books(take shelf: Shelf, group: [BookOffer]) -> Shelf {
   for book in group {
     if book.offer.entries.is_empty() {
       _ = shelf.swap_remove(book.name)
@@ -155,25 +142,5 @@ fn Site.accept_all(edit self, group: [BookOffer]) -> Objection? {
     }
   }
 
-  next = Survey.of(shelf)
-  if group.any(book => book.offer.arrival is not :closed)
-      and first_loss(@current, next) is some(loss) {
-    return loss
-  }
-
-  (@shelf, @current) = (shelf, next)
-  none
-}
-
-fn first_loss(before: Survey, after: Survey) -> Objection? {
-  claim (result is none) == keeps_points(before, after)
-
-  for point in before.points() {
-    if not after.has(point) { return :lacks(point) }
-    if before.position(point) is not none and after.position(point) is none {
-      return :unresolves(point, after.cause(point).text())
-    }
-  }
-
-  none
+  shelf
 }

@@ -75,6 +75,25 @@ pub fn Survey.cause(self, point: Str) -> Cause {
   @causes.get(point) else panic("every unresolved point was given a cause")
 }
 
+// No point has been withdrawn, or lost its position.
+pub spec fn keeps_points(before: Survey, after: Survey) -> Bool {
+  every point: Text {
+    (not before.has(point) or after.has(point))
+      and (before.position(point) is none or after.position(point) is not none)
+  }
+}
+
+pub fn first_lost(before: Survey, after: Survey) -> Text? {
+  claim (result is none) == keeps_points(before, after)
+
+  for point in before.points() {
+    if not after.has(point) { return point }
+    if before.position(point) is not none and after.position(point) is none { return point }
+  }
+
+  none
+}
+
 spec fn is_heeded(reading: Reading, definitions: Map<Text, Definition>) -> Bool {
   definitions.get(reading.point) is some(definition)
     and (definition.source == reading.source or definition.rival is not none)

@@ -39,6 +39,28 @@ expect_list 3 100000
 test "$(grep -c ' 3 mm  W ' list)" = 100000
 test "$(grep -c '^site/' out/points.txt)" = 500
 
+# Each book repeats a benchmark, and shares a mark with the next, so none can be corrected alone.
+marks() {
+  sed -i '/^known [BM]/d' site/[0-9]*.book
+  awk -v east="$1" 'BEGIN {
+    for (i = 0; i < 500; i++) {
+      book = sprintf("site/%03d.book", i)
+      printf "known BM %s 0\nknown M%d %s 0\nknown M%d %s 0\n", east, i, east, i + 1, east >> book
+      close(book)
+    }
+  }'
+}
+marks 1
+expect_list 3 100000
+marks 2
+echo 'known BM 3 0' > site/0.book
+echo 'known M250 3 0' > site/250b.book
+printf 'known BM 1 0\nknown P7 0 0\n' > site/00.book
+expect_list 3 100000
+test "$(grep -c 'may be half-synced' list)" = 4
+test "$(grep -Ec '^(BM|M[0-9]+) +2.000 ' out/points.txt)" = 502
+rm site/0.book site/00.book site/250b.book
+
 echo 'end 2' >> site/control.book
 expect_list 0 100000
 test "$(grep -c 'the chain loops' list)" = 100000

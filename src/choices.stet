@@ -1,0 +1,224 @@
+// Chooses which changed books to take, when taking them all would lose a point.
+//
+// Some changes are only safe together, such as those to each copy of a benchmark. So a book is
+// tried along with the others that it turns out to need. A book that it doesn't need is left out of
+// the trial, and so can't hold it up.
+import ./books { Reading, Source }
+import ./site { BookOffer, Shelf }
+import ./survey { Survey }
+
+// In general the search takes exponential time, so it gives up on a book after this many guesses.
+const default_max_guesses = 100
+
+// A changed book's index.
+type Book = Int
+
+type Status = undecided | taken | held
+type Choice = List<Status>
+
+// A trial is only safe if one of these undecided books is taken too. If there's none, it can't be.
+type Need = List<Book>
+
+type Version = unchanged | accepted(Book) | offered(Book)
+data Mention { version: Version, source: read Source }
+
+type Search {
+  shelf: read Shelf,
+  current: read Survey,
+  changed: [BookOffer],
+  mentions: Map<Text, List<Mention>>,  // Each point's readings, in every version of every book.
+  altered_points: List<List<Text>>,    // The points whose readings each changed book would alter.
+  choice: Choice,                      // The books that are taken so far are safe together.
+}
+
+// Returns changed books that are safe together. No set of the others could be added to them, unless
+// finding it would take too many guesses. If two contradict each other, the earlier one is taken.
+pub fn choose(
+  shelf: Shelf,
+  current: Survey,
+  changed: [BookOffer],
+  max_guesses: Int = default_max_guesses,
+) -> List<BookOffer> {
+  var search = Search {
+    shelf,
+    current,
+    changed,
+    mentions: index_mentions(shelf, changed),
+    altered_points: changed.map(book => {
+      altered_points(shelf.get(book.name) else [], book.offer.entries)
+    }),
+    choice: List.filled(changed.size, Status.undecided),
+  }
+
+  // Guessing comes last, so that none is wasted on a book that's held for a reason of its own.
+  while search.decides_any(guesses: 0) or search.decides_any(max_guesses) {}
+
+  search.taken_books(search.choice)
+}
+
+fn index_mentions(shelf: Shelf, changed: [BookOffer]) -> Map<Text, List<Mention>> {
+  var mentions = Map<Text, List<Mention>>(), versions = Map<Text, Version>()
+  for book, each_book in changed {
+    versions[each_book.name] = :accepted(book)
+    for reading in each_book.offer.entries {
+      mention = Mention { version: :offered(book), source: reading.source }
+      mentions.get_or_insert(reading.point, []).push(mention)
+    }
+  }
+
+  for name, readings in shelf {
+    version = versions.get(name) else Version.unchanged
+    for reading in readings {
+      mentions.get_or_insert(reading.point, []).push(Mention { version, source: reading.source })
+    }
+  }
+
+  mentions
+}
+
+fn altered_points(accepted: [Reading], offered: [Reading]) -> List<Text> {
+  (had, has) = (Set.of(accepted), Set.of(offered))
+  Set.of(had.difference(has).union(has.difference(had)).map(reading => reading.point)).keys()
+}
+
+fn books_that_are(status: Status, choice: Choice) -> List<Book> {
+  List.filled_by(choice.size, book => book).filter(book => choice[book] == status)
+}
+
+fn Search.taken_books(self, choice: Choice) -> List<BookOffer> {
+  books_that_are(:taken, choice).map(book => @changed[book])
+}
+
+fn Search.decides_any(edit self, guesses: Int) -> Bool {
+  undecided = books_that_are(:undecided, @choice)
+  @decide(undecided, guesses)
+  undecided.any(book => @choice[book] != :undecided)
+}
+
+// Tries the books together, and splits them in half if that fails. So the positions are only worked
+// out a few times for each book that's held.
+fn Search.decide(edit self, candidates: [Book], guesses: Int) {
+  group = candidates.filter(book => @choice[book] == :undecided)
+  if group.is_empty() { return }
+
+  var guesses_left = if group.size == 1 { guesses } else { 0 }
+  match @complete(@choice, group, edit guesses_left) {
+    :safe(choice) => @choice = choice
+    _ if group.size > 1 => {
+      half = group.size / 2
+      @decide(group[..half], guesses)
+      @decide(group[half..], guesses)
+    }
+    :impossible => @choice[group[0]] = :held
+    :out_of_guesses => {}
+  }
+}
+
+type Outcome = safe(Choice) | impossible | out_of_guesses
+
+// Adds the group to the trial, and then whichever books it takes to make that safe.
+fn Search.complete(self, take trial: Choice, group: [Book], edit guesses_left: Int) -> Outcome {
+  for book in group { trial[book] = :taken }
+
+  loop {
+    needs = @needs(trial)
+    narrowest = needs.min_by(need => need.size) else return :safe(trial)
+    if narrowest.size != 1 { return @guess(trial, narrowest, edit guesses_left) }
+    for need in needs {
+      if need is [book] { trial[book] = :taken }
+    }
+  }
+}
+
+fn Search.guess(self, take trial: Choice, need: Need, edit guesses_left: Int) -> Outcome {
+  for book in need {
+    if guesses_left == 0 { return :out_of_guesses }
+    guesses_left -= 1
+    outcome = @complete(trial, [book], edit guesses_left)
+    if outcome is not :impossible { return outcome }
+    trial[book] = :held
+  }
+
+  :impossible
+}
+
+// Returns some of what the trial needs, and nothing only if it's safe.
+fn Search.needs(self, trial: Choice) -> List<Need> {
+  added = books_that_are(:taken, trial).filter(book => @choice[book] != :taken)
+  evident = @evident_needs(trial, added.flat_map(book => @altered_points[book]))
+  if not evident.is_empty() { return evident }
+
+  after = Survey.of(site.with_books(@shelf, @taken_books(trial)))
+  lost = survey.first_lost(@current, after) else return []
+  root = after.cause(lost).point
+  [@chain_need(trial, after, if @must_resolve(root) { root } else { lost })]
+}
+
+fn Search.must_exist(self, point: Str) -> Bool { @current.has(point) }
+fn Search.must_resolve(self, point: Str) -> Bool { @current.position(point) is not none }
+
+// Finds the missing and conflicting readings of these points, and of the new stations that they
+// rely on. That takes no positions, so it's quick even if hundreds of books each need the next.
+fn Search.evident_needs(self, trial: Choice, points: [Text]) -> List<Need> {
+  var needs = List<Need>(), new_stations = Set<Text>()
+  var due = Set.of(points).keys().filter(point => @must_exist(point))
+  while due.pop() is some(point) {
+    mentions = @mentions.get(point) else []
+    in_use = mentions.filter(mention => mention.is_in_use(trial))
+    if in_use.is_empty() {
+      needs.push(Set.of(mentions.filter_map(mention => mention.undecided_book(trial))).keys())
+    }
+
+    if not @must_resolve(point) and not new_stations.has(point) { continue }
+    settled = in_use.first_where(mention => mention.undecided_book(trial) is none) else continue
+    for rival in in_use {
+      if rival.source == settled.source { continue }
+      needs.push([rival.undecided_book(trial) else return [[]]])
+    }
+
+    for station in settled.source.relies_on() {
+      if not @must_resolve(station) and not new_stations.has(station) {
+        new_stations.add(station)
+        due.push(station)
+      }
+    }
+  }
+
+  needs
+}
+
+// A lost point stays lost until a reading changes on the way to where its chain goes wrong. If
+// that's a shot that gives no position, then any reading that it rests on could be to blame.
+fn Search.chain_need(self, trial: Choice, after: Survey, lost: Str) -> Need {
+  var chain = Set<Text>(), due: List<Text> = [lost]
+  while due.pop() is some(point) {
+    if chain.has(point) { continue }
+    chain.add(point)
+    mentions = @mentions.get(point) else []
+    reading = mentions.first_where(mention => mention.is_in_use(trial)) else continue
+    stations = reading.source.relies_on()
+    match stations.first_where(station => after.position(station) is none) {
+      some(unresolved) => due.push(unresolved)
+      none => due.extend(stations)
+    }
+  }
+
+  books_that_are(:undecided, trial)
+    .filter(book => { @altered_points[book].any(point => chain.has(point)) })
+}
+
+fn Mention.is_in_use(self, trial: Choice) -> Bool {
+  match @version {
+    :unchanged => true
+    :accepted(book) => trial[book] != :taken
+    :offered(book) => trial[book] == :taken
+  }
+}
+
+// Returns the book that could still be taken, to add this reading or to replace it.
+fn Mention.undecided_book(self, trial: Choice) -> Book? {
+  match @version {
+    :accepted(book) | :offered(book) if trial[book] == :undecided => book
+    else => none
+  }
+}

@@ -1,0 +1,69 @@
+import ./offers { Offer }
+
+// Takes each book's name and contents, before and after a sync. Returns the names that are chosen.
+fn chosen(files: [(Text, Text, Text)], max_guesses: Int = default_max_guesses) -> List<Text> {
+  shelf = Map.of(files, ((name, had, _)) => (name, books.parse(had).entries))
+  changed = files.filter(((_, had, has)) => had != has).map(((name, _, has)) => BookOffer {
+    name,
+    offer: Offer { entries: books.parse(has).entries, arrival: :open },
+  })
+
+  choose(shelf, Survey.of(shelf), changed.sorted_by(book => book.name[..]), max_guesses)
+    .map(book => book.name)
+}
+
+test "many books that repeat a benchmark are taken, among many that are held" {
+  count = 40
+  var files = List<(Text, Text, Text)>(), good = List<Text>()
+  for day in 0..count {
+    name = day.zero_pad(2)
+    shot = "shot P{day} BM north 0g 1\n"
+    files.push((name, "known BM 0 0\n{shot}", "known BM 1 0\n{shot}"))
+    good.push(name)
+
+    // It has the old benchmark, the new one or another, and a conflict, a break, a loop or a
+    // misfire.
+    fault = ["BM north 0g 1\nknown Q{day} 7 7", "X north 0g 1", "Q{day} north 0g 1", "BM BM 0g 1"]
+    files.push(
+      ("{name}b", "known Q{day} 0 0\n", "known BM {day % 3} 0\nshot Q{day} {fault[day % 4]}\n")
+    )
+  }
+
+  files.push(("0", "", each("known BM 2 0\n", "known BM 0 0\nknown P9 0 0\n")))
+  expect chosen(files) == good
+}
+
+test "a traverse can be reversed across two books, though either change alone makes a loop" {
+  expect chosen([
+    ("a", "known A 0 0\n", "shot A B north 300g 1\n"),
+    ("b", "known C 0 0\n", "known C 0 0\nknown C 1 1\n"),
+    ("c", "shot B A north 100g 1\n", "known B 1 0\n"),
+  ]) == ["a", "c"]
+}
+
+test "of two changes that contradict each other, the one that has the first name is taken" {
+  name = each("0", "b", "z")
+  expect chosen([
+    ("a", "known BM 0 0\n", "known BM 1 0\n"),
+    ("c", "known BM 0 0\n", "known BM 1 0\n"),
+    (name, "", "known BM 0 0\n"),
+  ]) == if name == "0" { ["0"] } else { ["a", "c"] }
+}
+
+test "books that take too many guesses are held, and don't hold up the others" {
+  var files: List<(Text, Text, Text)> = [
+    ("a", "known BM 0 0\n", "known BM 1 0\n"),
+    ("gone", "known A 0 0\nknown B 0 0\nknown C 0 0\n", ""),
+    ("z", "known BM 0 0\n", "known BM 1 0\n"),
+  ]
+
+  // Each point of the book that has gone is in two new ones, which disagree.
+  for point in ["A", "B", "C"] {
+    for east in [1, 2] {
+      files.push(("new {point}{east}", "", "known {point} {east} 0\n"))
+    }
+  }
+
+  expect chosen(files, max_guesses: 3) == ["a", "gone", "new A1", "new B1", "new C1", "z"]
+  expect chosen(files, max_guesses: 1) == ["a", "z"]
+}
