@@ -70,6 +70,29 @@ test "a book is tried again once another has made way for it" {
   expect held.keys() == ["tue"] and site.east("C") == 11_000
 }
 
+test "a half-synced book can't break a chain by arriving with a closed one" {
+  var site = after_monday()
+  _ = site.offer_books([book("tue", "known X 1 0\n")])
+
+  // X is moving from one book to the other, and its line hasn't arrived.
+  held =
+    site.offer_books([book("mon", monday.replace("shot B A", "shot B X")), book("tue", "end 0\n")])
+  expect held.keys() == ["mon"] and site.east("C") == 10_000 and not site.current.has("X")
+}
+
+test "a benchmark that's corrected in a closed book and an open one lets no half-synced book in" {
+  var site = after_monday()
+  _ = site.offer_books([book("tue", "known A 0 0\nknown X 0 0\nend 2\n")])
+  name = each("a", "z")
+  offered = [
+    book("mon", monday.replace("A 0 0", "A 1 0")),
+    book("tue", "known A 1 0\nend 1\n"),
+    book(name, each("known B 7 7\n", "known A 0 0\n")),
+  ]
+  expect site.offer_books(offered.sorted_by(offer => offer.name[..])).keys() == [name]
+  expect site.east("C") == 11_000 and not site.current.has("X")
+}
+
 test "a book can be renamed, but the old name stays until the new one has every point" {
   var site = after_monday()
   expect site.offer_books([gone("mon"), book("day1", "known A 0 0\n")]).keys() == ["mon"]
