@@ -3,7 +3,7 @@ import ./books { Reading }
 import ./choices
 import ./offers { Objection, Offer }
 import ./stakes
-import ./survey { Survey, keeps_points }
+import ./survey { Survey, keeps_points, keeps_shared_points }
 
 // Each book's readings, by its file's name.
 pub type Shelf = Map<Text, List<Reading>>
@@ -51,6 +51,13 @@ pub fn Site.offer_books(edit self, offered: [BookOffer]) -> Map<Text, Objection>
     book.offer.arrival is :closed and book.offer.entries != (old self).readings(book.name)
   }
 
+  // And the books that arrive with it lose no point that it would have kept.
+  claim keeps_shared_points(
+    old @current,
+    Survey.of(with_books(old @shelf, (old self).closed_changes(offered))),
+    @current,
+  )
+
   var held = Map<Text, Objection>()
   changed = @screen(offered, edit held)
   if @accept_all(changed) is none { return held }
@@ -66,6 +73,10 @@ pub fn Site.offer_books(edit self, offered: [BookOffer]) -> Map<Text, Objection>
   }
 
   held
+}
+
+fn Site.closed_changes(self, offered: [BookOffer]) -> List<BookOffer> {
+  offered.filter(book => book.offer.arrival is :closed and @is_changed(book))
 }
 
 // Returns the books that have changed, apart from those that can be held without working out any

@@ -252,3 +252,37 @@ test "the books that are taken are safe together, and no set of those that are h
     }
   }
 }
+
+test "the books that arrive with a closed one lose no point that it would keep" (seed: u64) {
+  var rng = random.new(seed)
+  for _ in 0..40 {
+    (before, drawn) = draw_sync(edit rng)
+    var offered = copy drawn
+    for edit each_book in offered {
+      if rng.below(3) == 0 { each_book.offer.arrival = :closed }
+    }
+
+    var site = copy before
+    held = site.offer_books(offered)
+    closed = offered.filter(each_book => each_book.offer.arrival is :closed)
+    expect closed.all(each_book => site.readings(each_book.name) == each_book.offer.entries)
+
+    harmed = drawn_points.filter(point => is_harmed(point, before.current, site.current))
+    closed_alone = before.survey_with(closed)
+    expect harmed.all(point => is_harmed(point, before.current, closed_alone))
+
+    // If some of the open books would make up for all that the closed ones lose, nothing is lost.
+    open = offered.filter(each_book => {
+      each_book.offer.arrival is not :closed and not before.is_cut_short(each_book, offered)
+    })
+
+    for more in nonempty_subsets(open) {
+      after = before.survey_with(closed + more)
+      expect harmed.is_empty() or drawn_points.any(point => is_harmed(point, before.current, after))
+    }
+
+    for more in nonempty_subsets(open.filter(each_book => held.has(each_book.name))) {
+      expect drawn_points.any(point => is_harmed(point, site.current, site.survey_with(more)))
+    }
+  }
+}

@@ -83,6 +83,16 @@ pub spec fn keeps_points(before: Survey, after: Survey) -> Bool {
   }
 }
 
+// The same, for just the points and positions that `floor` has too.
+pub spec fn keeps_shared_points(before: Survey, floor: Survey, after: Survey) -> Bool {
+  every point: Text {
+    (not before.has(point) or not floor.has(point) or after.has(point))
+      and (before.position(point) is none
+        or floor.position(point) is none
+        or after.position(point) is not none)
+  }
+}
+
 pub fn first_lost(before: Survey, after: Survey) -> Text? {
   claim (result is none) == keeps_points(before, after)
 
