@@ -26,13 +26,17 @@ type Search {
   shelf: read Shelf,
   current: read Survey,
   changed: [BookOffer],
+  max_guesses: Int,
   mentions: Map<Text, List<Mention>>,  // Each point's readings, in every version of every book.
-  altered_points: List<List<Text>>,    // The points whose readings each changed book would alter.
+  altered_points: List<Set<Text>>,     // The points whose readings each changed book would alter.
   choice: Choice,                      // The books that are taken so far are safe together.
+  forfeited: Set<Text> = Set(),        // The points that closed books leave without a position.
+  rescuing: Set<Text> = Set(),         // Those of them that a trial has to resolve after all.
 }
 
-// Returns changed books that are safe together. No set of the others could be added to them, unless
-// finding it would take too many guesses. If two contradict each other, the earlier one is taken.
+// Returns the closed books, and open ones that are safe together. No set of the others could be
+// added to them, unless finding it would take too many guesses. If two contradict each other, the
+// earlier one is taken.
 pub fn choose(
   shelf: Shelf,
   current: Survey,
@@ -43,12 +47,15 @@ pub fn choose(
     shelf,
     current,
     changed,
+    max_guesses,
     mentions: index_mentions(shelf, changed),
     altered_points: changed.map(book => {
       altered_points(shelf.get(book.name) else [], book.offer.entries)
     }),
     choice: List.filled(changed.size, Status.undecided),
   }
+
+  search.take_closed()
 
   // Guessing comes last, so that none is wasted on a book that's held for a reason of its own.
   while search.decides_any(guesses: 0) or search.decides_any(max_guesses) {}
@@ -76,9 +83,9 @@ fn index_mentions(shelf: Shelf, changed: [BookOffer]) -> Map<Text, List<Mention>
   mentions
 }
 
-fn altered_points(accepted: [Reading], offered: [Reading]) -> List<Text> {
+fn altered_points(accepted: [Reading], offered: [Reading]) -> Set<Text> {
   (had, has) = (Set.of(accepted), Set.of(offered))
-  Set.of(had.difference(has).union(has.difference(had)).map(reading => reading.point)).keys()
+  Set.of(had.difference(has).union(has.difference(had)).map(reading => reading.point))
 }
 
 fn books_that_are(status: Status, choice: Choice) -> List<Book> {
@@ -87,6 +94,51 @@ fn books_that_are(status: Status, choice: Choice) -> List<Book> {
 
 fn Search.taken_books(self, choice: Choice) -> List<BookOffer> {
   books_that_are(:taken, choice).map(book => @changed[book])
+}
+
+fn Search.survey(self, trial: Choice) -> Survey {
+  Survey.of(site.with_books(@shelf, @taken_books(trial)))
+}
+
+// A closed book may lose points. But those that open books can save are saved before anything else
+// is decided, or a half-synced book could break their chains unnoticed.
+fn Search.take_closed(edit self) {
+  closed =
+    books_that_are(:undecided, @choice).filter(book => @changed[book].offer.arrival is :closed)
+  if closed.is_empty() or @take_safely(closed, @max_guesses) is :safe(_) { return }
+
+  for book in closed { @choice[book] = :taken }
+  @forfeited = @lost_positions(@choice)
+
+  // Each rescue starts afresh, since the books that saved one point may be bad for the next.
+  var best = copy @choice, beyond_rescue = Set<Text>()
+  for point in @current.resolved_points() {
+    if not @forfeited.has(point) { continue }
+    @rescuing.add(point)
+    var guesses_left = @max_guesses
+    if @has_usable_reading(point, beyond_rescue)
+        and @complete(@choice, [], edit guesses_left) is :safe(choice) {
+      (best, @forfeited) = (choice, @lost_positions(choice))
+    } else {
+      _ = @rescuing.swap_remove(point)
+      beyond_rescue.add(point)
+    }
+  }
+
+  (@choice, @rescuing) = (best, Set())
+}
+
+fn Search.lost_positions(self, trial: Choice) -> Set<Text> {
+  after = @survey(trial)
+  Set.of(@current.resolved_points().filter(point => after.position(point) is none))
+}
+
+// This saves a trial for each point that hangs from one that's lost for good.
+fn Search.has_usable_reading(self, point: Str, lost: Set<Text>) -> Bool {
+  @mentions[point].any(mention => {
+    (mention.is_in_use(@choice) or mention.undecided_book(@choice) is not none)
+      and not mention.source.relies_on().any(station => lost.has(station))
+  })
 }
 
 fn Search.decides_any(edit self, guesses: Int) -> Bool {
@@ -101,9 +153,8 @@ fn Search.decide(edit self, candidates: [Book], guesses: Int) {
   group = candidates.filter(book => @choice[book] == :undecided)
   if group.is_empty() { return }
 
-  var guesses_left = if group.size == 1 { guesses } else { 0 }
-  match @complete(@choice, group, edit guesses_left) {
-    :safe(choice) => @choice = choice
+  match @take_safely(group, if group.size == 1 { guesses } else { 0 }) {
+    :safe(_) => {}
     _ if group.size > 1 => {
       half = group.size / 2
       @decide(group[..half], guesses)
@@ -115,6 +166,13 @@ fn Search.decide(edit self, candidates: [Book], guesses: Int) {
 }
 
 type Outcome = safe(Choice) | impossible | out_of_guesses
+
+fn Search.take_safely(edit self, group: [Book], guesses: Int) -> Outcome {
+  var guesses_left = guesses
+  outcome = @complete(@choice, group, edit guesses_left)
+  if outcome is :safe(choice) { @choice = choice }
+  outcome
+}
 
 // Adds the group to the trial, and then whichever books it takes to make that safe.
 fn Search.complete(self, take trial: Choice, group: [Book], edit guesses_left: Int) -> Outcome {
@@ -144,24 +202,31 @@ fn Search.guess(self, take trial: Choice, need: Need, edit guesses_left: Int) ->
 
 // Returns some of what the trial needs, and nothing only if it's safe.
 fn Search.needs(self, trial: Choice) -> List<Need> {
-  added = books_that_are(:taken, trial).filter(book => @choice[book] != :taken)
-  evident = @evident_needs(trial, added.flat_map(book => @altered_points[book]))
+  var points = copy @rescuing
+  for book in books_that_are(:taken, trial) {
+    if @choice[book] != :taken { points.add_all(@altered_points[book]) }
+  }
+
+  evident = @evident_needs(trial, points.keys())
   if not evident.is_empty() { return evident }
 
-  after = Survey.of(site.with_books(@shelf, @taken_books(trial)))
-  lost = survey.first_lost(@current, after) else return []
+  after = @survey(trial)
+  lost = @current.resolved_points()
+      .first_where(point => after.position(point) is none and @must_resolve(point))
+    else return []
   root = after.cause(lost).point
   [@chain_need(trial, after, if @must_resolve(root) { root } else { lost })]
 }
 
-fn Search.must_exist(self, point: Str) -> Bool { @current.has(point) }
-fn Search.must_resolve(self, point: Str) -> Bool { @current.position(point) is not none }
+fn Search.must_resolve(self, point: Str) -> Bool {
+  @current.position(point) is not none and (not @forfeited.has(point) or @rescuing.has(point))
+}
 
 // Finds the missing and conflicting readings of these points, and of the new stations that they
 // rely on. That takes no positions, so it's quick even if hundreds of books each need the next.
 fn Search.evident_needs(self, trial: Choice, points: [Text]) -> List<Need> {
   var needs = List<Need>(), new_stations = Set<Text>()
-  var due = Set.of(points).keys().filter(point => @must_exist(point))
+  var due = points.filter(point => @current.has(point))
   while due.pop() is some(point) {
     mentions = @mentions.get(point) else []
     in_use = mentions.filter(mention => mention.is_in_use(trial))
@@ -190,21 +255,31 @@ fn Search.evident_needs(self, trial: Choice, points: [Text]) -> List<Need> {
 // A lost point stays lost until a reading changes on the way to where its chain goes wrong. If
 // that's a shot that gives no position, then any reading that it rests on could be to blame.
 fn Search.chain_need(self, trial: Choice, after: Survey, lost: Str) -> Need {
-  var chain = Set<Text>(), due: List<Text> = [lost]
+  var need = Set<Book>(), chain = Set<Text>(), due: List<Text> = [lost]
   while due.pop() is some(point) {
     if chain.has(point) { continue }
     chain.add(point)
     mentions = @mentions.get(point) else []
-    reading = mentions.first_where(mention => mention.is_in_use(trial)) else continue
-    stations = reading.source.relies_on()
-    match stations.first_where(station => after.position(station) is none) {
-      some(unresolved) => due.push(unresolved)
-      none => due.extend(stations)
+    stations = mentions.first_where(mention => mention.is_in_use(trial))?.source.relies_on() else []
+
+    // It's no help to take a book that measures the point from the same unresolved station.
+    var no_help = Set<Version>()
+    if stations.first_where(station => after.position(station) is none) is some(unresolved) {
+      due.push(unresolved)
+      for mention in mentions {
+        if mention.source.relies_on().has(unresolved) { no_help.add(mention.version) }
+      }
+    } else {
+      due.extend(stations)
+    }
+
+    for mention in mentions {
+      book = mention.undecided_book(trial) else continue
+      if @altered_points[book].has(point) and not no_help.has(:offered(book)) { need.add(book) }
     }
   }
 
-  books_that_are(:undecided, trial)
-    .filter(book => { @altered_points[book].any(point => chain.has(point)) })
+  need.keys().sorted()
 }
 
 fn Mention.is_in_use(self, trial: Choice) -> Bool {

@@ -3,7 +3,7 @@ import ./books { Reading }
 import ./choices
 import ./offers { Objection, Offer }
 import ./stakes
-import ./survey { Survey, keeps_points, keeps_shared_points }
+import ./survey { Survey }
 
 // Each book's readings, by its file's name.
 pub type Shelf = Map<Text, List<Reading>>
@@ -59,32 +59,40 @@ pub fn Site.offer_books(edit self, offered: [BookOffer]) -> Map<Text, Objection>
   )
 
   var held = Map<Text, Objection>()
-  changed = @screen(offered, edit held)
-  if @accept_all(changed) is none { return held }
+  (closed, open) = (@closed_changes(offered), @screen(offered, edit held))
+  if @accept_all(closed + open) is none { return held }
 
-  // Closed books come last, so that the others are judged by what they alone would break.
-  _ = @accept_all(choices.choose(@shelf, @current, changed))
-  _ = @accept_all(changed.filter(book => book.offer.arrival is :closed and @is_changed(book)))
-  _ = @accept_all(choices.choose(@shelf, @current, changed.filter(book => @is_changed(book))))
-
-  // A held book's notice says what it would do to the books that are now in use.
-  for book in changed {
-    if @is_changed(book) and @accept_all([book]) is some(objection) { held[book.name] = objection }
-  }
-
+  if not closed.is_empty() { @accept_closed(closed, open) }
+  @accept_open(open, edit held)
   held
+}
+
+// No point has been withdrawn, or lost its position.
+spec fn keeps_points(before: Survey, after: Survey) -> Bool {
+  every point: Text {
+    (not before.has(point) or after.has(point))
+      and (before.position(point) is none or after.position(point) is not none)
+  }
+}
+
+// The same, for just the points and positions that `floor` has too.
+spec fn keeps_shared_points(before: Survey, floor: Survey, after: Survey) -> Bool {
+  every point: Text {
+    (not before.has(point) or not floor.has(point) or after.has(point))
+      and (before.position(point) is none
+        or floor.position(point) is none
+        or after.position(point) is not none)
+  }
 }
 
 fn Site.closed_changes(self, offered: [BookOffer]) -> List<BookOffer> {
   offered.filter(book => book.offer.arrival is :closed and @is_changed(book))
 }
 
-// Returns the books that have changed, apart from those that can be held without working out any
-// positions.
+// Returns the other books that have changed, apart from those that can be held without working out
+// any positions.
 fn Site.screen(self, offered: [BookOffer], edit held: Map<Text, Objection>) -> List<BookOffer> {
-  claim every book in result {
-    offered.has(book) and book.offer.entries != @readings(book.name)
-  }
+  claim every book in result { book.offer.arrival is not :closed }
 
   var changed = List<BookOffer>(), points_on_disk = Set<Text>()
   for book in offered {
@@ -93,7 +101,7 @@ fn Site.screen(self, offered: [BookOffer], edit held: Map<Text, Objection>) -> L
 
   for book in offered {
     accepted = @readings(book.name)
-    if book.offer.entries == accepted { continue }
+    if book.offer.arrival is :closed or book.offer.entries == accepted { continue }
     objection = offers.objection(
       book.offer.arrival,
       offers.has_only_grown(accepted, book.offer.entries),
@@ -118,10 +126,35 @@ pub fn Site.readings(self, book: Str) -> [Reading] { @shelf.get(book) else [] }
 
 fn Site.is_changed(self, book: BookOffer) -> Bool { book.offer.entries != @readings(book.name) }
 
-// This is the only place where the readings change.
+// Open books may be needed to make up for the closed ones, as when they repeat a benchmark. If the
+// closed ones went first, its points would be unresolved for a moment, with nothing to protect
+// them.
+fn Site.accept_closed(edit self, closed: [BookOffer], open: [BookOffer]) {
+  claim keeps_shared_points(old @current, Survey.of(with_books(old @shelf, closed)), @current)
+
+  closed_alone = Site.new(with_books(@shelf, closed), @stake_log)
+  chosen = choices.choose(@shelf, @current, closed + open)
+  next = Site.new(with_books(@shelf, chosen), @stake_log)
+  is_safe = first_loss(@current, closed_alone.current, next.current) is none
+  self = if is_safe { next } else { closed_alone }
+}
+
+fn Site.accept_open(edit self, open: [BookOffer], edit held: Map<Text, Objection>) {
+  proved require every book in open { book.offer.arrival is not :closed }
+  claim keeps_points(old @current, @current)
+
+  waiting = open.filter(book => @is_changed(book))
+  _ = @accept_all(choices.choose(@shelf, @current, waiting))
+
+  // A held book's notice says what it would do to the books that are now in use.
+  for book in waiting {
+    if @is_changed(book) and @accept_all([book]) is some(objection) { held[book.name] = objection }
+  }
+}
+
 fn Site.accept_all(edit self, group: [BookOffer]) -> Objection? {
   claim if group.all(book => book.offer.arrival is :closed) {
-    result is none
+    result is none and identical(@shelf, with_books(old @shelf, group))
   } else {
     keeps_points(old @current, @current)
   }
@@ -132,12 +165,8 @@ fn Site.accept_all(edit self, group: [BookOffer]) -> Objection? {
   shelf = with_books(@shelf, group)
   next = Survey.of(shelf)
   if group.any(book => book.offer.arrival is not :closed)
-      and survey.first_lost(@current, next) is some(point) {
-    return if next.has(point) {
-      :unresolves(point, next.cause(point).text())
-    } else {
-      :lacks(point)
-    }
+      and first_loss(@current, @current, next) is some(loss) {
+    return loss
   }
 
   (@shelf, @current) = (shelf, next)
@@ -154,4 +183,19 @@ pub fn with_books(take shelf: Shelf, group: [BookOffer]) -> Shelf {
   }
 
   shelf
+}
+
+fn first_loss(before: Survey, floor: Survey, after: Survey) -> Objection? {
+  claim (result is none) == keeps_shared_points(before, floor, after)
+
+  for point in before.points() {
+    if not after.has(point) and floor.has(point) { return :lacks(point) }
+    if after.position(point) is none
+        and before.position(point) is not none
+        and floor.position(point) is not none {
+      return :unresolves(point, after.cause(point).text())
+    }
+  }
+
+  none
 }

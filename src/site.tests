@@ -93,6 +93,21 @@ test "a benchmark that's corrected in a closed book and an open one lets no half
   expect site.east("C") == 11_000 and not site.current.has("X")
 }
 
+test "a half-synced book can't make a loop while a closed one has its benchmark in doubt" {
+  var site = Site.new()
+  _ = site.offer_books([
+    book("a", "shot B A north 100g 10\n"),
+    book("b", "known A 0 0\nknown X 0 0\nend 2\n"),
+    book("c", "known A 0 0\nshot C B north 100g 5\n"),
+  ])
+  held = site.offer_books([
+    book("a", "shot B C north 100g 10\n"),
+    book("b", each("known A 1 0\nend 1\n", "known A 1 0\nknown X 0 0\nend 2\n")),
+    book("c", "known A 1 0\nshot C B north 100g 5\n"),
+  ])
+  expect held.keys() == ["a"] and site.east("C") == 16_000
+}
+
 test "a book can be renamed, but the old name stays until the new one has every point" {
   var site = after_monday()
   expect site.offer_books([gone("mon"), book("day1", "known A 0 0\n")]).keys() == ["mon"]
@@ -207,9 +222,18 @@ fn Site.survey_with(self, taken: [BookOffer]) -> Survey {
   Survey.of(shelf)
 }
 
-fn is_harmed(point: Str, before: Survey, after: Survey) -> Bool {
-  (before.has(point) and not after.has(point))
-    or (before.position(point) is not none and after.position(point) is none)
+type Harm = withdrawn(Text) | no_position(Text)
+
+fn harms(before: Survey, after: Survey) -> Set<Harm> {
+  var found = Set<Harm>()
+  for point in drawn_points {
+    if before.has(point) and not after.has(point) { found.add(:withdrawn(point)) }
+    if before.position(point) is not none and after.position(point) is none {
+      found.add(:no_position(point))
+    }
+  }
+
+  found
 }
 
 // A book waits, whatever else changes, if it has lost an entry, or is missing along with a point.
@@ -240,15 +264,14 @@ test "the books that are taken are safe together, and no set of those that are h
     taken = offered.filter(each_book => not held.has(each_book.name))
     expect taken.all(each_book => site.readings(each_book.name) == each_book.offer.entries)
     expect not taken.any(each_book => before.is_cut_short(each_book, offered))
-    expect not drawn_points.any(point => is_harmed(point, before.current, site.current))
+    expect harms(before.current, site.current).is_empty()
 
     whole = offered.filter(each_book => {
       held.has(each_book.name) and not before.is_cut_short(each_book, offered)
     })
 
     for more in nonempty_subsets(whole) {
-      after = before.survey_with(taken + more)
-      expect drawn_points.any(point => is_harmed(point, before.current, after))
+      expect not harms(before.current, before.survey_with(taken + more)).is_empty()
     }
   }
 }
@@ -267,22 +290,23 @@ test "the books that arrive with a closed one lose no point that it would keep" 
     closed = offered.filter(each_book => each_book.offer.arrival is :closed)
     expect closed.all(each_book => site.readings(each_book.name) == each_book.offer.entries)
 
-    harmed = drawn_points.filter(point => is_harmed(point, before.current, site.current))
-    closed_alone = before.survey_with(closed)
-    expect harmed.all(point => is_harmed(point, before.current, closed_alone))
+    harmed = harms(before.current, site.current)
+    expect harms(before.current, before.survey_with(closed)).has_all(harmed)
 
-    // If some of the open books would make up for all that the closed ones lose, nothing is lost.
     open = offered.filter(each_book => {
       each_book.offer.arrival is not :closed and not before.is_cut_short(each_book, offered)
     })
 
-    for more in nonempty_subsets(open) {
-      after = before.survey_with(closed + more)
-      expect harmed.is_empty() or drawn_points.any(point => is_harmed(point, before.current, after))
+    // No other choice among the open books would avoid all the harm, or save a position for free.
+    for others in nonempty_subsets(open) {
+      instead = harms(before.current, before.survey_with(closed + others))
+      if not harmed.has_all(instead) { continue }
+      expect harmed.is_empty() or not instead.is_empty()
+      expect harmed.difference(instead).all(harm => harm is :withdrawn(_))
     }
 
     for more in nonempty_subsets(open.filter(each_book => held.has(each_book.name))) {
-      expect drawn_points.any(point => is_harmed(point, site.current, site.survey_with(more)))
+      expect not harms(site.current, site.survey_with(more)).is_empty()
     }
   }
 }

@@ -63,6 +63,9 @@ pub fn Survey.of(readings: Map<Text, List<Reading>>) -> Survey {
 // Returns the name of each point that has a reading, whether or not it's resolved.
 pub fn Survey.points(self) -> List<Text> { @definitions.keys() }
 
+// Each comes after its station and its backsight.
+pub fn Survey.resolved_points(self) -> List<Text> { @fixes.keys() }
+
 pub fn Survey.has(self, point: Str) -> Bool { @definitions.has(point) }
 
 pub fn Survey.position(self, point: Str) -> Position? { @fixes.get(point)?.position }
@@ -73,35 +76,6 @@ pub fn Survey.cause(self, point: Str) -> Cause {
 
   if not @has(point) { return Cause { point, fault: :missing } }
   @causes.get(point) else panic("every unresolved point was given a cause")
-}
-
-// No point has been withdrawn, or lost its position.
-pub spec fn keeps_points(before: Survey, after: Survey) -> Bool {
-  every point: Text {
-    (not before.has(point) or after.has(point))
-      and (before.position(point) is none or after.position(point) is not none)
-  }
-}
-
-// The same, for just the points and positions that `floor` has too.
-pub spec fn keeps_shared_points(before: Survey, floor: Survey, after: Survey) -> Bool {
-  every point: Text {
-    (not before.has(point) or not floor.has(point) or after.has(point))
-      and (before.position(point) is none
-        or floor.position(point) is none
-        or after.position(point) is not none)
-  }
-}
-
-pub fn first_lost(before: Survey, after: Survey) -> Text? {
-  claim (result is none) == keeps_points(before, after)
-
-  for point in before.points() {
-    if not after.has(point) { return point }
-    if before.position(point) is not none and after.position(point) is none { return point }
-  }
-
-  none
 }
 
 spec fn is_heeded(reading: Reading, definitions: Map<Text, Definition>) -> Bool {
