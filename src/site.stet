@@ -60,8 +60,6 @@ pub fn Site.offer_books(edit self, offered: [BookOffer]) -> Map<Text, Objection>
 
   var held = Map<Text, Objection>()
   (closed, open) = (@closed_changes(offered), @screen(offered, edit held))
-  if @accept_all(closed + open) is none { return held }
-
   if not closed.is_empty() { @accept_closed(closed, open) }
   @accept_open(open, edit held)
   held
@@ -92,8 +90,6 @@ fn Site.closed_changes(self, offered: [BookOffer]) -> List<BookOffer> {
 // Returns the other books that have changed, apart from those that can be held without working out
 // any positions.
 fn Site.screen(self, offered: [BookOffer], edit held: Map<Text, Objection>) -> List<BookOffer> {
-  claim every book in result { book.offer.arrival is not :closed }
-
   var changed = List<BookOffer>(), points_on_disk = Set<Text>()
   for book in offered {
     for reading in book.offer.entries { points_on_disk.add(reading.point) }
@@ -132,7 +128,13 @@ fn Site.is_changed(self, book: BookOffer) -> Bool { book.offer.entries != @readi
 fn Site.accept_closed(edit self, closed: [BookOffer], open: [BookOffer]) {
   claim keeps_shared_points(old @current, Survey.of(with_books(old @shelf, closed)), @current)
 
+  if not open.is_empty() and @accept_all(closed + open) is none { return }
   closed_alone = Site.new(with_books(@shelf, closed), @stake_log)
+  if open.is_empty() {
+    self = closed_alone
+    return
+  }
+
   chosen = choices.choose(@shelf, @current, closed + open)
   next = Site.new(with_books(@shelf, chosen), @stake_log)
   is_safe = first_loss(@current, closed_alone.current, next.current) is none
@@ -140,35 +142,27 @@ fn Site.accept_closed(edit self, closed: [BookOffer], open: [BookOffer]) {
 }
 
 fn Site.accept_open(edit self, open: [BookOffer], edit held: Map<Text, Objection>) {
-  proved require every book in open { book.offer.arrival is not :closed }
   claim keeps_points(old @current, @current)
 
   waiting = open.filter(book => @is_changed(book))
-  _ = @accept_all(choices.choose(@shelf, @current, waiting))
+  if waiting.size > 1 and @accept_all(waiting) is not none {
+    _ = @accept_all(choices.choose(@shelf, @current, waiting))
+  }
 
-  // A held book's notice says what it would do to the books that are now in use.
+  // Each book that's left is tried alone, so its notice says what it would do to those now in use.
   for book in waiting {
     if @is_changed(book) and @accept_all([book]) is some(objection) { held[book.name] = objection }
   }
 }
 
 fn Site.accept_all(edit self, group: [BookOffer]) -> Objection? {
-  claim if group.all(book => book.offer.arrival is :closed) {
-    result is none and identical(@shelf, with_books(old @shelf, group))
-  } else {
-    keeps_points(old @current, @current)
-  }
-
+  claim keeps_points(old @current, @current)
   claim if result is not none { identical(self, old self) }
 
   if group.is_empty() { return none }
   shelf = with_books(@shelf, group)
   next = Survey.of(shelf)
-  if group.any(book => book.offer.arrival is not :closed)
-      and first_loss(@current, @current, next) is some(loss) {
-    return loss
-  }
-
+  if first_loss(@current, @current, next) is some(loss) { return loss }
   (@shelf, @current) = (shelf, next)
   none
 }
