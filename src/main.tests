@@ -355,3 +355,59 @@ test "a repeated benchmark is corrected once every copy is, while other books ar
     )
   })
 }
+
+test "numbers with many decimals are read, in a book and in the stake log" with scenarios {
+  with_site(() => {
+    write_file(
+      "site/mon.book",
+      """
+        known BM1 345000.000000000001 6300000
+        shot A BM1 north 45.22583333d 100
+        shot B BM1 north 50,25092593g 100
+        shot C BM1 north 45-13-59.999 100
+        shot D BM1 north 100g 25.000000000001
+
+        """,
+    )
+    write_file(
+      "site/stakes.txt",
+      """
+        placed A 345070.989 6300070.431
+        placed B 345070.989 6300070.431
+        placed C 345070.989 6300070.431
+        placed D 345025.003999999999 6300000.000
+
+        """,
+    )
+    result = once()
+    expect result.exit_code == 0
+    expect result.stdout == """
+      Stakes to revisit: 2 of 4
+
+      Stake  Off by  To the  Move it           New east    New north
+      C       13 mm  NW      9 mm E, 9 mm S  345070.998  6300070.422
+      D        4 mm  E       4 mm W          345025.000  6300000.000
+
+      """
+  })
+}
+
+test "an angle with many decimals that's over a full turn is a bad line" with scenarios {
+  with_site(() => {
+    remove_file("site/mon.book")
+    write_file("site/a.book", "known BM1 0 0\nshot A BM1 north 400.12345678g 10\n")
+    write_file("site/stakes.txt", "placed BM1 0 0\n")
+    result = once()
+    expect result.exit_code == 3
+    expect result.stdout == """
+      Stakes to revisit: 1 of 1
+
+      This list may be out of date:
+        a.book: line 2: 400.12345678g isn't an angle such as 50.25g, 45.225d or 45-13-30. No change to the file is used until that's mended
+
+      Stake  Unresolved, because
+      BM1    BM1 is in no field book
+
+      """
+  })
+}
