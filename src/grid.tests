@@ -55,3 +55,51 @@ test "an angle has to have its unit" {
     each("90", "g", "-1g", "400.0001g", "361d", "360-00-01", "1-60-00", "1-00-60", "1-2", "1-2--3")
   ) is none
 }
+
+type Digit = Int where 0 <= it <= 9
+type Digits = List<Digit> where it.size <= 15
+
+data Written { text: Text, nearest_units: Int, is_whole: Bool }
+
+// Writes a number, and rounds it by exact arithmetic. A run of zeros or nines before the digits
+// puts it just beside a whole number, which is where the limits are.
+fn written(whole: Int, digits: Digits, units_per_whole: Int) -> Written {
+  decimals = List.filled(each(0, 9), each(0, 9)) + digits.map(digit => Int(digit))
+  var fraction: i128 = 0, scale: i128 = 1
+  for digit in decimals { (fraction, scale) = (fraction * 10 + digit, scale * 10) }
+
+  Written {
+    text: "{whole}{each(".", ",")}{decimals.map(digit => "{digit}").join("")}",
+    nearest_units: whole * units_per_whole
+      + Int((2 * fraction * units_per_whole + scale) / (2 * scale)),
+    is_whole: fraction == 0,
+  }
+}
+
+test "a length that's in range is read to the nearest nanometer" (digits: Digits) {
+  meters = each(0, 99_999_999, 100_000_000)
+  Written { text, nearest_units, is_whole } = written(meters, digits, meter)
+  is_in_range = meters < 100_000_000 or is_whole
+  expect parse_distance(text) == if is_in_range { nearest_units } else { none }
+  expect parse_coordinate(text) == if is_in_range { nearest_units } else { none }
+  expect parse_coordinate("-{text}") == if is_in_range { -nearest_units } else { none }
+  expect parse_distance("-{text}") == if meters == 0 and is_whole { 0 } else { none }
+}
+
+test "gons and degrees that are in range are read to the nearest millionth" (digits: Digits) {
+  (unit, turn) = each(("g", 400), ("d", 360))
+  whole = each(0, turn - 1, turn)
+  Written { text, nearest_units, is_whole } = written(whole, digits, 1_000_000)
+  expected = nearest_units * (full_turn / turn / 1_000_000)
+  expect parse_angle("{text}{unit}") == if whole < turn or is_whole { expected } else { none }
+  expect parse_angle("-{text}{unit}") == if whole == 0 and is_whole { 0 } else { none }
+}
+
+test "seconds that are in range are read to the nearest hundredth" (digits: Digits) {
+  (degrees, minutes) = each((45, 13), (359, 59), (360, 0))
+  seconds = each(0, 59, 60)
+  Written { text, nearest_units, is_whole } = written(seconds, digits, 100)
+  is_in_range = if degrees == 360 { seconds == 0 and is_whole } else { seconds < 60 }
+  expected = ((degrees * 60 + minutes) * 6000 + nearest_units) * 250
+  expect parse_angle("{degrees}-{minutes}-{text}") == if is_in_range { expected } else { none }
+}
