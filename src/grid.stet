@@ -80,17 +80,39 @@ type Thousandths = Decimal(3)
 type Millionths = Decimal(6)
 type Billionths = Decimal(9)
 
-// Accepts a decimal point, or a decimal comma as is usual in Chile, but no exponent.
-fn parse_decimal<D: Decimal>(text: Str) -> D? {
+// A number as it was written, in whole units of the last decimal place that's kept.
+data Units { floor: Int, nearest: Int, ceiling: Int }
+
+// A number that's out of range stays so, even if it would round to the limit.
+fn Units.nearest_within(self, low: Int, high: Int) -> Int? {
+  if low <= @floor and @ceiling <= high { @nearest } else { none }
+}
+
+// Accepts a decimal point, or a decimal comma as is usual in Chile, but no exponent. Decimals
+// beyond D's are rounded, with a half going away from zero.
+fn parse_decimal<D: Decimal>(text: Str) -> Units? {
   if not text.bytes.all(byte => byte.is_digit() or byte is '.' | ',' | '-') { return none }
-  D.read(text.replace(",", "."))
+  number = text.replace(",", ".")
+  kept = number.first_bytes(number.find_or_end('.') + 1 + D.places)
+  extra = number.bytes[kept.size..]
+  if not extra.all(byte => byte.is_digit()) { return none }
+
+  inner = (try D.read(kept)).units
+  step = if extra.all(digit => digit == '0') { 0 } else if number.starts_with("-") { -1 } else { 1 }
+  outer = try inner.checked_add(step)
+  nearest = if extra is ['5'..='9', ..] { outer } else { inner }
+  Units { floor: min(inner, outer), nearest, ceiling: max(inner, outer) }
 }
 
 pub fn parse_coordinate(meters: Str) -> Nanometers? {
-  Nanometers.of((try parse_decimal<Billionths>(meters)).units)
+  nanometers = try parse_decimal<Billionths>(meters)
+  Nanometers.of(try nanometers.nearest_within(-max_nanometers, max_nanometers))
 }
 
-pub fn parse_distance(meters: Str) -> Distance? { Distance.of(try parse_coordinate(meters)) }
+pub fn parse_distance(meters: Str) -> Distance? {
+  nanometers = try parse_decimal<Billionths>(meters)
+  Distance.of(try nanometers.nearest_within(0, max_nanometers))
+}
 
 // Reads gons as 50.25g, degrees as 45.225d, or degrees, minutes and seconds as 45-13-30. A bare
 // number is refused, since taking gons for degrees would put every point in the wrong place.
@@ -101,15 +123,19 @@ pub fn parse_angle(text: Str) -> Angle? {
 }
 
 fn parse_part_of_turn(text: Str, units_per_turn: Int) -> Angle? {
-  millionths = (try parse_decimal<Millionths>(text)).units
-  Angle.of(try millionths.checked_mul(full_turn / (units_per_turn * 1_000_000)))
+  per_turn = units_per_turn * 1_000_000
+  millionths = try (try parse_decimal<Millionths>(text)).nearest_within(0, per_turn)
+  Angle.of(millionths * (full_turn / per_turn))
 }
 
 fn parse_degrees_minutes_seconds(text: Str) -> Angle? {
   [degrees_text, minutes_text, seconds_text] = text.split('-').list() else return none
   degrees = try degrees_text.parse_digits(10)
   minutes = try minutes_text.parse_digits(10)
-  hundredths = (try parse_decimal<Hundredths>(seconds_text)).units
-  if degrees > 360 or minutes >= 60 or hundredths >= 6000 { return none }
-  Angle.of(((Int(degrees) * 60 + Int(minutes)) * 6000 + hundredths) * (full_turn / (360 * 360_000)))
+  seconds = try parse_decimal<Hundredths>(seconds_text)
+  if degrees > 360 or minutes >= 60 or seconds.floor >= 6000 { return none }
+
+  // These are in hundredths of a second. Seconds that round to 60 carry into the minutes.
+  (per_turn, start) = (360 * 360_000, (Int(degrees) * 60 + Int(minutes)) * 6000)
+  Angle.of((start + (try seconds.nearest_within(0, per_turn - start))) * (full_turn / per_turn))
 }

@@ -103,3 +103,11 @@ test "seconds that are in range are read to the nearest hundredth" (digits: Digi
   expected = ((degrees * 60 + minutes) * 6000 + nearest_units) * 250
   expect parse_angle("{degrees}-{minutes}-{text}") == if is_in_range { expected } else { none }
 }
+
+test "a long number may have any length, but has to be well formed to its end" {
+  expect parse_coordinate("0.{"9".repeat(5000)}") == meter
+  expect parse_coordinate("-.0000000005") == -1 and parse_coordinate("1.") == meter
+  expect angle("45-13-59.999") == angle("45-14-00")
+  expect parse_coordinate("1.000000000001{each(".", ",5", "-", "e3", "m", "ñ")}") is none
+  expect parse_coordinate(each("9223372036.8547758079", "-9223372036.8547758089")) is none
+}
