@@ -253,7 +253,8 @@ fn Search.evident_needs(self, trial: Choice, points: [Text]) -> List<Need> {
 }
 
 // A lost point stays lost until a reading changes on the way to where its chain goes wrong. If
-// that's a shot that gives no position, then any reading that it rests on could be to blame.
+// that's a shot that gives no position, then any reading that it rests on could be to blame, unless
+// its station is its own backsight.
 fn Search.chain_need(self, trial: Choice, after: Survey, lost: Str) -> Need {
   var need = Set<Book>(), chain = Set<Text>(), due: List<Text> = [lost]
   while due.pop() is some(point) {
@@ -269,7 +270,7 @@ fn Search.chain_need(self, trial: Choice, after: Survey, lost: Str) -> Need {
       for mention in mentions {
         if mention.source.relies_on().has(unresolved) { no_help.add(mention.version) }
       }
-    } else {
+    } else if not (stations is [station, backsight] and station == backsight) {
       due.extend(stations)
     }
 

@@ -67,3 +67,12 @@ test "books that take too many guesses are held, and don't hold up the others" {
   expect chosen(files, max_guesses: 3) == ["a", "gone", "new A1", "new B1", "new C1", "z"]
   expect chosen(files, max_guesses: 1) == ["a", "z"]
 }
+
+test "a backsight that falls on its station can be mended by a book further up the chain" {
+  expect chosen([
+    ("a", "shot C A north 0g 1\n", "shot C A B 0g 1\n"),
+    ("b", "known A 0 0\nshot B D north 100g 1\n", "known A 0 0\nshot B D north 100g 1\n"),
+    ("c", "", "known A 7 7\n"),
+    ("d", "known D -1 0\n", "known D -2 0\n"),
+  ]) == ["a", "d"]
+}
