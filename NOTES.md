@@ -7,6 +7,11 @@
   One case can't be seen: a sync that overwrites a closed book in place, and dies leaving new lines
   above old ones that are all valid and add up to the old count. Truncating or renaming syncs, which
   are the usual kinds, can't leave that.
+- **Who is to blame when a closed book and an open one lose a point between them?** Say the closed
+  one withdraws a station that the open one has just begun to use, or corrects a benchmark that a new
+  open one repeats as it was. The open one may be half-synced, so it's held.
+- **Is a number out of range if it would round to the limit?** Yes: `400.0000001g` and a distance of
+  `-0.0000000001` are bad lines.
 - **Is there a tolerance?** The spec names none, so 1 mm is enough to list a stake. `--tolerance`
   raises that.
 - **What if a point is measured twice, with different values?** Nothing is averaged and neither
@@ -22,10 +27,14 @@
 2. If I move a stake as the list says, it ends up on its point.
 3. A point's position follows from the readings now in use, by a chain back to known points. If the
    chain breaks or loops, the point has no position, and its stake is never passed as right.
-4. A half-synced field book never withdraws a point, even if the watcher restarts meanwhile.
+4. A half-synced field book never withdraws a point or leaves one unresolved, whichever books arrive
+   with it, and even if the watcher restarts meanwhile.
 5. A half-synced stake log never makes the watcher forget a stake.
 6. If a file of mine isn't being used as it stands, the list says so.
 7. The watcher never changes my books or my stake log, and I never see half a list.
+8. A book that's held for a reason of its own never keeps a safe correction in my other books off
+   the list.
+9. A number is never refused just for having more decimals than are needed.
 
 ## Other rules
 - Half a millimeter rounds up. Each coordinate is rounded before the two are compared, and
@@ -36,7 +45,10 @@
 - A point is also unresolved if its station is within 1 mm of its backsight, or a coordinate would be
   beyond 100,000 km. A number beyond that, or an angle over a full turn, is a bad line.
 - The stakes that are farthest off are listed first, and the unresolved ones last.
-- A file is accepted or held as a whole. One that's held doesn't hold up the others.
+- A file is accepted or held as a whole. So a benchmark's correction waits while a book that repeats
+  it is held, since that book's old copy is still in use.
+- Only points that were there before a sync are protected. If books that arrive together disagree
+  about a new point, they're taken, and it's unresolved.
 - While a program has a file open for writing, only appended lines are taken from it. Linux only
   tells this for the user's own files on a local disk.
 - A missing book is forgotten if other books have all its points, as after a rename. Otherwise it

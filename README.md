@@ -52,12 +52,34 @@ P2      15 mm  SW      9 mm E, 12 mm N  345025.009  6300010.012
 Lengths are in meters, with a decimal point or comma and no thousands separator. Angles are in gons
 (`50.25g`), degrees (`45.225d`) or degrees, minutes and seconds (`45-13-30`). `#` starts a comment.
 
+A number may have any count of decimals. It's rounded to the nearest nanometer, millionth of a gon or
+a degree, or hundredth of a second, and a half goes away from zero. Its range is checked before
+that, so `45-13-59.999` is read as `45-14-00`, but `400.0000001g` is a bad line.
+
 ## Half-synced files
 Appended readings and corrected values count as soon as their line break has arrived. But a change
 that removes an entry, or leaves a point unresolved, looks just like a sync that stopped partway.
 It waits until the file ends with `end N`. Meanwhile the last accepted version is used, and the top
 of the list says so. The same goes for a file that's missing or has a bad line. To add to a file
 later, remove its `end` line first.
+
+### When several books change
+Changes that are safe together are taken together, whichever other books are held. So a benchmark
+that's repeated in several books is corrected once every copy has been, and a book can be renamed
+and corrected at once. A held book's notice says what that book alone would do to the versions that
+are in use.
+
+Changed books can contradict each other, as when a new book has the benchmark that two others have
+just corrected. The rule is then:
+- Closed books are always taken, along with any others that save points which they would lose.
+- The rest are tried in the order of their names, each with the books that it can't do without. One
+  is taken if that withdraws no point and leaves none unresolved, so the first name wins.
+- A book that could be made safe by any one of several others may be put off until last. Those
+  others are then guessed at, in the order of their names.
+
+**The limit** is 100 guesses for a book, after which it's held, or for a point that a closed book
+would lose, after which it's lost. A book that can't be done without takes no guess, so there's no
+limit on how many can be corrected together.
 
 ## How it's checked
 **Proved,** once the files have been read into entries:
@@ -71,9 +93,16 @@ later, remove its `end` line first.
 
 **Checked on every change,** with a proof that the check is made and is right:
 - Unless a book that's closed by `end N` has changed, no point is withdrawn or loses its position.
+- If one has, the books that arrive with it lose no point or position that the closed books alone
+  would have kept.
 - Only a closed stake log can have fewer entries for a stake than it had.
 
-**Only tested:** reading the files, including whether one is closed or being written; that every
-point that can be resolved is; the printed distances, compass points and notices; the log; and
-watching, locking, signals, full disks and power cuts. A site of 100,000 points and stakes takes
-about half a second and 200 MB for each update.
+**Only tested:** reading the files, including their numbers and whether one is closed or being
+written; that every safe change is taken, and that open books save what points they can from a closed
+one, both against every subset of small random syncs; that every point that can be resolved is; the
+printed distances, compass points and notices; the log; and watching, locking, signals, full disks
+and power cuts.
+
+A site of 100,000 points and stakes in 500 books takes about half a second and 200 MB for each
+update, and 1 to 5 seconds when every book changes while a few are held. At that size each held book
+adds about 0.1 s, and one that uses up its guesses can add up to half a minute.
