@@ -8,8 +8,8 @@
   above old ones that are all valid and add up to the old count. Truncating or renaming syncs, which
   are the usual kinds, can't leave that.
 - **Who is to blame when a closed book and an open one lose a point between them?** Say the closed
-  one withdraws a station that the open one has just begun to use, or corrects a benchmark that a new
-  open one repeats as it was. The open one may be half-synced, so it's held.
+  one withdraws a station that the open one has just begun to use, or corrects a benchmark that a
+  new open one repeats as it was. The open one may be half-synced, so it's held.
 - **Is a number out of range if it would round to the limit?** Yes: `400.0000001g` and a distance of
   `-0.0000000001` are bad lines.
 - **Is there a tolerance?** The spec names none, so 1 mm is enough to list a stake. `--tolerance`

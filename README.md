@@ -52,8 +52,8 @@ P2      15 mm  SW      9 mm E, 12 mm N  345025.009  6300010.012
 Lengths are in meters, with a decimal point or comma and no thousands separator. Angles are in gons
 (`50.25g`), degrees (`45.225d`) or degrees, minutes and seconds (`45-13-30`). `#` starts a comment.
 
-A number may have any count of decimals. It's rounded to the nearest nanometer, millionth of a gon or
-a degree, or hundredth of a second, and a half goes away from zero. Its range is checked before
+A number may have any count of decimals. It's rounded to the nearest nanometer, millionth of a gon
+or a degree, or hundredth of a second, and a half goes away from zero. Its range is checked before
 that, so `45-13-59.999` is read as `45-14-00`, but `400.0000001g` is a bad line.
 
 ## Half-synced files
@@ -94,15 +94,15 @@ limit on how many can be corrected together.
 **Checked on every change,** with a proof that the check is made and is right:
 - Unless a book that's closed by `end N` has changed, no point is withdrawn or loses its position.
 - If one has, the books that arrive with it lose no point or position that the closed books alone
-  would have kept.
+  would have kept. Picking out the closed books is only tested.
 - Only a closed stake log can have fewer entries for a stake than it had.
 
 **Only tested:** reading the files, including their numbers and whether one is closed or being
-written; that every safe change is taken, and that open books save what points they can from a closed
-one, both against every subset of small random syncs; that every point that can be resolved is; the
-printed distances, compass points and notices; the log; and watching, locking, signals, full disks
-and power cuts.
+written; that every safe change is taken, and that open books save what points they can from a
+closed one, both against every subset of small random syncs; that every point that can be resolved
+is; the printed distances, compass points and notices; the log; and watching, locking, signals, full
+disks and power cuts.
 
 A site of 100,000 points and stakes in 500 books takes about half a second and 200 MB for each
-update, and 1 to 5 seconds when every book changes while a few are held. At that size each held book
-adds about 0.1 s, and one that uses up its guesses can add up to half a minute.
+update, and 1 to 5 seconds and 270 MB when every book changes while a few are held. At that size
+each held book adds about 0.1 s, and using up the guesses can add half a minute.

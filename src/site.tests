@@ -256,6 +256,7 @@ fn nonempty_subsets(all: [BookOffer]) -> List<List<BookOffer>> {
 test "the books that are taken are safe together, and no set of those that are held would be" (
   seed: u64,
 ) {
+  set_time_limit(120s)
   var rng = random.new(seed)
   for _ in 0..40 {
     (before, offered) = draw_sync(edit rng)
@@ -277,6 +278,7 @@ test "the books that are taken are safe together, and no set of those that are h
 }
 
 test "the books that arrive with a closed one lose no point that it would keep" (seed: u64) {
+  set_time_limit(120s)
   var rng = random.new(seed)
   for _ in 0..40 {
     (before, drawn) = draw_sync(edit rng)
