@@ -43,6 +43,8 @@ pub fn choose(
   changed: [BookOffer],
   max_guesses: Int = default_max_guesses,
 ) -> List<BookOffer> {
+  claim every book in result { changed.has(book) }
+
   var search = Search {
     shelf,
     current,
@@ -93,6 +95,8 @@ fn books_that_are(status: Status, choice: Choice) -> List<Book> {
 }
 
 fn Search.taken_books(self, choice: Choice) -> List<BookOffer> {
+  claim every book in result { @changed.has(book) }
+
   books_that_are(:taken, choice).map(book => @changed[book])
 }
 

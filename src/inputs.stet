@@ -30,7 +30,15 @@ fn read_books(edit state: Site, folder: io.Folder, edit notices: List<Notice>) {
   names.extend(state.shelf.keys())
 
   var offered = List<BookOffer>()
-  for name in names.keys().sorted() {
+  sorted_names = names.keys().sorted()
+  proof permutation_distinct(sorted_names, names.keys(), name => name)
+  prove sorted_names.all_distinct(name => name)
+  for at, name in sorted_names {
+    invariant site.are_distinct(offered)
+    invariant every book in offered { sorted_names[..at].has(book.name) }
+
+    prove not sorted_names[..at].has(name)
+
     offer = read_offer(folder, name, edit notices, contents => books.parse(contents)) else continue
     offered.push(BookOffer { name, offer })
   }

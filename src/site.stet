@@ -46,6 +46,17 @@ pub fn Site.offer_stake_log(edit self, offer: Offer<stakes.Entry>) -> Objection?
 
 // Accepts all the books that it safely can, and returns what's wrong with each of the others.
 pub fn Site.offer_books(edit self, offered: [BookOffer]) -> Map<Text, Objection> {
+  proved require are_distinct(offered)
+
+  // A closed book is always accepted.
+  claim every book in offered {
+    if book.offer.arrival is :closed { is_in_use(book, @shelf) }
+  }
+
+  // Nothing changes but the books that were offered, and each of those only as a whole.
+  claim takes_only(offered, old @shelf, @shelf)
+  claim @stake_log == old @stake_log
+
   // Only a change to a closed book can withdraw a point.
   claim keeps_points(old @current, @current) or any book in offered {
     book.offer.arrival is :closed and book.offer.entries != (old self).readings(book.name)
@@ -63,6 +74,28 @@ pub fn Site.offer_books(edit self, offered: [BookOffer]) -> Map<Text, Objection>
   if not closed.is_empty() { @accept_closed(closed, open) }
   @accept_open(open, edit held)
   held
+}
+
+// No book is offered in two versions.
+pub spec fn are_distinct(group: [BookOffer]) -> Bool {
+  every book in group {
+    every other in group { other.name != book.name or other == book }
+  }
+}
+
+// A book that has no readings is the same as one that isn't there.
+pub spec fn version(shelf: Shelf, name: Text) -> [Reading] { shelf.get(name) else [] }
+
+pub spec fn is_in_use(book: BookOffer, shelf: Shelf) -> Bool {
+  version(shelf, book.name) == book.offer.entries
+}
+
+// Every book is as it was before, or as the group has it.
+pub spec fn takes_only(group: [BookOffer], before: Shelf, after: Shelf) -> Bool {
+  every name: Text {
+    version(after, name) == version(before, name)
+      or any book in group { book.name == name and is_in_use(book, after) }
+  }
 }
 
 // No point has been withdrawn, or lost its position.
@@ -84,12 +117,19 @@ spec fn keeps_shared_points(before: Survey, floor: Survey, after: Survey) -> Boo
 }
 
 fn Site.closed_changes(self, offered: [BookOffer]) -> List<BookOffer> {
+  claim every book in result { offered.has(book) and book.offer.arrival is :closed }
+  claim every book in offered {
+    result.has(book) == (book.offer.arrival is :closed and not is_in_use(book, @shelf))
+  }
+
   offered.filter(book => book.offer.arrival is :closed and @is_changed(book))
 }
 
 // Returns the other books that have changed, apart from those that can be held without working out
 // any positions.
 fn Site.screen(self, offered: [BookOffer], edit held: Map<Text, Objection>) -> List<BookOffer> {
+  claim every book in result { offered.has(book) and book.offer.arrival is not :closed }
+
   var changed = List<BookOffer>(), points_on_disk = Set<Text>()
   for book in offered {
     for reading in book.offer.entries { points_on_disk.add(reading.point) }
@@ -126,6 +166,9 @@ fn Site.is_changed(self, book: BookOffer) -> Bool { book.offer.entries != @readi
 // closed ones went first, its points would be unresolved for a moment, with nothing to protect
 // them.
 fn Site.accept_closed(edit self, closed: [BookOffer], open: [BookOffer]) {
+  proved require are_distinct(closed + open)
+  claim every book in closed { is_in_use(book, @shelf) }
+  claim takes_only(closed + open, old @shelf, @shelf) and @stake_log == old @stake_log
   claim keeps_shared_points(old @current, Survey.of(with_books(old @shelf, closed)), @current)
 
   if not open.is_empty() and @accept_all(closed + open) is none { return }
@@ -136,12 +179,13 @@ fn Site.accept_closed(edit self, closed: [BookOffer], open: [BookOffer]) {
   }
 
   chosen = choices.choose(@shelf, @current, closed + open)
-  next = Site.new(with_books(@shelf, chosen), @stake_log)
+  next = Site.new(with_books(closed_alone.shelf, chosen), @stake_log)
   is_safe = first_loss(@current, closed_alone.current, next.current) is none
   self = if is_safe { next } else { closed_alone }
 }
 
 fn Site.accept_open(edit self, open: [BookOffer], edit held: Map<Text, Objection>) {
+  claim takes_only(open, old @shelf, @shelf) and @stake_log == old @stake_log
   claim keeps_points(old @current, @current)
 
   waiting = open.filter(book => @is_changed(book))
@@ -158,6 +202,10 @@ fn Site.accept_open(edit self, open: [BookOffer], edit held: Map<Text, Objection
 fn Site.accept_all(edit self, group: [BookOffer]) -> Objection? {
   claim keeps_points(old @current, @current)
   claim if result is not none { identical(self, old self) }
+  claim takes_only(group, old @shelf, @shelf) and @stake_log == old @stake_log
+  claim if result is none and are_distinct(group) {
+    every book in group { is_in_use(book, @shelf) }
+  }
 
   if group.is_empty() { return none }
   shelf = with_books(@shelf, group)
@@ -168,7 +216,17 @@ fn Site.accept_all(edit self, group: [BookOffer]) -> Objection? {
 }
 
 pub fn with_books(take shelf: Shelf, group: [BookOffer]) -> Shelf {
-  for book in group {
+  claim takes_only(group, old shelf, result)
+  claim if are_distinct(group) {
+    every book in group { is_in_use(book, result) }
+  }
+
+  for at, book in group {
+    invariant takes_only(group, old shelf, shelf)
+    invariant if are_distinct(group) {
+      every earlier in group[..at] { is_in_use(earlier, shelf) }
+    }
+
     if book.offer.entries.is_empty() {
       _ = shelf.swap_remove(book.name)
     } else {
