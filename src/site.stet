@@ -53,6 +53,9 @@ pub fn Site.offer_books(edit self, offered: [BookOffer]) -> Map<Text, Objection>
     if book.offer.arrival is :closed { is_in_use(book, @shelf) }
   }
 
+  // There's an objection to exactly those books that aren't in use as they were offered.
+  claim objects_to_unused(result, offered, @shelf)
+
   // Nothing changes but the books that were offered, and each of those only as a whole.
   claim takes_only(offered, old @shelf, @shelf)
   claim @stake_log == old @stake_log
@@ -69,10 +72,31 @@ pub fn Site.offer_books(edit self, offered: [BookOffer]) -> Map<Text, Objection>
     @current,
   )
 
-  var held = Map<Text, Objection>()
-  (closed, open) = (@closed_changes(offered), @screen(offered, edit held))
+  (closed, screened_out) = (@closed_changes(offered), @screen(offered))
+  open = offered.filter(
+    book => book.offer.arrival is not :closed
+      and @is_changed(book)
+      and not screened_out.has(book.name)
+  )
   if not closed.is_empty() { @accept_closed(closed, open) }
-  @accept_open(open, edit held)
+  var held = @accept_open(open)
+  prove every book in offered {
+    open.has(book)
+      or closed.has(book)
+      or version(@shelf, book.name) == version(old @shelf, book.name)
+  }
+
+  prove every book in offered {
+    if open.has(book) { held.has(book.name) == not is_in_use(book, @shelf) }
+  }
+
+  prove every book in offered {
+    if not open.has(book) {
+      not held.has(book.name) and screened_out.has(book.name) == not is_in_use(book, @shelf)
+    }
+  }
+
+  held = merged(held, screened_out)
   held
 }
 
@@ -96,6 +120,17 @@ pub spec fn takes_only(group: [BookOffer], before: Shelf, after: Shelf) -> Bool 
     version(after, name) == version(before, name)
       or any book in group { book.name == name and is_in_use(book, after) }
   }
+}
+
+pub spec fn objects_to_unused(
+  held: Map<Text, Objection>,
+  group: [BookOffer],
+  shelf: Shelf,
+) -> Bool {
+  (every book in group { held.has(book.name) == not is_in_use(book, shelf) })
+    and every name, _ in held {
+      any book in group { book.name == name }
+    }
 }
 
 // No point has been withdrawn, or lost its position.
@@ -125,37 +160,41 @@ fn Site.closed_changes(self, offered: [BookOffer]) -> List<BookOffer> {
   offered.filter(book => book.offer.arrival is :closed and @is_changed(book))
 }
 
-// Returns the other books that have changed, apart from those that can be held without working out
-// any positions.
-fn Site.screen(self, offered: [BookOffer], edit held: Map<Text, Objection>) -> List<BookOffer> {
-  claim every book in result { offered.has(book) and book.offer.arrival is not :closed }
+// Returns the objections to the books that can be held without working out any positions.
+fn Site.screen(self, offered: [BookOffer]) -> Map<Text, Objection> {
+  claim every name, _ in result {
+    any book in offered {
+      book.name == name and book.offer.arrival is not :closed and not is_in_use(book, @shelf)
+    }
+  }
 
-  var changed = List<BookOffer>(), points_on_disk = Set<Text>()
+  var held = Map<Text, Objection>(), points_on_disk = Set<Text>()
   for book in offered {
     for reading in book.offer.entries { points_on_disk.add(reading.point) }
   }
 
   for book in offered {
-    accepted = @readings(book.name)
-    if book.offer.arrival is :closed or book.offer.entries == accepted { continue }
-    objection = offers.objection(
-      book.offer.arrival,
-      offers.has_only_grown(accepted, book.offer.entries),
-      accepted.map(reading => reading.point),
-      book.offer.entries.map(reading => reading.point),
-    )
-
-    // A book may go if its points are in others, as when it was renamed or was a spare copy.
-    is_spare =
-      book.offer.arrival is :gone and accepted.all(reading => points_on_disk.has(reading.point))
-    if objection is some(reason) and not is_spare {
-      held[book.name] = reason
-    } else {
-      changed.push(book)
-    }
+    if @own_objection(book, points_on_disk) is some(objection) { held[book.name] = objection }
   }
 
-  changed
+  held
+}
+
+fn Site.own_objection(self, book: BookOffer, points_on_disk: Set<Text>) -> Objection? {
+  accepted = @readings(book.name)
+  if book.offer.arrival is :closed or book.offer.entries == accepted { return none }
+
+  // A book may go if its points are in others, as when it was renamed or was a spare copy.
+  if book.offer.arrival is :gone and accepted.all(reading => points_on_disk.has(reading.point)) {
+    return none
+  }
+
+  offers.objection(
+    book.offer.arrival,
+    offers.has_only_grown(accepted, book.offer.entries),
+    accepted.map(reading => reading.point),
+    book.offer.entries.map(reading => reading.point),
+  )
 }
 
 pub fn Site.readings(self, book: Str) -> [Reading] { @shelf.get(book) else [] }
@@ -184,7 +223,9 @@ fn Site.accept_closed(edit self, closed: [BookOffer], open: [BookOffer]) {
   self = if is_safe { next } else { closed_alone }
 }
 
-fn Site.accept_open(edit self, open: [BookOffer], edit held: Map<Text, Objection>) {
+fn Site.accept_open(edit self, open: [BookOffer]) -> Map<Text, Objection> {
+  proved require are_distinct(open)
+  claim objects_to_unused(result, open, @shelf)
   claim takes_only(open, old @shelf, @shelf) and @stake_log == old @stake_log
   claim keeps_points(old @current, @current)
 
@@ -194,8 +235,26 @@ fn Site.accept_open(edit self, open: [BookOffer], edit held: Map<Text, Objection
   }
 
   // Each book that's left is tried alone, so its notice says what it would do to those now in use.
-  for book in waiting {
-    if @is_changed(book) and @accept_all([book]) is some(objection) { held[book.name] = objection }
+  // Taking one changes those, so the rest are then tried again.
+  loop {
+    invariant takes_only(open, old @shelf, @shelf) and @stake_log == old @stake_log
+    invariant keeps_points(old @current, @current)
+
+    var held = Map<Text, Objection>(), took_any = false
+    for at, book in open {
+      invariant takes_only(open, old @shelf, @shelf) and @stake_log == old @stake_log
+      invariant keeps_points(old @current, @current)
+      invariant took_any or objects_to_unused(held, open[..at], @shelf)
+
+      if not @is_changed(book) { continue }
+      if @accept_all([book]) is some(objection) {
+        held[book.name] = objection
+      } else {
+        took_any = true
+      }
+    }
+
+    if not took_any { return held }
   }
 }
 
@@ -235,6 +294,15 @@ pub fn with_books(take shelf: Shelf, group: [BookOffer]) -> Shelf {
   }
 
   shelf
+}
+
+fn merged(take first: Map<Text, Objection>, second: Map<Text, Objection>) -> Map<Text, Objection> {
+  claim every name: Text {
+    result.get(name) == (second.get(name) else (old first).get(name))
+  }
+
+  for name, objection in second { first[name] = objection }
+  first
 }
 
 fn first_loss(before: Survey, floor: Survey, after: Survey) -> Objection? {
