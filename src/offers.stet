@@ -20,6 +20,9 @@ pub fn has_only_grown<T: Equal>(accepted: [T], offered: [T]) -> Bool {
 pub fn objection(arrival: Arrival, only_grew: Bool, had: [Text], has: [Text]) -> Objection? {
   claim if result is none and arrival is not :closed { loses_nothing(had, has) }
   claim if arrival is :closed { result is none }
+  claim if arrival is not :closed {
+    (result is none) == (loses_nothing(had, has) and (only_grew or arrival is not :being_written))
+  }
 
   if arrival is :closed { return none }
   if arrival is :being_written and not only_grew { return :being_written }

@@ -24,6 +24,7 @@ pub fn Site.new(take shelf: Shelf = Map(), take stake_log: List<stakes.Entry> = 
 
 // Returns none if the log was accepted.
 pub fn Site.offer_stake_log(edit self, offer: Offer<stakes.Entry>) -> Objection? {
+  claim identical(@shelf, old @shelf)
   claim @stake_log == if result is none { offer.entries } else { old @stake_log }
   claim if offer.arrival is :closed {
     result is none
@@ -32,6 +33,20 @@ pub fn Site.offer_stake_log(edit self, offer: Offer<stakes.Entry>) -> Objection?
       (old @stake_log).map(entry => entry.point),
       @stake_log.map(entry => entry.point),
     )
+  }
+
+  // Appended entries are always taken. So are corrections, once nothing is writing the file.
+  claim if (old @stake_log).is_prefix_of(offer.entries) {
+    result is none
+  } else {
+    match offer.arrival {
+      :closed => result is none
+      :being_written => result is not none
+      :open | :gone => (result is none) == offers.loses_nothing(
+        (old @stake_log).map(entry => entry.point),
+        offer.entries.map(entry => entry.point),
+      )
+    }
   }
 
   objection = offers.objection(
@@ -55,6 +70,15 @@ pub fn Site.offer_books(edit self, offered: [BookOffer]) -> Map<Text, Objection>
 
   // There's an objection to exactly those books that aren't in use as they were offered.
   claim objects_to_unused(result, offered, @shelf)
+
+  // A book that looks half-synced is held. Any other is only held if it would lose a point.
+  claim every book in offered {
+    if looks_half_synced(book, offered, old @shelf) {
+      result.has(book.name)
+    } else if result.has(book.name) {
+      not keeps_points(@current, Survey.of(with_books(@shelf, [book])))
+    }
+  }
 
   // Nothing changes but the books that were offered, and each of those only as a whole.
   claim takes_only(offered, old @shelf, @shelf)
@@ -133,6 +157,24 @@ pub spec fn objects_to_unused(
     }
 }
 
+// Judges a book by its own entries, without working out any positions.
+spec fn looks_half_synced(book: BookOffer, offered: [BookOffer], shelf: Shelf) -> Bool {
+  (had, has) = (version(shelf, book.name), book.offer.entries)
+  match book.offer.arrival {
+    :closed => false
+    :being_written => not had.is_prefix_of(has)
+    :open =>
+      not offers.loses_nothing(had.map(reading => reading.point), has.map(reading => reading.point))
+    :gone => any reading in had { not is_offered(reading.point, offered) }
+  }
+}
+
+spec fn is_offered(point: Text, offered: [BookOffer]) -> Bool {
+  any book in offered {
+    any reading in book.offer.entries { reading.point == point }
+  }
+}
+
 // No point has been withdrawn, or lost its position.
 spec fn keeps_points(before: Survey, after: Survey) -> Bool {
   every point: Text {
@@ -162,22 +204,55 @@ fn Site.closed_changes(self, offered: [BookOffer]) -> List<BookOffer> {
 
 // Returns the objections to the books that can be held without working out any positions.
 fn Site.screen(self, offered: [BookOffer]) -> Map<Text, Objection> {
+  proved require are_distinct(offered)
   claim every name, _ in result {
     any book in offered {
       book.name == name and book.offer.arrival is not :closed and not is_in_use(book, @shelf)
     }
   }
 
-  var held = Map<Text, Objection>(), points_on_disk = Set<Text>()
-  for book in offered {
-    for reading in book.offer.entries { points_on_disk.add(reading.point) }
+  claim every book in offered {
+    result.has(book.name) == looks_half_synced(book, offered, @shelf)
   }
 
-  for book in offered {
+  var held = Map<Text, Objection>()
+  points_on_disk = offered_points(offered)
+  for at, book in offered {
+    invariant every name, _ in held {
+      any earlier in offered[..at] {
+        earlier.name == name and looks_half_synced(earlier, offered, @shelf)
+      }
+    }
+
+    invariant every earlier in offered[..at] {
+      if looks_half_synced(earlier, offered, @shelf) { held.has(earlier.name) }
+    }
+
     if @own_objection(book, points_on_disk) is some(objection) { held[book.name] = objection }
   }
 
   held
+}
+
+fn offered_points(offered: [BookOffer]) -> Set<Text> {
+  claim every point: Text { result.has(point) == is_offered(point, offered) }
+
+  var points = Set<Text>()
+  for done, book in offered {
+    invariant every point: Text { points.has(point) == is_offered(point, offered[..done]) }
+
+    for at, reading in book.offer.entries {
+      invariant every point: Text {
+        points.has(point)
+          == (is_offered(point, offered[..done])
+            or any earlier in book.offer.entries[..at] { earlier.point == point })
+      }
+
+      points.add(reading.point)
+    }
+  }
+
+  points
 }
 
 fn Site.own_objection(self, book: BookOffer, points_on_disk: Set<Text>) -> Objection? {
@@ -226,6 +301,12 @@ fn Site.accept_closed(edit self, closed: [BookOffer], open: [BookOffer]) {
 fn Site.accept_open(edit self, open: [BookOffer]) -> Map<Text, Objection> {
   proved require are_distinct(open)
   claim objects_to_unused(result, open, @shelf)
+  claim every book in open {
+    if result.has(book.name) {
+      not keeps_points(@current, Survey.of(with_books(@shelf, [book])))
+    }
+  }
+
   claim takes_only(open, old @shelf, @shelf) and @stake_log == old @stake_log
   claim keeps_points(old @current, @current)
 
@@ -245,6 +326,11 @@ fn Site.accept_open(edit self, open: [BookOffer]) -> Map<Text, Objection> {
       invariant takes_only(open, old @shelf, @shelf) and @stake_log == old @stake_log
       invariant keeps_points(old @current, @current)
       invariant took_any or objects_to_unused(held, open[..at], @shelf)
+      invariant took_any or every earlier in open[..at] {
+        if held.has(earlier.name) {
+          not keeps_points(@current, Survey.of(with_books(@shelf, [earlier])))
+        }
+      }
 
       if not @is_changed(book) { continue }
       if @accept_all([book]) is some(objection) {
@@ -260,7 +346,10 @@ fn Site.accept_open(edit self, open: [BookOffer]) -> Map<Text, Objection> {
 
 fn Site.accept_all(edit self, group: [BookOffer]) -> Objection? {
   claim keeps_points(old @current, @current)
-  claim if result is not none { identical(self, old self) }
+  claim if result is not none {
+    identical(self, old self) and not keeps_points(@current, Survey.of(with_books(@shelf, group)))
+  }
+
   claim takes_only(group, old @shelf, @shelf) and @stake_log == old @stake_log
   claim if result is none and are_distinct(group) {
     every book in group { is_in_use(book, @shelf) }

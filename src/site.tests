@@ -124,6 +124,14 @@ test "a book can be renamed and corrected while another is held" {
   expect site.readings("mon").is_empty() and site.east("C") == 11_000
 }
 
+test "a book that's being written may grow, but its corrections wait" {
+  var site = after_monday(), offered = book("mon", "{monday}known D 7 0\n")
+  offered.offer.arrival = :being_written
+  expect site.offer_books([offered]).is_empty() and site.east("D") == 7000
+  offered.offer.entries = books.parse("{monday}known D 8 0\n").entries
+  expect site.offer_books([offered])["mon"] == :being_written and site.east("D") == 7000
+}
+
 test "a stake log can be corrected, but only shortened once it's closed" {
   var site = Site.new()
   entries = stakes.parse("placed A 0 0\nplaced B 1 1\n").entries
