@@ -45,6 +45,31 @@ spec fn follows_from(fix: Fix, source: Source, fixes: Map<Text, Fix>) -> Bool {
   }
 }
 
+spec fn is_disputed(reading: Reading, readings: Map<Text, List<Reading>>) -> Bool {
+  any _, book in readings {
+    any other in book {
+      other.point == reading.point and other.source != reading.source
+    }
+  }
+}
+
+// Where a reading puts its point, given the positions of its station and its backsight.
+spec fn worked_out(source: Source, fixes: Map<Text, Fix>) -> Position? {
+  match source {
+    :known(position) => position
+    :shot(shot) => {
+      station = fixes.get(shot.station)?.position else return none
+      name = shot.backsight else return hit(aim(shot, station, none))
+      backsight = fixes.get(name)?.position else return none
+      hit(aim(shot, station, backsight))
+    }
+  }
+}
+
+spec fn hit(outcome: Aim) -> Position? {
+  if outcome is :hit(position) { position } else { none }
+}
+
 // Takes each book's readings, by the book's name.
 pub fn Survey.of(readings: Map<Text, List<Reading>>) -> Survey {
   // A point's position is never worked out from one reading while another says something else.
@@ -54,8 +79,32 @@ pub fn Survey.of(readings: Map<Text, List<Reading>>) -> Survey {
 
   claim comes_from(result.definitions, readings)
 
+  // The points are those that have a reading, and each one that can be resolved is.
+  claim every point: Text {
+    result.has(point) == (any _, book in readings {
+      any reading in book { reading.point == point }
+    }) and (result.has(point) or result.position(point) is none)
+  }
+
+  claim every _, book in readings {
+    every reading in book {
+      result.position(reading.point)
+        == if is_disputed(reading, readings) {
+          none
+        } else {
+          worked_out(reading.source, result.fixes)
+        }
+    }
+  }
+
   definitions = define_points(readings)
   fixes = locate_all(definitions)
+  prove every _, book in readings {
+    every reading in book {
+      is_disputed(reading, readings) == (definitions[reading.point].rival is not none)
+    }
+  }
+
   causes = explain_all(definitions, fixes)
   Survey { definitions, fixes, causes }
 }
@@ -91,23 +140,37 @@ spec fn comes_from(definitions: Map<Text, Definition>, readings: Map<Text, List<
   }
 }
 
+// A point only has a rival if that book really has a different reading of it.
+spec fn has_real_rivals(
+  definitions: Map<Text, Definition>,
+  readings: Map<Text, List<Reading>>,
+) -> Bool {
+  every point, definition in definitions {
+    if definition.rival is some(rival) {
+      readings.get(rival) is some(book) and any reading in book {
+        reading.point == point and reading.source != definition.source
+      }
+    }
+  }
+}
+
 fn define_points(readings: Map<Text, List<Reading>>) -> Map<Text, Definition> {
   claim every _, book in readings {
     every reading in book { is_heeded(reading, result) }
   }
 
-  claim comes_from(result, readings)
+  claim comes_from(result, readings) and has_real_rivals(result, readings)
 
   var definitions = Map<Text, Definition>()
   names = readings.keys().sorted()
   for done, book in names {
-    invariant comes_from(definitions, readings)
+    invariant comes_from(definitions, readings) and has_real_rivals(definitions, readings)
     invariant every name in names[..done] {
       every reading in readings[name] { is_heeded(reading, definitions) }
     }
 
     for at, reading in readings[book] {
-      invariant comes_from(definitions, readings)
+      invariant comes_from(definitions, readings) and has_real_rivals(definitions, readings)
       invariant every name in names[..done] {
         every earlier in readings[name] { is_heeded(earlier, definitions) }
       }
@@ -127,11 +190,18 @@ fn define_points(readings: Map<Text, List<Reading>>) -> Map<Text, Definition> {
 // tried at most three times, however long the chains are and in whatever order they were written.
 fn locate_all(definitions: Map<Text, Definition>) -> Map<Text, Fix> {
   claim is_sound(definitions, result)
+  claim every point, definition in definitions {
+    result.get(point)?.position
+      == if definition.rival is none { worked_out(definition.source, result) } else { none }
+  }
 
   var fixes = Map<Text, Fix>(), waiting = Map<Text, List<Text>>()
   var ready = definitions.keys().reversed()
   while ready.pop() is some(point) {
     invariant is_sound(definitions, fixes)
+    invariant every name, definition in definitions {
+      fixes.has(name) or ready.has(name) or is_set_aside(name, definition, fixes, waiting)
+    }
 
     if fixes.has(point) { continue }
     match locate(definitions[point], fixes) {
@@ -145,6 +215,24 @@ fn locate_all(definitions: Map<Text, Definition>) -> Map<Text, Fix> {
   }
 
   fixes
+}
+
+// The point is waiting for one that it needs, or nothing could give it a position.
+spec fn is_set_aside(
+  point: Text,
+  definition: Definition,
+  fixes: Map<Text, Fix>,
+  waiting: Map<Text, List<Text>>,
+) -> Bool {
+  if definition.rival is not none { return true }
+  :shot(shot) = definition.source else return false
+  if not fixes.has(shot.station) { return waits_for(shot.station, point, waiting) }
+  if shot.backsight is some(name) and not fixes.has(name) { return waits_for(name, point, waiting) }
+  worked_out(definition.source, fixes) is none
+}
+
+spec fn waits_for(needed: Text, point: Text, waiting: Map<Text, List<Text>>) -> Bool {
+  waiting.get(needed) is some(points) and points.has(point)
 }
 
 type Attempt = located(Fix) | needs(Text) | failed(Fault)
@@ -172,6 +260,11 @@ fn locate(definition: Definition, fixes: Map<Text, Fix>) -> Attempt {
 type Aim = hit(Position) | missed(grid.Misfire)
 
 fn aim(shot: Shot, station: Position, backsight: Position?) -> Aim {
+  claim match result {
+    :hit(position) => grid.shoot(station, backsight, shot.angle, shot.distance) returns position
+    :missed(_) => grid.shoot(station, backsight, shot.angle, shot.distance) fails
+  }
+
   :hit(grid.shoot(station, backsight, shot.angle, shot.distance) catch e { return :missed(e) })
 }
 
