@@ -48,6 +48,10 @@ pub fn shoot(
   angle: Angle,
   distance: Distance,
 ) -> Position {
+  // A backsight is refused only if it's less than a millimeter from the station.
+  claim (fails Misfire.no_direction)
+    == (backsight is some(target) and squared_gap(station, target) < 1_000_000 * 1_000_000)
+
   (zero_east, zero_north) = if backsight is some(target) {
     direction(station, target) else fail Misfire.no_direction
   } else {
@@ -63,13 +67,19 @@ pub fn shoot(
   Position { east, north }
 }
 
+spec fn squared_gap(a: Position, b: Position) -> Int {
+  (a.east - b.east) * (a.east - b.east) + (a.north - b.north) * (a.north - b.north)
+}
+
 // Returns a unit vector, or none if the two are too close together to give a direction.
 fn direction(from: Position, to: Position) -> (F64, F64)? {
-  (east, north) = (F64(to.east - from.east), F64(to.north - from.north))
-  length = east.hypot(north)
-  if length < F64(nanometers_per_millimeter) { return none }
-  (east / length, north / length)
+  (east, north) = (to.east - from.east, to.north - from.north)
+  if square(east) + square(north) < square(nanometers_per_millimeter) { return none }
+  length = F64(east).hypot(F64(north))
+  (F64(east) / length, F64(north) / length)
 }
+
+pub fn square(n: Int) -> i128 { i128(n) * i128(n) }
 
 fn advance(start: Nanometers, step: F64) -> Nanometers? {
   Nanometers.of(start + (try step.round().to_int(-2 * max_nanometers, 2 * max_nanometers)))

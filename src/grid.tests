@@ -1,3 +1,5 @@
+import random
+
 const meter = 1_000_000_000
 const station = Position { east: 345_000 * meter, north: 6_300_000 * meter }
 
@@ -23,6 +25,101 @@ test "an angle runs clockwise from the backsight" {
   expect offset(backsight, "0g") == (6000, 8000)
   expect offset(backsight, "100g") == (8000, -6000)
   expect offset(backsight, "300g") == (-8000, 6000)
+}
+
+// Returns how far east and north of the station a shot lands, in nanometers. The backsight is given
+// in millimeters from the station.
+fn exact_offset(backsight: (Int, Int)?, turned: Str, meters: Str) -> (Int, Int) {
+  sighted = backsight.map(((east, north)) => Position {
+    east: station.east + east * 1_000_000,
+    north: station.north + north * 1_000_000,
+  })
+
+  target = shoot(station, sighted, angle(turned), parse_distance(meters) else panic("not a length"))
+  (target.east - station.east, target.north - station.north)
+}
+
+// These were worked out by Taylor series in 60 digits, so they don't rest on anyone's sine.
+test exact_offset {
+  none, "37.123456g", "1234.568"                 => (679_805_755_174, 1_030_544_653_015)
+  (81_204, 133_977), "123.456789d", "87.654"     => (37_491_418_822, -79_231_415_680)
+  (412_500, -90_031), "201-17-43.21", "2500.001" => (-2_082_123_735_884, 1_383_750_609_203)
+  (-7_008, -950_440), "399.999999g", "9999.999"  => (-73_732_101_705, -9_999_727_175_137)
+  (-2, 1), "283.0007g", "15.5"                   => (-3_028_060_533, -15_201_343_671)
+}
+
+// Each power of ten is as likely as the next, from a nanometer to 100,000 km.
+fn draw_length(edit rng: random.Rng) -> Distance { rng.between(0, 10.pow(rng.between(0, 17))) }
+
+fn draw_near(edit rng: random.Rng, start: Nanometers) -> Nanometers {
+  loop {
+    step = if rng.chance(0.5) { draw_length(edit rng) } else { -draw_length(edit rng) }
+    if Nanometers.of(start + step) is some(coordinate) { return coordinate }
+  }
+}
+
+// Returns an angle as it would be written in a book, and in degrees.
+fn draw_angle(edit rng: random.Rng) -> (Text, F64) {
+  (millionths, hundredths) = (rng.below(1_000_000), rng.below(6000))
+  (gons, degrees, minutes) = (rng.below(400), rng.below(360), rng.below(60))
+  match rng.below(3) {
+    0 => ("{gons}.{millionths.zero_pad(6)}g", (F64(gons) + F64(millionths) / 1e6) * 0.9)
+    1 => ("{degrees}.{millionths.zero_pad(6)}d", F64(degrees) + F64(millionths) / 1e6)
+    else => (
+      "{degrees}-{minutes}-{hundredths / 100}.{(hundredths % 100).zero_pad(2)}",
+      F64(degrees) + F64(minutes) / 60.0 + F64(hundredths) / 360_000.0,
+    )
+  }
+}
+
+// The code turns a unit vector. A surveyor adds the angle to the backsight's azimuth.
+test "a drawn shot lands where the azimuth formula says, or misfires for a reason" (seed: u64) {
+  var rng = random.new(seed)
+  for _ in 0..200 {
+    from = Position {
+      east: draw_near(edit rng, station.east),
+      north: draw_near(edit rng, station.north),
+    }
+
+    (turned, degrees) = draw_angle(edit rng)
+    distance = draw_length(edit rng)
+    var backsight: Position? = none, azimuth = degrees
+    if rng.chance(0.8) {
+      target = Position {
+        east: draw_near(edit rng, from.east),
+        north: draw_near(edit rng, from.north),
+      }
+
+      (back_east, back_north) = (F64(target.east - from.east), F64(target.north - from.north))
+      if back_east.hypot(back_north) < 1e6 {
+        expect shoot(from, target, angle(turned), distance) fails :no_direction
+        continue
+      }
+
+      (backsight, azimuth) = (target, degrees + back_east.atan2(back_north).to_degrees())
+    }
+
+    east = F64(distance) * azimuth.to_radians().sin()
+    north = F64(distance) * azimuth.to_radians().cos()
+    if (F64(from.east) + east).abs() > 1e17 or (F64(from.north) + north).abs() > 1e17 {
+      expect shoot(from, backsight, angle(turned), distance) fails :off_grid
+      continue
+    }
+
+    // This allows for rounding to the nanometer, and for the floats' own rounding.
+    allowed = 0.5 + F64(distance) * 1e-14
+    found = shoot(from, backsight, angle(turned), distance)
+    expect (F64(found.east - from.east) - east).abs() <= allowed
+    expect (F64(found.north - from.north) - north).abs() <= allowed
+  }
+}
+
+test "a shot may land on the very edge of the grid" {
+  (turned, east, north) = each(("0g", 0, 1), ("100g", 1, 0), ("200g", 0, -1), ("300g", -1, 0))
+  edge = Position { east: east * max_nanometers, north: north * max_nanometers }
+  from = Position { east: edge.east - east * meter, north: edge.north - north * meter }
+  expect shoot(from, none, angle(turned), meter) == edge
+  expect shoot(from, none, angle(turned), meter + 1) fails :off_grid
 }
 
 test "a shot needs a direction, and has to stay on the grid" {

@@ -1,5 +1,5 @@
 // Decides which stakes need a return visit.
-import ./grid { Position, Rounded }
+import ./grid { Position, Rounded, square }
 import ./survey { Survey }
 
 // A stake that's off by no more than this many millimeters isn't listed.
@@ -68,8 +68,6 @@ fn inspect(placed: Position, now: Position?, tolerance: Tolerance) -> Finding? {
   offset = Offset { east: stake.east - target.east, north: stake.north - target.north }
   if offset.squared_length() > square(tolerance) { :off(offset, target) } else { none }
 }
-
-fn square(n: Int) -> i128 { i128(n) * i128(n) }
 
 pub fn Offset.squared_length(self) -> i128 { square(@east) + square(@north) }
 
