@@ -10,40 +10,99 @@ pub data Notice { file: Text, problem: Text }
 
 pub fn Notice.text(self) -> Text { printf.replace_control_chars("{@file}: {@problem}") }
 
-// The stakes that are farthest off come first.
+const off_header: List<Text> = ["Stake", "Off by", "To the", "Move it", "New east", "New north"]
+const off_alignments: List<unicode.Align> = [:left, :right, :left, :left, :right, :right]
+const unresolved_header: List<Text> = ["Stake", "Unresolved, because"]
+
 pub fn visit_list(found: [Visit], stake_count: Int, current: Survey, notices: [Notice]) -> Text {
-  var off = List<(i128, List<Text>)>(), unresolved = List<List<Text>>()
-  for visit in found.sorted_by(visit => visit.point[..]) {
+  // The count is that of the rows below it, and the list has nothing else but the notices.
+  claim if rows_for(found, current) returns rows {
+    result
+      == "Stakes to revisit: {rows.off.size + rows.unresolved.size} of {stake_count}\n".bytes
+        + notice_section(notices).bytes
+        + table_section(off_header, rows.off, off_alignments).bytes
+        + table_section(unresolved_header, rows.unresolved, []).bytes
+  }
+
+  rows = rows_for(found, current)
+  "Stakes to revisit: {found.size} of {stake_count}\n"
+    + notice_section(notices)
+    + table_section(off_header, rows.off, off_alignments)
+    + table_section(unresolved_header, rows.unresolved, [])
+}
+
+fn notice_section(notices: [Notice]) -> Text {
+  if notices.is_empty() { return "" }
+  lines = notices.map(notice => "  {notice.text()}\n")
+  "\nThis list may be out of date:\n{lines.join("")}"
+}
+
+fn table_section(header: List<Text>, rows: [List<Text>], alignments: [unicode.Align]) -> Text {
+  claim if not rows.is_empty() {
+    result == "\n{unicode.format_table([header] + rows, alignments)}"
+  }
+
+  if rows.is_empty() { "" } else { "\n{unicode.format_table([header] + rows, alignments)}" }
+}
+
+data Rows { off: List<List<Text>> = [], unresolved: List<List<Text>> = [] }
+
+// The stakes that are farthest off come first.
+fn rows_for(found: [Visit], current: Survey) -> Rows {
+  // Each visit has a row, and there are no others.
+  claim result.off.size + result.unresolved.size == found.size
+  claim every visit in found { has_row(result, visit) }
+
+  var rows = Rows {}
+  ordered = found.sorted_by(visit => (-squared_error(visit), visit.point[..]))
+  for at, visit in ordered {
+    invariant rows.off.size + rows.unresolved.size == at
+    invariant every earlier in ordered[..at] { has_row(rows, earlier) }
+
     match visit.finding {
-      :off(offset, target) =>
-        off.push((offset.squared_length(), off_row(visit.point, offset, target)))
-      :unresolved => unresolved.push([visit.point, current.cause(visit.point).text()])
+      :off(offset, target) => rows.off.push(off_row(visit.point, offset, target))
+      :unresolved => rows.unresolved.push([visit.point, current.cause(visit.point).text()])
     }
   }
 
-  off.sort_by(((squared_length, _)) => -squared_length)
+  rows
+}
 
-  var sections: List<Text> = ["Stakes to revisit: {found.size} of {stake_count}\n"]
-  if not notices.is_empty() {
-    lines = notices.map(notice => "  {notice.text()}\n")
-    sections.push("This list may be out of date:\n{lines.join("")}")
+fn squared_error(visit: Visit) -> i128 {
+  if visit.finding is :off(offset, _) { offset.squared_length() } else { 0 }
+}
+
+spec fn has_row(rows: Rows, visit: Visit) -> Bool {
+  match visit.finding {
+    :off(offset, target) => any row in rows.off { shows(row, visit.point, offset, target) }
+    :unresolved => any row in rows.unresolved { row.size == 2 and row[0] == visit.point }
   }
+}
 
-  if not off.is_empty() {
-    header: List<Text> = ["Stake", "Off by", "To the", "Move it", "New east", "New north"]
-    rows = [header] + off.map(((_, row)) => row)
-    sections.push(unicode.format_table(rows, [:left, :right, :left, :left, :right, :right]))
-  }
+// The row has the stake's name and offset, the move that undoes that, and its point's coordinates.
+spec fn shows(row: [Text], point: Text, offset: Offset, target: grid.Rounded) -> Bool {
+  row.size == 6
+    and row[0] == point
+    and row[1] == "{offset.length()} mm"
+    and row[2] == offset.compass_point()
+    and row[3] == move_by(-offset.east, -offset.north)
+    and row[4] == grid.meters_text(target.east)
+    and row[5] == grid.meters_text(target.north)
+}
 
-  if not unresolved.is_empty() {
-    header: List<Text> = ["Stake", "Unresolved, because"]
-    sections.push(unicode.format_table([header] + unresolved, []))
-  }
+spec fn move_by(east: Int, north: Int) -> [u8] {
+  separator = if east != 0 and north != 0 { ", " } else { "" }
+  step(east, 'E', 'W') + separator + step(north, 'N', 'S')
+}
 
-  sections.join("\n")
+spec fn step(millimeters: Int, forward: u8, back: u8) -> [u8] {
+  if millimeters == 0 { return [] }
+  signed_decimal(millimeters.abs()) + " mm " + [if millimeters > 0 { forward } else { back }]
 }
 
 fn off_row(point: Str, offset: Offset, target: grid.Rounded) -> List<Text> {
+  claim shows(result, point, offset, target)
+
   [
     point,
     "{offset.length()} mm",
@@ -55,6 +114,8 @@ fn off_row(point: Str, offset: Offset, target: grid.Rounded) -> List<Text> {
 }
 
 fn move_back(offset: Offset) -> Text {
+  claim result == move_by(-offset.east, -offset.north)
+
   var moves = List<Text>()
   if offset.east != 0 {
     moves.push("{offset.east.abs()} mm {if offset.east < 0 { "E" } else { "W" }}")

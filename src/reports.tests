@@ -1,3 +1,4 @@
+import random
 import ./books
 import ./stakes
 
@@ -41,9 +42,10 @@ test "the points are listed by name" {
     """
 }
 
-test "following the printed move puts a stake on its point" (east: i16, north: i16) {
-  var (at_east, at_north) = (Int(east), Int(north))
-  words = move_back(Offset { east, north }).replace(",", "").words().map(word => copy word)
+// Returns where a stake ends up, if it's moved as the text says.
+fn follow(moves: Str, east: Int, north: Int) -> (Int, Int) {
+  var (at_east, at_north) = (east, north)
+  words = moves.replace(",", "").words().map(word => copy word)
   for move in words.chunks(3) {
     length = move[0].to_int() else panic("not a number")
     match move[2] {
@@ -55,5 +57,66 @@ test "following the printed move puts a stake on its point" (east: i16, north: i
     }
   }
 
-  expect at_east == 0 and at_north == 0
+  (at_east, at_north)
+}
+
+test "following the printed move puts a stake on its point" (east: i16, north: i16) {
+  expect follow(move_back(Offset { east, north }), east, north) == (0, 0)
+}
+
+fn in_meters(millimeters: Int) -> Text {
+  sign = if millimeters < 0 { "-" } else { "" }
+  "{sign}{millimeters.abs() / 1000}.{(millimeters.abs() % 1000).zero_pad(3)}"
+}
+
+fn draw_millimeters(edit rng: random.Rng) -> Int {
+  limit = 10.pow(rng.below(8))
+  if rng.below(3) == 0 { 0 } else { rng.between(-limit, limit) }
+}
+
+fn cells(line: Str) -> List<Text> {
+  line.split_text("  ").map(cell => copy cell.trim()).filter(cell => not cell.is_empty())
+}
+
+// The proofs stop where the rows are lined up in columns, so this reads the text back.
+test "the printed list has a true row for each stake that's off, worst first" (seed: u64) {
+  var rng = random.new(seed), book = "", log = "", unresolved = Set<Text>()
+  var off = Map<Text, ((Int, Int), (Int, Int))>()
+  count = rng.below(30)
+  for number in 0..count {
+    name = "{"Ñ".repeat(rng.below(20))}{number}"
+    point = (draw_millimeters(edit rng), draw_millimeters(edit rng))
+    stake = (point.0 + draw_millimeters(edit rng), point.1 + draw_millimeters(edit rng))
+    log += "placed {name} {in_meters(stake.0)} {in_meters(stake.1)}\n"
+    if rng.below(5) == 0 {
+      unresolved.add(name)
+    } else {
+      book += "known {name} {in_meters(point.0)} {in_meters(point.1)}\n"
+      if stake != point { off[name] = (stake, point) }
+    }
+  }
+
+  printed = list(book, log)
+  lines = printed.lines()
+  expect lines[0] == "Stakes to revisit: {off.size + unresolved.size} of {count}"
+
+  var worst = Int.max_value()
+  for line in lines[1..] {
+    match cells(line) {
+      [] | ["Stake", ..] => {}
+      [name, why] => expect unresolved.swap_remove(name) and why == "{name} is in no field book"
+      [name, off_by, _, moves, east, north] => {
+        (stake, point) = off.swap_remove(name) else panic("{name} shouldn't have a row")
+        expect follow(moves, stake.0, stake.1) == point
+        expect east == in_meters(point.0) and north == in_meters(point.1)
+
+        squared = (stake.0 - point.0).pow(2) + (stake.1 - point.1).pow(2)
+        expect off_by == "{((4 * squared).isqrt() + 1) / 2} mm" and squared <= worst
+        worst = squared
+      }
+      else => panic("{line} isn't a row")
+    }
+  }
+
+  expect off.is_empty() and unresolved.is_empty()
 }

@@ -27,6 +27,9 @@ pub fn find(stakes: Map<Text, Position>, current: Survey, tolerance: Tolerance) 
       and is_true_finding(visit.finding, placed, current.position(visit.point))
   }
 
+  // No stake is counted twice.
+  claim result.all_distinct(visit => visit.point)
+
   var visits = List<Visit>()
   for point, placed in stakes {
     if inspect(placed, current.position(point), tolerance) is some(finding) {
