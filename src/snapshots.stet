@@ -1,0 +1,205 @@
+// Offers the site's files to the Site, as they were found on the disk, and says which of them
+// aren't used as they stand.
+import system { FsError }
+import ./books { Reading }
+import ./offers { Objection, Offer }
+import ./reports { Notice }
+import ./sheets { BadLine, Sheet }
+import ./site { BookOffer, Site }
+import ./stakes
+
+pub const stake_log_name = "stakes.txt"
+
+// A file is at rest if no program was writing it while it was read.
+pub type Found = missing | unreadable(FsError) | contents(List<u8>, is_at_rest: Bool)
+
+pub data File { name: Text, found: Found }
+pub data Snapshot { book_files: List<File>, stake_log: Found }
+
+// Brings the site up to date, and returns a notice for each file that isn't used as it stands.
+pub fn Snapshot.offer_to(self, edit state: Site) -> List<Notice> {
+  proved require @book_files.all_distinct(file => file.name)
+
+  claim every file in @book_files {
+    names(result, file.name) or is_book_in_use(file, state.shelf)
+  }
+
+  claim names(result, stake_log_name) or is_log_in_use(@stake_log, state.stake_log)
+
+  // There are no false alarms.
+  claim every notice in result {
+    (notice.file == stake_log_name and not is_log_in_use(@stake_log, state.stake_log))
+      or any file in @book_files {
+        file.name == notice.file and not is_book_in_use(file, state.shelf)
+      }
+  }
+
+  notices = offer_books(edit state, @book_files) + offer_stake_log(edit state, @stake_log)
+  notices.sorted_by(notice => notice.file[..])
+}
+
+pub spec fn names(notices: [Notice], file: Text) -> Bool {
+  any notice in notices { notice.file == file }
+}
+
+// The readings in use are those of every line of the file.
+pub spec fn is_book_in_use(file: File, shelf: site.Shelf) -> Bool {
+  match file.found {
+    :missing => site.version(shelf, file.name).is_empty()
+    :unreadable(_) => false
+    :contents(contents, _) => books.parse(contents) returns sheet
+      and sheet.unfinished_line is none
+      and sheet.entries == site.version(shelf, file.name)
+  }
+}
+
+pub spec fn is_log_in_use(found: Found, stake_log: [stakes.Entry]) -> Bool {
+  found is :contents(contents, _)
+    and stakes.parse(contents) returns sheet
+    and sheet.unfinished_line is none
+    and sheet.entries == stake_log
+}
+
+fn offer_books(edit state: Site, book_files: [File]) -> List<Notice> {
+  proved require book_files.all_distinct(file => file.name)
+  claim every file in book_files {
+    names(result, file.name) or is_book_in_use(file, state.shelf)
+  }
+
+  claim every notice in result {
+    any file in book_files {
+      file.name == notice.file and not is_book_in_use(file, state.shelf)
+    }
+  }
+
+  var notices = List<Notice>(), offered = List<BookOffer>()
+  for at, file in book_files {
+    invariant site.are_distinct(offered)
+    invariant every book in offered {
+      any earlier in book_files[..at] { is_offer_of(book, earlier) }
+    }
+
+    invariant every earlier in book_files[..at] {
+      names(notices, earlier.name)
+        or (is_whole(earlier) and any book in offered { is_offer_of(book, earlier) })
+    }
+
+    invariant every notice in notices {
+      any earlier in book_files[..at] { earlier.name == notice.file and not is_whole(earlier) }
+    }
+
+    (offer, problem) = examine_book(file)
+    if problem is some(text) { notices.push(Notice { file: file.name, problem: text }) }
+    if take offer is some(book) { offered.push(book) }
+  }
+
+  held = state.offer_books(offered)
+  notices + held_notices(held, offered)
+}
+
+fn held_notices(held: Map<Text, Objection>, offered: [BookOffer]) -> List<Notice> {
+  claim every book in offered {
+    if held.has(book.name) { names(result, book.name) }
+  }
+
+  claim every notice in result { held.has(notice.file) }
+
+  offered.filter(book => held.has(book.name)).map(book => Notice {
+    file: book.name,
+    problem: explain(held[book.name], book.offer.entries.size),
+  })
+}
+
+spec fn is_whole(file: File) -> Bool {
+  file.found is :missing
+    or (file.found is :contents(contents, _)
+      and books.parse(contents) returns sheet
+      and sheet.unfinished_line is none)
+}
+
+spec fn is_offer_of(book: BookOffer, file: File) -> Bool {
+  book.name == file.name and match file.found {
+    :missing => book.offer.entries.is_empty() and book.offer.arrival is :gone
+    :unreadable(_) => false
+    :contents(contents, is_at_rest) => books.parse(contents) returns sheet
+      and book.offer.entries == sheet.entries
+      and (book.offer.arrival is :closed) == (is_at_rest and sheet.is_closed)
+  }
+}
+
+fn examine_book(file: File) -> (BookOffer?, Text?) {
+  claim if result.0 is some(book) { is_offer_of(book, file) } else { result.1 is not none }
+  claim (result.1 is none) == is_whole(file)
+
+  (offer, problem) = examine(file.found, contents => books.parse(contents))
+  match take offer {
+    some(made) => (BookOffer { name: file.name, offer: made }, problem)
+    none => (none, problem)
+  }
+}
+
+fn offer_stake_log(edit state: Site, found: Found) -> List<Notice> {
+  claim identical(state.shelf, old state.shelf)
+  claim result.is_empty() == is_log_in_use(found, state.stake_log)
+  claim every notice in result { notice.file == stake_log_name }
+
+  var problems = List<Text>()
+  (examined, problem) = examine(found, contents => stakes.parse(contents))
+  if problem is some(text) { problems.push(text) }
+  if examined is some(offer) {
+    if state.offer_stake_log(offer) is some(objection) {
+      problems.push(explain(objection, offer.entries.size))
+    } else if offer.arrival is :gone {
+      // A log with the wrong name would otherwise look like good news.
+      problems.push("it's missing, so no stakes are known")
+    }
+  }
+
+  problems.map(text => Notice { file: stake_log_name, problem: text })
+}
+
+// Returns what the file offers, unless it can't be read or has a bad line, and what's wrong with
+// it.
+fn examine<T: Owned>(
+  found: Found,
+  parse: fn([u8]) -> Sheet<T> fails BadLine,
+) -> (Offer<T>?, Text?) {
+  match found {
+    :missing => (Offer<T> { entries: [], arrival: :gone }, none)
+    :unreadable(reason) => (none, "it can't be read: {reason}")
+    :contents(contents, is_at_rest) => {
+      sheet = parse(contents) catch BadLine { line_number, message } {
+        return (
+          none,
+          "line {line_number}: {message}. No change to the file is used until that's mended",
+        )
+      }
+
+      arrival: offers.Arrival = if not is_at_rest {
+        :being_written
+      } else if sheet.is_closed {
+        :closed
+      } else {
+        :open
+      }
+
+      problem: Text? = if sheet.unfinished_line is some(number) {
+        "line {number} isn't used until it has a line break"
+      } else {
+        none
+      }
+
+      (Offer<T> { entries: sheet.entries, arrival }, problem)
+    }
+  }
+}
+
+fn explain(objection: Objection, entry_count: Int) -> Text {
+  advice = "so it may be half-synced. If it's complete, add the last line `end {entry_count}`"
+  match objection {
+    :being_written => "its corrections wait until the program that's writing it closes it"
+    :gone => "it's missing, so its last version is used. To withdraw that, save it as just `end 0`"
+    :lacks(point) => "it has lost an entry for {point}, {advice}"
+    :unresolves(point, why) => "it would leave {point} unresolved ({why}), {advice}"
+  }
+}
