@@ -11,6 +11,8 @@ pub data BadEntry { message: Text }
 pub data BadLine { line_number: Int, message: Text }
 
 pub fn parse<T: Owned>(contents: [u8], parse_entry: fn([Str]) -> T fails BadEntry) -> Sheet<T> {
+  claim if succeeds and result.is_closed { result.unfinished_line is none }
+
   var sheet = Sheet<T> {}
   lines = (contents.strip_prefix("\u{feff}") else contents).split('\n').list()
   for index, line in lines {

@@ -176,7 +176,7 @@ spec fn is_offered(point: Text, offered: [BookOffer]) -> Bool {
 }
 
 // No point has been withdrawn, or lost its position.
-spec fn keeps_points(before: Survey, after: Survey) -> Bool {
+pub spec fn keeps_points(before: Survey, after: Survey) -> Bool {
   every point: Text {
     (not before.has(point) or after.has(point))
       and (before.position(point) is none or after.position(point) is not none)

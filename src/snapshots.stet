@@ -34,6 +34,19 @@ pub fn Snapshot.offer_to(self, edit state: Site) -> List<Notice> {
       }
   }
 
+  // Only a file that ends with `end N`, and that nothing is writing, can take anything away.
+  claim site.keeps_points(old state.current, state.current)
+    or any file in @book_files { is_closed_book(file) }
+
+  claim is_closed_log(@stake_log) or keeps_stakes(old state.stake_log, state.stake_log)
+
+  // And such a file is always used.
+  claim every file in @book_files {
+    if is_closed_book(file) { is_book_in_use(file, state.shelf) }
+  }
+
+  claim if is_closed_log(@stake_log) { is_log_in_use(@stake_log, state.stake_log) }
+
   notices = offer_books(edit state, @book_files) + offer_stake_log(edit state, @stake_log)
   notices.sorted_by(notice => notice.file[..])
 }
@@ -60,6 +73,20 @@ pub spec fn is_log_in_use(found: Found, stake_log: [stakes.Entry]) -> Bool {
     and sheet.entries == stake_log
 }
 
+spec fn is_closed_book(file: File) -> Bool {
+  file.found is :contents(contents, true)
+    and books.parse(contents) returns sheet
+    and sheet.is_closed
+}
+
+spec fn is_closed_log(found: Found) -> Bool {
+  found is :contents(contents, true) and stakes.parse(contents) returns sheet and sheet.is_closed
+}
+
+spec fn keeps_stakes(before: [stakes.Entry], after: [stakes.Entry]) -> Bool {
+  offers.loses_nothing(before.map(entry => entry.point), after.map(entry => entry.point))
+}
+
 fn offer_books(edit state: Site, book_files: [File]) -> List<Notice> {
   proved require book_files.all_distinct(file => file.name)
   claim every file in book_files {
@@ -72,6 +99,14 @@ fn offer_books(edit state: Site, book_files: [File]) -> List<Notice> {
     }
   }
 
+  claim site.keeps_points(old state.current, state.current)
+    or any file in book_files { is_closed_book(file) }
+  claim every file in book_files {
+    if is_closed_book(file) { is_book_in_use(file, state.shelf) }
+  }
+
+  claim state.stake_log == old state.stake_log
+
   var notices = List<Notice>(), offered = List<BookOffer>()
   for at, file in book_files {
     invariant site.are_distinct(offered)
@@ -80,8 +115,11 @@ fn offer_books(edit state: Site, book_files: [File]) -> List<Notice> {
     }
 
     invariant every earlier in book_files[..at] {
-      names(notices, earlier.name)
-        or (is_whole(earlier) and any book in offered { is_offer_of(book, earlier) })
+      if is_whole(earlier) {
+        any book in offered { is_offer_of(book, earlier) }
+      } else {
+        names(notices, earlier.name)
+      }
     }
 
     invariant every notice in notices {
@@ -124,6 +162,8 @@ spec fn is_offer_of(book: BookOffer, file: File) -> Bool {
     :contents(contents, is_at_rest) => books.parse(contents) returns sheet
       and book.offer.entries == sheet.entries
       and (book.offer.arrival is :closed) == (is_at_rest and sheet.is_closed)
+      and (book.offer.arrival is :open) == (is_at_rest and not sheet.is_closed)
+      and (book.offer.arrival is :being_written) == not is_at_rest
   }
 }
 
@@ -140,6 +180,12 @@ fn examine_book(file: File) -> (BookOffer?, Text?) {
 
 fn offer_stake_log(edit state: Site, found: Found) -> List<Notice> {
   claim identical(state.shelf, old state.shelf)
+  claim if is_closed_log(found) {
+    result.is_empty()
+  } else {
+    keeps_stakes(old state.stake_log, state.stake_log)
+  }
+
   claim result.is_empty() == is_log_in_use(found, state.stake_log)
   claim every notice in result { notice.file == stake_log_name }
 
