@@ -2,7 +2,7 @@
 import io
 import ./reports { Notice }
 import ./site { Site }
-import ./snapshots { File, Found, Snapshot, stake_log_name }
+import ./snapshots { File, Found, Snapshot, is_book_in_use, is_log_in_use, names, stake_log_name }
 
 // Sync programs give a file a hidden name or another ending until it has arrived.
 fn is_book(name: [u8]) -> Bool {
@@ -13,24 +13,71 @@ pub fn is_input(name: [u8]) -> Bool { is_book(name) or name == stake_log_name }
 
 // Brings the site up to date, and returns a notice for each file that isn't used as it stands.
 pub fn read_into(edit state: Site, path: Path) -> List<Notice> {
-  folder = io.Folder.open_to_read(path)
-  var names = Set.of(folder.list_names().filter(name => is_book(name)))
-  names.extend(state.shelf.keys())
+  // That's the stake log, each book in the folder, and each that was in use but may have gone.
+  claim if succeeds {
+    any take_snapshot(_, _) returned snapshot {
+      (names(result, stake_log_name) or is_log_in_use(snapshot.stake_log, state.stake_log))
+        and (every name, _ in old state.shelf { has_book(snapshot, name) })
+        and every file in snapshot.book_files {
+          names(result, file.name) or is_book_in_use(file, state.shelf)
+        }
+    }
+  }
+
+  take_snapshot(io.Folder.open_to_read(path), state.shelf.keys()).offer_to(edit state)
+}
+
+fn take_snapshot(folder: io.Folder, in_use: [Text]) -> Snapshot {
+  claim if succeeds {
+    result.book_files.all_distinct(file => file.name)
+      and (every name in in_use { has_book(result, name) })
+      and any io.Folder.list_names(_, _) returned listed {
+        every name in listed {
+          if is_book(name) { has_book(result, name) }
+        }
+      }
+  }
+
+  // Each file's contents are those that were read under its own name.
+  claim if succeeds {
+    was_found(stake_log_name, result.stake_log)
+      and every file in result.book_files { was_found(file.name, file.found) }
+  }
+
+  var book_names = Set.of(folder.list_names().filter(name => is_book(name)))
+  book_names.extend(in_use)
 
   var book_files = List<File>()
-  sorted_names = names.keys().sorted()
-  proof permutation_distinct(sorted_names, names.keys(), name => name)
+  sorted_names = book_names.keys().sorted()
+  proof permutation_distinct(sorted_names, book_names.keys(), name => name)
   prove sorted_names.all_distinct(name => name)
   for at, name in sorted_names {
     invariant book_files.size == at and every i in 0..at { book_files[i].name == sorted_names[i] }
+    invariant every file in book_files { was_found(file.name, file.found) }
 
     book_files.push(File { name, found: find_file(folder, name) })
   }
 
-  Snapshot { book_files, stake_log: find_file(folder, stake_log_name) }.offer_to(edit state)
+  Snapshot { book_files, stake_log: find_file(folder, stake_log_name) }
+}
+
+spec fn has_book(snapshot: Snapshot, name: Text) -> Bool {
+  any file in snapshot.book_files { file.name == name }
+}
+
+spec fn was_found(name: Str, found: Found) -> Bool {
+  any find_file(_, asked) returned answer { asked == name and answer == found }
 }
 
 fn find_file(folder: io.Folder, name: Str) -> Found {
+  claim match result {
+    :contents(contents, _) => any io.Folder.read(_, asked, _) returned bytes {
+      asked == name and bytes == contents
+    }
+    :missing => read_file failed io.Error { reason: :missing, .. }
+    :unreadable(_) => read_file failed _
+  }
+
   (contents, is_at_rest) = read_file(folder, name) catch e {
     return if e.reason is :missing { :missing } else { :unreadable(e.reason) }
   }

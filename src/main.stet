@@ -26,6 +26,14 @@ const exit_out_of_date = 3
 const grace = 5s
 
 fn run(options: Options) -> u8 {
+  // With --once, it prints the list that it saved, and only exits with 0 if that has no notice.
+  claim if succeeds and options.once {
+    any Watcher.refresh(_) returned outcome {
+      io.printed() == outcome.list.bytes
+        and result == if outcome.notices.is_empty() { 0 } else { 3 }
+    }
+  }
+
   var runner = Watcher.start(options.site.path(), options.out.path(), options.tolerance)
   if options.once {
     outcome = runner.refresh()

@@ -8,7 +8,13 @@ import ./visits { Offset, Visit }
 // Says that a file isn't being used as it stands, and why.
 pub data Notice { file: Text, problem: Text }
 
-pub fn Notice.text(self) -> Text { printf.replace_control_chars("{@file}: {@problem}") }
+pub fn Notice.text(self) -> Text {
+  claim if "{@file}: {@problem}".chars.all(char => not char.is_unsafe_to_print()) {
+    result == "{@file}: {@problem}"
+  }
+
+  printf.replace_control_chars("{@file}: {@problem}")
+}
 
 const off_header: List<Text> = ["Stake", "Off by", "To the", "Move it", "New east", "New north"]
 const off_alignments: List<unicode.Align> = [:left, :right, :left, :left, :right, :right]
@@ -24,6 +30,8 @@ pub fn visit_list(found: [Visit], stake_count: Int, current: Survey, notices: [N
         + table_section(unresolved_header, rows.unresolved, []).bytes
   }
 
+  claim every notice in notices { result.contains(notice.text()) }
+
   rows = rows_for(found, current)
   "Stakes to revisit: {found.size} of {stake_count}\n"
     + notice_section(notices)
@@ -32,6 +40,8 @@ pub fn visit_list(found: [Visit], stake_count: Int, current: Survey, notices: [N
 }
 
 fn notice_section(notices: [Notice]) -> Text {
+  claim every notice in notices { result.contains(notice.text()) }
+
   if notices.is_empty() { return "" }
   lines = notices.map(notice => "  {notice.text()}\n")
   "\nThis list may be out of date:\n{lines.join("")}"

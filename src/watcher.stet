@@ -36,6 +36,23 @@ pub fn Watcher.start(site_folder: Path, out_folder: Path, tolerance: Tolerance) 
 
 // Reads the files, and saves the lists.
 pub fn Watcher.refresh(edit self) -> Outcome {
+  // The list is made from the files now in use, and it's the one that's saved.
+  claim if succeeds {
+    standing = stakes.standing(@state.stake_log)
+    found = visits.find(standing, @state.current, @tolerance)
+    result.list == reports.visit_list(found, standing.size, @state.current, result.notices)
+      and any Output.publish(_, saved, _, list) returned _ {
+        identical(saved, @state) and list == result.list
+      }
+  }
+
+  // No notice is dropped, and there's one if the folder can't be read.
+  claim if succeeds {
+    (any inputs.read_into(state, _) returned notices {
+      notices == result.notices and identical(state, @state)
+    }) or (inputs.read_into failed _ and not result.notices.is_empty())
+  }
+
   before = copy @state
   notices = inputs.read_into(edit @state, @site_folder) catch e {
     [Notice { file: "the site's folder", problem: "it can't be read: {e.reason}" }]
