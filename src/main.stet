@@ -2,8 +2,13 @@
 import cli
 import io
 import sockets
+import ./outputs { Output }
 import ./visits
 import ./watcher { Watcher }
+
+// Nothing is written but the output folder's own files.
+claim never uses files except [files.read, Output.open, Output.save]
+claim never uses Output.save except [Output.publish]
 
 // Watches field books, and lists the stakes that were placed from coordinates that have changed.
 data Options {

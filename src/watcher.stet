@@ -27,6 +27,12 @@ pub type Watcher { site_folder: Path, tolerance: Tolerance, output: Output, stat
 pub data Outcome { list: Text, visit_count: Int, notices: List<Notice> }
 
 pub fn Watcher.start(site_folder: Path, out_folder: Path, tolerance: Tolerance) -> Watcher {
+  // It carries on from what the last run accepted.
+  claim if succeeds {
+    result.tolerance == tolerance
+      and any Output.load(_) returned loaded { identical(result.state, loaded) }
+  }
+
   // This comes first, so that a mistyped name doesn't leave a new folder behind.
   _ = io.Folder.open_to_read(site_folder)
 
