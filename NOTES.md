@@ -39,6 +39,7 @@
 ## Other rules
 - Half a millimeter rounds up. Each coordinate is rounded before the two are compared, and
   positions aren't rounded to millimeters along a chain.
+- Lines end with LF or CR LF. A CR in the middle of a line makes it a bad line, even in a comment.
 - A point has one stake. Its latest entry in the log counts.
 - Point names are case-sensitive, have no spaces or `#`, and are shared by all the books. A book
   can't name a point `north`. An exact repeat of a reading is harmless.

@@ -82,6 +82,15 @@ test "the list names each file that isn't used as it stands" with scenarios {
   })
 }
 
+test "a stake log whose lines end with CR alone doesn't pass for an empty one" with scenarios {
+  with_site(() => {
+    write_file("site/stakes.txt", "# Monday\rplaced B 0 0\r")
+    result = once()
+    expect result.exit_code == 3
+    expect result.stdout.contains("stakes.txt: line 1: a line has to end with LF or CR LF")
+  })
+}
+
 test "a wrong command line is refused" with scenarios {
   with_site(() => {
     expect once("--tolerance -1").exit_code == 2

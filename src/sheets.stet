@@ -18,6 +18,11 @@ pub fn parse<T: Owned>(contents: [u8], parse_entry: fn([Str]) -> T fails BadEntr
   for index, line in lines {
     line_number = index + 1
 
+    // If a CR was meant to end the line, a comment would hide the entries after it.
+    if line.trim().has('\r') {
+      fail BadLine { line_number, message: "a line has to end with LF or CR LF, and not CR alone" }
+    }
+
     // A comment is cut off as bytes, so it may be in any encoding.
     code = line.cut('#').0.trim()
     if code.is_empty() { continue }

@@ -11,6 +11,15 @@ test "a comment needn't be UTF-8, but an entry has to be plain text" {
   expect read(concat(["a", [0, 0], "b\n"])) fails BadLine { line_number: 1, .. }
 }
 
+test "a comment can't hide entries whose lines end with CR alone" {
+  expect read(each("a\n# note\rb\r", "a\nb # note\rc\n", "a\nb\rc\r")) fails BadLine {
+    line_number: 2,
+    ..,
+  }
+
+  expect read(each("a # note\r\r\n", "\ra\n\r", "a\r\n# note\r")) == Sheet<Text> { entries: ["a"] }
+}
+
 test "a line isn't used until its line break arrives" {
   expect read("a 1\nb 25.0") == Sheet<Text> { entries: ["a|1"], unfinished_line: 2 }
 }
