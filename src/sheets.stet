@@ -13,9 +13,26 @@ pub data BadLine { line_number: Int, message: Text }
 pub fn parse<T: Owned>(contents: [u8], parse_entry: fn([Str]) -> T fails BadEntry) -> Sheet<T> {
   claim if succeeds and result.is_closed { result.unfinished_line is none }
 
+  // No line is passed over: each that isn't blank or a comment is an entry, or the `end` line.
+  claim if succeeds and result.unfinished_line is none {
+    lines_of(contents).count(line => has_code(line))
+      == result.entries.size + if result.is_closed { 1 } else { 0 }
+  }
+
+  claim if succeeds and result.is_closed {
+    any line in lines_of(contents) { is_end_line(line.cut('#').0.trim(), result.entries.size) }
+  }
+
   var sheet = Sheet<T> {}
   lines = (contents.strip_prefix("\u{feff}") else contents).split('\n').list()
   for index, line in lines {
+    invariant sheet.unfinished_line is none
+    invariant lines[..index].count(earlier => has_code(earlier))
+      == sheet.entries.size + if sheet.is_closed { 1 } else { 0 }
+    invariant if sheet.is_closed {
+      any earlier in lines[..index] { is_end_line(earlier.cut('#').0.trim(), sheet.entries.size) }
+    }
+
     line_number = index + 1
 
     // If a CR was meant to end the line, a comment would hide the entries after it.
@@ -54,6 +71,12 @@ pub fn parse<T: Owned>(contents: [u8], parse_entry: fn([Str]) -> T fails BadEntr
 
   sheet
 }
+
+spec fn lines_of(contents: [u8]) -> [[u8]] {
+  (contents.strip_prefix("\u{feff}") else contents).parts('\n')
+}
+
+spec fn has_code(line: [u8]) -> Bool { not line.cut('#').0.trim().is_empty() }
 
 fn is_end_line(code: [u8], entry_count: Int) -> Bool {
   code.words().list() is ["end", count] and count.to_int() == entry_count
