@@ -1,4 +1,5 @@
 // These tests run the real main on a simulated machine.
+import sim
 import tasks
 import server/scenarios {
   CommandResult, becomes_true, check_concurrent, consistently, main_host, read_file, remove_file,
@@ -183,6 +184,38 @@ test "two runs at once act as if one ran after the other" with scenarios {
   with_site(() => check_concurrent("site out --once", "site out --once", busy: [
     "another stakewatch",
   ]))
+}
+
+test "a book that's rewritten during a run is used whole or held, whenever that happens"
+    with scenarios {
+  set_time_limit(120s)
+  with_site(() => {
+    var seen = List<Text>(), operation = 1
+    while seen.last() != "old" {
+      write_file("site/mon.book", monday)
+      expect once().stdout == all_right
+      (result, _) = sim.pause_at_file_operation(
+        operation,
+        1m,
+        () => once(),
+        _ => write_file("site/mon.book", corrected("10.020")),
+      )
+      seen.push(
+        if result.stdout == both_off {
+          "new"
+        } else if result.stdout == all_right {
+          "old"
+        } else {
+          result.stdout
+        }
+      )
+      operation += 1
+    }
+
+    seen.dedup()
+    notice = "mon.book: its corrections wait until the program that's writing it closes it"
+    expect seen == ["new", "{all_right}\nThis list may be out of date:\n  {notice}\n", "old"]
+  })
 }
 
 test "whatever fails, the list is whole, and a point that was shown isn't forgotten"

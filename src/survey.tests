@@ -76,6 +76,34 @@ fn model(lines: [Line; 6], point: Name, depth: Int) -> (F64, F64)? {
   }
 }
 
+fn relies_on(lines: [Line; 6], point: Name) -> List<Name> {
+  :shot(station, backsight, _, _) = lines[Int(point)] else return []
+  if backsight is some(name) { [station, name] } else { [station] }
+}
+
+// Returns every point that this one is measured from, however indirectly.
+fn chain(lines: [Line; 6], point: Name) -> Set<Name> {
+  var found = Set.of(relies_on(lines, point))
+  for _ in lines {
+    found.extend(found.keys().flat_map(name => relies_on(lines, name)))
+  }
+
+  found
+}
+
+fn is_true_cause(lines: [Line; 6], point: Name, cause: Cause) -> Bool {
+  blamed = Name.from_name(cause.point) else return false
+  if blamed != point and not chain(lines, point).has(blamed) { return false }
+  match cause.fault {
+    :missing => lines[Int(blamed)] is :absent
+    :looped => chain(lines, blamed).has(blamed)
+    :misfire(:no_direction) => relies_on(lines, blamed) is [station, backsight]
+      and model(lines, station, 0) is not none
+      and model(lines, backsight, 0) is not none
+    :misfire(:off_grid) | :conflict(_, _) => false
+  }
+}
+
 test "every point agrees with a plain model" (lines: [Line; 6]) {
   var text = ""
   for point in Name.all {
@@ -95,6 +123,7 @@ test "every point agrees with a plain model" (lines: [Line; 6]) {
     } else {
       expect survey.position(point.name) is none
       expect survey.position(survey.cause(point.name).point) is none
+      expect is_true_cause(lines, point, survey.cause(point.name))
     }
   }
 }
