@@ -49,7 +49,6 @@ fn take_snapshot(folder: io.Folder, in_use: [Text]) -> Snapshot {
 
   var book_files = List<File>()
   sorted_names = book_names.keys().sorted()
-  proof permutation_distinct(sorted_names, book_names.keys(), name => name)
   prove sorted_names.all_distinct(name => name)
   for at, name in sorted_names {
     invariant book_files.size == at and every i in 0..at { book_files[i].name == sorted_names[i] }

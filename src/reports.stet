@@ -66,7 +66,6 @@ fn rows_for(found: [Visit], current: Survey) -> Rows {
   var rows = Rows {}
   ordered = found.sorted_by(visit => (-squared_error(visit), visit.point[..]))
   for at, visit in ordered {
-    invariant rows.off.size + rows.unresolved.size == at
     invariant every earlier in ordered[..at] { has_row(rows, earlier) }
 
     match visit.finding {

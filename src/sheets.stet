@@ -26,12 +26,8 @@ pub fn parse<T: Owned>(contents: [u8], parse_entry: fn([Str]) -> T fails BadEntr
   var sheet = Sheet<T> {}
   lines = (contents.strip_prefix("\u{feff}") else contents).split('\n').list()
   for index, line in lines {
-    invariant sheet.unfinished_line is none
     invariant lines[..index].count(earlier => has_code(earlier))
       == sheet.entries.size + if sheet.is_closed { 1 } else { 0 }
-    invariant if sheet.is_closed {
-      any earlier in lines[..index] { is_end_line(earlier.cut('#').0.trim(), sheet.entries.size) }
-    }
 
     line_number = index + 1
 

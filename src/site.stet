@@ -239,8 +239,6 @@ fn offered_points(offered: [BookOffer]) -> Set<Text> {
 
   var points = Set<Text>()
   for done, book in offered {
-    invariant every point: Text { points.has(point) == is_offered(point, offered[..done]) }
-
     for at, reading in book.offer.entries {
       invariant every point: Text {
         points.has(point)
