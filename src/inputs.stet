@@ -2,7 +2,9 @@
 import io
 import ./reports { Notice }
 import ./site { Site }
-import ./snapshots { File, Found, Snapshot, is_book_in_use, is_log_in_use, names, stake_log_name }
+import ./snapshots {
+  File, Found, Snapshot, is_book_in_use, is_log_in_use, has_notice, stake_log_name,
+}
 
 // Sync programs give a file a hidden name or another ending until it has arrived.
 fn is_book(name: [u8]) -> Bool {
@@ -16,10 +18,10 @@ pub fn read_into(edit state: Site, path: Path) -> List<Notice> {
   // That's the stake log, each book in the folder, and each that was in use but may have gone.
   claim if succeeds {
     any take_snapshot(_, _) returned snapshot {
-      (names(result, stake_log_name) or is_log_in_use(snapshot.stake_log, state.stake_log))
+      (has_notice(result, stake_log_name) or is_log_in_use(snapshot.stake_log, state.stake_log))
         and (every name, _ in old state.shelf { has_book(snapshot, name) })
         and every file in snapshot.book_files {
-          names(result, file.name) or is_book_in_use(file, state.shelf)
+          has_notice(result, file.name) or is_book_in_use(file, state.shelf)
         }
     }
   }

@@ -103,7 +103,7 @@ pub fn Site.offer_books(edit self, offered: [BookOffer]) -> Map<Text, Objection>
       and not screened_out.has(book.name)
   )
   if not closed.is_empty() { @accept_closed(closed, open) }
-  var held = @accept_open(open)
+  held = @accept_open(open)
   prove every book in offered {
     open.has(book)
       or closed.has(book)
@@ -120,8 +120,7 @@ pub fn Site.offer_books(edit self, offered: [BookOffer]) -> Map<Text, Objection>
     }
   }
 
-  held = merged(held, screened_out)
-  held
+  merged(held, screened_out)
 }
 
 // No book is offered in two versions.

@@ -21,10 +21,10 @@ pub fn Snapshot.offer_to(self, edit state: Site) -> List<Notice> {
   proved require @book_files.all_distinct(file => file.name)
 
   claim every file in @book_files {
-    names(result, file.name) or is_book_in_use(file, state.shelf)
+    has_notice(result, file.name) or is_book_in_use(file, state.shelf)
   }
 
-  claim names(result, stake_log_name) or is_log_in_use(@stake_log, state.stake_log)
+  claim has_notice(result, stake_log_name) or is_log_in_use(@stake_log, state.stake_log)
 
   // There are no false alarms.
   claim every notice in result {
@@ -34,9 +34,10 @@ pub fn Snapshot.offer_to(self, edit state: Site) -> List<Notice> {
       }
   }
 
-  // Only a file that ends with `end N`, and that nothing is writing, can take anything away.
-  claim site.keeps_points(old state.current, state.current)
-    or any file in @book_files { is_closed_book(file) }
+  // Only a changed file that ends with `end N`, and that nothing is writing, takes anything away.
+  claim site.keeps_points(old state.current, state.current) or any file in @book_files {
+    is_closed_book(file) and not is_book_in_use(file, old state.shelf)
+  }
 
   claim is_closed_log(@stake_log) or keeps_stakes(old state.stake_log, state.stake_log)
 
@@ -51,7 +52,7 @@ pub fn Snapshot.offer_to(self, edit state: Site) -> List<Notice> {
   notices.sorted_by(notice => notice.file[..])
 }
 
-pub spec fn names(notices: [Notice], file: Text) -> Bool {
+pub spec fn has_notice(notices: [Notice], file: Text) -> Bool {
   any notice in notices { notice.file == file }
 }
 
@@ -90,7 +91,7 @@ spec fn keeps_stakes(before: [stakes.Entry], after: [stakes.Entry]) -> Bool {
 fn offer_books(edit state: Site, book_files: [File]) -> List<Notice> {
   proved require book_files.all_distinct(file => file.name)
   claim every file in book_files {
-    names(result, file.name) or is_book_in_use(file, state.shelf)
+    has_notice(result, file.name) or is_book_in_use(file, state.shelf)
   }
 
   claim every notice in result {
@@ -99,8 +100,10 @@ fn offer_books(edit state: Site, book_files: [File]) -> List<Notice> {
     }
   }
 
-  claim site.keeps_points(old state.current, state.current)
-    or any file in book_files { is_closed_book(file) }
+  claim site.keeps_points(old state.current, state.current) or any file in book_files {
+    is_closed_book(file) and not is_book_in_use(file, old state.shelf)
+  }
+
   claim every file in book_files {
     if is_closed_book(file) { is_book_in_use(file, state.shelf) }
   }
@@ -118,7 +121,7 @@ fn offer_books(edit state: Site, book_files: [File]) -> List<Notice> {
       if is_whole(earlier) {
         any book in offered { is_offer_of(book, earlier) }
       } else {
-        names(notices, earlier.name)
+        has_notice(notices, earlier.name)
       }
     }
 
@@ -137,7 +140,7 @@ fn offer_books(edit state: Site, book_files: [File]) -> List<Notice> {
 
 fn held_notices(held: Map<Text, Objection>, offered: [BookOffer]) -> List<Notice> {
   claim every book in offered {
-    if held.has(book.name) { names(result, book.name) }
+    if held.has(book.name) { has_notice(result, book.name) }
   }
 
   claim every notice in result { held.has(notice.file) }
