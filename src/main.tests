@@ -52,7 +52,7 @@ test "small corrections add up, until the stake is placed again" with scenarios 
 
 test "only the site's own books are read" with scenarios {
   with_site(() => {
-    for name in [".mon.book", "mon.book.tmp", "old/mon.book"] {
+    for name in [".mon.book", "mon.book.tmp", "notebook", "old/mon.book"] {
       write_file("site/{name}", "junk\n")
     }
 
