@@ -34,6 +34,8 @@ pub fn Output.open(folder: Path) -> Output {
   Output { folder, lock }
 }
 
+// A save won't follow a link at a name that's filled in, as this is. It would if the name were
+// written out here, and a link in a synced folder could then have a book overwritten.
 fn Output.path(self, file: OutputFile) -> Path { "{@folder}/{file.file_name}" }
 
 pub fn Output.load(self) -> Site {
