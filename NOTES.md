@@ -10,6 +10,9 @@
 - **Who is to blame when a closed book and an open one lose a point between them?** Say the closed
   one withdraws a station that the open one has just begun to use, or corrects a benchmark that a
   new open one repeats as it was. The open one may be half-synced, so it's held.
+- **Can a stake log be cut off just after a `pulled` line?** Yes, and nothing shows it, if the stake
+  has as many entries as it had. The line is taken at its word, so the stake is off the list until
+  the `placed` line below it arrives.
 - **Is a number out of range if it would round to the limit?** Yes: `400.0000001g` and a distance of
   `-0.0000000001` are bad lines.
 - **Is there a tolerance?** The spec names none, so 1 mm is enough to list a stake. `--tolerance`
@@ -43,8 +46,8 @@
 - A point has one stake. Its latest entry in the log counts.
 - Point names are case-sensitive, have no spaces or `#`, and are shared by all the books. A book
   can't name a point `north`. An exact repeat of a reading is harmless.
-- A point is also unresolved if its station is within 1 mm of its backsight, or a coordinate would be
-  beyond 100,000 km. A number beyond that, or an angle over a full turn, is a bad line.
+- A point is also unresolved if its station is within 1 mm of its backsight, or a coordinate would
+  be beyond 100,000 km. A number beyond that, or an angle over a full turn, is a bad line.
 - The stakes that are farthest off are listed first, and the unresolved ones last.
 - A file is accepted or held as a whole. So a benchmark's correction waits while a book that repeats
   it is held, since that book's old copy is still in use.

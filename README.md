@@ -82,27 +82,62 @@ would lose, after which it's lost. A book that can't be done without takes no gu
 limit on how many can be corrected together.
 
 ## How it's checked
-**Proved,** once the files have been read into entries:
-- The stakes found for a return visit are exactly those that are unresolved, or beyond the tolerance
-  in whole millimeters from the coordinates of their latest `placed` entry. Taking a stake's offset
-  away puts it on its point, and with no tolerance, rounding never hides an error of 1 mm.
-- Every position follows from a reading in the accepted books that no other contradicts, by an
-  unbroken chain without loops from known points. The trigonometry of each shot is only tested.
-- The lists are only written after the save of `accepted.dat` has succeeded. What's in that file
-  is only tested.
+### Proved
+Each of these is about an update that finishes, and says where its proof stops. The first two start
+from the entries of a file that could be read and has no bad line.
 
-**Checked on every change,** with a proof that the check is made and is right:
-- Unless a book that's closed by `end N` has changed, no point is withdrawn or loses its position.
+- **Which books are used.** A book that's closed by `end N`, and isn't being written, is always
+  accepted. Any other is either used as a whole, or held with its last version unchanged. It's held
+  if it has lost an entry, has changed other than by growing while it's being written, or is missing
+  along with a point that no other book has. Otherwise it's only held if taking it alone would
+  withdraw a point or leave one unresolved. Finding books that are only safe together is only
+  tested.
+- **The stake log.** Appended entries are always taken, and so are corrections that remove none,
+  once it isn't being written. Only a closed log can have fewer entries for a stake than it had.
+- **Notices.** The list has a notice for the stake log, for each book in the folder and for each
+  book that has gone, unless the entries in use are just those of the file's lines. No file has one
+  otherwise. There's one too if the stake log is missing, or the folder can't be read. `--once`
+  prints the list that it saved, and exits with 3 just when that has a notice. No line but a blank
+  one or a comment is passed over without a notice. What a line's words and numbers mean, which
+  names count as books, whether a file is being written, and the wording of a notice are only
+  tested.
+- **Positions.** Every position follows from a reading in the accepted books that no other
+  contradicts, by an unbroken chain without loops from known points. Every point that has such a
+  chain is resolved, unless one of its shots gives no position. A backsight is refused just when
+  it's less than 1 mm from its station. Where a shot lands, and so whether that's on the grid, is
+  only tested.
+- **Return visits.** The stakes that are found are exactly those that are unresolved, or beyond the
+  tolerance in whole millimeters from the coordinates of their latest `placed` entry. With no
+  tolerance, rounding never hides an error of 1 mm.
+- **The list.** It's made from the files in use. It has one row for each of those stakes and no
+  other, and the count at the top is the number of rows. A row's "Move it" puts the stake on its
+  point. Lining the rows up in columns, their order, the other cells' text and `points.txt` are only
+  tested.
+- **What's written.** The program only makes and locks OUT, and saves its three files there, each as
+  a whole. None has the name of a book or the stake log. The lists are only written once
+  `accepted.dat` has been saved, with bytes that read back as the books and stake log in use. A new
+  run starts from that file if it's there. That a save is atomic and follows no link is up to Stet's
+  library, and is only tested here.
+
+### Checked on every change
+The search for safe books is only tested, so its answer is checked. It's proved that the check is
+made and is right.
+- Unless a closed book has changed, no point is withdrawn or loses its position.
 - If one has, the books that arrive with it lose no point or position that the closed books alone
-  would have kept. Picking out the closed books is only tested.
-- Only a closed stake log can have fewer entries for a stake than it had.
+  would have kept.
 
-**Only tested:** reading the files, including their numbers and whether one is closed or being
-written; that every safe change is taken, and that open books save what points they can from a
-closed one, both against every subset of small random syncs; that every point that can be resolved
-is; the printed distances, compass points and notices; the log; and watching, locking, signals, full
-disks and power cuts.
+### Only tested
+- That every safe change is taken, and that open books save what points they can from a closed one,
+  against every subset of small random syncs.
+- The trigonometry, on drawn stations, backsights, angles and distances against a surveyor's azimuth
+  formula, and on a few shots that were worked out to 60 digits.
+- Numbers, against exact arithmetic, and files that are cut off at any byte.
+- The printed list, by reading it back for drawn stakes, and the cause that's given for an
+  unresolved point, against a plain model.
+- The command line, the log, watching, files that change while they're read, locking, signals, full
+  disks and power cuts.
 
+## Speed
 A site of 100,000 points and stakes in 500 books takes about half a second and 200 MB for each
 update, and 1 to 5 seconds and 270 MB when every book changes while a few are held. At that size
 each held book adds about 0.1 s, and using up the guesses can add half a minute.
