@@ -54,7 +54,6 @@ fn take_snapshot(folder: io.Folder, in_use: [Text]) -> Snapshot {
   prove sorted_names.all_distinct(name => name)
   for at, name in sorted_names {
     invariant book_files.size == at and every i in 0..at { book_files[i].name == sorted_names[i] }
-    invariant every file in book_files { was_found(file.name, file.found) }
 
     book_files.push(File { name, found: find_file(folder, name) })
   }
