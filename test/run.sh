@@ -90,6 +90,18 @@ wait_for test -e out/return-visit.txt
 mv out old-out
 touch site/mon.book
 expect_exit 1
+
+# It also stops if there's a new folder by then, which another site's run may be using.
+start
+wait_for test -e out/points.txt
+rm -r out
+mkdir other
+echo 'placed Z 0 0' > other/stakes.txt
+"$PROGRAM" other out --once > other-list 2>> log
+touch site/mon.book
+sleep 1
+cmp other-list out/return-visit.txt
+expect_exit 1
 trap - EXIT
 
 # If the lists are kept in the site's folder, a link there can't have a book overwritten.
