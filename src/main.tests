@@ -1,4 +1,5 @@
 // These tests run the real main on a simulated machine.
+import io
 import sim
 import tasks
 import server/scenarios {
@@ -334,6 +335,33 @@ test "a second watcher refuses to start" with scenarios {
     _ = start_watching()
     expect run_command("site out")
       == CommandResult { exit_code: 1, stderr: "stakewatch: another stakewatch is using out\n" }
+  })
+}
+
+test "whenever OUT is replaced, the watcher leaves the new folder alone, and stops" with scenarios {
+  set_time_limit(120s)
+  with_site(() => {
+    process = start_watching()
+    _ = tasks.sleep(1s)
+    theirs = ["out/accepted.dat", "out/return-visit.txt", "out/points.txt"]
+    write_file("site/mon.book", corrected("10.020"))
+
+    operation = each(1..=100)
+    (_, replaced) = sim.pause_at_file_operation(
+      operation,
+      1m,
+      () => tasks.sleep(1s),
+      _ => {
+        io.rename("out", "old-out")
+        for path in theirs { write_file(path, "another run's") }
+      },
+    )
+
+    if operation == 100 { expect replaced is none }  // So no operation was left out.
+    if replaced is none { return }
+    _ = tasks.sleep(1m)
+    expect theirs.all(path => read_file(path) == "another run's")
+    expect process.wait_for_exit(1s) == 1
   })
 }
 
