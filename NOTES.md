@@ -61,6 +61,7 @@
   book's name is reported, and not read.
 - The watcher looks at the files after a 200 ms pause in a sync, or 2 s at the most, and every 30 s
   in any case. If it can't watch the folder or save the lists, it logs that and tries every 2 s.
-- Only one watcher can use an OUT. It stops if OUT is removed, and won't start if `accepted.dat` is
-  damaged. OUT may be SITE, or inside it. A list isn't saved through a link, which could lead to a
-  book, so a link with its name makes the save fail.
+- Only one watcher can use an OUT. It stops at its next look if OUT is removed, or another folder
+  takes its name. It won't start if `accepted.dat` is damaged. OUT may be SITE, or inside it. A list
+  isn't saved through a link, which could lead to a book, so a link with its name makes the save
+  fail.

@@ -20,38 +20,46 @@ table OutputFile | file_name: Str {
 const are_apart_from_inputs = OutputFile.all.all(file => not inputs.is_input(file.file_name))
 claim are_apart_from_inputs
 
-// The system releases the lock however the process ends, so it's never left stale.
-pub type Output { folder: Path, lock: io.Lock }
+// Files are saved through the open folder, so they go where the lock is, whatever `path` names by
+// then. No link is followed there, as one in a synced folder could have a book overwritten. The
+// system releases the lock however the process ends, so it's never left stale.
+pub type Output { path: Path, folder: io.Folder, lock: io.Lock }
 
-pub fn Output.open(folder: Path) -> Output {
-  claim never uses files except [io.make_folders, io.lock]
+pub fn Output.open(path: Path) -> Output {
+  claim never uses files except [io.Folder.open_or_create, io.Folder.lock]
 
-  io.make_folders(folder)
-  lock = io.lock("{folder}/", 0s) catch io.Error { reason: :busy, .. } {
-    fail error.other("another stakewatch is using {folder.display()}")
+  folder = io.Folder.open_or_create(path)
+  lock = folder.lock(0s) catch io.Error { reason: :busy, .. } {
+    fail error.other("another stakewatch is using {path.display()}")
   }
 
-  Output { folder, lock }
+  Output { path, folder, lock }
 }
 
-// A save won't follow a link at a name that's filled in, as this is. It would if the name were
-// written out here, and a link in a synced folder could then have a book overwritten.
-fn Output.path(self, file: OutputFile) -> Path { "{@folder}/{file.file_name}" }
+// Nobody would look for the lists in a folder that has lost its name.
+fn Output.check_in_place(self) {
+  (named, locked) = (io.stat(@path), @folder.stat())
+  if not (named is some(first) and locked is some(second) and first.is_same_file(second)) {
+    fail error.other("{@path.display()} has been removed or replaced")
+  }
+}
 
 pub fn Output.load(self) -> Site {
   // It only starts afresh if nothing was saved.
   claim if succeeds {
-    io.read failed io.Error { reason: :missing, .. } or any io.read(path, _) returned saved {
-      path == @path(:accepted)
-        and bytes.try_decode<Accepted>(saved) is some(accepted)
-        and result.shelf == accepted.shelf
-        and result.stake_log == accepted.stake_log
-    }
+    io.Folder.read failed io.Error { reason: :missing, .. }
+      or any io.Folder.read(_, name, _) returned saved {
+        name == OutputFile.accepted.file_name
+          and bytes.try_decode<Accepted>(saved) is some(accepted)
+          and result.shelf == accepted.shelf
+          and result.stake_log == accepted.stake_log
+      }
   }
 
-  saved = io.read(@path(:accepted)) catch io.Error { reason: :missing, .. } { return Site.new() }
+  file_name = OutputFile.accepted.file_name
+  saved = @folder.read(file_name) catch io.Error { reason: :missing, .. } { return Site.new() }
   accepted = bytes.try_decode<Accepted>(saved) else fail error.other(
-    "{@path(:accepted).display()} is damaged. Remove it once every file has finished syncing"
+    "{@folder.name_of(file_name)} is damaged. Remove it once every file has finished syncing"
   )
   Site.new(accepted.shelf, accepted.stake_log)
 }
@@ -59,7 +67,7 @@ pub fn Output.load(self) -> Site {
 pub fn Output.publish(self, state: Site, point_list: Str, visit_list: Str) {
   // A point that has been shown is on the disk, so a crash can't make the watcher forget it.
   claim before Output.show(_, _, _) {
-    Output.remember returned _ and (io.save returned _ or io.sync_parent returned _)
+    Output.remember returned _ and (io.Folder.save returned _ or io.Folder.sync returned _)
   }
 
   claim before Output.save(_, file, _) { file == :accepted or Output.remember returned _ }
@@ -69,6 +77,7 @@ pub fn Output.publish(self, state: Site, point_list: Str, visit_list: Str) {
       and Output.save(file: :point_list, contents: point_list.bytes) returned _
   }
 
+  @check_in_place()
   @remember(state)
   @show(point_list, visit_list)
 }
@@ -94,22 +103,26 @@ fn Output.show(self, point_list: Str, visit_list: Str) {
 
 // Leaves a file alone if it's already right, so that nobody's sync program sends it again.
 fn Output.save(self, file: OutputFile, contents: [u8]) {
-  // A file is only ever replaced as a whole.
-  claim never uses files except [files.read, io.save, io.sync_parent]
-  claim before io.save(path, saved, durable) {
-    path == @path(file) and saved == contents and durable
+  // A file is only ever replaced as a whole, and in the folder that's locked.
+  claim never uses files except [files.read, io.Folder.save, io.Folder.sync]
+  claim before io.Folder.save(folder, name, saved, _, durable) {
+    identical(folder, @folder) and name == file.file_name and saved == contents and durable
   }
 
   claim if succeeds {
-    io.save returned _
-      or any io.read(path, _) returned existing { path == @path(file) and existing == contents }
+    io.Folder.save returned _ or any io.Folder.read(_, name, _) returned existing {
+      name == file.file_name and existing == contents
+    }
   }
 
-  existing: List<u8>? = io.read(@path(file)) catch io.Error { reason: :missing, .. } { none }
+  existing: List<u8>? = @folder.read(file.file_name) catch io.Error { reason: :missing, .. } {
+    none
+  }
+
   if existing is some(same) and same == contents {
     // The save that wrote it may have been stopped before it was durable.
-    io.sync_parent(@path(file))
+    @folder.sync()
   } else {
-    io.save(@path(file), contents)
+    @folder.save(file.file_name, contents)
   }
 }

@@ -73,7 +73,7 @@ pub fn Watcher.refresh(edit self) -> Outcome {
   Outcome { list, visit_count: found.size, notices }
 }
 
-// Runs until the task is canceled, or the output folder is removed, which takes its lock with it.
+// Runs until the task is canceled, or the output folder is removed or replaced.
 pub fn Watcher.watch(edit self) {
   var last_status = Set<Text>()
   while not tasks.is_canceled() {
@@ -90,8 +90,7 @@ pub fn Watcher.watch(edit self) {
       none
     }
 
-    status.extend(status_lines(@refresh()) catch e {
-      if e.reason is :missing { fail e }
+    status.extend(status_lines(@refresh()) catch io.Error(e) {
       interval = retry_interval
       ["the lists are out of date, since they can't be saved: {e}"]
     })
