@@ -152,6 +152,21 @@ test "a stake log that's cut off or missing keeps its stakes in a later run" wit
   })
 }
 
+test "a stake log that's cut off below an inserted pull keeps the stake" with scenarios {
+  with_site(() => {
+    write_file("site/stakes.txt", "placed B 110 200\nplaced B 110.5 200\n")
+    expect once().stdout.contains("\nB      500 mm")
+
+    // The pull between the two was entered later, and the last line hasn't arrived.
+    write_file("site/stakes.txt", "placed B 110 200\npulled B\n")
+    result = once()
+    expect result.exit_code == 3 and result.stdout.contains("\nB      500 mm")
+
+    write_file("site/stakes.txt", "placed B 110 200\npulled B\nplaced B 110.5 200\n")
+    expect once().exit_code == 0 and saved_list().contains("\nB      500 mm")
+  })
+}
+
 test "closing a shortened book withdraws its points, as the notice says" with scenarios {
   with_site(() => {
     _ = once()
