@@ -35,6 +35,8 @@ pub fn Site.offer_stake_log(edit self, offer: Offer<stakes.Entry>) -> Objection?
     )
   }
 
+  claim offer.arrival is :closed or stakes.forgets_none(old @stake_log, @stake_log)
+
   // Appended entries are always taken. So are corrections, once nothing is writing the file.
   claim if (old @stake_log).is_prefix_of(offer.entries) {
     result is none

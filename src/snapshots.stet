@@ -86,6 +86,7 @@ spec fn is_closed_log(found: Found) -> Bool {
 
 spec fn keeps_stakes(before: [stakes.Entry], after: [stakes.Entry]) -> Bool {
   offers.loses_nothing(before.map(entry => entry.point), after.map(entry => entry.point))
+    and stakes.forgets_none(before, after)
 }
 
 fn offer_books(edit state: Site, book_files: [File]) -> List<Notice> {

@@ -41,6 +41,17 @@ spec fn last_placed(log: [Entry], point: Text) -> Position? {
   if last.action is :placed(position) { position } else { none }
 }
 
+// A stake that was in the ground still is, unless it was pulled after all that was known of it.
+pub spec fn forgets_none(before: [Entry], after: [Entry]) -> Bool {
+  every point: Text {
+    last_placed(before, point) is none
+      or last_placed(after, point) is not none
+      or history(before, point).is_prefix_of(history(after, point))
+  }
+}
+
+spec fn history(log: [Entry], point: Text) -> [Entry] { log.filter(entry => entry.point == point) }
+
 test "a stake's latest entry counts" {
   log = parse("placed A 1 2\nplaced B 3 4\npulled A\npulled C\nplaced B 0,5 0\n").entries
   expect standing(log) == Map.of_pairs([("B", Position { east: 500_000_000, north: 0 })])
