@@ -60,8 +60,8 @@ that, so `45-13-59.999` is read as `45-14-00`, but `400.0000001g` is a bad line.
 Appended readings and corrected values count as soon as their line break has arrived. But a change
 that removes an entry, or leaves a point unresolved, looks just like a sync that stopped partway.
 It waits until the file ends with `end N`. Meanwhile the last accepted version is used, and the top
-of the list says so. The same goes for a file that's missing or has a bad line. To add to a file
-later, remove its `end` line first.
+of the list says so. The same goes for a stake log that corrects a stake and leaves it pulled, and
+for a file that's missing or has a bad line. To add to a file later, remove its `end` line first.
 
 ### When several books change
 Changes that are safe together are taken together, whichever other books are held. So a benchmark
@@ -92,8 +92,10 @@ from the entries of a file that could be read and has no bad line.
   along with a point that no other book has. Otherwise it's only held if taking it alone would
   withdraw a point or leave one unresolved. Finding books that are only safe together is only
   tested.
-- **The stake log.** Appended entries are always taken, and so are corrections that remove none,
-  once it isn't being written. Only a closed log can have fewer entries for a stake than it had.
+- **The stake log.** Appended entries are always taken. Only a closed log can have fewer entries for
+  a stake than it had. In any other, a stake only stops counting as in the ground if it's pulled
+  below all the entries that it had, and those are unchanged. Corrections that keep to both rules are
+  taken, once the log isn't being written.
 - **Notices.** The list has a notice for the stake log, for each book in the folder and for each
   book that has gone, unless the entries in use are just those of the file's lines. No file has one
   otherwise. There's one too if the stake log is missing, or the folder can't be read. `--once`

@@ -10,7 +10,12 @@ pub type Arrival =
 pub data Offer<T> { entries: List<T>, arrival: Arrival }
 
 // Why an offer has to wait.
-pub type Objection = being_written | gone | lacks(point: Text) | unresolves(point: Text, why: Text)
+pub type Objection =
+  | being_written
+  | gone
+  | lacks(point: Text)
+  | unresolves(point: Text, why: Text)
+  | corrects_and_pulls(stake: Text)
 
 pub fn has_only_grown<T: Equal>(accepted: [T], offered: [T]) -> Bool {
   offered.size >= accepted.size and offered[..accepted.size] == accepted

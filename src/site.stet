@@ -37,17 +37,19 @@ pub fn Site.offer_stake_log(edit self, offer: Offer<stakes.Entry>) -> Objection?
 
   claim offer.arrival is :closed or stakes.forgets_none(old @stake_log, @stake_log)
 
-  // Appended entries are always taken. So are corrections, once nothing is writing the file.
+  // Appended entries are always taken. So are corrections that lose nothing, once nothing is
+  // writing the file.
   claim if (old @stake_log).is_prefix_of(offer.entries) {
     result is none
   } else {
     match offer.arrival {
       :closed => result is none
       :being_written => result is not none
-      :open | :gone => (result is none) == offers.loses_nothing(
-        (old @stake_log).map(entry => entry.point),
-        offer.entries.map(entry => entry.point),
-      )
+      :open | :gone => (result is none)
+        == (offers.loses_nothing(
+          (old @stake_log).map(entry => entry.point),
+          offer.entries.map(entry => entry.point),
+        ) and stakes.forgets_none(old @stake_log, offer.entries))
     }
   }
 
@@ -57,8 +59,14 @@ pub fn Site.offer_stake_log(edit self, offer: Offer<stakes.Entry>) -> Objection?
     @stake_log.map(entry => entry.point),
     offer.entries.map(entry => entry.point),
   )
-  if objection is none { @stake_log = offer.entries }
-  objection
+  if objection is not none { return objection }
+  if offer.arrival is not :closed
+      and stakes.first_forgotten(@stake_log, offer.entries) is some(point) {
+    return :corrects_and_pulls(point)
+  }
+
+  @stake_log = offer.entries
+  none
 }
 
 // Accepts all the books that it safely can, and returns what's wrong with each of the others.

@@ -145,6 +145,15 @@ test "a stake log can be corrected, but only shortened once it's closed" {
   expect site.offer_stake_log(Offer { entries: entries[..1], arrival: :closed }) is none
 }
 
+test "a stake can be pulled while another is corrected, but not while it's corrected itself" {
+  var site = Site.new(stake_log: stakes.parse("placed A 0 0\nplaced B 1 1\n").entries)
+  other = stakes.parse("placed A 0 2\nplaced B 1 1\npulled B\n").entries
+  same = stakes.parse("placed A 0 3\nplaced B 1 1\npulled B\npulled A\n").entries
+  expect site.offer_stake_log(Offer { entries: other, arrival: :open }) is none
+  expect site.offer_stake_log(Offer { entries: same, arrival: :open }) == :corrects_and_pulls("A")
+  expect site.offer_stake_log(Offer { entries: same, arrival: :closed }) is none
+}
+
 type Name = a | b | c | d
 type Small = Int where 0 <= it <= 2
 type Line = known(Name, Small) | shot(Name, Name, Small)

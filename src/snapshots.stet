@@ -251,5 +251,6 @@ fn explain(objection: Objection, entry_count: Int) -> Text {
     :gone => "it's missing, so its last version is used. To withdraw that, save it as just `end 0`"
     :lacks(point) => "it has lost an entry for {point}, {advice}"
     :unresolves(point, why) => "it would leave {point} unresolved ({why}), {advice}"
+    :corrects_and_pulls(stake) => "it both corrects {stake} and leaves it pulled, {advice}"
   }
 }

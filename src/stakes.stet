@@ -1,6 +1,7 @@
 // The log of stakes that were driven into the ground. A stake is named after the point it marks.
 import ./books
 import ./grid { Position }
+import ./offers
 import ./sheets { BadEntry, Sheet }
 
 pub type Action = placed(Position) | pulled
@@ -51,6 +52,34 @@ pub spec fn forgets_none(before: [Entry], after: [Entry]) -> Bool {
 }
 
 spec fn history(log: [Entry], point: Text) -> [Entry] { log.filter(entry => entry.point == point) }
+
+// Returns a stake that's no longer in the ground, though its earlier entries have changed too. The
+// log may have been cut off above the line that placed it again.
+pub fn first_forgotten(before: [Entry], after: [Entry]) -> Text? {
+  claim (result is none) == forgets_none(before, after)
+  claim if before.is_prefix_of(after) { result is none }
+
+  if offers.has_only_grown(before, after) { return none }
+  (had, has) = (histories(before), histories(after))
+  still_standing = standing(after)
+  for point, _ in standing(before) {
+    if not still_standing.has(point)
+        and not offers.has_only_grown(had.get(point) else [], has.get(point) else []) {
+      return point
+    }
+  }
+
+  none
+}
+
+fn histories(log: [Entry]) -> Map<Text, List<Entry>> {
+  claim every point: Text { (result.get(point) else []) == history(log, point) }
+
+  var by_point = Map<Text, List<Entry>>()
+  for entry in log { by_point.get_or_insert(entry.point, []).push(entry) }
+
+  by_point
+}
 
 test "a stake's latest entry counts" {
   log = parse("placed A 1 2\nplaced B 3 4\npulled A\npulled C\nplaced B 0,5 0\n").entries
