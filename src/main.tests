@@ -26,6 +26,10 @@ fn with_site(scene: fn()) {
 
 fn once(options: Str = "") -> CommandResult { run_command("site out --once {options}") }
 
+fn notices(result: CommandResult) -> List<Text> {
+  result.stdout.lines().filter_map(line => line.strip_prefix("  ")).map(line => copy line)
+}
+
 fn corrected(distance: Str) -> Text { monday.replace("g 10\n", "g {distance}\n") }
 
 test "a correction lists the stakes that depend on it" with scenarios {
@@ -184,6 +188,27 @@ test "closing a shortened book withdraws its points, as the notice says" with sc
       C      B is in no field book
 
       """
+  })
+}
+
+test "a notice gives no count for `end` while the last line is unfinished" with scenarios {
+  with_site(() => {
+    _ = once()
+    write_file("site/mon.book", corrected("10.020").trim_end())
+    expect notices(once()) == [
+      "mon.book: line 3 isn't used until it has a line break",
+      "mon.book: it has lost an entry for C, so it may be half-synced",
+    ]
+  })
+}
+
+test "a renamed book's old name is reported as missing while the new one is held" with scenarios {
+  with_site(() => {
+    write_file("site/tue.book", "known D 0 0\n")
+    _ = once()
+    remove_file("site/mon.book")
+    write_file("site/day1.book", "{monday}known D 1 1\n")
+    expect once().stdout.contains("\n  mon.book: it's missing, so its last version is used")
   })
 }
 
@@ -393,14 +418,14 @@ fn conflict_notice(book: Str, point: Str, rivals: Str, entry_count: Int) -> Text
     + "so it may be half-synced. If it's complete, add the last line `end {entry_count}`\n"
 }
 
-fn expect_both_west(millimeters: Int, notices: Str) {
+fn expect_both_west(millimeters: Int, held: Str) {
   result = once()
   expect result.exit_code == 3
   expect result.stdout == """
     Stakes to revisit: 2 of 2
 
     This list may be out of date:
-    {notices}
+    {held}
     Stake  Off by  To the  Move it    New east    New north
     P1      {millimeters} mm  W       {millimeters} mm E  345025.0{millimeters}  6300000.000
     P2      {millimeters} mm  W       {millimeters} mm E  345000.0{millimeters}  6300010.000
