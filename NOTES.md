@@ -59,6 +59,7 @@
   tells this for the user's own files on a local disk.
 - A missing book is forgotten if other books have all its points, as after a rename. Otherwise it
   stays in use until it's saved as just `end 0`, after which it can be deleted.
+- A notice only says which `end N` to add if the file's last line is whole, and isn't an `end` line.
 - Subfolders and hidden files are ignored, and `.book` may be in capitals. A link or a pipe with a
   book's name is reported, and not read.
 - The watcher looks at the files after a 200 ms pause in a sync, or 2 s at the most, and every 30 s

@@ -7,7 +7,11 @@ pub type Arrival =
   | closed         // All of it has arrived.
   | gone           // The file isn't there, so it has no entries.
 
-pub data Offer<T> { entries: List<T>, arrival: Arrival }
+pub data Offer<T> {
+  entries: List<T>,
+  arrival: Arrival,
+  can_be_closed: Bool = false,  // Its last line is whole, and isn't an `end` line already.
+}
 
 // Why an offer has to wait.
 pub type Objection =

@@ -146,10 +146,9 @@ fn held_notices(held: Map<Text, Objection>, offered: [BookOffer]) -> List<Notice
 
   claim every notice in result { held.has(notice.file) }
 
-  offered.filter(book => held.has(book.name)).map(book => Notice {
-    file: book.name,
-    problem: explain(held[book.name], book.offer.entries.size),
-  })
+  offered
+    .filter(book => held.has(book.name))
+    .map(book => Notice { file: book.name, problem: explain(held[book.name], book.offer) })
 }
 
 spec fn is_whole(file: File) -> Bool {
@@ -198,7 +197,7 @@ fn offer_stake_log(edit state: Site, found: Found) -> List<Notice> {
   if problem is some(text) { problems.push(text) }
   if examined is some(offer) {
     if state.offer_stake_log(offer) is some(objection) {
-      problems.push(explain(objection, offer.entries.size))
+      problems.push(explain(objection, offer))
     } else if offer.arrival is :gone {
       // A log with the wrong name would otherwise look like good news.
       problems.push("it's missing, so no stakes are known")
@@ -239,14 +238,21 @@ fn examine<T: Owned>(
         none
       }
 
-      (Offer<T> { entries: sheet.entries, arrival }, problem)
+      can_be_closed = problem is none and not sheet.is_closed
+      (Offer<T> { entries: sheet.entries, arrival, can_be_closed }, problem)
     }
   }
 }
 
-fn explain(objection: Objection, entry_count: Int) -> Text {
-  advice = "so it may be half-synced. If it's complete, add the last line `end {entry_count}`"
-  match objection {
+fn explain<T>(objection: Objection, offer: Offer<T>) -> Text {
+  var advice = "so it may be half-synced"
+  if offer.can_be_closed {
+    advice += ". If it's complete, add the last line `end {offer.entries.size}`"
+  }
+
+  // A missing book may be held for the points that it would lose, but it has no lines to mend.
+  reason: Objection = if offer.arrival is :gone { :gone } else { objection }
+  match reason {
     :being_written => "its corrections wait until the program that's writing it closes it"
     :gone => "it's missing, so its last version is used. To withdraw that, save it as just `end 0`"
     :lacks(point) => "it has lost an entry for {point}, {advice}"
