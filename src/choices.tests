@@ -76,3 +76,37 @@ test "a backsight that falls on its station can be mended by a book further up t
     ("d", "known D -1 0\n", "known D -2 0\n"),
   ]) == ["a", "d"]
 }
+
+fn offer_of(name: Str, contents: Str) -> BookOffer {
+  sheet = books.parse(contents)
+  BookOffer {
+    name,
+    offer: Offer { entries: sheet.entries, arrival: if sheet.is_closed { :closed } else { :open } },
+  }
+}
+
+// A search for each shot would take far longer than a test may.
+test "however a closed book loses a station's many shots, the open books are soon chosen" {
+  (station, rest) = each(
+    ("T", "known T 0 10\n"),                 // It's on its backsight,
+    ("B", ""),                               // or is its own backsight,
+    ("T", "shot T T north 0g 1\n"),          // or loops,
+    ("T", "shot T S S 0g 1\n"),              // or has no direction itself,
+    ("T", "shot T S north 0g 100000000\n"),  // or is off the grid,
+    ("T", "known T 1 1\nknown T 2 2\n"),     // or is in dispute,
+    ("T", ""),                               // or is missing.
+  )
+
+  shots = List.filled_by(3000, index => "shot P{index} S B {index % 400}g {index}\n").join("")
+  moved = shots.replace(" S B ", " {station} B ") + rest
+  control = "known S 0 1\nknown B 0 10\n"
+  shelf: Shelf =
+    Map.of_pairs([("control", books.parse(control).entries), ("fan", books.parse(shots).entries)])
+
+  var changed: List<BookOffer> = [offer_of("fan", "{moved}end {moved.lines().size}\n")]
+  for day in 0..3 {
+    changed.push(offer_of("new {day}", "{control}shot Q{day} S B 0g 1\n"))
+  }
+
+  expect choose(shelf, Survey.of(shelf), changed) == changed
+}
