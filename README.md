@@ -78,8 +78,9 @@ just corrected. The rule is then:
   others are then guessed at, in the order of their names.
 
 **The limit** is 100 guesses for a book, after which it's held, or for a point that a closed book
-would lose, after which it's lost. A book that can't be done without takes no guess, so there's no
-limit on how many can be corrected together.
+would lose, after which it's lost. Shots from one station and backsight share one search, unless
+another book has a different reading of them. A book that can't be done without takes no guess, so
+there's no limit on how many can be corrected together.
 
 ## How it's checked
 ### Proved
@@ -142,4 +143,5 @@ made and is right.
 ## Speed
 A site of 100,000 points and stakes in 500 books takes about half a second and 200 MB for each
 update, and 1 to 5 seconds and 270 MB when every book changes while a few are held. At that size
-each held book adds about 0.1 s, and using up the guesses can add half a minute.
+each held book adds about 0.1 s, and using up the guesses can add half a minute, for each book or
+lost station that needs them.

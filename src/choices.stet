@@ -115,17 +115,20 @@ fn Search.take_closed(edit self) {
   @forfeited = @lost_positions(@choice)
 
   // Each rescue starts afresh, since the books that saved one point may be bad for the next.
-  var best = copy @choice, beyond_rescue = Set<Text>()
+  var best = copy @choice, beyond_rescue = Set<Text>(), failed_setups = Set<Setup>()
   for point in @current.resolved_points() {
     if not @forfeited.has(point) { continue }
     @rescuing.add(point)
+    setup = @only_setup(point)
     var guesses_left = @max_guesses
-    if @has_usable_reading(point, beyond_rescue)
+    if not (setup is some(shared) and failed_setups.has(shared))
+        and @has_usable_reading(point, beyond_rescue)
         and @complete(@choice, [], edit guesses_left) is :safe(choice) {
       (best, @forfeited) = (choice, @lost_positions(choice))
     } else {
       _ = @rescuing.swap_remove(point)
       beyond_rescue.add(point)
+      if setup is some(failed) { failed_setups.add(failed) }
     }
   }
 
@@ -140,9 +143,27 @@ fn Search.lost_positions(self, trial: Choice) -> Set<Text> {
 // This saves a trial for each point that hangs from one that's lost for good.
 fn Search.has_usable_reading(self, point: Str, lost: Set<Text>) -> Bool {
   @mentions[point].any(mention => {
-    (mention.is_in_use(@choice) or mention.undecided_book(@choice) is not none)
+    mention.is_possible(@choice)
       and not mention.source.relies_on().any(station => lost.has(station))
   })
+}
+
+// A shot's station, and then its backsight.
+type Setup = List<Text>
+
+// Returns none unless the point has the same reading whichever books are taken. Such a point is
+// saved by saving its setup, so one search does for all the shots from there.
+fn Search.only_setup(self, point: Str) -> Setup? {
+  mentions = @mentions[point].filter(mention => mention.is_possible(@choice))
+  source = (try mentions.first()).source
+  for mention in mentions {
+    if mention.source != source { return none }
+    if mention.undecided_book(@choice) is some(book) and @altered_points[book].has(point) {
+      return none
+    }
+  }
+
+  source.relies_on()
 }
 
 fn Search.decides_any(edit self, guesses: Int) -> Bool {
@@ -293,6 +314,10 @@ fn Mention.is_in_use(self, trial: Choice) -> Bool {
     :accepted(book) => trial[book] != :taken
     :offered(book) => trial[book] == :taken
   }
+}
+
+fn Mention.is_possible(self, trial: Choice) -> Bool {
+  @is_in_use(trial) or @undecided_book(trial) is not none
 }
 
 // Returns the book that could still be taken, to add this reading or to replace it.

@@ -110,3 +110,14 @@ test "however a closed book loses a station's many shots, the open books are soo
 
   expect choose(shelf, Survey.of(shelf), changed) == changed
 }
+
+test "a shot that's in dispute doesn't keep the others from its setup from being saved" {
+  shots = "shot P S north 0g 1\nshot Q S north 0g 2\n"
+  shelf: Shelf = Map.of_pairs([("fan", books.parse("known S 0 0\n{shots}").entries)])
+  changed: List<BookOffer> = [
+    offer_of("fan", "{shots.replace(" S ", " T ")}known S 0 0\nknown P 7 7\nend 4\n"),
+    offer_of("new 1", "known T 1 1\nknown T 2 2\n"),
+    offer_of("new 2", "known T 3 3\n"),
+  ]
+  expect choose(shelf, Survey.of(shelf), changed).map(book => book.name) == ["fan", "new 2"]
+}
