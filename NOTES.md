@@ -6,7 +6,14 @@
   has a last line `end N` that counts its entries. Every other change is taken without one.
   One case can't be seen: a sync that overwrites a closed book in place, and dies leaving new lines
   above old ones that are all valid and add up to the old count. Truncating or renaming syncs, which
-  are the usual kinds, can't leave that.
+  are the usual kinds, can't leave that. One that's still running looks the same if it's another
+  user's or another machine's. Only a checksum on the `end` line would show it.
+- **Should a closed book wait for a held one?** It doesn't, and that goes against rule 4. Say two
+  books correct a benchmark, and the closed one arrives whole while the other is cut off. The held
+  book's old copy is still in use, so the benchmark and all that's measured from it are unresolved
+  until the rest arrives. So too, a point that's moving from the closed book to the other is
+  withdrawn meanwhile. Its stake is listed, and so is the held book. The alternative is to hold a
+  closed book that loses a point while any other is held, so that `end N` wouldn't always work.
 - **Who is to blame when a closed book and an open one lose a point between them?** Say the closed
   one withdraws a station that the open one has just begun to use, or corrects a benchmark that a
   new open one repeats as it was. The open one may be half-synced, so it's held.
@@ -23,6 +30,10 @@
   reading wins: the point is unresolved. A check shot needs a name of its own.
 - **Does "earlier measured" mean an earlier line?** Books have no order among themselves, and the
   spec allows for loops, so a reading may refer to a point on any line of any book.
+- **Should `points.txt` say when it may be out of date?** Only the return-visit list does. Someone
+  who stakes from `points.txt` alone can't see that a correction is being held.
+- **Should `accepted.dat` have a checksum?** It has none, so damage that leaves it readable isn't
+  noticed, and a held or missing book would then be used with the damaged values.
 - **Are there heights?** The spec speaks of none. Positions are on a flat grid, and distances are
   horizontal grid distances.
 
@@ -47,24 +58,27 @@
 - Lines end with LF or CR LF. A CR in the middle of a line makes it a bad line, even in a comment.
 - A point has one stake. Its latest entry in the log counts.
 - Point names are case-sensitive, have no spaces or `#`, and are shared by all the books. A book
-  can't name a point `north`. An exact repeat of a reading is harmless.
+  can't name a point `north`. An exact repeat of a reading is harmless, but `0g` and `400g`
+  count as different angles.
 - A point is also unresolved if its station is within 1 mm of its backsight, or a coordinate would
   be beyond 100,000 km. A number beyond that, or an angle over a full turn, is a bad line.
+- The tolerance is compared with the exact length of the offset, and "Off by" is rounded. So
+  `--tolerance 5` lists a stake that's 1 mm east and 5 mm north, as off by 5 mm.
 - The stakes that are farthest off are listed first, and the unresolved ones last.
-- A file is accepted or held as a whole. So a benchmark's correction waits while a book that repeats
-  it is held, since that book's old copy is still in use.
+- A file is accepted or held as a whole. So a benchmark's correction in an open book waits while a
+  book that repeats it is held, since that book's old copy is still in use.
 - Only points that were there before a sync are protected. If books that arrive together disagree
   about a new point, they're taken, and it's unresolved.
 - While a program has a file open for writing, only appended lines are taken from it. Linux only
   tells this for the user's own files on a local disk.
-- A missing book is forgotten if other books have all its points, as after a rename. Otherwise it
-  stays in use until it's saved as just `end 0`, after which it can be deleted.
+- A missing book is forgotten if other books that can be read have all its points, as after a
+  rename. Otherwise it stays in use until it's saved as just `end 0`, after which it can be deleted.
 - A notice only says which `end N` to add if the file's last line is whole, and isn't an `end` line.
 - Subfolders and hidden files are ignored, and `.book` may be in capitals. A link or a pipe with a
   book's name is reported, and not read.
 - The watcher looks at the files after a 200 ms pause in a sync, or 2 s at the most, and every 30 s
   in any case. If it can't watch the folder or save the lists, it logs that and tries every 2 s.
 - Only one watcher can use an OUT. It stops at its next look if OUT is removed, or another folder
-  takes its name. It won't start if `accepted.dat` is damaged. OUT may be SITE, or inside it. A list
-  isn't saved through a link, which could lead to a book, so a link with its name makes the save
-  fail.
+  takes its name. It won't start if `accepted.dat` can't be read back. OUT may be SITE, or inside
+  it. A list isn't saved through a link, which could lead to a book, so a link with its name makes
+  the save fail.

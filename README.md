@@ -90,7 +90,7 @@ from the entries of a file that could be read and has no bad line.
 - **Which books are used.** A book that's closed by `end N`, and isn't being written, is always
   accepted. Any other is either used as a whole, or held with its last version unchanged. It's held
   if it has lost an entry, has changed other than by growing while it's being written, or is missing
-  along with a point that no other book has. Otherwise it's only held if taking it alone would
+  along with a point that no other such file has. Otherwise it's only held if taking it alone would
   withdraw a point or leave one unresolved. Finding books that are only safe together is only
   tested.
 - **The stake log.** Appended entries are always taken. Only a closed log can have fewer entries for
@@ -120,7 +120,7 @@ from the entries of a file that could be read and has no bad line.
   a whole. None has the name of a book or the stake log. The lists are only written once
   `accepted.dat` has been saved, with bytes that read back as the books and stake log in use. A new
   run starts from that file if it's there. That a save is atomic and follows no link is up to Stet's
-  library, and is only tested here.
+  library, and is only tested here. So is what happens when another folder takes OUT's name.
 
 ### Checked on every change
 The search for safe books is only tested, so its answer is checked. It's proved that the check is
