@@ -19,9 +19,9 @@
   new open one repeats as it was. The open one may be half-synced, so it's held.
 - **Can a stake log be cut off just after a `pulled` line?** Yes. If that stake's earlier entries
   have changed too, the log is held. If they haven't, it's just what an appended pull looks like, so
-  the stake is off the list until the `placed` line below it arrives, against rule 5. Likewise, a log
-  that's cut off just after an inserted `placed` line looks like a correction of the next one. The
-  alternative is to make every pull and every correction wait for `end N`.
+  the stake is off the list until the `placed` line below it arrives, against rule 5. Likewise, a
+  log that's cut off just after an inserted `placed` line looks like a correction of the next one.
+  The alternative is to make every pull and every correction wait for `end N`.
 - **Is a number out of range if it would round to the limit?** Yes: `400.0000001g` and a distance of
   `-0.0000000001` are bad lines.
 - **Is there a tolerance?** The spec names none, so 1 mm is enough to list a stake. `--tolerance`

@@ -95,8 +95,8 @@ from the entries of a file that could be read and has no bad line.
   tested.
 - **The stake log.** Appended entries are always taken. Only a closed log can have fewer entries for
   a stake than it had. In any other, a stake only stops counting as in the ground if it's pulled
-  below all the entries that it had, and those are unchanged. Corrections that keep to both rules are
-  taken, once the log isn't being written.
+  below all the entries that it had, and those are unchanged. Corrections that keep to both rules
+  are taken, once the log isn't being written.
 - **Notices.** The list has a notice for the stake log, for each book in the folder and for each
   book that has gone, unless the entries in use are just those of the file's lines. No file has one
   otherwise. There's one too if the stake log is missing, or the folder can't be read. `--once`
