@@ -521,3 +521,95 @@ test "an angle with many decimals that's over a full turn is a bad line" with sc
       """
   })
 }
+
+const bm1 = "known BM1 345000.050 6300000.000\n"
+const p1 = "shot P1 BM1 north 100g 25.010\n"
+const p2 = "shot P2 BM1 north 0g 10.000\n"
+const two_stakes = "placed P1 345025.000 6300000.000\nplaced P2 345000.000 6300010.000\n"
+
+fn waits(book: Str, awaited: Str) -> Text {
+  "  {book}: it would leave a point without a position, so it waits for {awaited}\n"
+}
+
+// P1 is off by that much, and P2 by 50 mm.
+fn expect_moved(millimeters: Int, held: Str) {
+  section = if held.is_empty() { "" } else { "This list may be out of date:\n{held}\n" }
+  result = once()
+  expect result.exit_code == if held.is_empty() { 0 } else { 3 }
+  expect result.stdout == """
+    Stakes to revisit: 2 of 2
+
+    {section}Stake  Off by  To the  Move it    New east    New north
+    P1      {millimeters} mm  W       {millimeters} mm E  345025.0{millimeters}  6300000.000
+    P2      50 mm  W       50 mm E  345000.050  6300010.000
+
+    """
+}
+
+test "a closed book that would lose a point waits while another is cut off" with scenarios {
+  scenarios.run(main, autostart: false, () => {
+    write_file("site/a.book", "{day_one("345000.000")}end 2\n")
+    write_file("site/b.book", "{day_two("345000.000")}end 2\n")
+    write_file("site/stakes.txt", two_stakes)
+    first = once()
+    expect first.exit_code == 0 and first.stdout == all_right
+
+    // The benchmark is corrected in both books.
+    write_file("site/a.book", "{day_one("345000.050")}end 2\n")
+    write_file("site/b.book", "{bm1}shot P2 BM1 no")
+    cut_off = once()
+    expect cut_off.exit_code == 3
+    expect cut_off.stdout == """
+      Stakes to revisit: 0 of 2
+
+      This list may be out of date:
+        a.book: it would leave a point without a position, so it waits for b.book
+        b.book: line 2 isn't used until it has a line break
+        b.book: it has lost an entry for P2, so it may be half-synced
+
+      """
+    write_file("site/b.book", "{bm1}{p2}end 2\n")
+    expect_moved(50, "")
+
+    // P1 moves from one book to the other.
+    write_file("site/a.book", "{bm1}end 1\n")
+    write_file("site/b.book", "{bm1}{p2}shot P1 BM1 nor")
+    unfinished = "  b.book: line 3 isn't used until it has a line break\n"
+    expect_moved(50, waits("a.book", "b.book") + unfinished)
+
+    // A safe correction doesn't wait.
+    write_file("site/a.book", "{bm1}{p1}end 2\n")
+    expect_moved(60, unfinished)
+
+    // Nor do two books that are safe together.
+    write_file("site/a.book", "{bm1}end 1\n")
+    write_file("site/b.book", "{bm1}{p2}{p1}end 3\n")
+    write_file("site/c.book", "shot P3 BM1 north 200 5.000\n")
+    bad_line = "  c.book: line 1: 200 isn't an angle such as 50.25g, 45.225d or 45-13-30. "
+      + "No change to the file is used until that's mended\n"
+    expect_moved(60, bad_line)
+
+    write_file("site/b.book", "{bm1}{p2}end 2\n")
+    expect_moved(60, waits("b.book", "c.book") + bad_line)
+
+    // Nothing waits for the stake log, or for a book that's only held for what it would do.
+    write_file("site/c.book", "shot P2 BM1 north 0g 10.004\n")
+    write_file("site/stakes.txt", "{two_stakes}pulled P")
+    held = conflict_notice("c.book", "P2", "b.book and c.book", 1)
+    last = once()
+    expect last.exit_code == 3
+    expect last.stdout == """
+      Stakes to revisit: 2 of 2
+
+      This list may be out of date:
+      {held}  stakes.txt: line 3 isn't used until it has a line break
+
+      Stake  Off by  To the  Move it    New east    New north
+      P2      50 mm  W       50 mm E  345000.050  6300010.000
+
+      Stake  Unresolved, because
+      P1     P1 is in no field book
+
+      """
+  })
+}
