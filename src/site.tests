@@ -233,6 +233,16 @@ fn draw_sync(edit rng: random.Rng) -> (Site, List<BookOffer>) {
   (Site.new(shelf), offered)
 }
 
+// The same, with some of the books closed.
+fn draw_closed_sync(edit rng: random.Rng) -> (Site, List<BookOffer>) {
+  var (site, offered) = draw_sync(edit rng)
+  for edit each_book in offered {
+    if rng.below(3) == 0 { each_book.offer.arrival = :closed }
+  }
+
+  (site, offered)
+}
+
 fn Site.survey_with(self, taken: [BookOffer]) -> Survey {
   var shelf = copy @shelf
   for each_book in taken { shelf[each_book.name] = each_book.offer.entries }
@@ -253,8 +263,9 @@ fn harms(before: Survey, after: Survey) -> Set<Harm> {
   found
 }
 
-// A book waits, whatever else changes, if it has lost an entry, or is missing along with a point.
+// An open book is held, whatever else changes, if it has lost an entry or is missing with a point.
 fn Site.is_cut_short(self, each_book: BookOffer, offered: [BookOffer]) -> Bool {
+  if each_book.offer.arrival is :closed { return false }
   sources = if each_book.offer.arrival is :gone { copy offered } else { [each_book] }
   @readings(each_book.name).any(had => {
     not sources.any(source => source.offer.entries.any(has => has.point == had.point))
@@ -298,12 +309,7 @@ test "the books that arrive with a closed one lose no point that it would keep" 
   set_time_limit(120s)
   var rng = random.new(seed)
   for _ in 0..40 {
-    (before, drawn) = draw_sync(edit rng)
-    var offered = copy drawn
-    for edit each_book in offered {
-      if rng.below(3) == 0 { each_book.offer.arrival = :closed }
-    }
-
+    (before, offered) = draw_closed_sync(edit rng)
     var site = copy before
     held = site.offer_books(offered)
     closed = offered.filter(each_book => each_book.offer.arrival is :closed)
@@ -326,6 +332,35 @@ test "the books that arrive with a closed one lose no point that it would keep" 
 
     for more in nonempty_subsets(open.filter(each_book => held.has(each_book.name))) {
       expect not harms(site.current, site.survey_with(more)).is_empty()
+    }
+  }
+}
+
+test "while a book is cut short, no point is lost, and all that's safe is taken, closed books first" (
+  seed: u64,
+) {
+  set_time_limit(120s)
+  var rng = random.new(seed)
+  for _ in 0..40 {
+    (before, offered) = draw_closed_sync(edit rng)
+    whole = offered.filter(each_book => not before.is_cut_short(each_book, offered))
+    if whole == offered { continue }
+
+    var site = copy before
+    held = site.offer_books(offered)
+    taken = offered.filter(each_book => not held.has(each_book.name))
+    expect harms(before.current, site.current).is_empty()
+    expect taken.all(each_book => {
+      whole.has(each_book) and site.readings(each_book.name) == each_book.offer.entries
+    })
+
+    closed = whole.filter(each_book => each_book.offer.arrival is :closed)
+    for group in nonempty_subsets(whole) {
+      if not harms(before.current, before.survey_with(group)).is_empty() { continue }
+      if taken.all(each_book => group.has(each_book)) { expect group == taken }
+      if closed.all(each_book => group.has(each_book)) {
+        expect closed.all(each_book => taken.has(each_book))
+      }
     }
   }
 }

@@ -41,7 +41,12 @@ pub fn Snapshot.offer_to(self, edit state: Site) -> List<Notice> {
 
   claim is_closed_log(@stake_log) or keeps_stakes(old state.stake_log, state.stake_log)
 
-  // And such a file is always used.
+  // And no book does while any looks half-synced.
+  claim if not all_look_whole(@book_files, old state.shelf) {
+    site.keeps_points(old state.current, state.current)
+  }
+
+  // A closed file is always used.
   claim every file in @book_files {
     if is_closed_book(file) { is_book_in_use(file, state.shelf) }
   }
@@ -78,6 +83,48 @@ spec fn is_closed_book(file: File) -> Bool {
   file.found is :contents(contents, true)
     and books.parse(contents) returns sheet
     and sheet.is_closed
+}
+
+spec fn all_look_whole(book_files: [File], shelf: site.Shelf) -> Bool {
+  every file in book_files { not looks_half_synced(file, book_files, shelf) }
+}
+
+spec fn looks_half_synced(file: File, book_files: [File], shelf: site.Shelf) -> Bool {
+  had = site.version(shelf, file.name)
+  match file.found {
+    :missing => any reading in had { not is_on_disk(reading.point, book_files) }
+    :unreadable(_) => true
+    :contents(contents, is_at_rest) => is_damaged(file)
+      or (books.parse(contents) returns sheet
+        and if is_at_rest {
+          not sheet.is_closed
+            and not offers.loses_nothing(
+              had.map(reading => reading.point),
+              sheet.entries.map(reading => reading.point),
+            )
+        } else {
+          not had.is_prefix_of(sheet.entries)
+        })
+  }
+}
+
+// It can't be read, or has a bad line or an unfinished last line, even one that's just a comment.
+spec fn is_damaged(file: File) -> Bool {
+  not is_whole(file)
+    or (file.found is :contents(contents, _)
+      and books.parse(contents) returns sheet
+      and not sheet.is_closed
+      and not contents.is_empty()
+      and contents != "\u{feff}"
+      and not contents.ends_with("\n"))
+}
+
+spec fn is_on_disk(point: Text, book_files: [File]) -> Bool {
+  any file in book_files {
+    file.found is :contents(contents, _)
+      and books.parse(contents) returns sheet
+      and any reading in sheet.entries { reading.point == point }
+  }
 }
 
 spec fn is_closed_log(found: Found) -> Bool {

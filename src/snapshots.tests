@@ -59,3 +59,86 @@ test "a missing book is said to be missing, whatever book has its points" {
   notices = Snapshot { book_files, stake_log: whole(placed) }.offer_to(edit state)
   expect notices[0].text().starts_with("mon.book: it's missing")
 }
+
+const tuesday = "known A 0 0\nknown C 1 1\n"
+const shot_b = "shot B A north 100g 10\n"
+
+// Offers the books to a site that has accepted Monday's and Tuesday's.
+fn after_sync(book_files: [File]) -> (Site, List<Text>) {
+  var state = Site.new(Map.of_pairs([
+    ("mon.book", books.parse(monday).entries),
+    ("tue.book", books.parse(tuesday).entries),
+  ]))
+  snapshot = Snapshot { book_files: copy book_files, stake_log: whole(placed) }
+  notices = snapshot.offer_to(edit state).map(notice => notice.text())
+  (state, notices)
+}
+
+fn waits_for(book: Str) -> Text {
+  "mon.book: it would leave a point without a position, so it waits for {book}"
+}
+
+test "a point that's moving between books is kept wherever the second is cut off, but for the limit" {
+  contents = "\u{feff}{tuesday}\n  # From Monday\r\n{shot_b}end 3\n".bytes
+  arrived = contents[..each(0..=contents.size)]
+  (state, notices) = after_sync([
+    File { name: "mon.book", found: whole("known A 0 0\nend 1\n") },
+    File { name: "tue.book", found: whole(arrived) },
+  ])
+
+  if arrived.contains(shot_b) {
+    expect state.current.has("B") and state.readings("mon.book").size == 1
+  } else if arrived.contains(tuesday) and arrived.ends_with("\n") {
+    expect not state.current.has("B") and notices.is_empty()
+  } else {
+    expect state.current.has("B") and notices[0] == waits_for("tue.book")
+  }
+}
+
+// Each is a version of Tuesday's book, and whether it looks half-synced.
+fn tuesday_versions() -> List<(Found, Bool)> {
+  [
+    (:unreadable(:denied), true),
+    (whole("{tuesday}junk\n"), true),
+    (whole("{tuesday}known D 1"), true),
+    (whole("{tuesday}end 2\nknown D 1"), true),
+    (whole("known A 0 0\n"), true),
+    (:contents("known A 0 0\nknown C 2 2\nend 2\n".bytes, false), true),
+    (:missing, true),
+    (whole(tuesday), false),
+    (whole("{tuesday}known A 1 1\n"), false),
+    (whole("known A 0 0\nend 1"), false),
+    (whole("{tuesday}end 2\n# checked"), false),
+    (:contents("{tuesday}known D 2 2\n".bytes, false), false),
+    (:contents("{tuesday}end 2".bytes, false), false),
+  ]
+}
+
+test "a closed book that loses a point waits for the first book that looks half-synced, if any" {
+  (found, is_half_synced) = each(tuesday_versions())
+  (other, is_bad) = (each("a.book", "z.book"), each(false, true))
+  lossy = each("known A 0 0\nend 1\n", "known A 0 0\nshot B X north 0g 1\nend 2\n")
+  (state, notices) = after_sync([
+    File { name: "mon.book", found: whole(lossy) },
+    File { name: "tue.book", found },
+    File { name: other, found: whole(if is_bad { "junk\n" } else { "" }) },
+  ])
+
+  var awaited = List<Text>()
+  if is_half_synced { awaited.push("tue.book") }
+  if is_bad { awaited.push(other) }
+  if awaited.min() is some(first) {
+    expect notices.has(waits_for(first)) and state.current.position("B") is not none
+  } else {
+    expect state.readings("mon.book") == books.parse(lossy).entries
+  }
+}
+
+test "nothing waits for a book that has only been renamed" {
+  (state, notices) = after_sync([
+    File { name: "mon.book", found: whole("known A 0 0\nend 1\n") },
+    File { name: "tue.book", found: :missing },
+    File { name: "tuesday.book", found: whole(tuesday) },
+  ])
+  expect notices.is_empty() and not state.current.has("B")
+}
