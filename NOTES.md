@@ -8,12 +8,11 @@
   above old ones that are all valid and add up to the old count. Truncating or renaming syncs, which
   are the usual kinds, can't leave that. One that's still running looks the same if it's another
   user's or another machine's. Only a checksum on the `end` line would show it.
-- **Should a closed book wait for a held one?** It doesn't, and that goes against rule 4. Say two
-  books correct a benchmark, and the closed one arrives whole while the other is cut off. The held
-  book's old copy is still in use, so the benchmark and all that's measured from it are unresolved
-  until the rest arrives. So too, a point that's moving from the closed book to the other is
-  withdrawn meanwhile. Its stake is listed, and so is the held book. The alternative is to hold a
-  closed book that loses a point while any other is held, so that `end N` wouldn't always work.
+- **Is a comment with no line break an unfinished last line?** Yes, unless it's below `end N`, since
+  a sync can stop there too. So a closed book can wait for such a book. That book has no notice of
+  its own, as all its entries are in use. Adding the line break ends the wait.
+- **Which wins, of a closed book and an open one that are each safe but contradict each other, while
+  a third looks half-synced?** The closed one, whatever their names are, as it does at other times.
 - **Who is to blame when a closed book and an open one lose a point between them?** Say the closed
   one withdraws a station that the open one has just begun to use, or corrects a benchmark that a
   new open one repeats as it was. The open one may be half-synced, so it's held.
@@ -44,12 +43,12 @@
 3. A point's position follows from the readings now in use, by a chain back to known points. If the
    chain breaks or loops, the point has no position, and its stake is never passed as right.
 4. A half-synced field book never withdraws a point or leaves one unresolved, whichever books arrive
-   with it, and even if the watcher restarts meanwhile.
+   with it, and even if the watcher restarts meanwhile. While any book looks half-synced, no point
+   is withdrawn or loses its position, whichever books are closed. This outranks `end N`.
 5. A half-synced stake log never makes the watcher forget a stake.
 6. If a file of mine isn't being used as it stands, the list says so.
 7. The watcher never changes my books or my stake log, and I never see half a list.
-8. A book that's held for a reason of its own never keeps a safe correction in my other books off
-   the list.
+8. A safe correction is taken at once, whichever books are held or waiting.
 9. A number is never refused just for having more decimals than are needed.
 
 ## Other rules
@@ -66,13 +65,15 @@
   `--tolerance 5` lists a stake that's 1 mm east and 5 mm north, as off by 5 mm.
 - The stakes that are farthest off are listed first, and the unresolved ones last.
 - A file is accepted or held as a whole. So a benchmark's correction in an open book waits while a
-  book that repeats it is held, since that book's old copy is still in use.
+  book that repeats it is held, since that book's old copy is still in use. And a closed book's
+  corrections wait along with the point that it would lose.
 - Only points that were there before a sync are protected. If books that arrive together disagree
   about a new point, they're taken, and it's unresolved.
 - While a program has a file open for writing, only appended lines are taken from it. Linux only
   tells this for the user's own files on a local disk.
 - A missing book is forgotten if other books that can be read have all its points, as after a
-  rename. Otherwise it stays in use until it's saved as just `end 0`, after which it can be deleted.
+  rename. Otherwise it stays in use until it's saved as just `end 0`. That can wait like any closed
+  book, and the file can be deleted once it has no notice.
 - A notice only says which `end N` to add if the file's last line is whole, and isn't an `end` line.
 - Subfolders and hidden files are ignored, and `.book` may be in capitals. A link or a pipe with a
   book's name is reported, and not read.

@@ -63,6 +63,27 @@ It waits until the file ends with `end N`. Meanwhile the last accepted version i
 of the list says so. The same goes for a stake log that corrects a stake and leaves it pulled, and
 for a file that's missing or has a bad line. To add to a file later, remove its `end` line first.
 
+### When a closed book waits
+What a closed book lacks may be in the part of another book that hasn't arrived. A book *looks
+half-synced* if any of these is so:
+- It can't be read, or has a bad line or an unfinished last line, even one that's just a comment.
+- It has lost an entry, and isn't closed.
+- It's being written, and has changed other than by growing.
+- It's missing, along with a point that no other book has.
+
+While any book looks half-synced, no point is withdrawn or loses its position. A closed book is then
+only taken if it's safe, alone or with others, though it may have fewer entries than before.
+Otherwise its notice names the first by name of the books that look half-synced:
+
+    a.book: it would leave a point without a position, so it waits for b.book
+
+Once no book looks half-synced, closed books are always taken. Nothing waits for the stake log, or
+for a book that's only held for what it would do to the points.
+
+**The limit** is that a book looks whole if it hasn't begun to arrive, or is cut at a line break
+below all its old entries. A closed book doesn't wait for such a book, so a point that's moving
+there, or a benchmark that's corrected in both, can be lost until the rest arrives.
+
 ### When several books change
 Changes that are safe together are taken together, whichever other books are held. So a benchmark
 that's repeated in several books is corrected once every copy has been, and a book can be renamed
@@ -71,7 +92,8 @@ are in use.
 
 Changed books can contradict each other, as when a new book has the benchmark that two others have
 just corrected. The rule is then:
-- Closed books are always taken, along with any others that save points which they would lose.
+- Closed books come first, along with any others that save points which they would lose. While a
+  book looks half-synced, they're tried like the rest, but before them.
 - The rest are tried in the order of their names, each with the books that it can't do without. One
   is taken if that withdraws no point and leaves none unresolved, so the first name wins.
 - A book that could be made safe by any one of several others may be put off until last. Those
@@ -87,12 +109,12 @@ there's no limit on how many can be corrected together.
 Each of these is about an update that finishes, and says where its proof stops. The first two start
 from the entries of a file that could be read and has no bad line.
 
-- **Which books are used.** A book that's closed by `end N`, and isn't being written, is always
-  accepted. Any other is either used as a whole, or held with its last version unchanged. It's held
-  if it has lost an entry, has changed other than by growing while it's being written, or is missing
-  along with a point that no other such file has. Otherwise it's only held if taking it alone would
-  withdraw a point or leave one unresolved. Finding books that are only safe together is only
-  tested.
+- **Which books are used.** A book is either used as a whole, or held with its last version
+  unchanged. It's held if it has lost an entry and isn't closed, has changed other than by growing
+  while it's being written, or is missing along with a point that no other such file has. Otherwise
+  it's only held if taking it alone would withdraw a point or leave one unresolved. If no book looks
+  half-synced, one that's closed by `end N`, and isn't being written, is always accepted. Finding
+  books that are only safe together, and which book a notice says to wait for, are only tested.
 - **The stake log.** Appended entries are always taken. Only a closed log can have fewer entries for
   a stake than it had. In any other, a stake only stops counting as in the ground if it's pulled
   below all the entries that it had, and those are unchanged. Corrections that keep to both rules
@@ -125,13 +147,14 @@ from the entries of a file that could be read and has no bad line.
 ### Checked on every change
 The search for safe books is only tested, so its answer is checked. It's proved that the check is
 made and is right.
-- Unless a closed book has changed, no point is withdrawn or loses its position.
+- While any book looks half-synced, no point is withdrawn or loses its position. Nor is one at other
+  times, unless a closed book has changed.
 - If one has, the books that arrive with it lose no point or position that the closed books alone
   would have kept.
 
 ### Only tested
-- That every safe change is taken, and that open books save what points they can from a closed one,
-  against every subset of small random syncs.
+- That every safe change is taken, that closed books come first, and that open books save what
+  points they can from a closed one, against every subset of small random syncs.
 - The trigonometry, on drawn stations, backsights, angles and distances against a surveyor's azimuth
   formula, and on a few shots that were worked out to 60 digits.
 - Numbers, against exact arithmetic, and files that are cut off at any byte.

@@ -34,14 +34,16 @@ type Search {
   rescuing: Set<Text> = Set(),         // Those of them that a trial has to resolve after all.
 }
 
-// Returns the closed books, and open ones that are safe together. No set of the others could be
-// added to them, unless finding it would take too many guesses. If two contradict each other, the
-// earlier one is taken.
+// Returns books that are safe together, and all the closed ones unless those can wait. No set of
+// the others could be added to them, unless finding it would take too many guesses. If two
+// contradict each other, a closed one is taken before an open one, and otherwise the earlier one
+// is.
 pub fn choose(
   shelf: Shelf,
   current: Survey,
   changed: [BookOffer],
   max_guesses: Int = default_max_guesses,
+  closed_can_wait: Bool = false,
 ) -> List<BookOffer> {
   claim every book in result { changed.has(book) }
 
@@ -57,7 +59,7 @@ pub fn choose(
     choice: List.filled(changed.size, Status.undecided),
   }
 
-  search.take_closed()
+  search.take_closed(closed_can_wait)
 
   // Guessing comes last, so that none is wasted on a book that's held for a reason of its own.
   while search.decides_any(guesses: 0) or search.decides_any(max_guesses) {}
@@ -104,13 +106,16 @@ fn Search.survey(self, trial: Choice) -> Survey {
   Survey.of(site.with_books(@shelf, @taken_books(trial)))
 }
 
-// A closed book may lose points. But those that open books can save are saved before anything else
-// is decided, or a half-synced book could break their chains unnoticed.
-fn Search.take_closed(edit self) {
+fn Search.take_closed(edit self, can_wait: Bool) {
   closed =
     books_that_are(:undecided, @choice).filter(book => @changed[book].offer.arrival is :closed)
   if closed.is_empty() or @take_safely(closed, @max_guesses) is :safe(_) { return }
+  if can_wait { @decide(closed, @max_guesses) } else { @take_despite_losses(closed) }
+}
 
+// The points that open books can save are saved before anything else is decided, or a half-synced
+// book could break their chains unnoticed.
+fn Search.take_despite_losses(edit self, closed: [Book]) {
   for book in closed { @choice[book] = :taken }
   @forfeited = @lost_positions(@choice)
 

@@ -11,6 +11,7 @@ pub data Offer<T> {
   entries: List<T>,
   arrival: Arrival,
   can_be_closed: Bool = false,  // Its last line is whole, and isn't an `end` line already.
+  is_unfinished: Bool = false,  // It stops partway through a line, and hasn't had an `end` line.
 }
 
 // Why an offer has to wait.
@@ -20,6 +21,7 @@ pub type Objection =
   | lacks(point: Text)
   | unresolves(point: Text, why: Text)
   | corrects_and_pulls(stake: Text)
+  | waits_for(book: Text)  // It's closed, but would lose a point while that one looks half-synced.
 
 pub fn has_only_grown<T: Equal>(accepted: [T], offered: [T]) -> Bool {
   offered.size >= accepted.size and offered[..accepted.size] == accepted

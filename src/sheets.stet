@@ -68,6 +68,12 @@ pub fn parse<T: Owned>(contents: [u8], parse_entry: fn([Str]) -> T fails BadEntr
   sheet
 }
 
+// This is also true of a last line that's just a comment, or only has spaces so far.
+pub fn ends_mid_line(contents: [u8]) -> Bool {
+  text = contents.strip_prefix("\u{feff}") else contents
+  not text.is_empty() and not text.ends_with("\n")
+}
+
 spec fn lines_of(contents: [u8]) -> [[u8]] {
   (contents.strip_prefix("\u{feff}") else contents).parts('\n')
 }

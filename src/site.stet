@@ -70,18 +70,34 @@ pub fn Site.offer_stake_log(edit self, offer: Offer<stakes.Entry>) -> Objection?
 }
 
 // Accepts all the books that it safely can, and returns what's wrong with each of the others.
-pub fn Site.offer_books(edit self, offered: [BookOffer]) -> Map<Text, Objection> {
+// `damaged` names the files that can't be read, or have a bad line or an unfinished one.
+pub fn Site.offer_books(
+  edit self,
+  offered: [BookOffer],
+  damaged: [Text] = [],
+) -> Map<Text, Objection> {
   proved require are_distinct(offered)
 
-  // A closed book is always accepted.
+  // While any book looks half-synced, no point is lost. Otherwise a closed book is always accepted.
+  claim if all_look_whole(offered, damaged, old @shelf) {
+    every book in offered {
+      if book.offer.arrival is :closed { is_in_use(book, @shelf) }
+    }
+  } else {
+    keeps_points(old @current, @current)
+  }
+
+  // One that isn't accepted waits for the first by name of the books that look half-synced.
   claim every book in offered {
-    if book.offer.arrival is :closed { is_in_use(book, @shelf) }
+    if book.offer.arrival is :closed and result.get(book.name) is some(objection) {
+      objection is :waits_for(name) and is_first_half_synced(name, offered, damaged, old @shelf)
+    }
   }
 
   // There's an objection to exactly those books that aren't in use as they were offered.
   claim objects_to_unused(result, offered, @shelf)
 
-  // A book that looks half-synced is held. Any other is only held if it would lose a point.
+  // A book whose entries look half-synced is held. Any other is only held if it would lose a point.
   claim every book in offered {
     if looks_half_synced(book, offered, old @shelf) {
       result.has(book.name)
@@ -106,31 +122,37 @@ pub fn Site.offer_books(edit self, offered: [BookOffer]) -> Map<Text, Objection>
     @current,
   )
 
-  (closed, screened_out) = (@closed_changes(offered), @screen(offered))
-  open = offered.filter(
-    book => book.offer.arrival is not :closed
+  screened_out = @screen(offered)
+  awaited = (damaged + screened_out.keys()).min()
+
+  // What a closed book lacks may be in the part of another that hasn't arrived. So while any book
+  // is awaited, a closed one is a candidate like the rest.
+  forced = if awaited is none { @closed_changes(offered) } else { [] }
+  candidates = offered.filter(
+    book => (book.offer.arrival is not :closed or awaited is not none)
       and @is_changed(book)
       and not screened_out.has(book.name)
   )
-  if not closed.is_empty() { @accept_closed(closed, open) }
-  held = @accept_open(open)
+  if not forced.is_empty() { @accept_closed(forced, candidates) }
+  held = @accept_safe(candidates)
   prove every book in offered {
-    open.has(book)
-      or closed.has(book)
+    candidates.has(book)
+      or forced.has(book)
       or version(@shelf, book.name) == version(old @shelf, book.name)
   }
 
   prove every book in offered {
-    if open.has(book) { held.has(book.name) == not is_in_use(book, @shelf) }
+    if candidates.has(book) { held.has(book.name) == not is_in_use(book, @shelf) }
   }
 
   prove every book in offered {
-    if not open.has(book) {
+    if not candidates.has(book) {
       not held.has(book.name) and screened_out.has(book.name) == not is_in_use(book, @shelf)
     }
   }
 
-  merged(held, screened_out)
+  objections = merged(held, screened_out)
+  if awaited is some(name) { with_closed_waiting(objections, offered, name) } else { objections }
 }
 
 // No book is offered in two versions.
@@ -167,7 +189,7 @@ pub spec fn objects_to_unused(
 }
 
 // Judges a book by its own entries, without working out any positions.
-spec fn looks_half_synced(book: BookOffer, offered: [BookOffer], shelf: Shelf) -> Bool {
+pub spec fn looks_half_synced(book: BookOffer, offered: [BookOffer], shelf: Shelf) -> Bool {
   (had, has) = (version(shelf, book.name), book.offer.entries)
   match book.offer.arrival {
     :closed => false
@@ -178,7 +200,26 @@ spec fn looks_half_synced(book: BookOffer, offered: [BookOffer], shelf: Shelf) -
   }
 }
 
-spec fn is_offered(point: Text, offered: [BookOffer]) -> Bool {
+pub spec fn all_look_whole(offered: [BookOffer], damaged: [Text], shelf: Shelf) -> Bool {
+  damaged.is_empty() and every book in offered { not looks_half_synced(book, offered, shelf) }
+}
+
+spec fn is_first_half_synced(
+  name: Text,
+  offered: [BookOffer],
+  damaged: [Text],
+  shelf: Shelf,
+) -> Bool {
+  (damaged.has(name) or any book in offered {
+    book.name == name and looks_half_synced(book, offered, shelf)
+  })
+    and (every other in damaged { name <= other })
+    and every book in offered {
+      if looks_half_synced(book, offered, shelf) { name <= book.name }
+    }
+}
+
+pub spec fn is_offered(point: Text, offered: [BookOffer]) -> Bool {
   any book in offered {
     any reading in book.offer.entries { reading.point == point }
   }
@@ -305,35 +346,35 @@ fn Site.accept_closed(edit self, closed: [BookOffer], open: [BookOffer]) {
   self = if is_safe { next } else { closed_alone }
 }
 
-fn Site.accept_open(edit self, open: [BookOffer]) -> Map<Text, Objection> {
-  proved require are_distinct(open)
-  claim objects_to_unused(result, open, @shelf)
-  claim every book in open {
+fn Site.accept_safe(edit self, candidates: [BookOffer]) -> Map<Text, Objection> {
+  proved require are_distinct(candidates)
+  claim objects_to_unused(result, candidates, @shelf)
+  claim every book in candidates {
     if result.has(book.name) {
       not keeps_points(@current, Survey.of(with_books(@shelf, [book])))
     }
   }
 
-  claim takes_only(open, old @shelf, @shelf) and @stake_log == old @stake_log
+  claim takes_only(candidates, old @shelf, @shelf) and @stake_log == old @stake_log
   claim keeps_points(old @current, @current)
 
-  waiting = open.filter(book => @is_changed(book))
+  waiting = candidates.filter(book => @is_changed(book))
   if waiting.size > 1 and @accept_all(waiting) is not none {
-    _ = @accept_all(choices.choose(@shelf, @current, waiting))
+    _ = @accept_all(choices.choose(@shelf, @current, waiting, closed_can_wait: true))
   }
 
   // Each book that's left is tried alone, so its notice says what it would do to those now in use.
   // Taking one changes those, so the rest are then tried again.
   loop {
-    invariant takes_only(open, old @shelf, @shelf) and @stake_log == old @stake_log
+    invariant takes_only(candidates, old @shelf, @shelf) and @stake_log == old @stake_log
     invariant keeps_points(old @current, @current)
 
     var held = Map<Text, Objection>(), took_any = false
-    for at, book in open {
-      invariant takes_only(open, old @shelf, @shelf) and @stake_log == old @stake_log
+    for at, book in candidates {
+      invariant takes_only(candidates, old @shelf, @shelf) and @stake_log == old @stake_log
       invariant keeps_points(old @current, @current)
-      invariant took_any or objects_to_unused(held, open[..at], @shelf)
-      invariant took_any or every earlier in open[..at] {
+      invariant took_any or objects_to_unused(held, candidates[..at], @shelf)
+      invariant took_any or every earlier in candidates[..at] {
         if held.has(earlier.name) {
           not keeps_points(@current, Survey.of(with_books(@shelf, [earlier])))
         }
@@ -399,6 +440,27 @@ fn merged(take first: Map<Text, Objection>, second: Map<Text, Objection>) -> Map
 
   for name, objection in second { first[name] = objection }
   first
+}
+
+fn with_closed_waiting(
+  take held: Map<Text, Objection>,
+  offered: [BookOffer],
+  awaited: Text,
+) -> Map<Text, Objection> {
+  claim every name: Text { result.has(name) == (old held).has(name) }
+  claim every book in offered {
+    if book.offer.arrival is :closed and result.has(book.name) {
+      result[book.name] == :waits_for(awaited)
+    }
+  }
+
+  for book in offered {
+    if book.offer.arrival is :closed and held.has(book.name) {
+      held[book.name] = :waits_for(awaited)
+    }
+  }
+
+  held
 }
 
 fn first_loss(before: Survey, floor: Survey, after: Survey) -> Objection? {

@@ -179,7 +179,10 @@ test "each book is in use or held, and offering it again changes nothing" (
     for each_book in offered {
       if held.has(each_book.name) {
         expect site.readings(each_book.name) == before.readings(each_book.name)
-        expect each_book.offer.arrival is not :closed
+        if each_book.offer.arrival is :closed {
+          :waits_for(awaited) = held[each_book.name] else panic("a closed book can only wait")
+          expect held.get(awaited) is some(:lacks(_) | :gone)
+        }
       } else {
         expect site.readings(each_book.name) == each_book.offer.entries
       }
@@ -309,7 +312,14 @@ test "the books that arrive with a closed one lose no point that it would keep" 
   set_time_limit(120s)
   var rng = random.new(seed)
   for _ in 0..40 {
-    (before, offered) = draw_closed_sync(edit rng)
+    (before, drawn) = draw_closed_sync(edit rng)
+
+    // A closed book could wait for one that's cut short, which the next test covers.
+    var offered = copy drawn
+    while offered.find_where(each_book => before.is_cut_short(each_book, offered)) is some(at) {
+      _ = offered.remove(at)
+    }
+
     var site = copy before
     held = site.offer_books(offered)
     closed = offered.filter(each_book => each_book.offer.arrival is :closed)
@@ -318,9 +328,7 @@ test "the books that arrive with a closed one lose no point that it would keep" 
     harmed = harms(before.current, site.current)
     expect harms(before.current, before.survey_with(closed)).has_all(harmed)
 
-    open = offered.filter(each_book => {
-      each_book.offer.arrival is not :closed and not before.is_cut_short(each_book, offered)
-    })
+    open = offered.filter(each_book => each_book.offer.arrival is not :closed)
 
     // No other choice among the open books would avoid all the harm, or save a position for free.
     for others in nonempty_subsets(open) {
@@ -336,7 +344,7 @@ test "the books that arrive with a closed one lose no point that it would keep" 
   }
 }
 
-test "while a book is cut short, no point is lost, and all that's safe is taken, closed books first" (
+test "while a book looks half-synced, all that's safe is taken and no more, closed books first" (
   seed: u64,
 ) {
   set_time_limit(120s)
@@ -344,10 +352,10 @@ test "while a book is cut short, no point is lost, and all that's safe is taken,
   for _ in 0..40 {
     (before, offered) = draw_closed_sync(edit rng)
     whole = offered.filter(each_book => not before.is_cut_short(each_book, offered))
-    if whole == offered { continue }
+    damaged: List<Text> = if whole == offered { ["unreadable"] } else { [] }
 
     var site = copy before
-    held = site.offer_books(offered)
+    held = site.offer_books(offered, damaged)
     taken = offered.filter(each_book => not held.has(each_book.name))
     expect harms(before.current, site.current).is_empty()
     expect taken.all(each_book => {

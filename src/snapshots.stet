@@ -41,14 +41,13 @@ pub fn Snapshot.offer_to(self, edit state: Site) -> List<Notice> {
 
   claim is_closed_log(@stake_log) or keeps_stakes(old state.stake_log, state.stake_log)
 
-  // And no book does while any looks half-synced.
-  claim if not all_look_whole(@book_files, old state.shelf) {
+  // No book does while any looks half-synced. Otherwise such a file is always used.
+  claim if all_look_whole(@book_files, old state.shelf) {
+    every file in @book_files {
+      if is_closed_book(file) { is_book_in_use(file, state.shelf) }
+    }
+  } else {
     site.keeps_points(old state.current, state.current)
-  }
-
-  // A closed file is always used.
-  claim every file in @book_files {
-    if is_closed_book(file) { is_book_in_use(file, state.shelf) }
   }
 
   claim if is_closed_log(@stake_log) { is_log_in_use(@stake_log, state.stake_log) }
@@ -152,13 +151,17 @@ fn offer_books(edit state: Site, book_files: [File]) -> List<Notice> {
     is_closed_book(file) and not is_book_in_use(file, old state.shelf)
   }
 
-  claim every file in book_files {
-    if is_closed_book(file) { is_book_in_use(file, state.shelf) }
+  claim if all_look_whole(book_files, old state.shelf) {
+    every file in book_files {
+      if is_closed_book(file) { is_book_in_use(file, state.shelf) }
+    }
+  } else {
+    site.keeps_points(old state.current, state.current)
   }
 
   claim state.stake_log == old state.stake_log
 
-  var notices = List<Notice>(), offered = List<BookOffer>()
+  var notices = List<Notice>(), offered = List<BookOffer>(), damaged = List<Text>()
   for at, file in book_files {
     invariant site.are_distinct(offered)
     invariant every book in offered {
@@ -177,12 +180,35 @@ fn offer_books(edit state: Site, book_files: [File]) -> List<Notice> {
       any earlier in book_files[..at] { earlier.name == notice.file and not is_whole(earlier) }
     }
 
+    invariant damaged.is_empty() == every earlier in book_files[..at] { not is_damaged(earlier) }
+
     (offer, problem) = examine_book(file)
+    if problem is not none or offer?.offer.is_unfinished == true { damaged.push(file.name) }
     if problem is some(text) { notices.push(Notice { file: file.name, problem: text }) }
     if take offer is some(book) { offered.push(book) }
   }
 
-  held = state.offer_books(offered)
+  // With no file damaged, each has an offer, which looks half-synced just when the file does.
+  prove if damaged.is_empty() {
+    every point: Text {
+      site.is_offered(point, offered) == is_on_disk(point, book_files)
+    }
+  }
+
+  prove if damaged.is_empty() {
+    every book in offered {
+      every file in book_files {
+        if is_offer_of(book, file) {
+          site.looks_half_synced(book, offered, state.shelf)
+            == looks_half_synced(file, book_files, state.shelf)
+        }
+      }
+    }
+  }
+
+  prove site.all_look_whole(offered, damaged, state.shelf)
+    == all_look_whole(book_files, state.shelf)
+  held = state.offer_books(offered, damaged)
   notices + held_notices(held, offered)
 }
 
@@ -220,6 +246,7 @@ spec fn is_offer_of(book: BookOffer, file: File) -> Bool {
 fn examine_book(file: File) -> (BookOffer?, Text?) {
   claim if result.0 is some(book) { is_offer_of(book, file) } else { result.1 is not none }
   claim (result.1 is none) == is_whole(file)
+  claim is_damaged(file) == (result.1 is not none or result.0?.offer.is_unfinished == true)
 
   (offer, problem) = examine(file.found, contents => books.parse(contents))
   match take offer {
@@ -286,7 +313,8 @@ fn examine<T: Owned>(
       }
 
       can_be_closed = problem is none and not sheet.is_closed
-      (Offer<T> { entries: sheet.entries, arrival, can_be_closed }, problem)
+      is_unfinished = not sheet.is_closed and sheets.ends_mid_line(contents)
+      (Offer<T> { entries: sheet.entries, arrival, can_be_closed, is_unfinished }, problem)
     }
   }
 }
@@ -305,5 +333,6 @@ fn explain<T>(objection: Objection, offer: Offer<T>) -> Text {
     :lacks(point) => "it has lost an entry for {point}, {advice}"
     :unresolves(point, why) => "it would leave {point} unresolved ({why}), {advice}"
     :corrects_and_pulls(stake) => "it both corrects {stake} and leaves it pulled, {advice}"
+    :waits_for(book) => "it would leave a point without a position, so it waits for {book}"
   }
 }
