@@ -613,3 +613,29 @@ test "a closed book that would lose a point waits while another is cut off" with
       """
   })
 }
+
+test "points.txt says that a book isn't used as it stands, until it is" with scenarios {
+  scenarios.run(main, autostart: false, () => {
+    write_file("site/a.book", "{bm1}{p1}end 2\n")
+    write_file("site/b.book", "{bm1}{p2}shot P1 BM1 nor")
+    write_file("site/stakes.txt", "{two_stakes}pulled P")
+    points = """
+      Point        East        North
+      BM1    345000.050  6300000.000
+      P1     345025.060  6300000.000
+      P2     345000.050  6300010.000
+
+      """
+    expect once().exit_code == 3
+    expect read_file("out/points.txt") == """
+      These coordinates may be out of date:
+        b.book: line 3 isn't used until it has a line break
+
+      {points}
+      """
+
+    // The stake log still has its notice.
+    write_file("site/b.book", "{bm1}{p2}")
+    expect once().exit_code == 3 and read_file("out/points.txt") == points
+  })
+}
