@@ -639,3 +639,37 @@ test "points.txt says that a book isn't used as it stands, until it is" with sce
     expect once().exit_code == 3 and read_file("out/points.txt") == points
   })
 }
+
+// What points.txt should be, if it has that table and the list is as it's now saved.
+fn under_notices(table: Str) -> Text {
+  lines = saved_list().lines().filter(line => {
+    line.starts_with("  ") and not line.starts_with("  stakes.txt: ")
+  })
+
+  if lines.is_empty() { return table }
+  "These coordinates may be out of date:\n{lines.join("\n")}\n\n{table}"
+}
+
+test "points.txt begins with the list's notices about books or the folder, whatever they are"
+    with scenarios {
+  with_site(() => {
+    _ = start_watching()
+    table = read_file("out/points.txt") else panic("it was saved")
+    if each(false, true) { write_file("site/stakes.txt", "junk\n") }
+    match each(0..7) {
+      0 => write_file("site/mon.book", "{corrected("10.300")}junk\n")
+      1 => write_file("site/mon.book", monday.trim_end())
+      2 => remove_file("site/mon.book")
+      3 => write_file("site/tue.book", "known A 0 0\n")
+      4 => write_file("site/tue\nstakes.txt: .book/inside", "")
+      5 => io.rename("site", "old")
+      else => {
+        write_file("site/mon.book", "end 0\n")
+        write_file("site/z.book", "junk\n")
+      }
+    }
+
+    _ = tasks.sleep(31s)
+    expect under_notices(table) != table and read_file("out/points.txt") == under_notices(table)
+  })
+}

@@ -9,6 +9,7 @@ import ./inputs
 import ./outputs { Output }
 import ./reports { Notice }
 import ./site { Site }
+import ./snapshots { stake_log_name }
 import ./stakes
 import ./visits { Tolerance }
 
@@ -57,6 +58,15 @@ pub fn Watcher.refresh(edit self) -> Outcome {
     (any inputs.read_into(state, _) returned notices {
       notices == result.notices and identical(state, @state)
     }) or (inputs.read_into failed _ and not result.notices.is_empty())
+  }
+
+  // The list of points has each notice too, unless it's about the stake log.
+  claim if succeeds {
+    any Output.publish(_, _, points, _) returned _ {
+      every notice in result.notices {
+        notice.file == stake_log_name or points.contains(notice.text())
+      }
+    }
   }
 
   before = copy @state
