@@ -29,8 +29,6 @@
   reading wins: the point is unresolved. A check shot needs a name of its own.
 - **Does "earlier measured" mean an earlier line?** Books have no order among themselves, and the
   spec allows for loops, so a reading may refer to a point on any line of any book.
-- **Should `points.txt` say when it may be out of date?** Only the return-visit list does. Someone
-  who stakes from `points.txt` alone can't see that a correction is being held.
 - **Should `accepted.dat` have a checksum?** It has none, so damage that leaves it readable isn't
   noticed, and a held or missing book would then be used with the damaged values.
 - **Are there heights?** The spec speaks of none. Positions are on a flat grid, and distances are
@@ -46,7 +44,8 @@
    with it, and even if the watcher restarts meanwhile. While any book looks half-synced, no point
    is withdrawn or loses its position, whichever books are closed. This outranks `end N`.
 5. A half-synced stake log never makes the watcher forget a stake.
-6. If a file of mine isn't being used as it stands, the list says so.
+6. If a file of mine isn't being used as it stands, the list says so. If it's a book, `points.txt`
+   says so too.
 7. The watcher never changes my books or my stake log, and I never see half a list.
 8. A safe correction is taken at once, whichever books are held or waiting.
 9. A number is never refused just for having more decimals than are needed.

@@ -63,6 +63,16 @@ It waits until the file ends with `end N`. Meanwhile the last accepted version i
 of the list says so. The same goes for a stake log that corrects a stake and leaves it pulled, and
 for a file that's missing or has a bad line. To add to a file later, remove its `end` line first.
 
+`points.txt` begins with the same notices, apart from those about the stake log, which changes no
+coordinate. With none, it's just the table.
+```text
+These coordinates may be out of date:
+  b.book: line 3 isn't used until it has a line break
+
+Point        East        North
+BM1    345000.050  6300000.000
+```
+
 ### When a closed book waits
 What a closed book lacks may be in the part of another book that hasn't arrived. A book *looks
 half-synced* if any of these is so:
@@ -122,10 +132,10 @@ from the entries of a file that could be read and has no bad line.
 - **Notices.** The list has a notice for the stake log, for each book in the folder and for each
   book that has gone, unless the entries in use are just those of the file's lines. No file has one
   otherwise. There's one too if the stake log is missing, or the folder can't be read. `--once`
-  prints the list that it saved, and exits with 3 just when that has a notice. No line but a blank
-  one or a comment is passed over without a notice. What a line's words and numbers mean, which
-  names count as books, whether a file is being written, and the wording of a notice are only
-  tested.
+  prints the list that it saved, and exits with 3 just when that has a notice. `points.txt` has each
+  notice that isn't about the stake log. No line but a blank one or a comment is passed over without
+  a notice. What a line's words and numbers mean, which names count as books, whether a file is
+  being written, the wording of a notice, and the rest of `points.txt` are only tested.
 - **Positions.** Every position follows from a reading in the accepted books that no other
   contradicts, by an unbroken chain without loops from known points. Every point that has such a
   chain is resolved, unless one of its shots gives no position. A backsight is refused just when
@@ -136,8 +146,7 @@ from the entries of a file that could be read and has no bad line.
   tolerance, rounding never hides an error of 1 mm.
 - **The list.** It's made from the files in use. It has one row for each of those stakes and no
   other, and the count at the top is the number of rows. A row's "Move it" puts the stake on its
-  point. Lining the rows up in columns, their order, the other cells' text and `points.txt` are only
-  tested.
+  point. Lining the rows up in columns, their order and the other cells' text are only tested.
 - **What's written.** The program only makes and locks OUT, and saves its three files there, each as
   a whole. None has the name of a book or the stake log. The lists are only written once
   `accepted.dat` has been saved, with bytes that read back as the books and stake log in use. A new

@@ -107,6 +107,16 @@ test "a wrong command line is refused" with scenarios {
 
 fn saved_list() -> Text { read_file("out/return-visit.txt") else "no list" }
 
+// What points.txt should be, if it has that table and the list is as it's now saved.
+fn under_notices(table: Str) -> Text {
+  lines = saved_list().lines().filter(line => {
+    line.starts_with("  ") and not line.starts_with("  stakes.txt: ")
+  })
+
+  if lines.is_empty() { return table }
+  "These coordinates may be out of date:\n{lines.join("\n")}\n\n{table}"
+}
+
 test "the lists are saved, and the site's files are left alone" with scenarios {
   with_site(() => {
     out = each("out", "site", "site/out")
@@ -127,7 +137,7 @@ test "a book that's cut off, damaged or missing keeps its points in a later run"
   with_site(() => {
     write_file("site/mon.book", corrected("10.020"))
     _ = once()
-    points = read_file("out/points.txt")
+    points = read_file("out/points.txt") else panic("it was saved")
     contents: Str? = each(none, "", "known A 0 0\nshot B A north 100g 1", "known A 0 0\nend 3\n")
     if contents is some(text) {
       write_file("site/mon.book", text)
@@ -135,7 +145,7 @@ test "a book that's cut off, damaged or missing keeps its points in a later run"
       remove_file("site/mon.book")
     }
 
-    expect once().exit_code == 3 and read_file("out/points.txt") == points
+    expect once().exit_code == 3 and read_file("out/points.txt") == under_notices(points)
     expect saved_list().contains("\n  mon.book: ")
     expect saved_list().ends_with(both_off.trim_prefix("Stakes to revisit: 2 of 2\n"))
   })
@@ -322,11 +332,11 @@ test "the watcher follows the books and the stake log, until it's told to stop" 
 test "a book that arrives a few bytes at a time never withdraws a point" with scenarios {
   with_site(() => {
     _ = start_watching()
-    points = read_file("out/points.txt")
+    points = read_file("out/points.txt") else panic("it was saved")
     contents = corrected("10.020")
     for size in 0..contents.size by 6 {
       write_file("site/mon.book", contents[..size])
-      expect consistently(500ms, () => read_file("out/points.txt") == points)
+      expect consistently(500ms, () => read_file("out/points.txt") == under_notices(points))
       expect saved_list().contains("may be half-synced")
     }
 
@@ -638,16 +648,6 @@ test "points.txt says that a book isn't used as it stands, until it is" with sce
     write_file("site/b.book", "{bm1}{p2}")
     expect once().exit_code == 3 and read_file("out/points.txt") == points
   })
-}
-
-// What points.txt should be, if it has that table and the list is as it's now saved.
-fn under_notices(table: Str) -> Text {
-  lines = saved_list().lines().filter(line => {
-    line.starts_with("  ") and not line.starts_with("  stakes.txt: ")
-  })
-
-  if lines.is_empty() { return table }
-  "These coordinates may be out of date:\n{lines.join("\n")}\n\n{table}"
 }
 
 test "points.txt begins with the list's notices about books or the folder, whatever they are"

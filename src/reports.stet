@@ -42,9 +42,13 @@ pub fn visit_list(found: [Visit], stake_count: Int, current: Survey, notices: [N
 fn notice_section(notices: [Notice]) -> Text {
   claim every notice in notices { result.contains(notice.text()) }
 
-  if notices.is_empty() { return "" }
-  lines = notices.map(notice => "  {notice.text()}\n")
-  "\nThis list may be out of date:\n{lines.join("")}"
+  if notices.is_empty() { "" } else { "\nThis list may be out of date:\n{notice_lines(notices)}" }
+}
+
+fn notice_lines(notices: [Notice]) -> Text {
+  claim every notice in notices { result.contains(notice.text()) }
+
+  notices.map(notice => "  {notice.text()}\n").join("")
 }
 
 fn table_section(header: List<Text>, rows: [List<Text>], alignments: [unicode.Align]) -> Text {
@@ -137,7 +141,14 @@ fn move_back(offset: Offset) -> Text {
   moves.join(", ")
 }
 
-pub fn point_list(current: Survey) -> Text {
+pub fn point_list(current: Survey, notices: [Notice]) -> Text {
+  claim every notice in notices { result.contains(notice.text()) }
+
+  if notices.is_empty() { return point_table(current) }
+  "These coordinates may be out of date:\n{notice_lines(notices)}\n{point_table(current)}"
+}
+
+fn point_table(current: Survey) -> Text {
   var rows: List<List<Text>> = [["Point", "East", "North"]]
   for point in current.points().sorted() {
     if current.position(point)?.rounded() is some(position) {

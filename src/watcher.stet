@@ -79,7 +79,11 @@ pub fn Watcher.refresh(edit self) -> Outcome {
   standing = stakes.standing(@state.stake_log)
   found = visits.find(standing, @state.current, @tolerance)
   list = reports.visit_list(found, standing.size, @state.current, notices)
-  @output.publish(@state, reports.point_list(@state.current), list)
+
+  // The stake log changes no coordinate.
+  points =
+    reports.point_list(@state.current, notices.filter(notice => notice.file != stake_log_name))
+  @output.publish(@state, points, list)
   Outcome { list, visit_count: found.size, notices }
 }
 
