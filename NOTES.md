@@ -1,38 +1,11 @@
 # Notes
 
 ## Open questions about the spec
-- **How does a half-synced book differ from one that was shortened on purpose?** Their bytes can be
-  the same. So a change that would withdraw a point, or leave one unresolved, waits until the book
-  has a last line `end N` that counts its entries. Every other change is taken without one.
-  One case can't be seen: a sync that overwrites a closed book in place, and dies leaving new lines
-  above old ones that are all valid and add up to the old count. Truncating or renaming syncs, which
-  are the usual kinds, can't leave that. One that's still running looks the same if it's another
-  user's or another machine's. Only a checksum on the `end` line would show it.
 - **Is a comment with no line break an unfinished last line?** Yes, unless it's below `end N`, since
   a sync can stop there too. So a closed book can wait for such a book. That book has no notice of
   its own, as all its entries are in use. Adding the line break ends the wait.
 - **Which wins, of a closed book and an open one that are each safe but contradict each other, while
   a third looks half-synced?** The closed one, whatever their names are, as it does at other times.
-- **Who is to blame when a closed book and an open one lose a point between them?** Say the closed
-  one withdraws a station that the open one has just begun to use, or corrects a benchmark that a
-  new open one repeats as it was. The open one may be half-synced, so it's held.
-- **Can a stake log be cut off just after a `pulled` line?** Yes. If that stake's earlier entries
-  have changed too, the log is held. If they haven't, it's just what an appended pull looks like, so
-  the stake is off the list until the `placed` line below it arrives, against rule 5. Likewise, a
-  log that's cut off just after an inserted `placed` line looks like a correction of the next one.
-  The alternative is to make every pull and every correction wait for `end N`.
-- **Is a number out of range if it would round to the limit?** Yes: `400.0000001g` and a distance of
-  `-0.0000000001` are bad lines.
-- **Is there a tolerance?** The spec names none, so 1 mm is enough to list a stake. `--tolerance`
-  raises that.
-- **What if a point is measured twice, with different values?** Nothing is averaged and neither
-  reading wins: the point is unresolved. A check shot needs a name of its own.
-- **Does "earlier measured" mean an earlier line?** Books have no order among themselves, and the
-  spec allows for loops, so a reading may refer to a point on any line of any book.
-- **Should `accepted.dat` have a checksum?** It has none, so damage that leaves it readable isn't
-  noticed, and a held or missing book would then be used with the damaged values.
-- **Are there heights?** The spec speaks of none. Positions are on a flat grid, and distances are
-  horizontal grid distances.
 
 ## Rules that must always hold
 1. Every stake that's off is on the list, and no stake that's right. It's judged in whole
@@ -42,7 +15,8 @@
    chain breaks or loops, the point has no position, and its stake is never passed as right.
 4. A half-synced field book never withdraws a point or leaves one unresolved, whichever books arrive
    with it, and even if the watcher restarts meanwhile. While any book looks half-synced, no point
-   is withdrawn or loses its position, whichever books are closed. This outranks `end N`.
+   is withdrawn or loses its position, whichever books are closed. This outranks `end N`. README.md
+   gives its limit, which is a book that looks whole and isn't.
 5. A half-synced stake log never makes the watcher forget a stake.
 6. If a file of mine isn't being used as it stands, the list says so. If it's a book, `points.txt`
    says so too.
@@ -51,6 +25,18 @@
 9. A number is never refused just for having more decimals than are needed.
 
 ## Other rules
+- A change that would withdraw a point, or leave one unresolved, waits until the book has a last
+  line `end N` that counts its entries. Every other change is taken without one.
+- If a closed book and an open one lose a point between them, the open one is held. Say the closed
+  one withdraws a station that the open one has just begun to use, or corrects a benchmark that a
+  new open one repeats as it was. But a closed book that's waiting holds up no other.
+- A number's range is checked before it's rounded, so `400.0000001g` and a distance of
+  `-0.0000000001` are bad lines.
+- There's no tolerance by default, so 1 mm is enough to list a stake.
+- A reading may refer to a point on any line of any book.
+- A point that has differing readings is unresolved. Nothing is averaged and neither reading wins,
+  so a check shot needs a name of its own.
+- There are no heights. Positions are on a flat grid, and distances are horizontal grid distances.
 - Half a millimeter rounds up. Each coordinate is rounded before the two are compared, and
   positions aren't rounded to millimeters along a chain.
 - Lines end with LF or CR LF. A CR in the middle of a line makes it a bad line, even in a comment.
@@ -82,3 +68,13 @@
   takes its name. It won't start if `accepted.dat` can't be read back. OUT may be SITE, or inside
   it. A list isn't saved through a link, which could lead to a book, so a link with its name makes
   the save fail.
+- A limit: `end N` has no checksum. So a sync that overwrites a closed book in place goes unseen if
+  it dies leaving new lines above old ones that are all valid and add up to the old count. So does
+  one that's still running, if it's another user's or another machine's. Truncating or renaming
+  syncs, which are the usual kinds, can't leave that.
+- A limit: `accepted.dat` has no checksum. Damage that leaves it readable isn't noticed, and a held
+  or missing book is then used with the damaged values.
+- A limit on rule 5: a stake log that's cut off just after a `pulled` line looks like an appended
+  pull, unless that stake's earlier entries have changed too. So the stake is off the list until the
+  `placed` line below it arrives. One that's cut off just after an inserted `placed` line looks like
+  a correction of the next one.
