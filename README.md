@@ -176,4 +176,5 @@ made and is right.
 A site of 100,000 points and stakes in 500 books takes about half a second and 200 MB for each
 update, and 1 to 5 seconds and 270 MB when every book changes while a few are held. At that size
 each held book adds about 0.1 s, and using up the guesses can add half a minute, for each book or
-lost station that needs them.
+lost station that needs them. Closed books that are waiting with a corrected benchmark add next to
+nothing, however many there are.

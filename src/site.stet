@@ -102,7 +102,7 @@ pub fn Site.offer_books(
     if looks_half_synced(book, offered, old @shelf) {
       result.has(book.name)
     } else if result.has(book.name) {
-      not keeps_points(@current, Survey.of(with_books(@shelf, [book])))
+      loses_a_point(book, @shelf)
     }
   }
 
@@ -233,7 +233,16 @@ pub spec fn keeps_points(before: Survey, after: Survey) -> Bool {
   }
 }
 
-// The same, for just the points and positions that `floor` has too.
+// Taking that book alone would withdraw a point or leave one unresolved.
+spec fn loses_a_point(book: BookOffer, shelf: Shelf) -> Bool {
+  if Survey.of(shelf) returns current
+      and with_books(shelf, [book]) returns taken
+      and Survey.of(taken) returns next {
+    not keeps_points(current, next)
+  }
+}
+
+// Like `keeps_points`, for just the points and positions that `floor` has too.
 spec fn keeps_shared_points(before: Survey, floor: Survey, after: Survey) -> Bool {
   every point: Text {
     (not before.has(point) or not floor.has(point) or after.has(point))
@@ -350,9 +359,7 @@ fn Site.accept_safe(edit self, candidates: [BookOffer]) -> Map<Text, Objection> 
   proved require are_distinct(candidates)
   claim objects_to_unused(result, candidates, @shelf)
   claim every book in candidates {
-    if result.has(book.name) {
-      not keeps_points(@current, Survey.of(with_books(@shelf, [book])))
-    }
+    if result.has(book.name) { loses_a_point(book, @shelf) }
   }
 
   claim takes_only(candidates, old @shelf, @shelf) and @stake_log == old @stake_log
@@ -375,13 +382,11 @@ fn Site.accept_safe(edit self, candidates: [BookOffer]) -> Map<Text, Objection> 
       invariant keeps_points(old @current, @current)
       invariant took_any or objects_to_unused(held, candidates[..at], @shelf)
       invariant took_any or every earlier in candidates[..at] {
-        if held.has(earlier.name) {
-          not keeps_points(@current, Survey.of(with_books(@shelf, [earlier])))
-        }
+        if held.has(earlier.name) { loses_a_point(earlier, @shelf) }
       }
 
       if not @is_changed(book) { continue }
-      if @accept_all([book]) is some(objection) {
+      if (@evident_loss(book) else @accept_all([book])) is some(objection) {
         held[book.name] = objection
       } else {
         took_any = true
@@ -390,6 +395,31 @@ fn Site.accept_safe(edit self, candidates: [BookOffer]) -> Map<Text, Objection> 
 
     if not took_any { return held }
   }
+}
+
+// Hundreds of closed books may be waiting with the same benchmark, so this spares them working out
+// the positions. An open book's notice needs those, to name the first point that it would lose.
+fn Site.evident_loss(self, book: BookOffer) -> Objection? {
+  claim if result is not none { loses_a_point(book, @shelf) }
+
+  if book.offer.arrival is not :closed { return none }
+  for reading in book.offer.entries {
+    if @current.dispute(book.name, reading) is some(cause) {
+      prove if with_books(@shelf, [book]) returns shelf {
+        version(shelf, book.name).has(reading) and every name: Text {
+          name == book.name or version(shelf, name) == version(@shelf, name)
+        }
+      }
+
+      prove loses_a_point(book, @shelf) by {
+        survey.dispute_unresolves(@shelf, with_books(@shelf, [book]), book.name, reading)
+      }
+
+      return :unresolves(cause.point, cause.text())
+    }
+  }
+
+  none
 }
 
 fn Site.accept_all(edit self, group: [BookOffer]) -> Objection? {

@@ -127,6 +127,37 @@ pub fn Survey.cause(self, point: Str) -> Cause {
   @causes.get(point) else panic("every unresolved point was given a cause")
 }
 
+// Says why a resolved point would lose its position to this reading, if another book disagrees.
+pub fn Survey.dispute(self, book: Text, reading: Reading) -> Cause? {
+  definition = try @definitions.get(reading.point)
+  if not @fixes.has(reading.point)
+      or definition.book == book
+      or definition.source == reading.source {
+    return none
+  }
+
+  Cause { point: reading.point, fault: :conflict(definition.book, book) }
+}
+
+// A disputed point does lose its position, once that book has the reading and the others are as
+// they were.
+pub proof fn dispute_unresolves(
+  before: Map<Text, List<Reading>>,
+  after: Map<Text, List<Reading>>,
+  book: Text,
+  reading: Reading,
+) {
+  claim if Survey.of(before) returns was
+      and Survey.of(after) returns now
+      and was.dispute(book, reading) is not none
+      and (after.get(book) else []).has(reading)
+      and every name: Text {
+        name == book or (after.get(name) else []) == (before.get(name) else [])
+      } {
+    was.position(reading.point) is not none and now.position(reading.point) is none
+  }
+}
+
 spec fn is_heeded(reading: Reading, definitions: Map<Text, Definition>) -> Bool {
   definitions.get(reading.point) is some(definition)
     and (definition.source == reading.source or definition.rival is not none)
