@@ -405,12 +405,6 @@ fn Site.evident_loss(self, book: BookOffer) -> Objection? {
   if book.offer.arrival is not :closed { return none }
   for reading in book.offer.entries {
     if @current.dispute(book.name, reading) is some(cause) {
-      prove if with_books(@shelf, [book]) returns shelf {
-        version(shelf, book.name).has(reading) and every name: Text {
-          name == book.name or version(shelf, name) == version(@shelf, name)
-        }
-      }
-
       prove loses_a_point(book, @shelf) by {
         survey.dispute_unresolves(@shelf, with_books(@shelf, [book]), book.name, reading)
       }
@@ -447,11 +441,8 @@ pub fn with_books(take shelf: Shelf, group: [BookOffer]) -> Shelf {
     every book in group { is_in_use(book, result) }
   }
 
-  for at, book in group {
+  for book in group {
     invariant takes_only(group, old shelf, shelf)
-    invariant if are_distinct(group) {
-      every earlier in group[..at] { is_in_use(earlier, shelf) }
-    }
 
     if book.offer.entries.is_empty() {
       _ = shelf.swap_remove(book.name)
