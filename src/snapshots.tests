@@ -78,7 +78,7 @@ fn waits_for(book: Str) -> Text {
   "mon.book: it would leave a point without a position, so it waits for {book}"
 }
 
-test "a point that's moving between books is kept wherever the second is cut off, but for the limit" {
+test "a point that's moving to a cut-off book is kept, unless that looks whole" {
   contents = "\u{feff}{tuesday}\n  # From Monday\r\n{shot_b}end 3\n".bytes
   arrived = contents[..each(0..=contents.size)]
   (state, notices) = after_sync([
