@@ -1,11 +1,15 @@
 # Notes
 
 ## Open questions about the spec
-- **Is a comment with no line break an unfinished last line?** Yes, unless it's below `end N`, since
-  a sync can stop there too. So a closed book can wait for such a book. That book has no notice of
-  its own, as all its entries are in use. Adding the line break ends the wait.
-- **Which wins, of a closed book and an open one that are each safe but contradict each other, while
-  a third looks half-synced?** The closed one, whatever their names are, as it does at other times.
+- **Does a closed book that drops a check wait while another looks half-synced?** No, it only waits
+  if it would lose a point. So a check that's moving from a closed book to one that's cut off is off
+  the list until its line arrives.
+- **Is a check that's replaced by another of the same point a correction?** Yes, since checks are
+  counted by their point. That limits rule 12: if a check is inserted above an older one of the same
+  point, and the book is cut off between them, the older one is off the list until it arrives.
+- **Which repeats let a missing book be forgotten?** Those that are both in another book's file and
+  in the version of it that's in use. So two missing books can't stand in for each other. One repeat
+  is enough, however often the missing book had that check.
 
 ## Rules that must always hold
 1. Every stake that's off is on the list, and no stake that's right. It's judged in whole
@@ -19,14 +23,24 @@
    gives its limit, which is a book that looks whole and isn't.
 5. A half-synced stake log never makes the watcher forget a stake.
 6. If a file of mine isn't being used as it stands, the list says so. If it's a book, `points.txt`
-   says so too.
+   and `checks.txt` say so too.
 7. The watcher never changes my books or my stake log, and I never see half a list.
 8. A safe correction is taken at once, whichever books are held or waiting.
 9. A number is never refused just for having more decimals than are needed.
+10. A check never gives, moves or takes away a position.
+11. Every check that doesn't pass is on the list, and `points.txt` marks every point in doubt and no
+    other.
+12. A half-synced book never withdraws a check, even if the watcher restarts meanwhile.
 
 ## Other rules
-- A change that would withdraw a point, or leave one unresolved, waits until the book has a last
-  line `end N` that counts its entries. Every other change is taken without one.
+- A change that would withdraw a point or a check, or leave a point unresolved, waits until the book
+  has a last line `end N` that counts its entries. Every other change is taken without one, whatever
+  it does to a check's result.
+- A comment with no line break is an unfinished last line, unless it's below `end N`, so a closed
+  book can wait for such a book. That book has no notice of its own, as all its entries are in use.
+  Adding the line break ends the wait.
+- If a closed book and an open one are each safe but contradict each other, the closed one wins
+  whatever their names are, even while a third looks half-synced.
 - If a closed book and an open one lose a point between them, the open one is held. Say the closed
   one withdraws a station that the open one has just begun to use, or corrects a benchmark that a
   new open one repeats as it was. But a closed book that's waiting holds up no other.
@@ -34,8 +48,8 @@
   `-0.0000000001` are bad lines.
 - There's no tolerance by default, so 1 mm is enough to list a stake.
 - A reading may refer to a point on any line of any book.
-- A point that has differing readings is unresolved. Nothing is averaged and neither reading wins,
-  so a check shot needs a name of its own.
+- A point that has differing readings is unresolved. Nothing is averaged and neither reading wins.
+  A `check` line isn't a reading, so that's the way to measure a point again.
 - There are no heights. Positions are on a flat grid, and distances are horizontal grid distances.
 - Half a millimeter rounds up. Each coordinate is rounded before the two are compared, and
   positions aren't rounded to millimeters along a chain.
@@ -47,7 +61,8 @@
 - A point is also unresolved if its station is within 1 mm of its backsight, or a coordinate would
   be beyond 100,000 km. A number beyond that, or an angle over a full turn, is a bad line.
 - The tolerance is compared with the exact length of the offset, and "Off by" is rounded. So
-  `--tolerance 5` lists a stake that's 1 mm east and 5 mm north, as off by 5 mm.
+  `--tolerance 5` lists a stake that's 1 mm east and 5 mm north, as off by 5 mm. The same goes for
+  `--misclosure`, so a check can read `fails: 10 mm N` at the default of 10.
 - The stakes that are farthest off are listed first, and the unresolved ones last.
 - A file is accepted or held as a whole. So a benchmark's correction in an open book waits while a
   book that repeats it is held, since that book's old copy is still in use. And a closed book's
@@ -56,9 +71,12 @@
   about a new point, they're taken, and it's unresolved.
 - While a program has a file open for writing, only appended lines are taken from it. Linux only
   tells this for the user's own files on a local disk.
-- A missing book is forgotten if other books that can be read have all its points, as after a
-  rename. Otherwise it stays in use until it's saved as just `end 0`. That can wait like any closed
-  book, and the file can be deleted once it has no notice.
+- A missing book is forgotten if other books that can be read have all its points, and their exact
+  repeats of all its checks are in use, as after a rename. Otherwise it stays in use until it's
+  saved as just `end 0`, as when a book is renamed and one of its checks is corrected at once. That
+  can wait like any closed book, and the file can be deleted once it has no notice.
+- The log has a line of its own for a book's checks, as in `mon.book: checks: 1 appended (BM3)`. If
+  a point loses one check and gains another, that's a correction.
 - A notice only says which `end N` to add if the file's last line is whole, and isn't an `end` line.
 - Subfolders and hidden files are ignored, and `.book` may be in capitals. A link or a pipe with a
   book's name is reported, and not read.
