@@ -1,4 +1,4 @@
-// A field book's readings.
+// A field book's entries.
 import ./grid { Angle, Distance, Position }
 import ./sheets { BadEntry, Sheet }
 
@@ -6,7 +6,7 @@ import ./sheets { BadEntry, Sheet }
 pub data Shot { station: Text, backsight: Text?, angle: Angle, distance: Distance }
 
 pub type Source = known(Position) | shot(Shot)
-pub data Reading { point: Text, source: Source }
+pub data Entry { point: Text, source: Source }
 
 // Returns a shot's station, and then its backsight.
 pub fn Source.relies_on(self) -> List<Text> {
@@ -14,11 +14,11 @@ pub fn Source.relies_on(self) -> List<Text> {
   if shot.backsight is some(backsight) { [shot.station, backsight] } else { [shot.station] }
 }
 
-pub fn parse(contents: [u8]) -> Sheet<Reading> { sheets.parse(contents, parse_reading) }
+pub fn parse(contents: [u8]) -> Sheet<Entry> { sheets.parse(contents, parse_entry) }
 
-fn parse_reading(words: [Str]) -> Reading {
+fn parse_entry(words: [Str]) -> Entry {
   match words {
-    ["known", point, east, north] => Reading {
+    ["known", point, east, north] => Entry {
       point: parse_point(point),
       source: :known(parse_position(east, north)),
     }
@@ -33,7 +33,7 @@ fn parse_reading(words: [Str]) -> Reading {
           else fail BadEntry { message: "{distance} isn't a distance in meters" },
       }
 
-      Reading { point: parse_point(point), source: :shot(shot) }
+      Entry { point: parse_point(point), source: :shot(shot) }
     }
     else => fail BadEntry {
       message: "expected `known POINT EAST NORTH` or `shot POINT STATION BACKSIGHT ANGLE DISTANCE`",

@@ -10,9 +10,9 @@ test "a book has known points, azimuths and angles from a backsight" {
   azimuth = Shot { station: "A", backsight: none, angle: 8_100_000_000, distance: 3_000_000_000 }
   turned = Shot { station: "B", backsight: "A", angle: 8_100_000_000, distance: 250_000_000 }
   expect book.entries == [
-    Reading { point: "A", source: :known(Position { east: 1_500_000_000, north: -2_000_000_000 }) },
-    Reading { point: "B", source: :shot(azimuth) },
-    Reading { point: "C", source: :shot(turned) },
+    Entry { point: "A", source: :known(Position { east: 1_500_000_000, north: -2_000_000_000 }) },
+    Entry { point: "B", source: :shot(azimuth) },
+    Entry { point: "C", source: :shot(turned) },
   ]
 }
 

@@ -1,5 +1,5 @@
 // Describes what a sync changed, for the log.
-import ./books { Reading }
+import ./books { Entry }
 import ./offers
 import ./site { Site }
 import ./survey { Survey }
@@ -10,8 +10,8 @@ const max_names_shown = 5
 pub fn describe(before: Site, after: Site) -> List<Text> {
   var lines = List<Text>()
   for book in Set.of(before.shelf.keys() + after.shelf.keys()).keys().sorted() {
-    if before.readings(book) != after.readings(book) {
-      lines.push("{book}: {describe_book(before.readings(book), after.readings(book))}")
+    if before.entries(book) != after.entries(book) {
+      lines.push("{book}: {describe_book(before.entries(book), after.entries(book))}")
     }
   }
 
@@ -34,7 +34,7 @@ pub fn describe(before: Site, after: Site) -> List<Text> {
 
 // Readings are matched by their point and not their line, so that inserting one doesn't make those
 // below it look corrected.
-fn describe_book(before: [Reading], after: [Reading]) -> Text {
+fn describe_book(before: [Entry], after: [Entry]) -> Text {
   (had, has) = (by_point(before), by_point(after))
   var appended = List<Text>(), corrected = List<Text>()
   for point, sources in has {
@@ -51,11 +51,9 @@ fn describe_book(before: [Reading], after: [Reading]) -> Text {
     else "reordered"
 }
 
-fn by_point(readings: [Reading]) -> Map<Text, List<books.Source>> {
+fn by_point(entries: [Entry]) -> Map<Text, List<books.Source>> {
   var sources = Map<Text, List<books.Source>>()
-  for reading in readings {
-    sources.get_or_insert(reading.point, []).push(reading.source)
-  }
+  for entry in entries { sources.get_or_insert(entry.point, []).push(entry.source) }
 
   sources
 }

@@ -3,7 +3,7 @@
 // Some changes are only safe together, such as those to each copy of a benchmark. So a book is
 // tried along with the others that it turns out to need. A book that it doesn't need is left out of
 // the trial, and so can't hold it up.
-import ./books { Reading, Source }
+import ./books { Entry, Source }
 import ./site { BookOffer, Shelf }
 import ./survey { Survey }
 
@@ -71,25 +71,25 @@ fn index_mentions(shelf: Shelf, changed: [BookOffer]) -> Map<Text, List<Mention>
   var mentions = Map<Text, List<Mention>>(), versions = Map<Text, Version>()
   for book, each_book in changed {
     versions[each_book.name] = :accepted(book)
-    for reading in each_book.offer.entries {
-      mention = Mention { version: :offered(book), source: reading.source }
-      mentions.get_or_insert(reading.point, []).push(mention)
+    for entry in each_book.offer.entries {
+      mention = Mention { version: :offered(book), source: entry.source }
+      mentions.get_or_insert(entry.point, []).push(mention)
     }
   }
 
-  for name, readings in shelf {
+  for name, entries in shelf {
     version = versions.get(name) else Version.unchanged
-    for reading in readings {
-      mentions.get_or_insert(reading.point, []).push(Mention { version, source: reading.source })
+    for entry in entries {
+      mentions.get_or_insert(entry.point, []).push(Mention { version, source: entry.source })
     }
   }
 
   mentions
 }
 
-fn altered_points(accepted: [Reading], offered: [Reading]) -> Set<Text> {
+fn altered_points(accepted: [Entry], offered: [Entry]) -> Set<Text> {
   (had, has) = (Set.of(accepted), Set.of(offered))
-  Set.of(had.difference(has).union(has.difference(had)).map(reading => reading.point))
+  Set.of(had.difference(has).union(has.difference(had)).map(entry => entry.point))
 }
 
 fn books_that_are(status: Status, choice: Choice) -> List<Book> {

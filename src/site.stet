@@ -1,14 +1,14 @@
 // The versions of the books and the stake log that are in use, and when newer ones replace them.
-import ./books { Reading }
+import ./books { Entry }
 import ./choices
 import ./offers { Objection, Offer }
 import ./stakes
 import ./survey { Survey }
 
-// Each book's readings, by its file's name.
-pub type Shelf = Map<Text, List<Reading>>
+// Each book's entries, by its file's name.
+pub type Shelf = Map<Text, List<Entry>>
 
-pub data BookOffer { name: Text, offer: Offer<Reading> }
+pub data BookOffer { name: Text, offer: Offer<Entry> }
 
 pub type Site {
   pub readonly shelf: Shelf,
@@ -112,7 +112,7 @@ pub fn Site.offer_books(
 
   // Only a change to a closed book can withdraw a point.
   claim keeps_points(old @current, @current) or any book in offered {
-    book.offer.arrival is :closed and book.offer.entries != (old self).readings(book.name)
+    book.offer.arrival is :closed and book.offer.entries != (old self).entries(book.name)
   }
 
   // And the books that arrive with it lose no point that it would have kept.
@@ -162,8 +162,8 @@ pub spec fn are_distinct(group: [BookOffer]) -> Bool {
   }
 }
 
-// A book that has no readings is the same as one that isn't there.
-pub spec fn version(shelf: Shelf, name: Text) -> [Reading] { shelf.get(name) else [] }
+// A book that has no entries is the same as one that isn't there.
+pub spec fn version(shelf: Shelf, name: Text) -> [Entry] { shelf.get(name) else [] }
 
 pub spec fn is_in_use(book: BookOffer, shelf: Shelf) -> Bool {
   version(shelf, book.name) == book.offer.entries
@@ -194,9 +194,8 @@ pub spec fn looks_half_synced(book: BookOffer, offered: [BookOffer], shelf: Shel
   match book.offer.arrival {
     :closed => false
     :being_written => not had.is_prefix_of(has)
-    :open =>
-      not offers.loses_nothing(had.map(reading => reading.point), has.map(reading => reading.point))
-    :gone => any reading in had { not is_offered(reading.point, offered) }
+    :open => not offers.loses_nothing(had.map(entry => entry.point), has.map(entry => entry.point))
+    :gone => any entry in had { not is_offered(entry.point, offered) }
   }
 }
 
@@ -221,7 +220,7 @@ spec fn is_first_half_synced(
 
 pub spec fn is_offered(point: Text, offered: [BookOffer]) -> Bool {
   any book in offered {
-    any reading in book.offer.entries { reading.point == point }
+    any entry in book.offer.entries { entry.point == point }
   }
 }
 
@@ -298,14 +297,14 @@ fn offered_points(offered: [BookOffer]) -> Set<Text> {
 
   var points = Set<Text>()
   for done, book in offered {
-    for at, reading in book.offer.entries {
+    for at, entry in book.offer.entries {
       invariant every point: Text {
         points.has(point)
           == (is_offered(point, offered[..done])
             or any earlier in book.offer.entries[..at] { earlier.point == point })
       }
 
-      points.add(reading.point)
+      points.add(entry.point)
     }
   }
 
@@ -313,25 +312,25 @@ fn offered_points(offered: [BookOffer]) -> Set<Text> {
 }
 
 fn Site.own_objection(self, book: BookOffer, points_on_disk: Set<Text>) -> Objection? {
-  accepted = @readings(book.name)
+  accepted = @entries(book.name)
   if book.offer.arrival is :closed or book.offer.entries == accepted { return none }
 
   // A book may go if its points are in others, as when it was renamed or was a spare copy.
-  if book.offer.arrival is :gone and accepted.all(reading => points_on_disk.has(reading.point)) {
+  if book.offer.arrival is :gone and accepted.all(entry => points_on_disk.has(entry.point)) {
     return none
   }
 
   offers.objection(
     book.offer.arrival,
     offers.has_only_grown(accepted, book.offer.entries),
-    accepted.map(reading => reading.point),
-    book.offer.entries.map(reading => reading.point),
+    accepted.map(entry => entry.point),
+    book.offer.entries.map(entry => entry.point),
   )
 }
 
-pub fn Site.readings(self, book: Str) -> [Reading] { @shelf.get(book) else [] }
+pub fn Site.entries(self, book: Str) -> [Entry] { @shelf.get(book) else [] }
 
-fn Site.is_changed(self, book: BookOffer) -> Bool { book.offer.entries != @readings(book.name) }
+fn Site.is_changed(self, book: BookOffer) -> Bool { book.offer.entries != @entries(book.name) }
 
 // Open books may be needed to make up for the closed ones, as when they repeat a benchmark. If the
 // closed ones went first, its points would be unresolved for a moment, with nothing to protect
@@ -403,10 +402,10 @@ fn Site.evident_loss(self, book: BookOffer) -> Objection? {
   claim if result is not none { loses_a_point(book, @shelf) }
 
   if book.offer.arrival is not :closed { return none }
-  for reading in book.offer.entries {
-    if @current.dispute(book.name, reading) is some(cause) {
+  for entry in book.offer.entries {
+    if @current.dispute(book.name, entry) is some(cause) {
       prove loses_a_point(book, @shelf) by {
-        survey.dispute_unresolves(@shelf, with_books(@shelf, [book]), book.name, reading)
+        survey.dispute_unresolves(@shelf, with_books(@shelf, [book]), book.name, entry)
       }
 
       return :unresolves(cause.point, cause.text())

@@ -121,7 +121,7 @@ test "a book can be renamed and corrected while another is held" {
   name = each("a", "e", "z")
   offered = [gone("mon"), book("day1", monday.replace("g 10", "g 11")), book(name, "known D 7 7\n")]
   expect site.offer_books(offered.sorted_by(offer => offer.name[..])).keys() == [name]
-  expect site.readings("mon").is_empty() and site.east("C") == 11_000
+  expect site.entries("mon").is_empty() and site.east("C") == 11_000
 }
 
 test "a book that's being written may grow, but its corrections wait" {
@@ -178,13 +178,13 @@ test "each book is in use or held, and offering it again changes nothing" (
     held = site.offer_books(offered)
     for each_book in offered {
       if held.has(each_book.name) {
-        expect site.readings(each_book.name) == before.readings(each_book.name)
+        expect site.entries(each_book.name) == before.entries(each_book.name)
         if each_book.offer.arrival is :closed {
           :waits_for(awaited) = held[each_book.name] else panic("a closed book can only wait")
           expect held.get(awaited) is some(:lacks(_) | :gone)
         }
       } else {
-        expect site.readings(each_book.name) == each_book.offer.entries
+        expect site.entries(each_book.name) == each_book.offer.entries
       }
     }
 
@@ -270,7 +270,7 @@ fn harms(before: Survey, after: Survey) -> Set<Harm> {
 fn Site.is_cut_short(self, each_book: BookOffer, offered: [BookOffer]) -> Bool {
   if each_book.offer.arrival is :closed { return false }
   sources = if each_book.offer.arrival is :gone { copy offered } else { [each_book] }
-  @readings(each_book.name).any(had => {
+  @entries(each_book.name).any(had => {
     not sources.any(source => source.offer.entries.any(has => has.point == had.point))
   })
 }
@@ -294,7 +294,7 @@ test "the books that are taken are safe together, and no set of those that are h
     var site = copy before
     held = site.offer_books(offered)
     taken = offered.filter(each_book => not held.has(each_book.name))
-    expect taken.all(each_book => site.readings(each_book.name) == each_book.offer.entries)
+    expect taken.all(each_book => site.entries(each_book.name) == each_book.offer.entries)
     expect not taken.any(each_book => before.is_cut_short(each_book, offered))
     expect harms(before.current, site.current).is_empty()
 
@@ -323,7 +323,7 @@ test "the books that arrive with a closed one lose no point that it would keep" 
     var site = copy before
     held = site.offer_books(offered)
     closed = offered.filter(each_book => each_book.offer.arrival is :closed)
-    expect closed.all(each_book => site.readings(each_book.name) == each_book.offer.entries)
+    expect closed.all(each_book => site.entries(each_book.name) == each_book.offer.entries)
 
     harmed = harms(before.current, site.current)
     expect harms(before.current, before.survey_with(closed)).has_all(harmed)
@@ -359,7 +359,7 @@ test "while a book looks half-synced, all that's safe is taken and no more, clos
     taken = offered.filter(each_book => not held.has(each_book.name))
     expect harms(before.current, site.current).is_empty()
     expect taken.all(each_book => {
-      whole.has(each_book) and site.readings(each_book.name) == each_book.offer.entries
+      whole.has(each_book) and site.entries(each_book.name) == each_book.offer.entries
     })
 
     closed = whole.filter(each_book => each_book.offer.arrival is :closed)

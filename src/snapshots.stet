@@ -1,7 +1,7 @@
 // Offers the site's files to the Site, as they were found on the disk, and says which of them
 // aren't used as they stand.
 import system { FsError }
-import ./books { Reading }
+import ./books { Entry }
 import ./offers { Objection, Offer }
 import ./reports { Notice }
 import ./sheets { BadLine, Sheet }
@@ -60,7 +60,7 @@ pub spec fn has_notice(notices: [Notice], file: Text) -> Bool {
   any notice in notices { notice.file == file }
 }
 
-// The readings in use are those of every line of the file.
+// The entries in use are those of every line of the file.
 pub spec fn is_book_in_use(file: File, shelf: site.Shelf) -> Bool {
   match file.found {
     :missing => site.version(shelf, file.name).is_empty()
@@ -91,15 +91,15 @@ spec fn all_look_whole(book_files: [File], shelf: site.Shelf) -> Bool {
 spec fn looks_half_synced(file: File, book_files: [File], shelf: site.Shelf) -> Bool {
   had = site.version(shelf, file.name)
   match file.found {
-    :missing => any reading in had { not is_on_disk(reading.point, book_files) }
+    :missing => any entry in had { not is_on_disk(entry.point, book_files) }
     :unreadable(_) => true
     :contents(contents, is_at_rest) => is_damaged(file)
       or (books.parse(contents) returns sheet
         and if is_at_rest {
           not sheet.is_closed
             and not offers.loses_nothing(
-              had.map(reading => reading.point),
-              sheet.entries.map(reading => reading.point),
+              had.map(entry => entry.point),
+              sheet.entries.map(entry => entry.point),
             )
         } else {
           not had.is_prefix_of(sheet.entries)
@@ -122,7 +122,7 @@ spec fn is_on_disk(point: Text, book_files: [File]) -> Bool {
   any file in book_files {
     file.found is :contents(contents, _)
       and books.parse(contents) returns sheet
-      and any reading in sheet.entries { reading.point == point }
+      and any entry in sheet.entries { entry.point == point }
   }
 }
 

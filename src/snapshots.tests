@@ -87,7 +87,7 @@ test "a point that's moving to a cut-off book is kept, unless that looks whole" 
   ])
 
   if arrived.contains(shot_b) {
-    expect state.current.has("B") and state.readings("mon.book").size == 1
+    expect state.current.has("B") and state.entries("mon.book").size == 1
   } else if arrived.contains(tuesday) and arrived.ends_with("\n") {
     expect not state.current.has("B") and notices.is_empty()
   } else {
@@ -130,7 +130,7 @@ test "a closed book that loses a point waits for the first book that looks half-
   if awaited.min() is some(first) {
     expect notices.has(waits_for(first)) and state.current.position("B") is not none
   } else {
-    expect state.readings("mon.book") == books.parse(lossy).entries
+    expect state.entries("mon.book") == books.parse(lossy).entries
   }
 }
 

@@ -1,5 +1,5 @@
 // Works out every point's position from the readings of all the books.
-import ./books { Reading, Shot, Source }
+import ./books { Entry, Shot, Source }
 import ./grid { Position }
 
 // A point's reading, and the book that it's in. `rival` is a book, perhaps the same one, that has a
@@ -45,11 +45,9 @@ spec fn follows_from(fix: Fix, source: Source, fixes: Map<Text, Fix>) -> Bool {
   }
 }
 
-spec fn is_disputed(reading: Reading, readings: Map<Text, List<Reading>>) -> Bool {
-  any _, book in readings {
-    any other in book {
-      other.point == reading.point and other.source != reading.source
-    }
+spec fn is_disputed(entry: Entry, shelf: Map<Text, List<Entry>>) -> Bool {
+  any _, book in shelf {
+    any other in book { other.point == entry.point and other.source != entry.source }
   }
 }
 
@@ -70,38 +68,34 @@ spec fn hit(outcome: Aim) -> Position? {
   if outcome is :hit(position) { position } else { none }
 }
 
-// Takes each book's readings, by the book's name.
-pub fn Survey.of(readings: Map<Text, List<Reading>>) -> Survey {
+// Takes each book's entries, by the book's name.
+pub fn Survey.of(shelf: Map<Text, List<Entry>>) -> Survey {
   // A point's position is never worked out from one reading while another says something else.
-  claim every _, book in readings {
-    every reading in book { is_heeded(reading, result.definitions) }
+  claim every _, book in shelf {
+    every entry in book { is_heeded(entry, result.definitions) }
   }
 
-  claim comes_from(result.definitions, readings)
+  claim comes_from(result.definitions, shelf)
 
   // The points are those that have a reading, and each one that can be resolved is.
   claim every point: Text {
-    result.has(point) == (any _, book in readings {
-      any reading in book { reading.point == point }
+    result.has(point) == (any _, book in shelf {
+      any entry in book { entry.point == point }
     }) and (result.has(point) or result.position(point) is none)
   }
 
-  claim every _, book in readings {
-    every reading in book {
-      result.position(reading.point)
-        == if is_disputed(reading, readings) {
-          none
-        } else {
-          worked_out(reading.source, result.fixes)
-        }
+  claim every _, book in shelf {
+    every entry in book {
+      result.position(entry.point)
+        == if is_disputed(entry, shelf) { none } else { worked_out(entry.source, result.fixes) }
     }
   }
 
-  definitions = define_points(readings)
+  definitions = define_points(shelf)
   fixes = locate_all(definitions)
-  prove every _, book in readings {
-    every reading in book {
-      is_disputed(reading, readings) == (definitions[reading.point].rival is not none)
+  prove every _, book in shelf {
+    every entry in book {
+      is_disputed(entry, shelf) == (definitions[entry.point].rival is not none)
     }
   }
 
@@ -128,89 +122,81 @@ pub fn Survey.cause(self, point: Str) -> Cause {
 }
 
 // Says why a resolved point would lose its position to this reading, if another book disagrees.
-pub fn Survey.dispute(self, book: Text, reading: Reading) -> Cause? {
-  definition = try @definitions.get(reading.point)
-  if not @fixes.has(reading.point)
-      or definition.book == book
-      or definition.source == reading.source {
+pub fn Survey.dispute(self, book: Text, entry: Entry) -> Cause? {
+  definition = try @definitions.get(entry.point)
+  if not @fixes.has(entry.point) or definition.book == book or definition.source == entry.source {
     return none
   }
 
-  Cause { point: reading.point, fault: :conflict(definition.book, book) }
+  Cause { point: entry.point, fault: :conflict(definition.book, book) }
 }
 
 // A disputed point does lose its position, once that book has the reading and the others are as
 // they were.
 pub proof fn dispute_unresolves(
-  before: Map<Text, List<Reading>>,
-  after: Map<Text, List<Reading>>,
+  before: Map<Text, List<Entry>>,
+  after: Map<Text, List<Entry>>,
   book: Text,
-  reading: Reading,
+  entry: Entry,
 ) {
   claim if Survey.of(before) returns was
       and Survey.of(after) returns now
-      and was.dispute(book, reading) is not none
-      and (after.get(book) else []).has(reading)
+      and was.dispute(book, entry) is not none
+      and (after.get(book) else []).has(entry)
       and every name: Text {
         name == book or (after.get(name) else []) == (before.get(name) else [])
       } {
-    was.position(reading.point) is not none and now.position(reading.point) is none
+    was.position(entry.point) is not none and now.position(entry.point) is none
   }
 }
 
-spec fn is_heeded(reading: Reading, definitions: Map<Text, Definition>) -> Bool {
-  definitions.get(reading.point) is some(definition)
-    and (definition.source == reading.source or definition.rival is not none)
+spec fn is_heeded(entry: Entry, definitions: Map<Text, Definition>) -> Bool {
+  definitions.get(entry.point) is some(definition)
+    and (definition.source == entry.source or definition.rival is not none)
 }
 
-spec fn comes_from(definitions: Map<Text, Definition>, readings: Map<Text, List<Reading>>) -> Bool {
+spec fn comes_from(definitions: Map<Text, Definition>, shelf: Map<Text, List<Entry>>) -> Bool {
   every point, definition in definitions {
-    readings.get(definition.book) is some(book) and any reading in book {
-      reading.point == point and reading.source == definition.source
-    }
+    shelf.get(definition.book) is some(book)
+      and any entry in book { entry.point == point and entry.source == definition.source }
   }
 }
 
 // A point only has a rival if that book really has a different reading of it.
-spec fn has_real_rivals(
-  definitions: Map<Text, Definition>,
-  readings: Map<Text, List<Reading>>,
-) -> Bool {
+spec fn has_real_rivals(definitions: Map<Text, Definition>, shelf: Map<Text, List<Entry>>) -> Bool {
   every point, definition in definitions {
     if definition.rival is some(rival) {
-      readings.get(rival) is some(book) and any reading in book {
-        reading.point == point and reading.source != definition.source
-      }
+      shelf.get(rival) is some(book)
+        and any entry in book { entry.point == point and entry.source != definition.source }
     }
   }
 }
 
-fn define_points(readings: Map<Text, List<Reading>>) -> Map<Text, Definition> {
-  claim every _, book in readings {
-    every reading in book { is_heeded(reading, result) }
+fn define_points(shelf: Map<Text, List<Entry>>) -> Map<Text, Definition> {
+  claim every _, book in shelf {
+    every entry in book { is_heeded(entry, result) }
   }
 
-  claim comes_from(result, readings) and has_real_rivals(result, readings)
+  claim comes_from(result, shelf) and has_real_rivals(result, shelf)
 
   var definitions = Map<Text, Definition>()
-  names = readings.keys().sorted()
+  names = shelf.keys().sorted()
   for done, book in names {
-    invariant comes_from(definitions, readings) and has_real_rivals(definitions, readings)
+    invariant comes_from(definitions, shelf) and has_real_rivals(definitions, shelf)
     invariant every name in names[..done] {
-      every reading in readings[name] { is_heeded(reading, definitions) }
+      every entry in shelf[name] { is_heeded(entry, definitions) }
     }
 
-    for at, reading in readings[book] {
-      invariant comes_from(definitions, readings) and has_real_rivals(definitions, readings)
+    for at, entry in shelf[book] {
+      invariant comes_from(definitions, shelf) and has_real_rivals(definitions, shelf)
       invariant every name in names[..done] {
-        every earlier in readings[name] { is_heeded(earlier, definitions) }
+        every earlier in shelf[name] { is_heeded(earlier, definitions) }
       }
 
-      invariant every earlier in readings[book][..at] { is_heeded(earlier, definitions) }
+      invariant every earlier in shelf[book][..at] { is_heeded(earlier, definitions) }
 
-      edit first =
-        definitions.get_or_insert(reading.point, Definition { source: reading.source, book })
-      if first.source != reading.source and first.rival is none { first.rival = book }
+      edit first = definitions.get_or_insert(entry.point, Definition { source: entry.source, book })
+      if first.source != entry.source and first.rival is none { first.rival = book }
     }
   }
 
