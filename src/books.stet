@@ -5,8 +5,16 @@ import ./sheets { BadEntry, Sheet }
 // Without a backsight, the angle is an azimuth from grid north.
 pub data Shot { station: Text, backsight: Text?, angle: Angle, distance: Distance }
 
-pub type Source = known(Position) | shot(Shot)
+pub type Source = known(Position) | shot(Shot) | check(Shot)
 pub data Entry { point: Text, source: Source }
+
+// A reading defines its point. The other entries are checks, which are only compared with it.
+pub fn Entry.is_reading(self) -> Bool { @source is not :check(_) }
+
+// Returns the point of each reading.
+pub fn points_read(entries: [Entry]) -> List<Text> {
+  entries.filter(entry => entry.is_reading()).map(entry => entry.point)
+}
 
 // Returns a shot's station, and then its backsight.
 pub fn Source.relies_on(self) -> List<Text> {
@@ -23,21 +31,30 @@ fn parse_entry(words: [Str]) -> Entry {
       source: :known(parse_position(east, north)),
     }
     ["shot", point, station, backsight, angle, distance] => {
-      shot = Shot {
-        station: parse_point(station),
-        backsight: if backsight == "north" { none } else { parse_point(backsight) },
-        angle: grid.parse_angle(angle) else fail BadEntry {
-          message: "{angle} isn't an angle such as 50.25g, 45.225d or 45-13-30",
-        },
-        distance: grid.parse_distance(distance)
-          else fail BadEntry { message: "{distance} isn't a distance in meters" },
-      }
-
+      shot = parse_shot(station, backsight, angle, distance)
       Entry { point: parse_point(point), source: :shot(shot) }
+    }
+    ["check", point, station, backsight, angle, distance] => {
+      shot = parse_shot(station, backsight, angle, distance)
+      Entry { point: parse_point(point), source: :check(shot) }
+    }
+    ["check", ..] => fail BadEntry {
+      message: "expected `check POINT STATION BACKSIGHT ANGLE DISTANCE`",
     }
     else => fail BadEntry {
       message: "expected `known POINT EAST NORTH` or `shot POINT STATION BACKSIGHT ANGLE DISTANCE`",
     }
+  }
+}
+
+fn parse_shot(station: Str, backsight: Str, angle: Str, distance: Str) -> Shot {
+  Shot {
+    station: parse_point(station),
+    backsight: if backsight == "north" { none } else { parse_point(backsight) },
+    angle: grid.parse_angle(angle)
+      else fail BadEntry { message: "{angle} isn't an angle such as 50.25g, 45.225d or 45-13-30" },
+    distance: grid.parse_distance(distance)
+      else fail BadEntry { message: "{distance} isn't a distance in meters" },
   }
 }
 

@@ -23,3 +23,16 @@ test "a bad line says what's wrong with it" {
   expect complaint("shot B A north 100g -3") == "-3 isn't a distance in meters"
   expect complaint(each("known A 1", "known A 1 2 3", "B A north 1g 3")).starts_with("expected")
 }
+
+test "a check is read like a shot, and counts toward the end line" {
+  words = each("B A north 100g 3", "C B A 45-13-30 0,25")
+  book = parse("shot {words}\ncheck {words}\nend 2\n")
+  [Entry { point, source: :shot(shot) }, check] = book.entries else panic("there are two entries")
+  expect book.is_closed and check == Entry { point, source: :check(shot) }
+}
+
+test "a bad check is refused like a bad shot" {
+  words = each("north A B 0g 1", "B north A 0g 1", "B A north 100 3", "B A north 100g -3")
+  expect complaint("check {words}") == complaint("shot {words}")
+  expect complaint("check B A 100g 3") == "expected `check POINT STATION BACKSIGHT ANGLE DISTANCE`"
+}

@@ -72,6 +72,7 @@ fn index_mentions(shelf: Shelf, changed: [BookOffer]) -> Map<Text, List<Mention>
   for book, each_book in changed {
     versions[each_book.name] = :accepted(book)
     for entry in each_book.offer.entries {
+      if not entry.is_reading() { continue }
       mention = Mention { version: :offered(book), source: entry.source }
       mentions.get_or_insert(entry.point, []).push(mention)
     }
@@ -80,6 +81,7 @@ fn index_mentions(shelf: Shelf, changed: [BookOffer]) -> Map<Text, List<Mention>
   for name, entries in shelf {
     version = versions.get(name) else Version.unchanged
     for entry in entries {
+      if not entry.is_reading() { continue }
       mentions.get_or_insert(entry.point, []).push(Mention { version, source: entry.source })
     }
   }
@@ -89,7 +91,7 @@ fn index_mentions(shelf: Shelf, changed: [BookOffer]) -> Map<Text, List<Mention>
 
 fn altered_points(accepted: [Entry], offered: [Entry]) -> Set<Text> {
   (had, has) = (Set.of(accepted), Set.of(offered))
-  Set.of(had.difference(has).union(has.difference(had)).map(entry => entry.point))
+  Set.of(books.points_read(had.difference(has).union(has.difference(had)).keys()))
 }
 
 fn books_that_are(status: Status, choice: Choice) -> List<Book> {

@@ -1,4 +1,5 @@
 // These tests run the real main on a simulated machine.
+import codec
 import io
 import sim
 import tasks
@@ -228,6 +229,26 @@ test "a damaged memory is reported, and isn't overwritten" with scenarios {
     result = once()
     expect result.exit_code == 1 and result.stderr.contains("is damaged")
     expect read_file("out/accepted.dat") == "junk"
+  })
+}
+
+// This is accepted.dat as it was saved before there were checks. B's distance is 10.020, and the
+// stake log has a pulled stake too.
+const saved_before_checks = """
+  828c2ba2eba4023f749bea4142c1796482eb496f721c00d0ed902e1c00cc829c194143c1796482eb496f721c00c2f3ba
+  2f1c00cc829c194141c1796482eb496f721b00ca9a3b1b00ca9a3b4141c020ed62486d6f6e2e626f6f6ba30217323f74
+  c1c43e82eb496f721c00d0ed902e1c00e87648174141c1b24a847909d13ac4824ce9e01c00113d550241411c0031cce2
+  014142c1b24a847909d13ac4824ce941411c00f2052a0141421c0031cce2014143
+  """
+
+test "an OUT from before there were checks opens with all that it remembers" with scenarios {
+  with_site(() => {
+    saved = codec.from_hex(saved_before_checks.replace("\n", "")) else panic("it's hex")
+    write_file("out/accepted.dat", saved)
+    remove_file("site/mon.book")
+    write_file("site/stakes.txt", "")
+    expect once().exit_code == 3
+    expect saved_list().ends_with(both_off.trim_prefix("Stakes to revisit: 2 of 2\n"))
   })
 }
 

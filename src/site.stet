@@ -194,9 +194,17 @@ pub spec fn looks_half_synced(book: BookOffer, offered: [BookOffer], shelf: Shel
   match book.offer.arrival {
     :closed => false
     :being_written => not had.is_prefix_of(has)
-    :open => not offers.loses_nothing(had.map(entry => entry.point), has.map(entry => entry.point))
-    :gone => any entry in had { not is_offered(entry.point, offered) }
+    :open => not keeps_entries(had, has)
+    :gone => any entry in had { entry.is_reading() and not is_offered(entry.point, offered) }
   }
+}
+
+// No point has fewer readings than it had.
+pub spec fn keeps_entries(had: [Entry], has: [Entry]) -> Bool {
+  offers.loses_nothing(
+    had.filter(entry => entry.is_reading()).map(entry => entry.point),
+    has.filter(entry => entry.is_reading()).map(entry => entry.point),
+  )
 }
 
 pub spec fn all_look_whole(offered: [BookOffer], damaged: [Text], shelf: Shelf) -> Bool {
@@ -220,7 +228,7 @@ spec fn is_first_half_synced(
 
 pub spec fn is_offered(point: Text, offered: [BookOffer]) -> Bool {
   any book in offered {
-    any entry in book.offer.entries { entry.point == point }
+    any entry in book.offer.entries { entry.is_reading() and entry.point == point }
   }
 }
 
@@ -300,11 +308,12 @@ fn offered_points(offered: [BookOffer]) -> Set<Text> {
     for at, entry in book.offer.entries {
       invariant every point: Text {
         points.has(point)
-          == (is_offered(point, offered[..done])
-            or any earlier in book.offer.entries[..at] { earlier.point == point })
+          == (is_offered(point, offered[..done]) or any earlier in book.offer.entries[..at] {
+            earlier.is_reading() and earlier.point == point
+          })
       }
 
-      points.add(entry.point)
+      if entry.is_reading() { points.add(entry.point) }
     }
   }
 
@@ -316,15 +325,16 @@ fn Site.own_objection(self, book: BookOffer, points_on_disk: Set<Text>) -> Objec
   if book.offer.arrival is :closed or book.offer.entries == accepted { return none }
 
   // A book may go if its points are in others, as when it was renamed or was a spare copy.
-  if book.offer.arrival is :gone and accepted.all(entry => points_on_disk.has(entry.point)) {
+  if book.offer.arrival is :gone
+      and accepted.all(entry => not entry.is_reading() or points_on_disk.has(entry.point)) {
     return none
   }
 
   offers.objection(
     book.offer.arrival,
     offers.has_only_grown(accepted, book.offer.entries),
-    accepted.map(entry => entry.point),
-    book.offer.entries.map(entry => entry.point),
+    books.points_read(accepted),
+    books.points_read(book.offer.entries),
   )
 }
 

@@ -132,6 +132,19 @@ test "a book that's being written may grow, but its corrections wait" {
   expect site.offer_books([offered])["mon"] == :being_written and site.east("D") == 7000
 }
 
+test "a check can't take the place of a reading" {
+  var site = after_monday()
+  checked = monday.replace("shot C", "check C")
+  expect site.offer_books([book("mon", checked)])["mon"] == :lacks("C")
+  expect site.screen([gone("mon"), book("tue", checked)]).keys() == ["mon"]
+}
+
+test "a closed book doesn't wait for a check that disagrees with another book's shot" {
+  var site = after_monday()
+  held = site.offer_books([book("tue", "check B A north 100g 11\nend 1\n")], ["unreadable"])
+  expect held.is_empty() and site.east("B") == 10_000
+}
+
 test "a stake log can be corrected, but only shortened once it's closed" {
   var site = Site.new()
   entries = stakes.parse("placed A 0 0\nplaced B 1 1\n").entries
@@ -370,5 +383,29 @@ test "while a book looks half-synced, all that's safe is taken and no more, clos
         expect closed.all(each_book => taken.has(each_book))
       }
     }
+  }
+}
+
+fn draw_check(edit rng: random.Rng) -> Entry {
+  point = drawn_points[rng.below(drawn_points.size)]
+  books.parse("check {point} A north 100g {rng.below(3)}\n").entries[0]
+}
+
+test "new checks change no position, and no book is taken or held for them" (seed: u64) {
+  var rng = random.new(seed)
+  for _ in 0..10 {
+    (before, offered) = draw_closed_sync(edit rng)
+    var checked = copy offered
+    for edit each_book in checked {
+      if each_book.offer.arrival is :gone { continue }
+      edit entries = each_book.offer.entries
+      for _ in 0..rng.below(3) {
+        entries.insert(rng.below(entries.size + 1), draw_check(edit rng))
+      }
+    }
+
+    var plain = copy before, site = copy before
+    expect site.offer_books(checked) == plain.offer_books(offered)
+    expect site.current == plain.current
   }
 }

@@ -91,16 +91,14 @@ spec fn all_look_whole(book_files: [File], shelf: site.Shelf) -> Bool {
 spec fn looks_half_synced(file: File, book_files: [File], shelf: site.Shelf) -> Bool {
   had = site.version(shelf, file.name)
   match file.found {
-    :missing => any entry in had { not is_on_disk(entry.point, book_files) }
+    :missing => any entry in had {
+      entry.is_reading() and not is_on_disk(entry.point, book_files)
+    }
     :unreadable(_) => true
     :contents(contents, is_at_rest) => is_damaged(file)
       or (books.parse(contents) returns sheet
         and if is_at_rest {
-          not sheet.is_closed
-            and not offers.loses_nothing(
-              had.map(entry => entry.point),
-              sheet.entries.map(entry => entry.point),
-            )
+          not sheet.is_closed and not site.keeps_entries(had, sheet.entries)
         } else {
           not had.is_prefix_of(sheet.entries)
         })
@@ -122,7 +120,7 @@ spec fn is_on_disk(point: Text, book_files: [File]) -> Bool {
   any file in book_files {
     file.found is :contents(contents, _)
       and books.parse(contents) returns sheet
-      and any entry in sheet.entries { entry.point == point }
+      and any entry in sheet.entries { entry.is_reading() and entry.point == point }
   }
 }
 

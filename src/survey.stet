@@ -1,4 +1,4 @@
-// Works out every point's position from the readings of all the books.
+// Works out every point's position from the readings of all the books. Checks take no part.
 import ./books { Entry, Shot, Source }
 import ./grid { Position }
 
@@ -42,12 +42,15 @@ spec fn follows_from(fix: Fix, source: Source, fixes: Map<Text, Fix>) -> Bool {
       backsight.legs < fix.legs
         and aim(shot, station.position, backsight.position) == :hit(fix.position)
     }
+    :check(_) => false
   }
 }
 
 spec fn is_disputed(entry: Entry, shelf: Map<Text, List<Entry>>) -> Bool {
   any _, book in shelf {
-    any other in book { other.point == entry.point and other.source != entry.source }
+    any other in book {
+      other.is_reading() and other.point == entry.point and other.source != entry.source
+    }
   }
 }
 
@@ -61,6 +64,7 @@ spec fn worked_out(source: Source, fixes: Map<Text, Fix>) -> Position? {
       backsight = fixes.get(name)?.position else return none
       hit(aim(shot, station, backsight))
     }
+    :check(_) => none
   }
 }
 
@@ -80,14 +84,16 @@ pub fn Survey.of(shelf: Map<Text, List<Entry>>) -> Survey {
   // The points are those that have a reading, and each one that can be resolved is.
   claim every point: Text {
     result.has(point) == (any _, book in shelf {
-      any entry in book { entry.point == point }
+      any entry in book { entry.is_reading() and entry.point == point }
     }) and (result.has(point) or result.position(point) is none)
   }
 
   claim every _, book in shelf {
     every entry in book {
-      result.position(entry.point)
-        == if is_disputed(entry, shelf) { none } else { worked_out(entry.source, result.fixes) }
+      if entry.is_reading() {
+        result.position(entry.point)
+          == if is_disputed(entry, shelf) { none } else { worked_out(entry.source, result.fixes) }
+      }
     }
   }
 
@@ -95,7 +101,9 @@ pub fn Survey.of(shelf: Map<Text, List<Entry>>) -> Survey {
   fixes = locate_all(definitions)
   prove every _, book in shelf {
     every entry in book {
-      is_disputed(entry, shelf) == (definitions[entry.point].rival is not none)
+      if entry.is_reading() {
+        is_disputed(entry, shelf) == (definitions[entry.point].rival is not none)
+      }
     }
   }
 
@@ -121,8 +129,9 @@ pub fn Survey.cause(self, point: Str) -> Cause {
   @causes.get(point) else panic("every unresolved point was given a cause")
 }
 
-// Says why a resolved point would lose its position to this reading, if another book disagrees.
+// Says why a resolved point would lose its position to this entry, if another book disagrees.
 pub fn Survey.dispute(self, book: Text, entry: Entry) -> Cause? {
+  if not entry.is_reading() { return none }
   definition = try @definitions.get(entry.point)
   if not @fixes.has(entry.point) or definition.book == book or definition.source == entry.source {
     return none
@@ -151,14 +160,16 @@ pub proof fn dispute_unresolves(
 }
 
 spec fn is_heeded(entry: Entry, definitions: Map<Text, Definition>) -> Bool {
+  if not entry.is_reading() { return true }
   definitions.get(entry.point) is some(definition)
     and (definition.source == entry.source or definition.rival is not none)
 }
 
 spec fn comes_from(definitions: Map<Text, Definition>, shelf: Map<Text, List<Entry>>) -> Bool {
   every point, definition in definitions {
-    shelf.get(definition.book) is some(book)
-      and any entry in book { entry.point == point and entry.source == definition.source }
+    shelf.get(definition.book) is some(book) and any entry in book {
+      entry.is_reading() and entry.point == point and entry.source == definition.source
+    }
   }
 }
 
@@ -166,8 +177,9 @@ spec fn comes_from(definitions: Map<Text, Definition>, shelf: Map<Text, List<Ent
 spec fn has_real_rivals(definitions: Map<Text, Definition>, shelf: Map<Text, List<Entry>>) -> Bool {
   every point, definition in definitions {
     if definition.rival is some(rival) {
-      shelf.get(rival) is some(book)
-        and any entry in book { entry.point == point and entry.source != definition.source }
+      shelf.get(rival) is some(book) and any entry in book {
+        entry.is_reading() and entry.point == point and entry.source != definition.source
+      }
     }
   }
 }
@@ -195,6 +207,7 @@ fn define_points(shelf: Map<Text, List<Entry>>) -> Map<Text, Definition> {
 
       invariant every earlier in shelf[book][..at] { is_heeded(earlier, definitions) }
 
+      if not entry.is_reading() { continue }
       edit first = definitions.get_or_insert(entry.point, Definition { source: entry.source, book })
       if first.source != entry.source and first.rival is none { first.rival = book }
     }
@@ -259,6 +272,7 @@ fn locate(definition: Definition, fixes: Map<Text, Fix>) -> Attempt {
   shot = match definition.source {
     :known(position) => return :located(Fix { position, legs: 0 })
     :shot(measured) => measured
+    :check(_) => panic("a check defines no point")
   }
 
   station = fixes.get(shot.station) else return :needs(shot.station)

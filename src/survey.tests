@@ -51,6 +51,13 @@ test "a shot that gives no position says why" {
   expect survey.describe("C") == "C would be over 100,000 km from the grid's origin"
 }
 
+test "a check defines no point and disputes no reading" {
+  checks = "check B A north 0g 7\ncheck X A north 0g 1\n"
+  survey = survey_of([checks, "known A 0 0\nshot B A north 0g 1\nshot C X north 0g 1\n{checks}"])
+  expect survey.points() == ["A", "B", "C"] and survey.describe("B") == "0.000 1.000"
+  expect survey.describe("C") == "X is in no field book"
+}
+
 // The model works in floating-point meters, with azimuths, and follows each chain by recursion.
 type Name = a | b | c | d | e | f
 type Meters = Int where 1 <= it <= 50
