@@ -16,6 +16,11 @@ pub fn points_read(entries: [Entry]) -> List<Text> {
   entries.filter(entry => entry.is_reading()).map(entry => entry.point)
 }
 
+// Returns the point of each check.
+pub fn points_checked(entries: [Entry]) -> List<Text> {
+  entries.filter(entry => not entry.is_reading()).map(entry => entry.point)
+}
+
 // Returns a shot's station, and then its backsight.
 pub fn Source.relies_on(self) -> List<Text> {
   :shot(shot) = self else return []

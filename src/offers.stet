@@ -19,6 +19,7 @@ pub type Objection =
   | being_written
   | gone
   | lacks(point: Text)
+  | lacks_check(point: Text)
   | unresolves(point: Text, why: Text)
   | corrects_and_pulls(stake: Text)
   | waits_for(book: Text)  // It's closed, but would lose a point while that one looks half-synced.
@@ -48,7 +49,7 @@ pub spec fn loses_nothing(had: [Text], has: [Text]) -> Bool {
   }
 }
 
-fn first_lost(had: [Text], has: [Text]) -> Text? {
+pub fn first_lost(had: [Text], has: [Text]) -> Text? {
   claim (result is none) == loses_nothing(had, has)
 
   (before, after) = (tally(had), tally(has))

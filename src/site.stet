@@ -199,12 +199,16 @@ pub spec fn looks_half_synced(book: BookOffer, offered: [BookOffer], shelf: Shel
   }
 }
 
-// No point has fewer readings than it had.
+// No point has fewer readings than it had, or fewer checks.
 pub spec fn keeps_entries(had: [Entry], has: [Entry]) -> Bool {
   offers.loses_nothing(
     had.filter(entry => entry.is_reading()).map(entry => entry.point),
     has.filter(entry => entry.is_reading()).map(entry => entry.point),
   )
+    and offers.loses_nothing(
+      had.filter(entry => not entry.is_reading()).map(entry => entry.point),
+      has.filter(entry => not entry.is_reading()).map(entry => entry.point),
+    )
 }
 
 pub spec fn all_look_whole(offered: [BookOffer], damaged: [Text], shelf: Shelf) -> Bool {
@@ -330,12 +334,15 @@ fn Site.own_objection(self, book: BookOffer, points_on_disk: Set<Text>) -> Objec
     return none
   }
 
-  offers.objection(
+  objection = offers.objection(
     book.offer.arrival,
     offers.has_only_grown(accepted, book.offer.entries),
     books.points_read(accepted),
     books.points_read(book.offer.entries),
   )
+  if objection is not none { return objection }
+  (had, has) = (books.points_checked(accepted), books.points_checked(book.offer.entries))
+  :lacks_check(try offers.first_lost(had, has))
 }
 
 pub fn Site.entries(self, book: Str) -> [Entry] { @shelf.get(book) else [] }

@@ -145,6 +145,35 @@ test "a closed book doesn't wait for a check that disagrees with another book's 
   expect held.is_empty() and site.east("B") == 10_000
 }
 
+const check_b = "check B A north 100g 10\n"
+
+fn after_checking() -> Site {
+  var site = Site.new()
+  expect site.offer_books([book("mon", monday + check_b + check_b)]).is_empty()
+  site
+}
+
+test "only a closed book may have fewer checks of a point, whatever else it has gained" {
+  var site = after_checking()
+  fewer = monday + check_b + each("", "shot B A north 100g 10\n", "check C B A 100g 5\n")
+  expect site.offer_books([book("mon", fewer)])["mon"] == :lacks_check("B")
+  expect site.shelf == after_checking().shelf
+  closed = book("mon", "{fewer}end {fewer.lines().size}\n")
+  expect site.offer_books([closed], ["unreadable"]).is_empty()
+}
+
+test "a lost reading is named before a lost check" {
+  var site = Site.new()
+  _ = site.offer_books([book("mon", check_b + monday)])
+  expect site.offer_books([book("mon", "")])["mon"] == :lacks("A")
+}
+
+test "a check can be corrected without an end line, whatever its result" {
+  var site = after_checking()
+  corrected = each("check B A north 100g 99\n", "check B X Y 0g 1\n")
+  expect site.offer_books([book("mon", monday + check_b + corrected)]).is_empty()
+}
+
 test "a stake log can be corrected, but only shortened once it's closed" {
   var site = Site.new()
   entries = stakes.parse("placed A 0 0\nplaced B 1 1\n").entries

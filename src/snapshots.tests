@@ -142,3 +142,21 @@ test "nothing waits for a book that has only been renamed" {
   ])
   expect notices.is_empty() and not state.current.has("B")
 }
+
+const checked = "{tuesday}check B A north 100g 10\ncheck C A north 50g 1\ncheck B C A 0g 1\n"
+
+test "a book that's cut off at any byte keeps its checks, and a closed book waits for it" {
+  shelf: site.Shelf = Map.of_pairs([
+    ("mon.book", books.parse(monday).entries),
+    ("tue.book", books.parse(checked).entries),
+  ])
+  arrived = copy checked.bytes[..each(0..checked.size)]
+  book_files = [
+    File { name: "mon.book", found: whole("known A 0 0\nend 1\n") },
+    File { name: "tue.book", found: :contents(arrived, each(true, false)) },
+  ]
+
+  var state = Site.new(shelf)
+  notices = Snapshot { book_files, stake_log: whole(placed) }.offer_to(edit state)
+  expect state.shelf == shelf and notices[0].text() == waits_for("tue.book")
+}
