@@ -133,8 +133,8 @@ pub fn Site.offer_books(
       and @is_changed(book)
       and not screened_out.has(book.name)
   )
-  if not forced.is_empty() { @accept_closed(forced, candidates) }
-  held = @accept_safe(candidates)
+  if not forced.is_empty() { @accept_closed(forced, candidates, offered) }
+  held = @accept_safe(candidates, offered)
   prove every book in offered {
     candidates.has(book)
       or forced.has(book)
@@ -195,7 +195,13 @@ pub spec fn looks_half_synced(book: BookOffer, offered: [BookOffer], shelf: Shel
     :closed => false
     :being_written => not had.is_prefix_of(has)
     :open => not keeps_entries(had, has)
-    :gone => any entry in had { entry.is_reading() and not is_offered(entry.point, offered) }
+    :gone => any entry in had {
+      not if entry.is_reading() {
+        is_offered(entry.point, offered)
+      } else {
+        is_repeated(entry, offered)
+      }
+    }
   }
 }
 
@@ -234,6 +240,10 @@ pub spec fn is_offered(point: Text, offered: [BookOffer]) -> Bool {
   any book in offered {
     any entry in book.offer.entries { entry.is_reading() and entry.point == point }
   }
+}
+
+pub spec fn is_repeated(check: Entry, offered: [BookOffer]) -> Bool {
+  any book in offered { book.offer.entries.has(check) }
 }
 
 // No point has been withdrawn, or lost its position.
@@ -286,7 +296,7 @@ fn Site.screen(self, offered: [BookOffer]) -> Map<Text, Objection> {
   }
 
   var held = Map<Text, Objection>()
-  points_on_disk = offered_points(offered)
+  (points_on_disk, checks_on_disk) = (offered_points(offered), offered_checks(offered))
   for at, book in offered {
     invariant every name, _ in held {
       any earlier in offered[..at] {
@@ -298,7 +308,9 @@ fn Site.screen(self, offered: [BookOffer]) -> Map<Text, Objection> {
       if looks_half_synced(earlier, offered, @shelf) { held.has(earlier.name) }
     }
 
-    if @own_objection(book, points_on_disk) is some(objection) { held[book.name] = objection }
+    if @own_objection(book, points_on_disk, checks_on_disk) is some(objection) {
+      held[book.name] = objection
+    }
   }
 
   held
@@ -324,14 +336,31 @@ fn offered_points(offered: [BookOffer]) -> Set<Text> {
   points
 }
 
-fn Site.own_objection(self, book: BookOffer, points_on_disk: Set<Text>) -> Objection? {
+fn offered_checks(offered: [BookOffer]) -> Set<Entry> {
+  claim every entry: Entry {
+    result.has(entry) == (not entry.is_reading() and is_repeated(entry, offered))
+  }
+
+  Set.of(offered.flat_map(book => book.offer.entries.filter(entry => not entry.is_reading())))
+}
+
+fn Site.own_objection(
+  self,
+  book: BookOffer,
+  points_on_disk: Set<Text>,
+  checks_on_disk: Set<Entry>,
+) -> Objection? {
   accepted = @entries(book.name)
   if book.offer.arrival is :closed or book.offer.entries == accepted { return none }
 
-  // A book may go if its points are in others, as when it was renamed or was a spare copy.
-  if book.offer.arrival is :gone
-      and accepted.all(entry => not entry.is_reading() or points_on_disk.has(entry.point)) {
-    return none
+  // A book may go if its points and checks are in others, as when it was renamed or was a spare
+  // copy.
+  if book.offer.arrival is :gone {
+    is_spare = accepted.all(entry => {
+      if entry.is_reading() { points_on_disk.has(entry.point) } else { checks_on_disk.has(entry) }
+    })
+
+    return if is_spare { none } else { :gone }
   }
 
   objection = offers.objection(
@@ -352,26 +381,31 @@ fn Site.is_changed(self, book: BookOffer) -> Bool { book.offer.entries != @entri
 // Open books may be needed to make up for the closed ones, as when they repeat a benchmark. If the
 // closed ones went first, its points would be unresolved for a moment, with nothing to protect
 // them.
-fn Site.accept_closed(edit self, closed: [BookOffer], open: [BookOffer]) {
+fn Site.accept_closed(edit self, closed: [BookOffer], open: [BookOffer], offered: [BookOffer]) {
   proved require are_distinct(closed + open)
   claim every book in closed { is_in_use(book, @shelf) }
   claim takes_only(closed + open, old @shelf, @shelf) and @stake_log == old @stake_log
   claim keeps_shared_points(old @current, Survey.of(with_books(old @shelf, closed)), @current)
 
-  if not open.is_empty() and @accept_all(closed + open) is none { return }
+  if not open.is_empty() and @accept_all(closed + open, offered) is none { return }
   closed_alone = Site.new(with_books(@shelf, closed), @stake_log)
   if open.is_empty() {
     self = closed_alone
     return
   }
 
-  chosen = choices.choose(@shelf, @current, closed + open)
+  chosen = choices.choose(@shelf, @current, closed + open, repeats: repeats_in_use(offered, @shelf))
   next = Site.new(with_books(closed_alone.shelf, chosen), @stake_log)
   is_safe = first_loss(@current, closed_alone.current, next.current) is none
+    and not forgets_a_check(offered, @shelf, next.shelf)
   self = if is_safe { next } else { closed_alone }
 }
 
-fn Site.accept_safe(edit self, candidates: [BookOffer]) -> Map<Text, Objection> {
+fn Site.accept_safe(
+  edit self,
+  candidates: [BookOffer],
+  offered: [BookOffer],
+) -> Map<Text, Objection> {
   proved require are_distinct(candidates)
   claim objects_to_unused(result, candidates, @shelf)
   claim every book in candidates {
@@ -382,8 +416,10 @@ fn Site.accept_safe(edit self, candidates: [BookOffer]) -> Map<Text, Objection> 
   claim keeps_points(old @current, @current)
 
   waiting = candidates.filter(book => @is_changed(book))
-  if waiting.size > 1 and @accept_all(waiting) is not none {
-    _ = @accept_all(choices.choose(@shelf, @current, waiting, closed_can_wait: true))
+  if waiting.size > 1 and @accept_all(waiting, offered) is not none {
+    repeats = repeats_in_use(offered, @shelf)
+    chosen = choices.choose(@shelf, @current, waiting, closed_can_wait: true, repeats: repeats)
+    _ = @accept_all(chosen, offered)
   }
 
   // Each book that's left is tried alone, so its notice says what it would do to those now in use.
@@ -402,7 +438,7 @@ fn Site.accept_safe(edit self, candidates: [BookOffer]) -> Map<Text, Objection> 
       }
 
       if not @is_changed(book) { continue }
-      if (@evident_loss(book) else @accept_all([book])) is some(objection) {
+      if (@evident_loss(book) else @accept_all([book], offered)) is some(objection) {
         held[book.name] = objection
       } else {
         took_any = true
@@ -432,7 +468,7 @@ fn Site.evident_loss(self, book: BookOffer) -> Objection? {
   none
 }
 
-fn Site.accept_all(edit self, group: [BookOffer]) -> Objection? {
+fn Site.accept_all(edit self, group: [BookOffer], offered: [BookOffer]) -> Objection? {
   claim keeps_points(old @current, @current)
   claim if result is not none {
     identical(self, old self) and not keeps_points(@current, Survey.of(with_books(@shelf, group)))
@@ -445,6 +481,7 @@ fn Site.accept_all(edit self, group: [BookOffer]) -> Objection? {
 
   if group.is_empty() { return none }
   shelf = with_books(@shelf, group)
+  if forgets_a_check(offered, @shelf, shelf) { return :gone }
   next = Survey.of(shelf)
   if first_loss(@current, @current, next) is some(loss) { return loss }
   (@shelf, @current) = (shelf, next)
@@ -513,4 +550,25 @@ fn first_loss(before: Survey, floor: Survey, after: Survey) -> Objection? {
   }
 
   none
+}
+
+// Says whether a missing book has been forgotten before a repeat of each of its checks is in use.
+fn forgets_a_check(offered: [BookOffer], before: Shelf, after: Shelf) -> Bool {
+  repeats = repeats_in_use(offered, after)
+  offered.any(book => {
+    book.offer.arrival is :gone
+      and (after.get(book.name) else []).is_empty()
+      and (before.get(book.name) else []).any(
+        entry => not entry.is_reading() and not repeats.has(entry)
+      )
+  })
+}
+
+// Returns the checks that are both in a book's file and in the version of it that's in use. So
+// taking more of the books never removes one.
+fn repeats_in_use(offered: [BookOffer], shelf: Shelf) -> Set<Entry> {
+  Set.of(offered.flat_map(book => {
+    on_disk = Set.of(book.offer.entries.filter(entry => not entry.is_reading()))
+    (shelf.get(book.name) else []).filter(entry => not entry.is_reading() and on_disk.has(entry))
+  }))
 }

@@ -174,6 +174,38 @@ test "a check can be corrected without an end line, whatever its result" {
   expect site.offer_books([book("mon", monday + check_b + corrected)]).is_empty()
 }
 
+test "a missing book looks half-synced unless another has an exact repeat of each check" {
+  site = after_checking()
+  other = each("", "check B A north 100g 10.001\n")
+  expect site.screen([gone("mon"), book("tue", monday + other)]).keys() == ["mon"]
+  expect site.screen([gone("mon"), book("tue", "{monday}check B A north 90d 10,0\n")]).is_empty()
+}
+
+test "a missing book is only forgotten once the repeats of its checks are in use" {
+  var site = after_monday()
+  _ = site.offer_books([book("a", check_b), book("b", check_b), book("tue", "known X 0 0\n")])
+
+  // Neither missing book stands in for the other, and the closed book doesn't wait for them.
+  others: List<BookOffer> = [gone("a"), gone("b"), book("tue", each("known X 0 0\n", "end 0\n"))]
+  held = site.offer_books(others + [book("wed", "{check_b}known A 7 7\n")])
+  expect held.keys() == ["a", "b", "wed"] and held["a"] == :gone
+  expect site.offer_books(others + [book("wed", check_b)]).is_empty()
+}
+
+test "a book with a check can be split and corrected while another is held" {
+  var site = after_checking()
+  _ = site.offer_books([book("tue", "known D 0 0\n")])
+  name = each("a", "e", "z")
+  offered = [
+    gone("mon"),
+    book("day1", monday.replace("g 10", "g 11") + each("", "end 3\n")),
+    book(each("checks", "other checks"), check_b),
+    book(name, "known D 7 7\n" + each("", check_b)),
+  ]
+  expect site.offer_books(offered.sorted_by(offer => offer.name[..])).keys() == [name]
+  expect site.entries("mon").is_empty() and site.east("C") == 11_000
+}
+
 test "a stake log can be corrected, but only shortened once it's closed" {
   var site = Site.new()
   entries = stakes.parse("placed A 0 0\nplaced B 1 1\n").entries
@@ -436,5 +468,60 @@ test "new checks change no position, and no book is taken or held for them" (see
     var plain = copy before, site = copy before
     expect site.offer_books(checked) == plain.offer_books(offered)
     expect site.current == plain.current
+  }
+}
+
+// The same as `draw_closed_sync`, with checks that are kept, dropped, added and repeated.
+fn draw_checked_sync(edit rng: random.Rng) -> (Site, List<BookOffer>) {
+  var (site, offered) = draw_closed_sync(edit rng)
+  var shelf = copy site.shelf
+  checks = List.filled_by(2, _ => draw_check(edit rng))
+  for edit each_book in offered {
+    if rng.below(6) == 0 { each_book = gone(each_book.name) }
+    for check in checks {
+      had = rng.below(3) == 0
+      has = if had { rng.below(8) > 0 } else { rng.below(3) == 0 }
+      if had { shelf.get_or_insert(each_book.name, []).push(check) }
+      if has and each_book.offer.arrival is not :gone { each_book.offer.entries.push(check) }
+    }
+  }
+
+  (Site.new(shelf), offered)
+}
+
+fn Site.checks(self, book_name: Str) -> List<Entry> {
+  @entries(book_name).filter(entry => entry.source is :check(_))
+}
+
+// Each check of a missing book that's taken has to be in a file that's taken or had it already.
+fn Site.has_repeats(self, taken: [BookOffer], offered: [BookOffer]) -> Bool {
+  missing = taken.filter(each_book => each_book.offer.arrival is :gone)
+  missing.flat_map(each_book => @checks(each_book.name)).all(check => offered.any(other => {
+    other.offer.entries.has(check) and (taken.has(other) or @checks(other.name).has(check))
+  }))
+}
+
+test "only a closed book withdraws a check, and no safe set of books is held for one" (seed: u64) {
+  set_time_limit(120s)
+  var rng = random.new(seed)
+  for _ in 0..40 {
+    (before, offered) = draw_checked_sync(edit rng)
+    var site = copy before
+    held = site.offer_books(offered)
+    taken = offered.filter(each_book => site.entries(each_book.name) == each_book.offer.entries)
+    expect before.has_repeats(taken, offered)
+    for each_book in offered.filter(other => other.offer.arrival is :open) {
+      (had, has) = (before.checks(each_book.name), site.checks(each_book.name))
+      for point in drawn_points {
+        expect had.count(check => check.point == point) <= has.count(check => check.point == point)
+      }
+    }
+
+    half_synced = before.screen(offered)
+    whole = offered.filter(other => held.has(other.name) and not half_synced.has(other.name))
+    for more in nonempty_subsets(whole) {
+      expect not harms(site.current, site.survey_with(more)).is_empty()
+        or not site.has_repeats(more, offered)
+    }
   }
 }

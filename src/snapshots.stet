@@ -92,7 +92,11 @@ spec fn looks_half_synced(file: File, book_files: [File], shelf: site.Shelf) -> 
   had = site.version(shelf, file.name)
   match file.found {
     :missing => any entry in had {
-      entry.is_reading() and not is_on_disk(entry.point, book_files)
+      not if entry.is_reading() {
+        is_on_disk(entry.point, book_files)
+      } else {
+        is_repeated(entry, book_files)
+      }
     }
     :unreadable(_) => true
     :contents(contents, is_at_rest) => is_damaged(file)
@@ -122,6 +126,16 @@ spec fn is_on_disk(point: Text, book_files: [File]) -> Bool {
       and books.parse(contents) returns sheet
       and any entry in sheet.entries { entry.is_reading() and entry.point == point }
   }
+}
+
+spec fn is_repeated(check: Entry, book_files: [File]) -> Bool {
+  any file in book_files { has_entry(file, check) }
+}
+
+spec fn has_entry(file: File, entry: Entry) -> Bool {
+  file.found is :contents(contents, _)
+    and books.parse(contents) returns sheet
+    and sheet.entries.has(entry)
 }
 
 spec fn is_closed_log(found: Found) -> Bool {
