@@ -16,10 +16,10 @@ pub fn points_read(entries: [Entry]) -> List<Text> {
   entries.filter(entry => entry.is_reading()).map(entry => entry.point)
 }
 
+pub fn checks(entries: [Entry]) -> List<Entry> { entries.filter(entry => not entry.is_reading()) }
+
 // Returns the point of each check.
-pub fn points_checked(entries: [Entry]) -> List<Text> {
-  entries.filter(entry => not entry.is_reading()).map(entry => entry.point)
-}
+pub fn points_checked(entries: [Entry]) -> List<Text> { checks(entries).map(entry => entry.point) }
 
 // Returns a shot's station, and then its backsight.
 pub fn Source.relies_on(self) -> List<Text> {

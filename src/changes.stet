@@ -6,13 +6,17 @@ import ./survey { Survey }
 
 const max_names_shown = 5
 
-// Returns a line for each book that changed, and one for what that did to the points.
+// Returns a line for each book's changed readings and one for its changed checks, and then one for
+// what that did to the points.
 pub fn describe(before: Site, after: Site) -> List<Text> {
   var lines = List<Text>()
   for book in Set.of(before.shelf.keys() + after.shelf.keys()).keys().sorted() {
-    if before.entries(book) != after.entries(book) {
-      lines.push("{book}: {describe_book(before.entries(book), after.entries(book))}")
-    }
+    (had, has) = (before.entries(book), after.entries(book))
+    if had == has { continue }
+    (readings, checks) = (describe_readings(had, has), describe_checks(had, has))
+    if readings is some(summary) { lines.push("{book}: {summary}") }
+    if checks is some(summary) { lines.push("{book}: checks: {summary}") }
+    if readings is none and checks is none { lines.push("{book}: reordered") }
   }
 
   if describe_points(before.current, after.current) is some(summary) {
@@ -34,7 +38,7 @@ pub fn describe(before: Site, after: Site) -> List<Text> {
 
 // Readings are matched by their point and not their line, so that inserting one doesn't make those
 // below it look corrected.
-fn describe_book(before: [Entry], after: [Entry]) -> Text {
+fn describe_readings(before: [Entry], after: [Entry]) -> Text? {
   (had, has) = (by_point(before), by_point(after))
   var appended = List<Text>(), corrected = List<Text>()
   for point, sources in has {
@@ -48,14 +52,43 @@ fn describe_book(before: [Entry], after: [Entry]) -> Text {
 
   removed = had.keys().filter(point => not has.has(point))
   summarize([("appended", appended), ("corrected", corrected), ("removed", removed)])
-    else "reordered"
 }
 
 fn by_point(entries: [Entry]) -> Map<Text, List<books.Source>> {
   var sources = Map<Text, List<books.Source>>()
-  for entry in entries { sources.get_or_insert(entry.point, []).push(entry.source) }
+  for entry in entries {
+    if entry.is_reading() { sources.get_or_insert(entry.point, []).push(entry.source) }
+  }
 
   sources
+}
+
+// A point often has several checks, so each is counted. One that takes the place of another check
+// of its point is a correction.
+fn describe_checks(before: [Entry], after: [Entry]) -> Text? {
+  (gained, lost) = (checks_only_in(after, before), checks_only_in(before, after))
+  appended = without(gained, lost)
+  summarize([
+    ("appended", appended),
+    ("corrected", without(gained, appended)),
+    ("removed", without(lost, gained)),
+  ])
+}
+
+// Returns the point of each such check.
+fn checks_only_in(entries: [Entry], others: [Entry]) -> List<Text> {
+  without(books.checks(entries), books.checks(others)).map(check => check.point)
+}
+
+// Leaves out one equal item for each of the others.
+fn without<T: Key + Copy + Owned>(items: [T], others: [T]) -> List<T> {
+  var unmatched = Map<T, Int>(), rest = List<T>()
+  for other in others { unmatched.increment(other) }
+  for item in items {
+    if (unmatched.get(item) else 0) > 0 { unmatched[item] -= 1 } else { rest.push(item) }
+  }
+
+  rest
 }
 
 fn describe_points(before: Survey, after: Survey) -> Text? {

@@ -33,6 +33,23 @@ test "a long list of names is cut short" {
   expect change_to(monday + added).starts_with("mon: 6 appended (P0 P1 P2 P3 P4 ...); ")
 }
 
+// Each is a point, and the distance of a check of it.
+fn checked(checks: [(Str, Int)]) -> Site {
+  site_of(monday + checks.map(((point, meters)) => "check {point} A north 0g {meters}\n").join(""))
+}
+
+test "checks are told of apart from points" {
+  expect change_to("{monday}check B A north 0g 1\nknown E 0 0\n")
+    == "mon: 1 appended (E); mon: checks: 1 appended (B); points: 1 resolved (E)"
+}
+
+test "each of a point's checks can be appended, corrected or removed" {
+  before = checked([("B", 1), ("B", 1), ("C", 2), ("D", 3)])
+  expect describe(before, checked([("B", 1), ("C", 7), ("C", 2), ("D", 4)]))
+    == ["mon: checks: 1 appended (C), 1 corrected (D), 1 removed (B)"]
+  expect describe(before, checked([("D", 3), ("B", 1), ("C", 2), ("B", 1)])) == ["mon: reordered"]
+}
+
 test "the stake log grows or is corrected" {
   before = site_of("", "placed A 0 0\n")
   expect describe(before, site_of("", "placed A 0 0\npulled A\n"))

@@ -341,7 +341,7 @@ fn offered_checks(offered: [BookOffer]) -> Set<Entry> {
     result.has(entry) == (not entry.is_reading() and is_repeated(entry, offered))
   }
 
-  Set.of(offered.flat_map(book => book.offer.entries.filter(entry => not entry.is_reading())))
+  Set.of(offered.flat_map(book => books.checks(book.offer.entries)))
 }
 
 fn Site.own_objection(
@@ -568,7 +568,7 @@ fn forgets_a_check(offered: [BookOffer], before: Shelf, after: Shelf) -> Bool {
 // taking more of the books never removes one.
 fn repeats_in_use(offered: [BookOffer], shelf: Shelf) -> Set<Entry> {
   Set.of(offered.flat_map(book => {
-    on_disk = Set.of(book.offer.entries.filter(entry => not entry.is_reading()))
+    on_disk = Set.of(books.checks(book.offer.entries))
     (shelf.get(book.name) else []).filter(entry => not entry.is_reading() and on_disk.has(entry))
   }))
 }
