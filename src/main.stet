@@ -1,4 +1,4 @@
-// stakewatch SITE OUT [--once] [--tolerance MM]
+// stakewatch SITE OUT [--once] [--tolerance MM] [--misclosure MM]
 import cli
 import io
 import sockets
@@ -12,38 +12,45 @@ claim never uses Output.save except [Output.publish]
 
 // Watches field books, and lists the stakes that were placed from coordinates that have changed.
 data Options {
-  site: cli.File,                   // the folder with the *.book files and stakes.txt
-  out: cli.File,                    // the folder for the lists, and for what's remembered
-  once: Bool,                       // update the lists, print the return visits and exit
-  tolerance: visits.Tolerance = 0,  // leave out stakes that are off by no more than this
+  site: cli.File,                     // the folder with the *.book files and stakes.txt
+  out: cli.File,                      // the folder for the lists, and for what's remembered
+  once: Bool,                         // update the lists, print the return visits and exit
+  tolerance: visits.Tolerance = 0,    // leave out stakes that are off by no more than this
+  misclosure: visits.Tolerance = 10,  // pass checks that miss by no more than this
 }
 
 Options is cli.Cli {
   site as "SITE"
   out as "OUT"
   tolerance as "--tolerance MM"
+  misclosure as "--misclosure MM"
 }
 
 const exit_failed = 1
 const exit_out_of_date = 3
+const exit_checks_to_look_into = 4
 
 // How long a round has to finish after a signal. Saves are atomic, so cutting one off is safe.
 const grace = 5s
 
 fn run(options: Options) -> u8 {
-  // With --once, it prints the list that it saved, and only exits with 0 if that has no notice.
+  // With --once, it prints the list that it saved, and only exits with 0 if that has no notice and
+  // every check passes.
   claim if succeeds and options.once {
     any Watcher.refresh(_) returned outcome {
       io.printed() == outcome.list.bytes
-        and result == if outcome.notices.is_empty() { 0 } else { 3 }
+        and result
+          == if not outcome.notices.is_empty() { 3 } else if outcome.do_checks_pass { 0 } else { 4 }
     }
   }
 
-  var runner = Watcher.start(options.site.path(), options.out.path(), options.tolerance)
+  var runner =
+    Watcher.start(options.site.path(), options.out.path(), options.tolerance, options.misclosure)
   if options.once {
     outcome = runner.refresh()
     io.write_stdout(outcome.list)
-    return if outcome.notices.is_empty() { 0 } else { exit_out_of_date }
+    if not outcome.notices.is_empty() { return exit_out_of_date }
+    return if outcome.do_checks_pass { 0 } else { exit_checks_to_look_into }
   }
 
   (_, received) = sockets.until_signal([:int, :term, :hup], grace, () => runner.watch())

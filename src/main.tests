@@ -101,6 +101,7 @@ test "a stake log whose lines end with CR alone doesn't pass for an empty one" w
 test "a wrong command line is refused" with scenarios {
   with_site(() => {
     expect once("--tolerance -1").exit_code == 2
+    expect once("--misclosure -1").exit_code == 2
     expect run_command("nowhere out")
       == CommandResult { exit_code: 1, stderr: "stakewatch: \"nowhere\": no such file or folder\n" }
   })
@@ -692,5 +693,29 @@ test "points.txt begins with the list's notices about books or the folder, whate
 
     _ = tasks.sleep(31s)
     expect under_notices(table) != table and read_file("out/points.txt") == under_notices(table)
+  })
+}
+
+fn expect_list(exit_code: Int, list: Str, options: Str = "") {
+  result = once(options)
+  expect result.stdout == list and saved_list() == list
+  expect result.exit_code == exit_code
+}
+
+test "a check that doesn't pass is listed, and exits with 4 unless there's a notice"
+    with scenarios {
+  with_site(() => {
+    write_file("site/tue.book", "check D E north 0g 10.011\nknown D 0 10\nknown E 0 0\n")
+    expect_list(4, """
+      {all_right}
+      Checks to look into: 1 of 1
+
+      Check  From  Book      Result
+      D      E     tue.book  fails: 11 mm N
+
+      """)
+    expect_list(0, "{all_right}\nChecks to look into: 0 of 1\n", "--misclosure 11")
+    write_file("site/wed.book", "junk\n")
+    expect once().exit_code == 3
   })
 }

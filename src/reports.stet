@@ -1,6 +1,7 @@
 // The text of the return-visit list, and of the list of points.
 import printf
 import unicode
+import ./checks { Check, Verdict }
 import ./grid
 import ./survey { Survey }
 import ./visits { Offset, Visit }
@@ -139,6 +140,28 @@ fn move_back(offset: Offset) -> Text {
   }
 
   moves.join(", ")
+}
+
+const check_header: List<Text> = ["Check", "From", "Book", "Result"]
+
+// The end of the return-visit list.
+pub fn check_section(judged: [Check]) -> Text {
+  if judged.is_empty() { return "" }
+  rows = judged.filter(check => not check.passes()).map(check => check_row(check))
+  "\nChecks to look into: {rows.size} of {judged.size}\n" + table_section(check_header, rows, [])
+}
+
+fn check_row(check: Check) -> List<Text> {
+  [check.point, check.shot.station, check.book, verdict_text(check.verdict)]
+}
+
+fn verdict_text(verdict: Verdict) -> Text {
+  match verdict {
+    :passed(offset) if offset.squared_length() == 0 => "passes: 0 mm"
+    :passed(offset) => "passes: {offset.length()} mm {offset.compass_point()}"
+    :failed(offset) => "fails: {offset.length()} mm {offset.compass_point()}"
+    :unresolved(cause) => "unresolved: {cause.text()}"
+  }
 }
 
 pub fn point_list(current: Survey, notices: [Notice]) -> Text {

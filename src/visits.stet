@@ -2,12 +2,12 @@
 import ./grid { Position, Rounded, square }
 import ./survey { Survey }
 
-// A stake that's off by no more than this many millimeters isn't listed.
+// A stake that's off by no more than this many millimeters isn't listed, and such a check passes.
 pub type Tolerance = Size
 
 type Difference = Int where -200_000_000_000 <= it <= 200_000_000_000
 
-// How far a stake lies east and north of its point, in whole millimeters.
+// How far a stake or a check lies east and north of its point, in whole millimeters.
 pub data Offset { east: Difference, north: Difference }
 
 pub type Finding = off(offset: Offset, target: Rounded) | unresolved
@@ -68,8 +68,16 @@ fn inspect(placed: Position, now: Position?, tolerance: Tolerance) -> Finding? {
   }
 
   (stake, target) = (placed.rounded(), (now else return :unresolved).rounded())
-  offset = Offset { east: stake.east - target.east, north: stake.north - target.north }
-  if offset.squared_length() > square(tolerance) { :off(offset, target) } else { none }
+  offset = Offset.between(target, stake)
+  if offset.is_beyond(tolerance) { :off(offset, target) } else { none }
+}
+
+pub fn Offset.between(from: Rounded, to: Rounded) -> Offset {
+  Offset { east: to.east - from.east, north: to.north - from.north }
+}
+
+pub fn Offset.is_beyond(self, tolerance: Tolerance) -> Bool {
+  @squared_length() > square(tolerance)
 }
 
 pub fn Offset.squared_length(self) -> i128 { square(@east) + square(@north) }

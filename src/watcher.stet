@@ -5,6 +5,7 @@ import io
 import system
 import tasks
 import ./changes
+import ./checks
 import ./inputs
 import ./outputs { Output }
 import ./reports { Notice }
@@ -23,14 +24,26 @@ const poll_interval = 30s
 // This is used instead while the folder can't be watched, or the lists can't be saved.
 const retry_interval = 2s
 
-pub type Watcher { site_folder: Path, tolerance: Tolerance, output: Output, state: Site }
+pub type Watcher {
+  site_folder: Path,
+  tolerance: Tolerance,
+  misclosure: Tolerance,
+  output: Output,
+  state: Site,
+}
 
-pub data Outcome { list: Text, visit_count: Int, notices: List<Notice> }
+pub data Outcome { list: Text, visit_count: Int, do_checks_pass: Bool, notices: List<Notice> }
 
-pub fn Watcher.start(site_folder: Path, out_folder: Path, tolerance: Tolerance) -> Watcher {
+pub fn Watcher.start(
+  site_folder: Path,
+  out_folder: Path,
+  tolerance: Tolerance,
+  misclosure: Tolerance,
+) -> Watcher {
   // It carries on from what the last run accepted.
   claim if succeeds {
     result.tolerance == tolerance
+      and result.misclosure == misclosure
       and any Output.load(_) returned loaded { identical(result.state, loaded) }
   }
 
@@ -38,7 +51,7 @@ pub fn Watcher.start(site_folder: Path, out_folder: Path, tolerance: Tolerance) 
   _ = io.Folder.open_to_read(site_folder)
 
   output = Output.open(out_folder)
-  Watcher { site_folder, tolerance, state: output.load(), output }
+  Watcher { site_folder, tolerance, misclosure, state: output.load(), output }
 }
 
 // Reads the files, and saves the lists.
@@ -47,7 +60,11 @@ pub fn Watcher.refresh(edit self) -> Outcome {
   claim if succeeds {
     standing = stakes.standing(@state.stake_log)
     found = visits.find(standing, @state.current, @tolerance)
-    result.list == reports.visit_list(found, standing.size, @state.current, result.notices)
+    judged = checks.judge_all(@state.shelf, @state.current, @misclosure)
+    result.list
+        == reports.visit_list(found, standing.size, @state.current, result.notices).bytes
+          + reports.check_section(judged).bytes
+      and result.do_checks_pass == (every check in judged { check.verdict is :passed(_) })
       and any Output.publish(_, saved, _, list) returned _ {
         identical(saved, @state) and list == result.list
       }
@@ -78,13 +95,20 @@ pub fn Watcher.refresh(edit self) -> Outcome {
 
   standing = stakes.standing(@state.stake_log)
   found = visits.find(standing, @state.current, @tolerance)
+  judged = checks.judge_all(@state.shelf, @state.current, @misclosure)
   list = reports.visit_list(found, standing.size, @state.current, notices)
+    + reports.check_section(judged)
 
   // The stake log changes no coordinate.
   points =
     reports.point_list(@state.current, notices.filter(notice => notice.file != stake_log_name))
   @output.publish(@state, points, list)
-  Outcome { list, visit_count: found.size, notices }
+  Outcome {
+    list,
+    visit_count: found.size,
+    do_checks_pass: judged.all(check => check.passes()),
+    notices,
+  }
 }
 
 // Runs until the task is canceled, or the output folder is removed or replaced.
