@@ -11,6 +11,7 @@ import server/scenarios {
 const monday = "known A 100 200\nshot B A north 100g 10\nshot C B A 100g 5\n"
 const placed = "placed B 110 200\nplaced C 110 205\n"
 const all_right = "Stakes to revisit: 0 of 2\n"
+const no_checks = "Check  From  Book  Result\n"
 const both_off = """
   Stakes to revisit: 2 of 2
 
@@ -109,14 +110,14 @@ test "a wrong command line is refused" with scenarios {
 
 fn saved_list() -> Text { read_file("out/return-visit.txt") else "no list" }
 
-// What points.txt should be, if it has that table and the list is as it's now saved.
-fn under_notices(table: Str) -> Text {
+// What points.txt or checks.txt should be, if it has that table and the list is as it's now saved.
+fn under_notices(table: Str, subject: Str = "coordinates") -> Text {
   lines = saved_list().lines().filter(line => {
     line.starts_with("  ") and not line.starts_with("  stakes.txt: ")
   })
 
   if lines.is_empty() { return table }
-  "These coordinates may be out of date:\n{lines.join("\n")}\n\n{table}"
+  "These {subject} may be out of date:\n{lines.join("\n")}\n\n{table}"
 }
 
 test "the lists are saved, and the site's files are left alone" with scenarios {
@@ -131,6 +132,7 @@ test "the lists are saved, and the site's files are left alone" with scenarios {
       C      110.000  205.000
 
       """
+    expect read_file("{out}/checks.txt") == no_checks
     expect read_file("site/mon.book") == monday and read_file("site/stakes.txt") == placed
   })
 }
@@ -415,7 +417,7 @@ test "whenever OUT is replaced, the watcher leaves the new folder alone, and sto
   with_site(() => {
     process = start_watching()
     _ = tasks.sleep(1s)
-    theirs = ["out/accepted.dat", "out/return-visit.txt", "out/points.txt"]
+    theirs = ["out/accepted.dat", "out/return-visit.txt", "out/points.txt", "out/checks.txt"]
     write_file("site/mon.book", corrected("10.020"))
 
     operation = each(1..=100)
@@ -672,7 +674,7 @@ test "points.txt says that a book isn't used as it stands, until it is" with sce
   })
 }
 
-test "points.txt begins with the list's notices about books or the folder, whatever they are"
+test "points.txt and checks.txt begin with all the list's notices about books or the folder"
     with scenarios {
   with_site(() => {
     _ = start_watching()
@@ -693,6 +695,7 @@ test "points.txt begins with the list's notices about books or the folder, whate
 
     _ = tasks.sleep(31s)
     expect under_notices(table) != table and read_file("out/points.txt") == under_notices(table)
+    expect read_file("out/checks.txt") == under_notices(no_checks, "checks")
   })
 }
 

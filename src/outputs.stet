@@ -1,4 +1,4 @@
-// The folder that the watcher writes to. It has the two lists, and the accepted version of each
+// The folder that the watcher writes to. It has the three lists, and the accepted version of each
 // file, which is what lets a new run see that a file is half-synced.
 import bytes { Bytes }
 import error
@@ -13,6 +13,7 @@ Accepted is Bytes { is_saved = true }
 table OutputFile | file_name: Str {
   accepted       | "accepted.dat"
   visit_list     | "return-visit.txt"
+  check_list     | "checks.txt"
   point_list     | "points.txt"
 }
 
@@ -64,9 +65,9 @@ pub fn Output.load(self) -> Site {
   Site.new(accepted.shelf, accepted.stake_log)
 }
 
-pub fn Output.publish(self, state: Site, point_list: Str, visit_list: Str) {
+pub fn Output.publish(self, state: Site, point_list: Str, visit_list: Str, check_list: Str) {
   // A point that has been shown is on the disk, so a crash can't make the watcher forget it.
-  claim before Output.show(_, _, _) {
+  claim before Output.show(_, _, _, _) {
     Output.remember returned _ and (io.Folder.save returned _ or io.Folder.sync returned _)
   }
 
@@ -75,11 +76,12 @@ pub fn Output.publish(self, state: Site, point_list: Str, visit_list: Str) {
   claim if succeeds {
     Output.save(file: :visit_list, contents: visit_list.bytes) returned _
       and Output.save(file: :point_list, contents: point_list.bytes) returned _
+      and Output.save(file: :check_list, contents: check_list.bytes) returned _
   }
 
   @check_in_place()
   @remember(state)
-  @show(point_list, visit_list)
+  @show(point_list, visit_list, check_list)
 }
 
 fn Output.remember(self, state: Site) {
@@ -96,8 +98,9 @@ fn Output.remember(self, state: Site) {
   @save(:accepted, bytes.encode(Accepted { shelf: state.shelf, stake_log: state.stake_log }))
 }
 
-fn Output.show(self, point_list: Str, visit_list: Str) {
+fn Output.show(self, point_list: Str, visit_list: Str, check_list: Str) {
   @save(:visit_list, visit_list)
+  @save(:check_list, check_list)
   @save(:point_list, point_list)
 }
 

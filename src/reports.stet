@@ -1,4 +1,4 @@
-// The text of the return-visit list, and of the list of points.
+// The text of the return-visit list, and of the lists of checks and points.
 import printf
 import unicode
 import ./checks { Check, Verdict }
@@ -151,6 +151,13 @@ pub fn check_section(judged: [Check]) -> Text {
   "\nChecks to look into: {rows.size} of {judged.size}\n" + table_section(check_header, rows, [])
 }
 
+pub fn check_list(judged: [Check], notices: [Notice]) -> Text {
+  claim every notice in notices { result.contains(notice.text()) }
+
+  rows = judged.map(check => check_row(check))
+  warning("These checks", notices) + unicode.format_table([check_header] + rows, [])
+}
+
 fn check_row(check: Check) -> List<Text> {
   [check.point, check.shot.station, check.book, verdict_text(check.verdict)]
 }
@@ -167,8 +174,13 @@ fn verdict_text(verdict: Verdict) -> Text {
 pub fn point_list(current: Survey, notices: [Notice]) -> Text {
   claim every notice in notices { result.contains(notice.text()) }
 
-  if notices.is_empty() { return point_table(current) }
-  "These coordinates may be out of date:\n{notice_lines(notices)}\n{point_table(current)}"
+  warning("These coordinates", notices) + point_table(current)
+}
+
+fn warning(subject: Str, notices: [Notice]) -> Text {
+  claim every notice in notices { result.contains(notice.text()) }
+
+  if notices.is_empty() { "" } else { "{subject} may be out of date:\n{notice_lines(notices)}\n" }
 }
 
 fn point_table(current: Survey) -> Text {

@@ -1,5 +1,6 @@
 import random
 import ./books
+import ./site
 import ./stakes
 
 fn survey_of(book: Str) -> Survey {
@@ -38,6 +39,31 @@ test "the points are listed by name" {
     Point    East        North
     A      -1.500  6300000.000
     C           -            -  unresolved: X is in no field book
+
+    """
+}
+
+test "the list of checks has every one, below the notices" {
+  book = """
+    known A 0 0
+    known B 0 10
+    check B A north 0.02g 10.003
+    check B A north 0g 10
+    check A B north 200g 10.9
+    check X A B 0g 1
+
+    """
+  shelf: site.Shelf = Map.of_pairs([("mon.book", books.parse(book).entries)])
+  judged = checks.judge_all(shelf, Survey.of(shelf), 10)
+  expect check_list(judged, [Notice { file: "tue.book", problem: "it's missing" }]) == """
+    These checks may be out of date:
+      tue.book: it's missing
+
+    Check  From  Book      Result
+    B      A     mon.book  passes: 4 mm NE
+    B      A     mon.book  passes: 0 mm
+    A      B     mon.book  fails: 900 mm S
+    X      A     mon.book  unresolved: X is in no field book
 
     """
 }

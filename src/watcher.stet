@@ -65,7 +65,7 @@ pub fn Watcher.refresh(edit self) -> Outcome {
         == reports.visit_list(found, standing.size, @state.current, result.notices).bytes
           + reports.check_section(judged).bytes
       and result.do_checks_pass == (every check in judged { check.verdict is :passed(_) })
-      and any Output.publish(_, saved, _, list) returned _ {
+      and any Output.publish(_, saved, _, list, _) returned _ {
         identical(saved, @state) and list == result.list
       }
   }
@@ -77,11 +77,12 @@ pub fn Watcher.refresh(edit self) -> Outcome {
     }) or (inputs.read_into failed _ and not result.notices.is_empty())
   }
 
-  // The list of points has each notice too, unless it's about the stake log.
+  // The lists of points and checks have each notice too, unless it's about the stake log.
   claim if succeeds {
-    any Output.publish(_, _, points, _) returned _ {
+    any Output.publish(_, _, points, _, checked) returned _ {
       every notice in result.notices {
-        notice.file == stake_log_name or points.contains(notice.text())
+        notice.file == stake_log_name
+          or (points.contains(notice.text()) and checked.contains(notice.text()))
       }
     }
   }
@@ -99,10 +100,10 @@ pub fn Watcher.refresh(edit self) -> Outcome {
   list = reports.visit_list(found, standing.size, @state.current, notices)
     + reports.check_section(judged)
 
-  // The stake log changes no coordinate.
-  points =
-    reports.point_list(@state.current, notices.filter(notice => notice.file != stake_log_name))
-  @output.publish(@state, points, list)
+  // The stake log changes no coordinate and no check.
+  book_notices = notices.filter(notice => notice.file != stake_log_name)
+  points = reports.point_list(@state.current, book_notices)
+  @output.publish(@state, points, list, reports.check_list(judged, book_notices))
   Outcome {
     list,
     visit_count: found.size,

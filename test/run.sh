@@ -106,8 +106,8 @@ trap - EXIT
 
 # If the lists are kept in the site's folder, a link there can't have a book overwritten.
 cp site/mon.book before
-for name in points.txt return-visit.txt; do
-  rm -f site/points.txt site/return-visit.txt
+for name in checks.txt points.txt return-visit.txt; do
+  rm -f site/checks.txt site/points.txt site/return-visit.txt
   ln -s mon.book site/$name
   "$PROGRAM" site site --once 2>> log & watcher=$!
   expect_exit 1
