@@ -21,10 +21,13 @@ pub fn checks(entries: [Entry]) -> List<Entry> { entries.filter(entry => not ent
 // Returns the point of each check.
 pub fn points_checked(entries: [Entry]) -> List<Text> { checks(entries).map(entry => entry.point) }
 
-// Returns a shot's station, and then its backsight.
+// Returns the station, and then the backsight.
+pub fn Shot.setup(self) -> List<Text> {
+  if @backsight is some(backsight) { [@station, backsight] } else { [@station] }
+}
+
 pub fn Source.relies_on(self) -> List<Text> {
-  :shot(shot) = self else return []
-  if shot.backsight is some(backsight) { [shot.station, backsight] } else { [shot.station] }
+  if self is :shot(shot) { shot.setup() } else { [] }
 }
 
 pub fn parse(contents: [u8]) -> Sheet<Entry> { sheets.parse(contents, parse_entry) }

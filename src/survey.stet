@@ -121,6 +121,11 @@ pub fn Survey.has(self, point: Str) -> Bool { @definitions.has(point) }
 
 pub fn Survey.position(self, point: Str) -> Position? { @fixes.get(point)?.position }
 
+// Returns a shot point's station, and then its backsight. A known point has neither.
+pub fn Survey.setup(self, point: Str) -> List<Text> {
+  @definitions.get(point)?.source.relies_on() else []
+}
+
 // Says why a point has no position.
 pub fn Survey.cause(self, point: Str) -> Cause {
   require @position(point) is none
