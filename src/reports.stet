@@ -2,6 +2,7 @@
 import printf
 import unicode
 import ./checks { Check, Verdict }
+import ./doubts { Marks }
 import ./grid
 import ./survey { Survey }
 import ./visits { Offset, Visit }
@@ -143,13 +144,27 @@ fn move_back(offset: Offset) -> Text {
 }
 
 const check_header: List<Text> = ["Check", "From", "Book", "Result"]
+const doubt_header: List<Text> = ["Stake", "In doubt, because of"]
 
 // The end of the return-visit list.
-pub fn check_section(judged: [Check]) -> Text {
+pub fn check_section(judged: [Check], doubted: Marks, stakes: Map<Text, grid.Position>) -> Text {
   if judged.is_empty() { return "" }
   rows = judged.filter(check => not check.passes()).map(check => check_row(check))
-  "\nChecks to look into: {rows.size} of {judged.size}\n" + table_section(check_header, rows, [])
+  "\nChecks to look into: {rows.size} of {judged.size}\n"
+    + table_section(check_header, rows, [])
+    + table_section(doubt_header, doubt_rows(judged, doubted, stakes), [])
 }
+
+fn doubt_rows(
+  judged: [Check],
+  doubted: Marks,
+  stakes: Map<Text, grid.Position>,
+) -> List<List<Text>> {
+  names = doubted.keys().filter(point => stakes.has(point)).sorted()
+  names.map(stake => [stake, check_name(judged[doubted[stake]])])
+}
+
+fn check_name(check: Check) -> Text { "the check of {check.point} from {check.shot.station}" }
 
 pub fn check_list(judged: [Check], notices: [Notice]) -> Text {
   claim every notice in notices { result.contains(notice.text()) }
@@ -171,10 +186,10 @@ fn verdict_text(verdict: Verdict) -> Text {
   }
 }
 
-pub fn point_list(current: Survey, notices: [Notice]) -> Text {
+pub fn point_list(current: Survey, judged: [Check], doubted: Marks, notices: [Notice]) -> Text {
   claim every notice in notices { result.contains(notice.text()) }
 
-  warning("These coordinates", notices) + point_table(current)
+  warning("These coordinates", notices) + point_table(current, judged, doubted)
 }
 
 fn warning(subject: Str, notices: [Notice]) -> Text {
@@ -183,15 +198,17 @@ fn warning(subject: Str, notices: [Notice]) -> Text {
   if notices.is_empty() { "" } else { "{subject} may be out of date:\n{notice_lines(notices)}\n" }
 }
 
-fn point_table(current: Survey) -> Text {
-  var rows: List<List<Text>> = [["Point", "East", "North"]]
-  for point in current.points().sorted() {
-    if current.position(point)?.rounded() is some(position) {
-      rows.push([point, grid.meters_text(position.east), grid.meters_text(position.north)])
-    } else {
-      rows.push([point, "-", "-", "unresolved: {current.cause(point).text()}"])
-    }
-  }
+const point_header: List<Text> = ["Point", "East", "North"]
 
-  unicode.format_table(rows, [:left, :right, :right])
+fn point_table(current: Survey, judged: [Check], doubted: Marks) -> Text {
+  rows = current.points().sorted().map(point => point_row(point, current, judged, doubted))
+  unicode.format_table([point_header] + rows, [:left, :right, :right])
+}
+
+fn point_row(point: Text, current: Survey, judged: [Check], doubted: Marks) -> List<Text> {
+  position = current.position(point)?.rounded()
+    else return [point, "-", "-", "unresolved: {current.cause(point).text()}"]
+  var row: List<Text> = [point, grid.meters_text(position.east), grid.meters_text(position.north)]
+  if doubted.get(point) is some(index) { row.push("in doubt: {check_name(judged[index])}") }
+  row
 }

@@ -35,7 +35,8 @@ test "a notice comes first, and a file's name can't forge a line" {
 }
 
 test "the points are listed by name" {
-  expect point_list(survey_of("shot C X north 0g 1\nknown A -1.5 6300000\n"), []) == """
+  current = survey_of("shot C X north 0g 1\nknown A -1.5 6300000\n")
+  expect point_list(current, [], Marks(), []) == """
     Point    East        North
     A      -1.500  6300000.000
     C           -            -  unresolved: X is in no field book

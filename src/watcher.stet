@@ -6,6 +6,7 @@ import system
 import tasks
 import ./changes
 import ./checks
+import ./doubts
 import ./inputs
 import ./outputs { Output }
 import ./reports { Notice }
@@ -61,9 +62,10 @@ pub fn Watcher.refresh(edit self) -> Outcome {
     standing = stakes.standing(@state.stake_log)
     found = visits.find(standing, @state.current, @tolerance)
     judged = checks.judge_all(@state.shelf, @state.current, @misclosure)
+    doubted = doubts.find(judged, @state.current)
     result.list
         == reports.visit_list(found, standing.size, @state.current, result.notices).bytes
-          + reports.check_section(judged).bytes
+          + reports.check_section(judged, doubted, standing).bytes
       and result.do_checks_pass == (every check in judged { check.verdict is :passed(_) })
       and any Output.publish(_, saved, _, list, _) returned _ {
         identical(saved, @state) and list == result.list
@@ -97,12 +99,13 @@ pub fn Watcher.refresh(edit self) -> Outcome {
   standing = stakes.standing(@state.stake_log)
   found = visits.find(standing, @state.current, @tolerance)
   judged = checks.judge_all(@state.shelf, @state.current, @misclosure)
+  doubted = doubts.find(judged, @state.current)
   list = reports.visit_list(found, standing.size, @state.current, notices)
-    + reports.check_section(judged)
+    + reports.check_section(judged, doubted, standing)
 
   // The stake log changes no coordinate and no check.
   book_notices = notices.filter(notice => notice.file != stake_log_name)
-  points = reports.point_list(@state.current, book_notices)
+  points = reports.point_list(@state.current, judged, doubted, book_notices)
   @output.publish(@state, points, list, reports.check_list(judged, book_notices))
   Outcome {
     list,
