@@ -11,15 +11,24 @@ pub data Entry { point: Text, source: Source }
 // A reading defines its point. The other entries are checks, which are only compared with it.
 pub fn Entry.is_reading(self) -> Bool { @source is not :check(_) }
 
-// Returns the point of each reading.
+// The point of each reading, or else of each check.
+pub spec fn points_of(entries: [Entry], readings: Bool) -> [Text] {
+  entries.filter(entry => entry.is_reading() == readings).map(entry => entry.point)
+}
+
 pub fn points_read(entries: [Entry]) -> List<Text> {
+  claim result == points_of(entries, readings: true)
+
   entries.filter(entry => entry.is_reading()).map(entry => entry.point)
 }
 
 pub fn checks(entries: [Entry]) -> List<Entry> { entries.filter(entry => not entry.is_reading()) }
 
-// Returns the point of each check.
-pub fn points_checked(entries: [Entry]) -> List<Text> { checks(entries).map(entry => entry.point) }
+pub fn points_checked(entries: [Entry]) -> List<Text> {
+  claim result == points_of(entries, readings: false)
+
+  checks(entries).map(entry => entry.point)
+}
 
 // Returns the station, and then the backsight.
 pub fn Shot.setup(self) -> List<Text> {

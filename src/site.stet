@@ -1,5 +1,5 @@
 // The versions of the books and the stake log that are in use, and when newer ones replace them.
-import ./books { Entry }
+import ./books { Entry, points_of }
 import ./choices
 import ./offers { Objection, Offer }
 import ./stakes
@@ -97,12 +97,13 @@ pub fn Site.offer_books(
   // There's an objection to exactly those books that aren't in use as they were offered.
   claim objects_to_unused(result, offered, @shelf)
 
-  // A book whose entries look half-synced is held. Any other is only held if it would lose a point.
+  // A book whose entries look half-synced is held. Any other is only held if it would lose a point,
+  // or is missing with a check that has no repeat in use.
   claim every book in offered {
     if looks_half_synced(book, offered, old @shelf) {
       result.has(book.name)
     } else if result.has(book.name) {
-      loses_a_point(book, @shelf)
+      loses_a_point(book, @shelf) or awaits_a_repeat(book, offered, @shelf)
     }
   }
 
@@ -207,14 +208,8 @@ pub spec fn looks_half_synced(book: BookOffer, offered: [BookOffer], shelf: Shel
 
 // No point has fewer readings than it had, or fewer checks.
 pub spec fn keeps_entries(had: [Entry], has: [Entry]) -> Bool {
-  offers.loses_nothing(
-    had.filter(entry => entry.is_reading()).map(entry => entry.point),
-    has.filter(entry => entry.is_reading()).map(entry => entry.point),
-  )
-    and offers.loses_nothing(
-      had.filter(entry => not entry.is_reading()).map(entry => entry.point),
-      has.filter(entry => not entry.is_reading()).map(entry => entry.point),
-    )
+  offers.loses_nothing(points_of(had, readings: true), points_of(has, readings: true))
+    and offers.loses_nothing(points_of(had, readings: false), points_of(has, readings: false))
 }
 
 pub spec fn all_look_whole(offered: [BookOffer], damaged: [Text], shelf: Shelf) -> Bool {
@@ -260,6 +255,31 @@ spec fn loses_a_point(book: BookOffer, shelf: Shelf) -> Bool {
       and with_books(shelf, [book]) returns taken
       and Survey.of(taken) returns next {
     not keeps_points(current, next)
+  }
+}
+
+pub spec fn has_repeat_in_use(check: Entry, offered: [BookOffer], shelf: Shelf) -> Bool {
+  any book in offered {
+    book.offer.entries.has(check) and version(shelf, book.name).has(check)
+  }
+}
+
+spec fn has_repeats_in_use(entries: [Entry], offered: [BookOffer], shelf: Shelf) -> Bool {
+  every entry in entries {
+    entry.is_reading() or has_repeat_in_use(entry, offered, shelf)
+  }
+}
+
+spec fn awaits_a_repeat(book: BookOffer, offered: [BookOffer], shelf: Shelf) -> Bool {
+  book.offer.arrival is :gone and not has_repeats_in_use(version(shelf, book.name), offered, shelf)
+}
+
+// Each missing book is as it was, unless a repeat of each of its checks is in use.
+pub spec fn keeps_missing_checks(offered: [BookOffer], before: Shelf, after: Shelf) -> Bool {
+  every book in offered {
+    book.offer.arrival is not :gone
+      or version(after, book.name) == version(before, book.name)
+      or has_repeats_in_use(version(before, book.name), offered, after)
   }
 }
 
@@ -350,6 +370,15 @@ fn Site.own_objection(
   points_on_disk: Set<Text>,
   checks_on_disk: Set<Entry>,
 ) -> Objection? {
+  claim (result is none) == match book.offer.arrival {
+    :closed => true
+    :being_written => version(@shelf, book.name).is_prefix_of(book.offer.entries)
+    :open => keeps_entries(version(@shelf, book.name), book.offer.entries)
+    :gone => is_in_use(book, @shelf) or every entry in version(@shelf, book.name) {
+      if entry.is_reading() { points_on_disk.has(entry.point) } else { checks_on_disk.has(entry) }
+    }
+  }
+
   accepted = @entries(book.name)
   if book.offer.arrival is :closed or book.offer.entries == accepted { return none }
 
@@ -406,10 +435,12 @@ fn Site.accept_safe(
   candidates: [BookOffer],
   offered: [BookOffer],
 ) -> Map<Text, Objection> {
-  proved require are_distinct(candidates)
+  proved require are_distinct(offered) and every book in candidates { offered.has(book) }
   claim objects_to_unused(result, candidates, @shelf)
   claim every book in candidates {
-    if result.has(book.name) { loses_a_point(book, @shelf) }
+    if result.has(book.name) {
+      loses_a_point(book, @shelf) or awaits_a_repeat(book, offered, @shelf)
+    }
   }
 
   claim takes_only(candidates, old @shelf, @shelf) and @stake_log == old @stake_log
@@ -434,7 +465,9 @@ fn Site.accept_safe(
       invariant keeps_points(old @current, @current)
       invariant took_any or objects_to_unused(held, candidates[..at], @shelf)
       invariant took_any or every earlier in candidates[..at] {
-        if held.has(earlier.name) { loses_a_point(earlier, @shelf) }
+        if held.has(earlier.name) {
+          loses_a_point(earlier, @shelf) or awaits_a_repeat(earlier, offered, @shelf)
+        }
       }
 
       if not @is_changed(book) { continue }
@@ -471,7 +504,9 @@ fn Site.evident_loss(self, book: BookOffer) -> Objection? {
 fn Site.accept_all(edit self, group: [BookOffer], offered: [BookOffer]) -> Objection? {
   claim keeps_points(old @current, @current)
   claim if result is not none {
-    identical(self, old self) and not keeps_points(@current, Survey.of(with_books(@shelf, group)))
+    identical(self, old self)
+      and (not keeps_missing_checks(offered, @shelf, with_books(@shelf, group))
+        or not keeps_points(@current, Survey.of(with_books(@shelf, group))))
   }
 
   claim takes_only(group, old @shelf, @shelf) and @stake_log == old @stake_log
@@ -554,19 +589,24 @@ fn first_loss(before: Survey, floor: Survey, after: Survey) -> Objection? {
 
 // Says whether a missing book has been forgotten before a repeat of each of its checks is in use.
 fn forgets_a_check(offered: [BookOffer], before: Shelf, after: Shelf) -> Bool {
+  claim result == not keeps_missing_checks(offered, before, after)
+
   repeats = repeats_in_use(offered, after)
   offered.any(book => {
+    had: [Entry] = before.get(book.name) else []
     book.offer.arrival is :gone
-      and (after.get(book.name) else []).is_empty()
-      and (before.get(book.name) else []).any(
-        entry => not entry.is_reading() and not repeats.has(entry)
-      )
+      and (after.get(book.name) else []) != had
+      and had.any(entry => not entry.is_reading() and not repeats.has(entry))
   })
 }
 
 // Returns the checks that are both in a book's file and in the version of it that's in use. So
 // taking more of the books never removes one.
 fn repeats_in_use(offered: [BookOffer], shelf: Shelf) -> Set<Entry> {
+  claim every entry: Entry {
+    result.has(entry) == (not entry.is_reading() and has_repeat_in_use(entry, offered, shelf))
+  }
+
   Set.of(offered.flat_map(book => {
     on_disk = Set.of(books.checks(book.offer.entries))
     (shelf.get(book.name) else []).filter(entry => not entry.is_reading() and on_disk.has(entry))
