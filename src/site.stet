@@ -107,6 +107,14 @@ pub fn Site.offer_books(
     }
   }
 
+  // Only a closed book loses an entry, or a missing one whose checks are all in use from others.
+  claim keeps_missing_checks(offered, old @shelf, @shelf)
+  claim every book in offered {
+    if book.offer.arrival is :open | :being_written and not result.has(book.name) {
+      keeps_entries(version(old @shelf, book.name), version(@shelf, book.name))
+    }
+  }
+
   // Nothing changes but the books that were offered, and each of those only as a whole.
   claim takes_only(offered, old @shelf, @shelf)
   claim @stake_log == old @stake_log
@@ -124,6 +132,14 @@ pub fn Site.offer_books(
   )
 
   screened_out = @screen(offered)
+  prove every book in offered {
+    if book.offer.arrival is :open | :being_written and not screened_out.has(book.name) {
+      keeps_entries(version(@shelf, book.name), book.offer.entries)
+    }
+  } by {
+    growing_keeps_entries(version(@shelf, book.name), book.offer.entries)
+  }
+
   awaited = (damaged + screened_out.keys()).min()
 
   // What a closed book lacks may be in the part of another that hasn't arrived. So while any book
@@ -210,6 +226,10 @@ pub spec fn looks_half_synced(book: BookOffer, offered: [BookOffer], shelf: Shel
 pub spec fn keeps_entries(had: [Entry], has: [Entry]) -> Bool {
   offers.loses_nothing(points_of(had, readings: true), points_of(has, readings: true))
     and offers.loses_nothing(points_of(had, readings: false), points_of(has, readings: false))
+}
+
+proof fn growing_keeps_entries(had: [Entry], has: [Entry]) {
+  claim if had.is_prefix_of(has) { keeps_entries(had, has) }
 }
 
 pub spec fn all_look_whole(offered: [BookOffer], damaged: [Text], shelf: Shelf) -> Bool {
@@ -411,7 +431,9 @@ fn Site.is_changed(self, book: BookOffer) -> Bool { book.offer.entries != @entri
 // closed ones went first, its points would be unresolved for a moment, with nothing to protect
 // them.
 fn Site.accept_closed(edit self, closed: [BookOffer], open: [BookOffer], offered: [BookOffer]) {
-  proved require are_distinct(closed + open)
+  proved require are_distinct(closed + open) and are_distinct(offered)
+  proved require every book in closed { offered.has(book) and book.offer.arrival is :closed }
+  claim keeps_missing_checks(offered, old @shelf, @shelf)
   claim every book in closed { is_in_use(book, @shelf) }
   claim takes_only(closed + open, old @shelf, @shelf) and @stake_log == old @stake_log
   claim keeps_shared_points(old @current, Survey.of(with_books(old @shelf, closed)), @current)
@@ -445,6 +467,7 @@ fn Site.accept_safe(
 
   claim takes_only(candidates, old @shelf, @shelf) and @stake_log == old @stake_log
   claim keeps_points(old @current, @current)
+  claim keeps_missing_checks(offered, old @shelf, @shelf)
 
   waiting = candidates.filter(book => @is_changed(book))
   if waiting.size > 1 and @accept_all(waiting, offered) is not none {
@@ -458,11 +481,13 @@ fn Site.accept_safe(
   loop {
     invariant takes_only(candidates, old @shelf, @shelf) and @stake_log == old @stake_log
     invariant keeps_points(old @current, @current)
+    invariant keeps_missing_checks(offered, old @shelf, @shelf)
 
     var held = Map<Text, Objection>(), took_any = false
     for at, book in candidates {
       invariant takes_only(candidates, old @shelf, @shelf) and @stake_log == old @stake_log
       invariant keeps_points(old @current, @current)
+      invariant keeps_missing_checks(offered, old @shelf, @shelf)
       invariant took_any or objects_to_unused(held, candidates[..at], @shelf)
       invariant took_any or every earlier in candidates[..at] {
         if held.has(earlier.name) {
@@ -503,6 +528,7 @@ fn Site.evident_loss(self, book: BookOffer) -> Objection? {
 
 fn Site.accept_all(edit self, group: [BookOffer], offered: [BookOffer]) -> Objection? {
   claim keeps_points(old @current, @current)
+  claim keeps_missing_checks(offered, old @shelf, @shelf)
   claim if result is not none {
     identical(self, old self)
       and (not keeps_missing_checks(offered, @shelf, with_books(@shelf, group))
