@@ -148,11 +148,32 @@ const doubt_header: List<Text> = ["Stake", "In doubt, because of"]
 
 // The end of the return-visit list.
 pub fn check_section(judged: [Check], doubted: Marks, stakes: Map<Text, grid.Position>) -> Text {
+  claim if not judged.is_empty() and rows_to_look_into(judged) returns rows {
+    result
+      == "\nChecks to look into: {rows.size} of {judged.size}\n".bytes
+        + table_section(check_header, rows, []).bytes
+        + table_section(doubt_header, doubt_rows(judged, doubted, stakes), []).bytes
+  }
+
   if judged.is_empty() { return "" }
-  rows = judged.filter(check => not check.passes()).map(check => check_row(check))
+  rows = rows_to_look_into(judged)
   "\nChecks to look into: {rows.size} of {judged.size}\n"
     + table_section(check_header, rows, [])
     + table_section(doubt_header, doubt_rows(judged, doubted, stakes), [])
+}
+
+fn rows_to_look_into(judged: [Check]) -> List<List<Text>> {
+  // Each check that doesn't pass has a row, and there are no others.
+  claim result.size == judged.count(check => check.verdict is not :passed(_))
+  claim every check in judged {
+    check.verdict is :passed(_) or any row in result { names_check(row, check) }
+  }
+
+  judged.filter(check => not check.passes()).map(check => check_row(check))
+}
+
+spec fn names_check(row: [Text], check: Check) -> Bool {
+  row.size == 4 and row[0] == check.point and row[1] == check.shot.station and row[2] == check.book
 }
 
 fn doubt_rows(
@@ -174,6 +195,8 @@ pub fn check_list(judged: [Check], notices: [Notice]) -> Text {
 }
 
 fn check_row(check: Check) -> List<Text> {
+  claim names_check(result, check)
+
   [check.point, check.shot.station, check.book, verdict_text(check.verdict)]
 }
 
