@@ -2,8 +2,8 @@
 import printf
 import unicode
 import ./checks { Check, Verdict }
-import ./doubts { Marks }
 import ./grid
+import ./marking { Marks }
 import ./survey { Survey }
 import ./visits { Offset, Visit }
 

@@ -20,6 +20,7 @@ pub type Survey {
   causes: Map<Text, Cause>,
 }
   claim is_sound(@definitions, @fixes)
+  claim is_in_order(@definitions, @fixes.keys())
 
 // Every position follows from the point's only reading. A shot's station and backsight have
 // positions too, with fewer legs, so the chain ends at known points and has no loop.
@@ -44,6 +45,18 @@ spec fn follows_from(fix: Fix, source: Source, fixes: Map<Text, Fix>) -> Bool {
     }
     :check(_) => false
   }
+}
+
+// No point comes before its station or its backsight.
+spec fn is_in_order(definitions: Map<Text, Definition>, points: [Text]) -> Bool {
+  every at in 0..points.size {
+    every later in at..points.size { not is_shot_from(definitions, points[at], points[later]) }
+  }
+}
+
+spec fn is_shot_from(definitions: Map<Text, Definition>, point: Text, base: Text) -> Bool {
+  definitions.get(point)?.source is some(:shot(shot))
+    and (shot.station == base or shot.backsight == base)
 }
 
 spec fn is_disputed(entry: Entry, shelf: Map<Text, List<Entry>>) -> Bool {
@@ -115,7 +128,14 @@ pub fn Survey.of(shelf: Map<Text, List<Entry>>) -> Survey {
 pub fn Survey.points(self) -> List<Text> { @definitions.keys() }
 
 // Each comes after its station and its backsight.
-pub fn Survey.resolved_points(self) -> List<Text> { @fixes.keys() }
+pub fn Survey.resolved_points(self) -> List<Text> {
+  claim every point: Text { result.has(point) == (@position(point) is not none) }
+  claim every at in 0..result.size {
+    every later in at..result.size { not @is_shot_from(result[at], result[later]) }
+  }
+
+  @fixes.keys()
+}
 
 pub fn Survey.has(self, point: Str) -> Bool { @definitions.has(point) }
 
@@ -123,8 +143,34 @@ pub fn Survey.position(self, point: Str) -> Position? { @fixes.get(point)?.posit
 
 // Returns a shot point's station, and then its backsight. A known point has neither.
 pub fn Survey.setup(self, point: Str) -> List<Text> {
+  claim every base: Text { result.has(base) == @is_shot_from(point, base) }
+
   @definitions.get(point)?.source.relies_on() else []
 }
+
+pub spec fn Survey.own_shot(self, point: Text) -> Shot? {
+  if @definitions.get(point)?.source is some(:shot(shot)) { shot } else { none }
+}
+
+// `base` is the point's station or its backsight.
+pub spec fn Survey.is_shot_from(self, point: Text, base: Text) -> Bool {
+  is_shot_from(@definitions, point, base)
+}
+
+// The point is resolved, and is the other one or has a chain that passes through it.
+pub spec fn Survey.rests_on(self, point: Text, other: Text) -> Bool {
+  decreases @legs(point)
+  claim if result {
+    @position(point) is not none and @position(other) is not none
+  }
+
+  if @position(point) is none { return false }
+  if point == other { return true }
+  shot = @own_shot(point) else return false
+  @rests_on(shot.station, other) or (shot.backsight is some(name) and @rests_on(name, other))
+}
+
+pub spec fn Survey.legs(self, point: Text) -> Int { @fixes.get(point)?.legs else 0 }
 
 // Says why a point has no position.
 pub fn Survey.cause(self, point: Str) -> Cause {
@@ -224,7 +270,7 @@ fn define_points(shelf: Map<Text, List<Entry>>) -> Map<Text, Definition> {
 // A point that can't be located yet is set aside until the one that it needs has been. So each is
 // tried at most three times, however long the chains are and in whatever order they were written.
 fn locate_all(definitions: Map<Text, Definition>) -> Map<Text, Fix> {
-  claim is_sound(definitions, result)
+  claim is_sound(definitions, result) and is_in_order(definitions, result.keys())
   claim every point, definition in definitions {
     result.get(point)?.position
       == if definition.rival is none { worked_out(definition.source, result) } else { none }
@@ -234,6 +280,7 @@ fn locate_all(definitions: Map<Text, Definition>) -> Map<Text, Fix> {
   var ready = definitions.keys().reversed()
   while ready.pop() is some(point) {
     invariant is_sound(definitions, fixes)
+    invariant is_in_order(definitions, fixes.keys())
     invariant every name, definition in definitions {
       fixes.has(name) or ready.has(name) or is_set_aside(name, definition, fixes, waiting)
     }
