@@ -181,6 +181,11 @@ fn doubt_rows(
   doubted: Marks,
   stakes: Map<Text, grid.Position>,
 ) -> List<List<Text>> {
+  // Each stake in the ground whose point is in doubt has a row, and there are no others.
+  claim every point: Text {
+    (doubted.has(point) and stakes.has(point)) == any row in result { row.first() == point }
+  }
+
   names = doubted.keys().filter(point => stakes.has(point)).sorted()
   names.map(stake => [stake, check_name(judged[doubted[stake]])])
 }
@@ -211,8 +216,11 @@ fn verdict_text(verdict: Verdict) -> Text {
 
 pub fn point_list(current: Survey, judged: [Check], doubted: Marks, notices: [Notice]) -> Text {
   claim every notice in notices { result.contains(notice.text()) }
+  claim result
+    == warning("These coordinates", notices).bytes
+      + point_table(point_rows(current, judged, doubted)).bytes
 
-  warning("These coordinates", notices) + point_table(current, judged, doubted)
+  warning("These coordinates", notices) + point_table(point_rows(current, judged, doubted))
 }
 
 fn warning(subject: Str, notices: [Notice]) -> Text {
@@ -223,12 +231,34 @@ fn warning(subject: Str, notices: [Notice]) -> Text {
 
 const point_header: List<Text> = ["Point", "East", "North"]
 
-fn point_table(current: Survey, judged: [Check], doubted: Marks) -> Text {
-  rows = current.points().sorted().map(point => point_row(point, current, judged, doubted))
+fn point_table(rows: [List<Text>]) -> Text {
   unicode.format_table([point_header] + rows, [:left, :right, :right])
 }
 
+fn point_rows(current: Survey, judged: [Check], doubted: Marks) -> List<List<Text>> {
+  claim every point in current.points() {
+    any row in result { row.first() == point }
+  }
+
+  claim every row in result { is_marked_truly(row, current, doubted) }
+
+  current.points().sorted().map(point => point_row(point, current, judged, doubted))
+}
+
+// A resolved point's row says that it's in doubt if it is, and otherwise ends at its coordinates.
+spec fn is_marked_truly(row: [Text], current: Survey, doubted: Marks) -> Bool {
+  point = row.first() else return false
+  if current.position(point) is none { return row.size == 4 and row[3].starts_with("unresolved: ") }
+  if doubted.has(point) {
+    row.size == 4 and row[3].starts_with("in doubt: ")
+  } else {
+    row.size == 3
+  }
+}
+
 fn point_row(point: Text, current: Survey, judged: [Check], doubted: Marks) -> List<Text> {
+  claim result.first() == point and is_marked_truly(result, current, doubted)
+
   position = current.position(point)?.rounded()
     else return [point, "-", "-", "unresolved: {current.cause(point).text()}"]
   var row: List<Text> = [point, grid.meters_text(position.east), grid.meters_text(position.north)]

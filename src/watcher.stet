@@ -72,6 +72,14 @@ pub fn Watcher.refresh(edit self) -> Outcome {
       }
   }
 
+  // So is the list of points.
+  claim if succeeds {
+    judged = checks.judge_all(@state.shelf, @state.current, @misclosure)
+    doubted = doubts.find(judged, @state.current)
+    expected = reports.point_list(@state.current, judged, doubted, about_books(result.notices))
+    any Output.publish(_, _, points, _, _) returned _ { points == expected }
+  }
+
   // No notice is dropped, and there's one if the folder can't be read.
   claim if succeeds {
     (any inputs.read_into(state, _) returned notices {
@@ -103,8 +111,7 @@ pub fn Watcher.refresh(edit self) -> Outcome {
   list = reports.visit_list(found, standing.size, @state.current, notices)
     + reports.check_section(judged, doubted, standing)
 
-  // The stake log changes no coordinate and no check.
-  book_notices = notices.filter(notice => notice.file != stake_log_name)
+  book_notices = about_books(notices)
   points = reports.point_list(@state.current, judged, doubted, book_notices)
   @output.publish(@state, points, list, reports.check_list(judged, book_notices))
   Outcome {
@@ -113,6 +120,11 @@ pub fn Watcher.refresh(edit self) -> Outcome {
     do_checks_pass: judged.all(check => check.passes()),
     notices,
   }
+}
+
+// The stake log changes no coordinate and no check.
+fn about_books(notices: [Notice]) -> List<Notice> {
+  notices.filter(notice => notice.file != stake_log_name)
 }
 
 // Runs until the task is canceled, or the output folder is removed or replaced.
