@@ -954,3 +954,22 @@ test "unresolved checks are listed, and a closed book waits for one that has los
       """)
   })
 }
+
+test "a missing book keeps its check in later runs, until another book repeats it" with scenarios {
+  with_site(() => {
+    check = "check C A north 0g 1\n"
+    write_file("site/tue.book", check)
+    expect once().exit_code == 4
+    table = read_file("out/checks.txt") else panic("it was saved")
+
+    remove_file("site/tue.book")
+    for unusable in ["", check.trim_end(), "{check}junk\n", "{check}known A 0 0\n"] {
+      write_file("site/wed.book", unusable)
+      expect once().exit_code == 3 and saved_list().contains("tue.book: it's missing")
+      expect read_file("out/checks.txt") == under_notices(table, "checks")
+    }
+
+    write_file("site/wed.book", check)
+    expect once().exit_code == 4 and read_file("out/checks.txt") == table.replace("tue", "wed")
+  })
+}
