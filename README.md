@@ -1,21 +1,24 @@
 # stakewatch
 
 Watches a surveyor's field books, recomputes positions as the books grow or are corrected, and keeps
-a list of the stakes that were placed from coordinates that have since changed. It's for Linux.
+a list of the stakes that were placed from coordinates that have since changed, or that a failed
+check shot puts in doubt. It's for Linux.
 
 ## Running it
 `stet build` writes the program to tmp/main. The examples call it `stakewatch`.
 
-    stakewatch SITE OUT [--once] [--tolerance MM]
+    stakewatch SITE OUT [--once] [--tolerance MM] [--misclosure MM]
 
 SITE is the folder that you sync. It has the field books, named `*.book`, and the stake log,
-`stakes.txt`. OUT gets `return-visit.txt`, the current coordinates in `points.txt`, and
-`accepted.dat`, which is what the watcher remembers between runs. Give each site its own OUT.
+`stakes.txt`. OUT gets `return-visit.txt`, the current coordinates in `points.txt`, every check's
+result in `checks.txt`, and `accepted.dat`, which is what the watcher remembers between runs. Give
+each site its own OUT.
 
 It runs until it's stopped, and logs what was appended, corrected and moved on standard error. With
-`--once` it prints the list and exits: with 0, with 3 if some file isn't used as it stands, with 1
-if it failed, or with 2 for a wrong command line. `--tolerance 5` leaves out stakes that are off by
-5 mm or less.
+`--once` it prints the list and exits: with 0, with 3 if some file isn't used as it stands, or else
+with 4 if some check doesn't pass. It exits with 1 if it failed, or with 2 for a wrong command line.
+`--tolerance 5` leaves out stakes that are off by 5 mm or less, and `--misclosure 5` only passes
+checks that miss by 5 mm or less, in place of the usual 10.
 
 ```sh
 mkdir site
@@ -45,6 +48,7 @@ P2      15 mm  SW      9 mm E, 12 mm N  345025.009  6300010.012
 |-|-|
 | `known POINT EAST NORTH` | In a book: a control point |
 | `shot POINT STATION BACKSIGHT ANGLE DISTANCE` | In a book: an angle clockwise from the backsight, or from grid north if that's `north`, and a horizontal distance |
+| `check POINT STATION BACKSIGHT ANGLE DISTANCE` | In a book: a shot that's only compared with its point. It defines no point and disputes no reading |
 | `placed POINT EAST NORTH` | In the log: a stake was driven from these coordinates. Add another such line once you've moved it |
 | `pulled POINT` | In the log: the stake is gone |
 | `end N` | In either, as an optional last line: the file is complete, and has N entries |
@@ -56,6 +60,32 @@ A number may have any count of decimals. It's rounded to the nearest nanometer, 
 or a degree, or hundredth of a second, and a half goes away from zero. Its range is checked before
 that, so `45-13-59.999` is read as `45-14-00`, but `400.0000001g` is a bad line.
 
+## Checks
+A check's misclosure is where it lands as seen from its point, in whole millimeters, like a stake's
+offset. It fails if that's beyond `--misclosure`. It's unresolved if its point, station or backsight
+has no position, or if it lands nowhere. No result holds a book. If any check is in use, the list
+ends like this, with the checks in the order of their books' names and then their lines:
+```text
+Checks to look into: 2 of 3
+
+Check  From  Book      Result
+BM3    T2    mon.book  fails: 900 mm E
+X      T2    mon.book  unresolved: X is in no field book
+
+Stake  In doubt, because of
+C1     the check of BM3 from T2
+```
+A failed check's *suspects* are:
+- Its point alone, if that point's own shot has the check's station and backsight.
+- Otherwise, every shot point among its point, station and backsight, and their chains back to known
+  points.
+- If there are none, the known points that it names.
+
+A resolved point is *in doubt* if it's a suspect, or its chain passes through one as a station or a
+backsight. A passing check clears nothing, and an unresolved one has no suspects. The list has each
+such stake, off or not, and `points.txt` marks each such point. Both name the first check that puts
+it in doubt.
+
 ## Half-synced files
 Appended readings and corrected values count as soon as their line break has arrived. But a change
 that removes an entry, or leaves a point unresolved, looks just like a sync that stopped partway.
@@ -63,8 +93,11 @@ It waits until the file ends with `end N`. Meanwhile the last accepted version i
 of the list says so. The same goes for a stake log that corrects a stake and leaves it pulled, and
 for a file that's missing or has a bad line. To add to a file later, remove its `end` line first.
 
-`points.txt` begins with the same notices, apart from those about the stake log, which changes no
-coordinate. With none, it's just the table.
+A check is an entry, and counts toward `end N`. A point's checks and its readings are counted
+separately, so neither makes up for losing the other.
+
+`points.txt` and `checks.txt` begin with the same notices as the list, apart from those about the
+stake log, which changes no coordinate. With none, each is just its table.
 ```text
 These coordinates may be out of date:
   b.book: line 3 isn't used until it has a line break
@@ -77,9 +110,9 @@ BM1    345000.050  6300000.000
 What a closed book lacks may be in the part of another book that hasn't arrived. A book *looks
 half-synced* if any of these is so:
 - It can't be read, or has a bad line or an unfinished last line, even one that's just a comment.
-- It has lost an entry, and isn't closed.
+- It has lost a reading or a check, and isn't closed.
 - It's being written, and has changed other than by growing.
-- It's missing, along with a point that no other book has.
+- It's missing, along with a point that no other book has, or a check that no other repeats exactly.
 
 While any book looks half-synced, no point is withdrawn or loses its position. A closed book is then
 only taken if it's safe, alone or with others, though it may have fewer entries than before.
@@ -121,10 +154,11 @@ from the entries of a file that could be read and has no bad line.
 
 - **Which books are used.** A book is either used as a whole, or held with its last version
   unchanged. It's held if it has lost an entry and isn't closed, has changed other than by growing
-  while it's being written, or is missing along with a point that no other such file has. Otherwise
-  it's only held if taking it alone would withdraw a point or leave one unresolved. If no book looks
-  half-synced, one that's closed by `end N`, and isn't being written, is always accepted. Finding
-  books that are only safe together, and which book a notice says to wait for, are only tested.
+  while it's being written, or is missing along with a point or a check that no other such file has.
+  Otherwise it's only held if taking it alone would withdraw a point or leave one unresolved, or if
+  it's missing with a check that has no repeat in use. If no book looks half-synced, one that's
+  closed by `end N`, and isn't being written, is always accepted. Finding books that are only safe
+  together, and which book a notice says to wait for, are only tested.
 - **The stake log.** Appended entries are always taken. Only a closed log can have fewer entries for
   a stake than it had. In any other, a stake only stops counting as in the ground if it's pulled
   below all the entries that it had, and those are unchanged. Corrections that keep to both rules
@@ -132,22 +166,31 @@ from the entries of a file that could be read and has no bad line.
 - **Notices.** The list has a notice for the stake log, for each book in the folder and for each
   book that has gone, unless the entries in use are just those of the file's lines. No file has one
   otherwise. There's one too if the stake log is missing, or the folder can't be read. `--once`
-  prints the list that it saved, and exits with 3 just when that has a notice. `points.txt` has each
-  notice that isn't about the stake log. No line but a blank one or a comment is passed over without
-  a notice. What a line's words and numbers mean, which names count as books, whether a file is
-  being written, the wording of a notice, and the rest of `points.txt` are only tested.
+  prints the list that it saved, and exits with 3 just when that has a notice. `points.txt` and
+  `checks.txt` have each notice that isn't about the stake log. No line but a blank one or a comment
+  is passed over without a notice. What a line's words and numbers mean, which names count as books,
+  whether a file is being written, and the wording of a notice are only tested.
 - **Positions.** Every position follows from a reading in the accepted books that no other
   contradicts, by an unbroken chain without loops from known points. Every point that has such a
   chain is resolved, unless one of its shots gives no position. A backsight is refused just when
-  it's less than 1 mm from its station. Where a shot lands, and so whether that's on the grid, is
-  only tested.
+  it's less than 1 mm from its station. No check counts as a reading in any of this. Where a shot
+  lands, and so whether that's on the grid, is only tested.
 - **Return visits.** The stakes that are found are exactly those that are unresolved, or beyond the
   tolerance in whole millimeters from the coordinates of their latest `placed` entry. With no
   tolerance, rounding never hides an error of 1 mm.
 - **The list.** It's made from the files in use. It has one row for each of those stakes and no
   other, and the count at the top is the number of rows. A row's "Move it" puts the stake on its
   point. Lining the rows up in columns, their order and the other cells' text are only tested.
-- **What's written.** The program only makes and locks OUT, and saves its three files there, each as
+- **Checks.** Every check in use is judged. It's unresolved just when a point that it names has no
+  position, or it lands nowhere. Otherwise it passes just when it lands within the limit, in whole
+  millimeters. The list has a row for each that doesn't pass and no other, and with no notice,
+  `--once` exits with 4 just when there is one. Where a check lands, the text of its result, the
+  order, that repeats count separately, and the table in `checks.txt` are only tested.
+- **Doubt.** The points that are found are exactly those that the rule above puts in doubt, each
+  with its first check. `points.txt` has a row for every point and marks just those, and the list
+  has a row for just their stakes in the ground. The name that a row gives its check, the printed
+  coordinates, and the rows' order and columns are only tested.
+- **What's written.** The program only makes and locks OUT, and saves its four files there, each as
   a whole. None has the name of a book or the stake log. The lists are only written once
   `accepted.dat` has been saved, with bytes that read back as the books and stake log in use. A new
   run starts from that file if it's there. That a save is atomic and follows no link is up to Stet's
@@ -160,6 +203,8 @@ made and is right.
   times, unless a closed book has changed.
 - If one has, the books that arrive with it lose no point or position that the closed books alone
   would have kept.
+- A missing book is only forgotten if each of its checks is both in another book's file and in the
+  version of it that's in use.
 
 ### Only tested
 - That every safe change is taken, that closed books come first, and that open books save what
@@ -177,4 +222,5 @@ A site of 100,000 points and stakes in 500 books takes about half a second and 2
 update, and 1 to 5 seconds and 270 MB when every book changes while a few are held. At that size
 each held book adds about 0.1 s, and using up the guesses can add half a minute, for each book or
 lost station that needs them. Closed books that are waiting with a corrected benchmark add next to
-nothing, however many there are.
+nothing, however many there are. Ten thousand failed checks add about 0.2 s, even on one traverse
+through all the points.
