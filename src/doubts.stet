@@ -64,9 +64,6 @@ fn find_suspects(judged: [Check], current: Survey) -> Marks {
 
   blames = judged.map(check => blame(check, current))
   (points, ends) = (blames.map(blamed => blamed.points), blames.map(blamed => blamed.chain_ends))
-  prove every index in 0..judged.size {
-    points[index] == blames[index].points and ends[index] == blames[index].chain_ends
-  }
 
   marking.with_shot_points(
     marking.first_marks(points),

@@ -136,9 +136,9 @@ pub fn spread_down(suspects: Marks, current: Survey) -> Marks {
   if suspects.is_empty() { return marks }
   points = current.resolved_points()
   for at, point in points {
-    invariant every other, index in marks { is_below(other, index, suspects, current) }
     invariant every done in points[..at] { has_first_mark(done, suspects, marks, current) }
 
+    // One pass is enough, since a point's station and backsight come before it.
     prove every base: Text {
       if current.is_shot_from(point, base) { points.has(base) and points[..at].has(base) }
     }

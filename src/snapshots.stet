@@ -241,6 +241,7 @@ fn offer_books(edit state: Site, book_files: [File]) -> List<Notice> {
     }
   }
 
+  // So a closed book waits for the offers just when it should wait for the files.
   prove site.all_look_whole(offered, damaged, state.shelf)
     == all_look_whole(book_files, state.shelf)
   held = state.offer_books(offered, damaged)

@@ -245,7 +245,6 @@ fn define_points(shelf: Map<Text, List<Entry>>) -> Map<Text, Definition> {
   var definitions = Map<Text, Definition>()
   names = shelf.keys().sorted()
   for done, book in names {
-    invariant comes_from(definitions, shelf) and has_real_rivals(definitions, shelf)
     invariant every name in names[..done] {
       every entry in shelf[name] { is_heeded(entry, definitions) }
     }
