@@ -10,6 +10,10 @@
 - **Which repeats let a missing book be forgotten?** Those that are both in another book's file and
   in the version of it that's in use. So two missing books can't stand in for each other. One repeat
   is enough, however often the missing book had that check.
+- **Does a missing book look half-synced while the repeat of its check is in a held book?** No, as
+  with a point that's in a held book. So a closed book doesn't wait for it. If that corrects one of
+  the missing book's points, the point has two readings, and is unresolved until the repeat is in
+  use. The list has a notice for the missing book and the held one meanwhile.
 
 ## Rules that must always hold
 1. Every stake that's off is on the list, and no stake that's right. It's judged in whole

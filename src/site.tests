@@ -192,6 +192,14 @@ test "a missing book is only forgotten once the repeats of its checks are in use
   expect site.offer_books(others + [book("wed", check_b)]).is_empty()
 }
 
+test "a closed book can dispute a missing one, until the repeat of that one's check is in use" {
+  var site = after_checking()
+  renamed: List<BookOffer> = [book("day1", monday.replace("g 10", "g 11") + "end 3\n"), gone("mon")]
+  held = site.offer_books(renamed + [book("tue", "{check_b}known A 7 7\n")])
+  expect held.keys() == ["mon", "tue"] and site.east("B") is none
+  expect site.offer_books(renamed + [book("tue", check_b)]).is_empty() and site.east("B") == 11_000
+}
+
 test "a book with a check can be split and corrected while another is held" {
   var site = after_checking()
   _ = site.offer_books([book("tue", "known D 0 0\n")])
