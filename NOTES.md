@@ -1,19 +1,14 @@
 # Notes
 
 ## Open questions about the spec
-- **Does a closed book that drops a check wait while another looks half-synced?** No, it only waits
-  if it would lose a point. So a check that's moving from a closed book to one that's cut off is off
-  the list until its line arrives.
-- **Is a check that's replaced by another of the same point a correction?** Yes, since checks are
-  counted by their point. That limits rule 12: if a check is inserted above an older one of the same
-  point, and the book is cut off between them, the older one is off the list until it arrives.
-- **Which repeats let a missing book be forgotten?** Those that are both in another book's file and
-  in the version of it that's in use. So two missing books can't stand in for each other. One repeat
-  is enough, however often the missing book had that check.
-- **Does a missing book look half-synced while the repeat of its check is in a held book?** No, as
-  with a point that's in a held book. So a closed book doesn't wait for it. If that corrects one of
-  the missing book's points, the point has two readings, and is unresolved until the repeat is in
-  use. The list has a notice for the missing book and the held one meanwhile.
+- **May the export really have any name, in any folder?** Not where that would break rule 7 or 14.
+  In SITE it can't have the name of a book or the stake log, and in OUT it can't have that of a list
+  or `accepted.dat`. Capitals don't help, since a stick or a tablet may ignore them. Such a FILE
+  counts as one that can't be saved, so the lists still are. Any other folder may have those names,
+  even if it's another site's.
+- **What if FILE is a link?** The link itself is replaced, since it could lead to a book. So a link
+  to the stick doesn't get the export there. A link to a folder makes the save fail, as a folder
+  does, and so does one that leads out of OUT.
 
 ## Rules that must always hold
 1. Every stake that's off is on the list, and no stake that's right. It's judged in whole
@@ -34,12 +29,17 @@
 10. A check never gives, moves or takes away a position.
 11. Every check that doesn't pass is on the list, and `points.txt` marks every point in doubt and no
     other.
-12. A half-synced book never withdraws a check, even if the watcher restarts meanwhile.
+12. A half-synced book never withdraws a check, even if the watcher restarts meanwhile. Its limit is
+    the last line below.
+13. The export has just the stakes that the list gives as off, with the same coordinates.
+14. Asking for an export never changes what the lists say.
 
 ## Other rules
 - A change that would withdraw a point or a check, or leave a point unresolved, waits until the book
   has a last line `end N` that counts its entries. Every other change is taken without one, whatever
   it does to a check's result.
+- A closed book only waits for a half-synced one if it would lose a point. So a check that's moving
+  from a closed book to one that's cut off is off the list until its line arrives.
 - A comment with no line break is an unfinished last line, unless it's below `end N`, so a closed
   book can wait for such a book. That book has no notice of its own, as all its entries are in use.
   Adding the line break ends the wait.
@@ -79,6 +79,13 @@
   repeats of all its checks are in use, as after a rename. Otherwise it stays in use until it's
   saved as just `end 0`, as when a book is renamed and one of its checks is corrected at once. That
   can wait like any closed book, and the file can be deleted once it has no notice.
+- A repeat lets a missing book be forgotten if it's both in another book's file and in the version
+  of it that's in use. So two missing books can't stand in for each other. One repeat is enough,
+  however often the missing book had that check.
+- A missing book doesn't look half-synced while the repeat of its check is in a held book, as with a
+  point that's in a held book. So a closed book doesn't wait for it. If that corrects one of the
+  missing book's points, the point has two readings, and is unresolved until the repeat is in use.
+  The list has a notice for the missing book and the held one meanwhile.
 - The log has a line of its own for a book's checks, as in `mon.book: checks: 1 appended (BM3)`. If
   a point loses one check and gains another, that's a correction.
 - A notice only says which `end N` to add if the file's last line is whole, and isn't an `end` line.
@@ -90,6 +97,8 @@
   takes its name. It won't start if `accepted.dat` can't be read back. OUT may be SITE, or inside
   it. A list isn't saved through a link, which could lead to a book, so a link with its name makes
   the save fail.
+- The export is saved after the lists, so it stays as it was if one of them can't be saved. Like a
+  list, it's left alone if it's already right, so that it isn't synced again.
 - A limit: `end N` has no checksum. So a sync that overwrites a closed book in place goes unseen if
   it dies leaving new lines above old ones that are all valid and add up to the old count. So does
   one that's still running, if it's another user's or another machine's. Truncating or renaming
@@ -100,3 +109,6 @@
   pull, unless that stake's earlier entries have changed too. So the stake is off the list until the
   `placed` line below it arrives. One that's cut off just after an inserted `placed` line looks like
   a correction of the next one.
+- A limit on rule 12: checks are counted by their point, so one that's replaced by another of the
+  same point is a correction. If a check is inserted above an older one of the same point, and the
+  book is cut off between them, the older one is off the list until it arrives.

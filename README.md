@@ -96,6 +96,10 @@ for a file that's missing or has a bad line. To add to a file later, remove its 
 A check is an entry, and counts toward `end N`. A point's checks and its readings are counted
 separately, so neither makes up for losing the other.
 
+**The limit** is that checks are counted by their point, so one that's replaced by another of the
+same point is a correction. If a check is inserted above an older one of the same point, and the
+book is cut off between them, the older one is off the list until it arrives.
+
 `points.txt` and `checks.txt` begin with the same notices as the list, apart from those about the
 stake log, which changes no coordinate. With none, each is just its table.
 ```text
