@@ -1,4 +1,4 @@
-// The text of the return-visit list, and of the lists of checks and points.
+// The text of the return-visit list, of the lists of checks and points, and of the export.
 import printf
 import unicode
 import ./checks { Check, Verdict }
@@ -141,6 +141,15 @@ fn move_back(offset: Offset) -> Text {
   }
 
   moves.join(", ")
+}
+
+// The file for the instrument. It's cut from the list's own rows, so the two can't disagree.
+pub fn export_lines(found: [Visit], current: Survey) -> Text {
+  rows_for(found, current).off.map(row => "{csv_name(row[0])},{row[4]},{row[5]}\n").join("")
+}
+
+fn csv_name(name: Str) -> Text {
+  if name.has(',') or name.has('"') { "\"{name.replace("\"", "\"\"")}\"" } else { name }
 }
 
 const check_header: List<Text> = ["Check", "From", "Book", "Result"]

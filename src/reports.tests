@@ -1,3 +1,4 @@
+import csv
 import random
 import ./books
 import ./site
@@ -146,4 +147,43 @@ test "the printed list has a true row for each stake that's off, worst first" (s
   }
 
   expect off.is_empty() and unresolved.is_empty()
+}
+
+fn export(book: Str, log: Str) -> Text {
+  current = survey_of(book)
+  export_lines(visits.find(stakes.standing(stakes.parse(log).entries), current, 0), current)
+}
+
+test "the export has the stakes that are off, in the list's order" {
+  book = "known A 0 0\nknown B -0.5 0\nknown C 1 2\nknown D 10.009 20.012\n"
+  log = "placed E 0 0\nplaced C 1 2.002\nplaced B -0.502 0\nplaced A 0 0\nplaced D 10 20\n"
+  expect export(book, log) == "D,10.009,20.012\nB,-0.500,0.000\nC,1.000,2.000\n"
+  expect export(book, "placed E 0 0\nplaced A 0 0\n") == ""
+}
+
+test "only a name with a comma or a double quote is quoted" {
+  (name, cell) = each(("A,1", `"A,1"`), (`6"`, `"6"""`), (`"a",b`, `"""a"",b"`), ("=Ñ;'", "=Ñ;'"))
+  expect export("known {name} 0 0\n", "placed {name} 1 1\n") == "{cell},0.000,0.000\n"
+}
+
+test "a CSV reader finds the printed list's names and coordinates in the export" (seed: u64) {
+  var rng = random.new(seed), book = "", log = ""
+  for number in 0..rng.below(30) {
+    name =
+      "{List.filled_by(rng.below(4), _ => [",", `"`, "Ñ", "-"][rng.below(4)]).join("")}{number}"
+    (east, north) = (draw_millimeters(edit rng), draw_millimeters(edit rng))
+    log += "placed {name} {in_meters(east + draw_millimeters(edit rng))} {in_meters(north)}\n"
+    if rng.below(5) > 0 {
+      book += "known {name} {in_meters(east)} {in_meters(north)}\n"
+    }
+  }
+
+  var listed = List<List<Text>>()
+  for line in list(book, log).lines() {
+    if cells(line) is [name, _, _, _, east, north] and name != "Stake" {
+      listed.push([name, east, north])
+    }
+  }
+
+  expect csv.rows(export(book, log), ',') == listed
 }
