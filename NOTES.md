@@ -8,7 +8,7 @@
   even if it's another site's.
 - **What if FILE is a link?** The link itself is replaced, since it could lead to a book. So a link
   to the stick doesn't get the export there. A link to a folder makes the save fail, as a folder
-  does, and so does one that leads out of OUT.
+  does.
 
 ## Rules that must always hold
 1. Every stake that's off is on the list, and no stake that's right. It's judged in whole

@@ -21,6 +21,8 @@ table OutputFile | file_name: Str {
 const are_apart_from_inputs = OutputFile.all.all(file => not inputs.is_input(file.file_name))
 claim are_apart_from_inputs
 
+pub fn is_output(name: [u8]) -> Bool { OutputFile.all.any(file => name == file.file_name) }
+
 // Files are saved through the open folder, so they go where the lock is, whatever `path` names by
 // then. No link is followed there, as one in a synced folder could have a book overwritten. The
 // system releases the lock however the process ends, so it's never left stale.
