@@ -1,13 +1,14 @@
-// stakewatch SITE OUT [--once] [--tolerance MM] [--misclosure MM]
+// stakewatch SITE OUT [--once] [--tolerance MM] [--misclosure MM] [--export FILE]
 import cli
 import io
 import sockets
+import ./exports { Export }
 import ./outputs { Output }
 import ./visits
 import ./watcher { Watcher }
 
-// Nothing is written but the output folder's own files.
-claim never uses files except [files.read, Output.open, Output.save]
+// Nothing is written but the output folder's own files, and the export.
+claim never uses files except [files.read, Output.open, Output.save, Export.save]
 claim never uses Output.save except [Output.publish]
 
 // Watches field books, and lists the stakes that were placed from coordinates that have changed.
@@ -17,6 +18,7 @@ data Options {
   once: Bool,                         // update the lists, print the return visits and exit
   tolerance: visits.Tolerance = 0,    // leave out stakes that are off by no more than this
   misclosure: visits.Tolerance = 10,  // pass checks that miss by no more than this
+  export: cli.File?,                  // also save the new coordinates here, for an instrument
 }
 
 Options is cli.Cli {
@@ -24,6 +26,7 @@ Options is cli.Cli {
   out as "OUT"
   tolerance as "--tolerance MM"
   misclosure as "--misclosure MM"
+  export as "--export FILE"
 }
 
 const exit_failed = 1
@@ -44,10 +47,16 @@ fn run(options: Options) -> u8 {
     }
   }
 
-  var runner =
-    Watcher.start(options.site.path(), options.out.path(), options.tolerance, options.misclosure)
+  var runner = Watcher.start(
+    options.site.path(),
+    options.out.path(),
+    options.tolerance,
+    options.misclosure,
+    options.export?.path(),
+  )
   if options.once {
     outcome = runner.refresh()
+    if outcome.export_failure is some(failure) { fail failure }
     io.write_stdout(outcome.list)
     if not outcome.notices.is_empty() { return exit_out_of_date }
     return if outcome.do_checks_pass { 0 } else { exit_checks_to_look_into }

@@ -7,6 +7,7 @@ import tasks
 import ./changes
 import ./checks
 import ./doubts
+import ./exports { Export }
 import ./inputs
 import ./outputs { Output }
 import ./reports { Notice }
@@ -22,7 +23,8 @@ const max_settling_time = 2s
 // Linux doesn't report a change that another machine makes to a network disk, or a new mount.
 const poll_interval = 30s
 
-// This is used instead while the folder can't be watched, or the lists can't be saved.
+// This is used instead while the folder can't be watched, or the lists or the export can't be
+// saved.
 const retry_interval = 2s
 
 pub type Watcher {
@@ -30,16 +32,24 @@ pub type Watcher {
   tolerance: Tolerance,
   misclosure: Tolerance,
   output: Output,
+  export: Export?,
   state: Site,
 }
 
-pub data Outcome { list: Text, visit_count: Int, do_checks_pass: Bool, notices: List<Notice> }
+pub data Outcome {
+  list: Text,
+  visit_count: Int,
+  do_checks_pass: Bool,
+  notices: List<Notice>,
+  export_failure: exports.NotSaved?,
+}
 
 pub fn Watcher.start(
   site_folder: Path,
   out_folder: Path,
   tolerance: Tolerance,
   misclosure: Tolerance,
+  export_file: Path?,
 ) -> Watcher {
   // It carries on from what the last run accepted.
   claim if succeeds {
@@ -52,10 +62,11 @@ pub fn Watcher.start(
   _ = io.Folder.open_to_read(site_folder)
 
   output = Output.open(out_folder)
-  Watcher { site_folder, tolerance, misclosure, state: output.load(), output }
+  export = export_file.map(file => Export { file, site_folder, out_folder })
+  Watcher { site_folder, tolerance, misclosure, state: output.load(), output, export }
 }
 
-// Reads the files, and saves the lists.
+// Reads the files, and saves the lists and then any export.
 pub fn Watcher.refresh(edit self) -> Outcome {
   // The list is made from the files now in use, and it's the one that's saved.
   claim if succeeds {
@@ -114,11 +125,18 @@ pub fn Watcher.refresh(edit self) -> Outcome {
   book_notices = about_books(notices)
   points = reports.point_list(@state.current, judged, doubted, book_notices)
   @output.publish(@state, points, list, reports.check_list(judged, book_notices))
+
+  var export_failure: exports.NotSaved? = none
+  if @export is some(export) {
+    export.save(reports.export_lines(found, @state.current)) catch e { export_failure = e }
+  }
+
   Outcome {
     list,
     visit_count: found.size,
     do_checks_pass: judged.all(check => check.passes()),
     notices,
+    export_failure,
   }
 }
 
@@ -144,10 +162,17 @@ pub fn Watcher.watch(edit self) {
       none
     }
 
-    status.extend(status_lines(@refresh()) catch io.Error(e) {
+    {
+      outcome = @refresh()
+      status.extend(status_lines(outcome))
+      if outcome.export_failure is some(failure) {
+        interval = retry_interval
+        status.add("{failure}")
+      }
+    } catch io.Error(e) {
       interval = retry_interval
-      ["the lists are out of date, since they can't be saved: {e}"]
-    })
+      status.add("the lists are out of date, since they can't be saved: {e}")
+    }
 
     // Canceling the task also makes its file calls fail, which isn't worth reporting.
     if tasks.is_canceled() { return }
