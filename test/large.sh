@@ -32,6 +32,9 @@ printf 'known P0 300000 6300000\nshot P1 P0 north 100g 2.003\n' > site/control.b
 expect_list 0 100000
 test "$(grep -c ' 3 mm  W ' list)" = 100000
 
+"$PROGRAM" site out --once --export restake.csv | cmp - list
+awk 'NR > 3 { print $1 "," $(NF - 1) "," $NF }' list | cmp - restake.csv
+
 # Every book changes, and one of them would turn the whole traverse into a loop.
 for book in site/[0-9]*.book; do echo "known $book 0 0" >> "$book"; done
 printf 'shot P0 P100000 north 0g 1\nshot P1 P0 north 100g 2\n' > site/control.book
