@@ -20,6 +20,16 @@ pub NotSaved is Shown {
 type NameIsKept {}
 
 pub fn Export.save(self, contents: [u8]) {
+  // The export never takes the name of a book or the stake log in SITE, or of a file of OUT's.
+  claim before replace_file(folder, name, saved) {
+    saved == contents
+      and (not inputs.is_input(name) or is_apart(folder, @site_folder))
+      and (not outputs.is_output(name) or is_apart(folder, @out_folder))
+  }
+
+  claim never uses files except [files.read, file_details.with_parent, replace_file]
+  claim if succeeds { replace_file returned _ }
+
   @try_save(contents) catch e {
     why = match e {
       io.Error(failure) => "{failure.reason}"
@@ -27,6 +37,15 @@ pub fn Export.save(self, contents: [u8]) {
     }
 
     fail NotSaved { file: @file.display(), why }
+  }
+}
+
+// Both have been looked at, and the path didn't lead to that folder.
+spec fn is_apart(folder: io.Folder, path: Path) -> Bool {
+  any io.Folder.stat(opened, _) returned some(here) {
+    identical(opened, folder) and any io.stat(asked) returned there {
+      identical(asked, path) and not (there is some(other) and other.is_same_file(here))
+    }
   }
 }
 
@@ -59,6 +78,16 @@ const save_options = file_changes.SaveOptions { mode: 0o666, overwrite: :link }
 
 // Leaves a file alone if it's already right, so that nobody's sync program sends it again.
 fn replace_file(folder: io.Folder, name: Str, contents: [u8]) {
+  claim never uses files except [
+    files.read,
+    file_changes.save_many,
+    file_changes.SaveBatch.stage,
+    io.Folder.sync,
+  ]
+  claim before file_changes.SaveBatch.stage(_, place, staged, _, _) {
+    identical(place, folder) and staged == name
+  }
+
   // What can't be read is replaced too.
   is_right = (folder.read(name, contents.size) == contents) catch _ { false }
   if is_right {

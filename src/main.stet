@@ -10,6 +10,7 @@ import ./watcher { Watcher }
 // Nothing is written but the output folder's own files, and the export.
 claim never uses files except [files.read, Output.open, Output.save, Export.save]
 claim never uses Output.save except [Output.publish]
+claim never uses Export.save except [Watcher.refresh]
 
 // Watches field books, and lists the stakes that were placed from coordinates that have changed.
 data Options {
@@ -38,10 +39,11 @@ const grace = 5s
 
 fn run(options: Options) -> u8 {
   // With --once, it prints the list that it saved, and only exits with 0 if that has no notice and
-  // every check passes.
+  // every check passes. It fails if the export wasn't saved.
   claim if succeeds and options.once {
     any Watcher.refresh(_) returned outcome {
       io.printed() == outcome.list.bytes
+        and outcome.export_failure is none
         and result
           == if not outcome.notices.is_empty() { 3 } else if outcome.do_checks_pass { 0 } else { 4 }
     }

@@ -68,11 +68,13 @@ fn rows_for(found: [Visit], current: Survey) -> Rows {
   // Each visit has a row, and there are no others.
   claim result.off.size + result.unresolved.size == found.size
   claim every visit in found { has_row(result, visit) }
+  claim every row in result.off { is_row_of_stake_off(row, found) }
 
   var rows = Rows {}
   ordered = found.sorted_by(visit => (-squared_error(visit), visit.point[..]))
   for at, visit in ordered {
     invariant every earlier in ordered[..at] { has_row(rows, earlier) }
+    invariant every row in rows.off { is_row_of_stake_off(row, found) }
 
     match visit.finding {
       :off(offset, target) => rows.off.push(off_row(visit.point, offset, target))
@@ -91,6 +93,12 @@ spec fn has_row(rows: Rows, visit: Visit) -> Bool {
   match visit.finding {
     :off(offset, target) => any row in rows.off { shows(row, visit.point, offset, target) }
     :unresolved => any row in rows.unresolved { row.size == 2 and row[0] == visit.point }
+  }
+}
+
+spec fn is_row_of_stake_off(row: [Text], found: [Visit]) -> Bool {
+  any visit in found {
+    visit.finding is :off(offset, target) and shows(row, visit.point, offset, target)
   }
 }
 
@@ -145,10 +153,43 @@ fn move_back(offset: Offset) -> Text {
 
 // The file for the instrument. It's cut from the list's own rows, so the two can't disagree.
 pub fn export_lines(found: [Visit], current: Survey) -> Text {
-  rows_for(found, current).off.map(row => "{csv_name(row[0])},{row[4]},{row[5]}\n").join("")
+  // It has a line for each row of the list's first table, in order, and nothing else.
+  claim if rows_for(found, current) returns rows { result == lines_for(rows.off) }
+
+  var lines = ""
+  rows = rows_for(found, current).off
+  for at, row in rows {
+    invariant lines == lines_for(rows[..at])
+
+    lines.add("{csv_name(row[0])},{row[4]},{row[5]}\n")
+  }
+
+  lines
+}
+
+spec fn lines_for(rows: [List<Text>]) -> [u8] {
+  rows.flat_map(row => if row is [name, _, _, _, east, north] {
+    as_cell(name) + "," + east + "," + north + "\n"
+  } else {
+    []
+  })
+}
+
+spec fn as_cell(name: [u8]) -> [u8] {
+  if every byte in name { byte != ',' and byte != '"' } { return name }
+  ['"'] + with_quotes_doubled(name) + ['"']
+}
+
+spec fn with_quotes_doubled(name: [u8]) -> [u8] {
+  claim result == name.replace("\"", "\"\"")
+
+  first = name.first() else return []
+  (if first == '"' { [first, first] } else { [first] }) + with_quotes_doubled(name[1..])
 }
 
 fn csv_name(name: Str) -> Text {
+  claim result == as_cell(name)
+
   if name.has(',') or name.has('"') { "\"{name.replace("\"", "\"\"")}\"" } else { name }
 }
 

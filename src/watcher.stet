@@ -58,6 +58,11 @@ pub fn Watcher.start(
       and any Output.load(_) returned loaded { identical(result.state, loaded) }
   }
 
+  // The export is kept apart from the folders that are in use.
+  claim if succeeds {
+    identical(result.export, export_file.map(file => Export { file, site_folder, out_folder }))
+  }
+
   // This comes first, so that a mistyped name doesn't leave a new folder behind.
   _ = io.Folder.open_to_read(site_folder)
 
@@ -107,6 +112,22 @@ pub fn Watcher.refresh(edit self) -> Outcome {
       }
     }
   }
+
+  // The export comes after the lists, and whatever becomes of it, they're reported as saved.
+  claim before Export.save(_, _) { Output.publish returned _ }
+  claim if Output.publish returned _ { succeeds }
+
+  // It's made from the same stakes as the list, and it's either saved or reported.
+  claim if succeeds and @export is some(export) and result.export_failure is none {
+    found = visits.find(stakes.standing(@state.stake_log), @state.current, @tolerance)
+    expected = reports.export_lines(found, @state.current)
+    any Export.save(saved, lines) returned _ {
+      identical(saved, export) and lines == expected.bytes
+    }
+  }
+
+  claim if succeeds and result.export_failure is not none { Export.save failed _ }
+  claim if old @export is none { Export.save never called }
 
   before = copy @state
   notices = inputs.read_into(edit @state, @site_folder) catch e {
