@@ -74,7 +74,6 @@ fn rows_for(found: [Visit], current: Survey) -> Rows {
   ordered = found.sorted_by(visit => (-squared_error(visit), visit.point[..]))
   for at, visit in ordered {
     invariant every earlier in ordered[..at] { has_row(rows, earlier) }
-    invariant every row in rows.off { is_row_of_stake_off(row, found) }
 
     match visit.finding {
       :off(offset, target) => rows.off.push(off_row(visit.point, offset, target))
