@@ -30,7 +30,7 @@
 11. Every check that doesn't pass is on the list, and `points.txt` marks every point in doubt and no
     other.
 12. A half-synced book never withdraws a check, even if the watcher restarts meanwhile. Its limit is
-    the last line below.
+    given below.
 13. The export has just the stakes that the list gives as off, with the same coordinates.
 14. Asking for an export never changes what the lists say.
 

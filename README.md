@@ -7,7 +7,7 @@ check shot puts in doubt. It's for Linux.
 ## Running it
 `stet build` writes the program to tmp/main. The examples call it `stakewatch`.
 
-    stakewatch SITE OUT [--once] [--tolerance MM] [--misclosure MM]
+    stakewatch SITE OUT [--once] [--tolerance MM] [--misclosure MM] [--export FILE]
 
 SITE is the folder that you sync. It has the field books, named `*.book`, and the stake log,
 `stakes.txt`. OUT gets `return-visit.txt`, the current coordinates in `points.txt`, every check's
@@ -42,6 +42,23 @@ Stakes to revisit: 1 of 1
 Stake  Off by  To the  Move it            New east    New north
 P2      15 mm  SW      9 mm E, 12 mm N  345025.009  6300010.012
 ```
+
+## A file for the instrument
+With `--export FILE`, FILE is saved whenever the lists are, in place of whatever was there. It has
+the name, new east and new north of each stake that's off, in the list's order:
+
+    P2,345025.009,6300010.012
+
+There's no header, and lines end with LF. A name with a comma or a double quote goes in double
+quotes, with its own doubled. An unresolved stake has no line, and doubt makes no difference. FILE
+has no notices, so read the list to see whether it may be out of date.
+
+FILE may be in any folder that exists. But in SITE it can't have the name of a book or the stake
+log, and in OUT it can't have that of one of the four files, even in capitals. A link is replaced,
+and not followed.
+
+If FILE can't be saved, the lists still are. `--once` then prints no list, names FILE on standard
+error and exits with 1. A running watcher logs it once, and tries again every 2 s.
 
 ## The files
 | Line | Meaning |
@@ -194,11 +211,18 @@ from the entries of a file that could be read and has no bad line.
   with its first check. `points.txt` has a row for every point and marks just those, and the list
   has a row for just their stakes in the ground. The name that a row gives its check, the printed
   coordinates, and the rows' order and columns are only tested.
-- **What's written.** The program only makes and locks OUT, and saves its four files there, each as
-  a whole. None has the name of a book or the stake log. The lists are only written once
-  `accepted.dat` has been saved, with bytes that read back as the books and stake log in use. A new
-  run starts from that file if it's there. That a save is atomic and follows no link is up to Stet's
-  library, and is only tested here. So is what happens when another folder takes OUT's name.
+- **The export.** It has a line for each row that the list gives as off and no other, in the same
+  order, with that row's name, quoted as above, and its coordinates. It's only saved after the
+  lists, which are made without regard to it. If saving it fails, so does `--once`. It's never saved
+  under the name of a book or the stake log in the folder that SITE was found to be, or of one of
+  the four files in OUT. That its bytes reach FILE whole, that a link isn't followed, other capitals
+  in those names, the message and trying again are only tested.
+- **What's written.** Apart from the export, the program only makes and locks OUT, and saves its
+  four files there, each as a whole. None has the name of a book or the stake log. The lists are
+  only written once `accepted.dat` has been saved, with bytes that read back as the books and stake
+  log in use. A new run starts from that file if it's there. That a save is atomic and follows no
+  link is up to Stet's library, and is only tested here. So is what happens when another folder
+  takes OUT's name.
 
 ### Checked on every change
 The search for safe books is only tested, so its answer is checked. It's proved that the check is
