@@ -170,59 +170,64 @@ there's no limit on how many can be corrected together.
 
 ## How it's checked
 ### Proved
-Each of these is about an update that finishes, and says where its proof stops. The first two start
-from the entries of a file that could be read and has no bad line.
+The proofs are about one update that finishes. They all leave these to the tests:
+- That the folders and options are the ones on the command line, and that each update starts from
+  the versions that the last one accepted.
+- Which names count as books, whether a file is being written, and what a line's words and numbers
+  mean.
+- Where a shot or a check lands, and so whether that's on the grid.
+- How things are printed: the digits of a coordinate, the order and columns of the rows, the wording
+  of notices and results, and the table in `checks.txt`.
+- That a saved file reaches the disk whole, and not through a link.
 
-- **Which books are used.** A book is either used as a whole, or held with its last version
-  unchanged. It's held if it has lost an entry and isn't closed, has changed other than by growing
-  while it's being written, or is missing along with a point or a check that no other such file has.
-  Otherwise it's only held if taking it alone would withdraw a point or leave one unresolved, or if
-  it's missing with a check that has no repeat in use. If no book looks half-synced, one that's
-  closed by `end N`, and isn't being written, is always accepted. Finding books that are only safe
-  together, and which book a notice says to wait for, are only tested.
-- **The stake log.** Appended entries are always taken. Only a closed log can have fewer entries for
-  a stake than it had. In any other, a stake only stops counting as in the ground if it's pulled
-  below all the entries that it had, and those are unchanged. Corrections that keep to both rules
-  are taken, once the log isn't being written.
-- **Notices.** The list has a notice for the stake log, for each book in the folder and for each
-  book that has gone, unless the entries in use are just those of the file's lines. No file has one
-  otherwise. There's one too if the stake log is missing, or the folder can't be read. `--once`
-  prints the list that it saved, and exits with 3 just when that has a notice. `points.txt` and
-  `checks.txt` have each notice that isn't about the stake log. No line but a blank one or a comment
-  is passed over without a notice. What a line's words and numbers mean, which names count as books,
-  whether a file is being written, and the wording of a notice are only tested.
-- **Positions.** Every position follows from a reading in the accepted books that no other
-  contradicts, by an unbroken chain without loops from known points. Every point that has such a
-  chain is resolved, unless one of its shots gives no position. A backsight is refused just when
-  it's less than 1 mm from its station. No check counts as a reading in any of this. Where a shot
-  lands, and so whether that's on the grid, is only tested.
-- **Return visits.** The stakes that are found are exactly those that are unresolved, or beyond the
-  tolerance in whole millimeters from the coordinates of their latest `placed` entry. With no
-  tolerance, rounding never hides an error of 1 mm.
-- **The list.** It's made from the files in use. It has one row for each of those stakes and no
-  other, and the count at the top is the number of rows. A row's "Move it" puts the stake on its
-  point. Lining the rows up in columns, their order and the other cells' text are only tested.
+The first two rules are about files that can be read and have no bad line.
+
+- **Which books are used.** A book is used as a whole, or else held with its last version unchanged.
+  - It's held if it has lost an entry and isn't closed by `end N`, or has changed other than by
+    growing while it's being written. So is a missing book, if it had a point or a check that no
+    other book has.
+  - Any other book is only held if taking it alone would withdraw a point or leave one unresolved,
+    or if it's missing and one of its checks has no repeat in use.
+  - If no book looks half-synced, a closed one is always taken, unless it's being written.
+  - Finding books that are only safe together, and which book a notice says to wait for, are only
+    tested.
+- **The stake log.** Appended entries are always taken. Unless the log is closed, no stake loses an
+  entry, and a stake only leaves the ground by a `pulled` line below its old entries, which must be
+  unchanged. Corrections that keep to this are taken once the log isn't being written. So a log
+  that's cut off just after a `pulled` line can still drop that stake until the rest arrives.
+- **Notices.** The list has a notice for a book or the stake log just when the entries in use aren't
+  those of all the file's lines, blanks and comments aside. So a missing book has one while it's
+  still in use. There's also one if the stake log is missing, or the folder can't be read.
+  `points.txt` and `checks.txt` have each notice that isn't about the stake log. `--once` prints the
+  list that it saved, and exits with 3 just when that has a notice.
+- **Positions.** Every position follows from known points by a chain of readings in use, with no
+  break, no loop and no reading that another contradicts. Every point that has such a chain is
+  resolved, unless one of its shots gives no position. A backsight is refused just when it's less
+  than 1 mm from its station. A check never counts as a reading.
+- **The list.** It's made from the files in use. It has one row for each stake that's unresolved, or
+  off by more than the tolerance, and for no other. A stake is judged in whole millimeters against
+  its latest `placed` entry, and with no tolerance, rounding never hides an error of 1 mm. The count
+  at the top is the number of rows, and a row's "Move it" puts the stake on its point.
 - **Checks.** Every check in use is judged. It's unresolved just when a point that it names has no
   position, or it lands nowhere. Otherwise it passes just when it lands within the limit, in whole
-  millimeters. The list has a row for each that doesn't pass and no other, and with no notice,
-  `--once` exits with 4 just when there is one. Where a check lands, the text of its result, the
-  order, that repeats count separately, and the table in `checks.txt` are only tested.
-- **Doubt.** The points that are found are exactly those that the rule above puts in doubt, each
-  with its first check. `points.txt` has a row for every point and marks just those, and the list
-  has a row for just their stakes in the ground. The name that a row gives its check, the printed
-  coordinates, and the rows' order and columns are only tested.
+  millimeters. The list has a row for each that doesn't pass and no other. If there's such a row and
+  no notice, `--once` exits with 4, and not otherwise. That a repeated check counts twice is only
+  tested.
+- **Doubt.** `points.txt` has a row for every point, and marks just those that are in doubt by the
+  rule under Checks above. The list has a row for just their stakes in the ground. Each point's
+  first check is found, but that its row names that check is only tested.
 - **The export.** It has a line for each row that the list gives as off and no other, in the same
-  order, with that row's name, quoted as above, and its coordinates. It's only saved after the
-  lists, which are made without regard to it. If saving it fails, so does `--once`. It's never saved
-  under the name of a book or the stake log in the folder that SITE was found to be, or of one of
-  the four files in OUT. That its bytes reach FILE whole, that a link isn't followed, other capitals
-  in those names, the message and trying again are only tested.
+  order, with that row's name, quoted as above, and its coordinates. It's saved after the lists, and
+  changes nothing that they say. If saving it fails, so does `--once`. It never takes the name of a
+  book or the stake log in SITE, or of one of the four files in OUT, though `STAKES.TXT` and the
+  like are only tested. It isn't proved that any other FILE can be saved, or that the lists are
+  saved whatever FILE is. REVIEWS.md has cases with links where each fails. The message and trying
+  again are only tested.
 - **What's written.** Apart from the export, the program only makes and locks OUT, and saves its
-  four files there, each as a whole. None has the name of a book or the stake log. The lists are
-  only written once `accepted.dat` has been saved, with bytes that read back as the books and stake
-  log in use. A new run starts from that file if it's there. That a save is atomic and follows no
-  link is up to Stet's library, and is only tested here. So is what happens when another folder
-  takes OUT's name.
+  four files there. None has the name of a book or the stake log. The lists are only written once
+  `accepted.dat` has been saved, with bytes that read back as the books and stake log in use. A new
+  run starts from that file if it's there. What happens when another folder takes OUT's name is only
+  tested.
 
 ### Checked on every change
 The search for safe books is only tested, so its answer is checked. It's proved that the check is
