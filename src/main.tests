@@ -1189,3 +1189,51 @@ test "whenever SITE is moved away, an export with a book's name leaves the book 
     expect read_file(if moved is none { "site/mon.book" } else { "old/mon.book" }) == monday
   })
 }
+
+const b_is_off = """
+  Stake  Off by  To the  Move it  New east  New north
+  B       20 mm  W       20 mm E    10.020      0.000
+
+  """
+
+// Runs the scene once B has been listed as 20 mm off.
+fn with_b_off(scene: fn()) {
+  scenarios.run(main, autostart: false, () => {
+    write_file("site/mon.book", "known A 0 0\n# second setup\nshot B A north 100g 10.020\n")
+    write_file("site/stakes.txt", "placed B 10 0\n")
+    expect_list(0, "Stakes to revisit: 1 of 1\n\n{b_is_off}")
+    scene()
+  })
+}
+
+const old_copy = "known A 0 0\nshot B A north 100g 10.000\n"
+
+test "an old copy only takes over from a missing book once that's saved as `end 0`" with scenarios {
+  with_b_off(() => {
+    remove_file("site/mon.book")
+    write_file("site/mon (conflicted copy).book", old_copy)
+    expect_list(3, """
+      Stakes to revisit: 1 of 1
+
+      This list may be out of date:
+        mon (conflicted copy).book: it would leave B unresolved (B has different readings in mon (conflicted copy).book and mon.book), so it may be half-synced. If it's complete, add the last line `end 2`
+        mon.book: it's missing, so its last version is used. To withdraw that, save it as just `end 0`
+
+      {b_is_off}
+      """)
+
+    write_file("site/mon.book", "end 0\n")
+    expect_list(0, "Stakes to revisit: 0 of 1\n")
+  })
+}
+
+test "a disputed point stays unresolved while one of its books is missing" with scenarios {
+  with_b_off(() => {
+    write_file("site/tue.book", "{old_copy}end 2\n")
+    disputed = "\nB      B has different readings in mon.book and tue.book\n"
+    expect once().stdout.ends_with(disputed)
+
+    remove_file(each("site/mon.book", "site/tue.book"))
+    expect once().exit_code == 3 and saved_list().ends_with(disputed)
+  })
+}
