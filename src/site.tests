@@ -533,3 +533,31 @@ test "only a closed book withdraws a check, and no safe set of books is held for
     }
   }
 }
+
+test "every point is just where it would be if the missing books were still there" (seed: u64) {
+  set_time_limit(120s)
+  var rng = random.new(seed)
+  for _ in 0..40 {
+    // A missing book can keep a closed one waiting, so then another does in both syncs.
+    damaged: List<Text> = if rng.below(2) == 0 { ["unreadable"] } else { [] }
+    (before, offered) = if damaged.is_empty() {
+      draw_sync(edit rng)
+    } else {
+      draw_closed_sync(edit rng)
+    }
+
+    var present = copy offered
+    for edit each_book in present {
+      if each_book.offer.arrival is not :gone { continue }
+      each_book.offer = Offer { entries: before.entries(each_book.name), arrival: :open }
+    }
+
+    var site = copy before, undisturbed = copy before
+    _ = site.offer_books(offered, damaged)
+    _ = undisturbed.offer_books(present, damaged)
+    for point in drawn_points {
+      expect site.current.has(point) == undisturbed.current.has(point)
+      expect site.current.position(point) == undisturbed.current.position(point)
+    }
+  }
+}

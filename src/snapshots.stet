@@ -39,7 +39,7 @@ pub fn Snapshot.offer_to(self, edit state: Site) -> List<Notice> {
     is_closed_book(file) and not is_book_in_use(file, old state.shelf)
   }
 
-  claim keeps_checks(@book_files, old state.shelf, state.shelf)
+  claim keeps_entries(@book_files, old state.shelf, state.shelf)
   claim is_closed_log(@stake_log) or keeps_stakes(old state.stake_log, state.stake_log)
 
   // No book does while any looks half-synced. Otherwise such a file is always used.
@@ -139,24 +139,23 @@ spec fn has_entry(file: File, entry: Entry) -> Bool {
     and sheet.entries.has(entry)
 }
 
-// Only a closed book loses an entry, or a missing one whose checks are all in use from other files.
-spec fn keeps_checks(book_files: [File], before: site.Shelf, after: site.Shelf) -> Bool {
+// Only a closed book loses an entry, or a missing one whose entries are all in use from other
+// files.
+spec fn keeps_entries(book_files: [File], before: site.Shelf, after: site.Shelf) -> Bool {
   every file in book_files {
     (had, has) = (site.version(before, file.name), site.version(after, file.name))
     has == had
       or if file.found is :missing {
-        every entry in had {
-          entry.is_reading() or has_repeat_in_use(entry, book_files, after)
-        }
+        every entry in had { has_repeat_in_use(entry, book_files, after) }
       } else {
         is_closed_book(file) or site.keeps_entries(had, has)
       }
   }
 }
 
-spec fn has_repeat_in_use(check: Entry, book_files: [File], shelf: site.Shelf) -> Bool {
+spec fn has_repeat_in_use(entry: Entry, book_files: [File], shelf: site.Shelf) -> Bool {
   any file in book_files {
-    has_entry(file, check) and site.version(shelf, file.name).has(check)
+    has_entry(file, entry) and site.version(shelf, file.name).has(entry)
   }
 }
 
@@ -193,7 +192,7 @@ fn offer_books(edit state: Site, book_files: [File]) -> List<Notice> {
     site.keeps_points(old state.current, state.current)
   }
 
-  claim keeps_checks(book_files, old state.shelf, state.shelf)
+  claim keeps_entries(book_files, old state.shelf, state.shelf)
   claim state.stake_log == old state.stake_log
 
   var notices = List<Notice>(), offered = List<BookOffer>(), damaged = List<Text>()
