@@ -26,6 +26,7 @@ None.
     given below.
 13. The export has just the stakes that the list gives as off, with the same coordinates.
 14. Asking for an export never changes what the lists say.
+15. A book going missing never moves a point or settles a dispute.
 
 ## Other rules
 - A change that would withdraw a point or a check, or leave a point unresolved, waits until the book
@@ -68,17 +69,15 @@ None.
   about a new point, they're taken, and it's unresolved.
 - While a program has a file open for writing, only appended lines are taken from it. Linux only
   tells this for the user's own files on a local disk.
-- A missing book is forgotten if other books that can be read have all its points, and their exact
-  repeats of all its checks are in use, as after a rename. Otherwise it stays in use until it's
-  saved as just `end 0`, as when a book is renamed and one of its checks is corrected at once. That
-  can wait like any closed book, and the file can be deleted once it has no notice.
+- A missing book is forgotten once each of its readings and checks has an exact repeat in use, as
+  after a rename. Otherwise it stays in use until it's saved as just `end 0`. That can wait like any
+  closed book, and the file can be deleted once it has no notice.
 - A repeat lets a missing book be forgotten if it's both in another book's file and in the version
   of it that's in use. So two missing books can't stand in for each other. One repeat is enough,
-  however often the missing book had that check.
-- A missing book doesn't look half-synced while the repeat of its check is in a held book, as with a
-  point that's in a held book. So a closed book doesn't wait for it. If that corrects one of the
-  missing book's points, the point has two readings, and is unresolved until the repeat is in use.
-  The list has a notice for the missing book and the held one meanwhile.
+  however often the missing book had that entry.
+- A missing book doesn't look half-synced while its repeats are in a held book, so a closed book
+  doesn't wait for it. If that has another reading of one of the missing book's points, the point is
+  unresolved, as it would be if the book were there.
 - The log has a line of its own for a book's checks, as in `mon.book: checks: 1 appended (BM3)`. If
   a point loses one check and gains another, that's a correction.
 - A notice only says which `end N` to add if the file's last line is whole, and isn't an `end` line.

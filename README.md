@@ -110,6 +110,10 @@ It waits until the file ends with `end N`. Meanwhile the last accepted version i
 of the list says so. The same goes for a stake log that corrects a stake and leaves it pulled, and
 for a file that's missing or has a bad line. To add to a file later, remove its `end` line first.
 
+A missing book is only forgotten once each of its entries has an exact repeat in use, as after a
+plain rename. **To rename a book and correct it at once,** also save just `end 0` under its old name.
+You can delete that file once it has no notice.
+
 A check is an entry, and counts toward `end N`. A point's checks and its readings are counted
 separately, so neither makes up for losing the other.
 
@@ -133,7 +137,7 @@ half-synced* if any of these is so:
 - It can't be read, or has a bad line or an unfinished last line, even one that's just a comment.
 - It has lost a reading or a check, and isn't closed.
 - It's being written, and has changed other than by growing.
-- It's missing, along with a point that no other book has, or a check that no other repeats exactly.
+- It's missing, along with a reading or a check that no other book repeats exactly.
 
 While any book looks half-synced, no point is withdrawn or loses its position. A closed book is then
 only taken if it's safe, alone or with others, though it may have fewer entries than before.
@@ -150,9 +154,8 @@ there, or a benchmark that's corrected in both, can be lost until the rest arriv
 
 ### When several books change
 Changes that are safe together are taken together, whichever other books are held. So a benchmark
-that's repeated in several books is corrected once every copy has been, and a book can be renamed
-and corrected at once. A held book's notice says what that book alone would do to the versions that
-are in use.
+that's repeated in several books is corrected once every copy has been. A held book's notice says
+what that book alone would do to the versions that are in use.
 
 Changed books can contradict each other, as when a new book has the benchmark that two others have
 just corrected. The rule is then:
@@ -184,10 +187,10 @@ The first two rules are about files that can be read and have no bad line.
 
 - **Which books are used.** A book is used as a whole, or else held with its last version unchanged.
   - It's held if it has lost an entry and isn't closed by `end N`, or has changed other than by
-    growing while it's being written. So is a missing book, if it had a point or a check that no
-    other book has.
+    growing while it's being written. So is a missing book, if it had an entry that no other
+    book repeats exactly.
   - Any other book is only held if taking it alone would withdraw a point or leave one unresolved,
-    or if it's missing and one of its checks has no repeat in use.
+    or if it's missing and one of its entries has no repeat in use.
   - If no book looks half-synced, a closed one is always taken, unless it's being written.
   - Finding books that are only safe together, and which book a notice says to wait for, are only
     tested.
@@ -236,12 +239,13 @@ made and is right.
   times, unless a closed book has changed.
 - If one has, the books that arrive with it lose no point or position that the closed books alone
   would have kept.
-- A missing book is only forgotten if each of its checks is both in another book's file and in the
+- A missing book is only forgotten if each of its entries is both in another book's file and in the
   version of it that's in use.
 
 ### Only tested
 - That every safe change is taken, that closed books come first, and that open books save what
   points they can from a closed one, against every subset of small random syncs.
+- That every point is where it would be if the missing books were still there, on the same syncs.
 - The trigonometry, on drawn stations, backsights, angles and distances against a surveyor's azimuth
   formula, and on a few shots that were worked out to 60 digits.
 - Numbers, against exact arithmetic, and files that are cut off at any byte.

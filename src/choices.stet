@@ -29,7 +29,6 @@ type Search {
   max_guesses: Int,
   mentions: Map<Text, List<Mention>>,  // Each point's readings, in every version of every book.
   altered_points: List<Set<Text>>,     // The points whose readings each changed book would alter.
-  repeaters: List<Set<List<Book>>>,    // To take a book, take one from each of its lists too.
   choice: Choice,                      // The books that are taken so far are safe together.
   forfeited: Set<Text> = Set(),        // The points that closed books leave without a position.
   rescuing: Set<Text> = Set(),         // Those of them that a trial has to resolve after all.
@@ -38,14 +37,13 @@ type Search {
 // Returns books that are safe together, and all the closed ones unless those can wait. No set of
 // the others could be added to them, unless finding it would take too many guesses. If two
 // contradict each other, a closed one is taken before an open one, and otherwise the earlier one
-// is. A missing book needs a repeat of each of its checks, and `repeats` has those that are in use.
+// is.
 pub fn choose(
   shelf: Shelf,
   current: Survey,
   changed: [BookOffer],
   max_guesses: Int = default_max_guesses,
   closed_can_wait: Bool = false,
-  repeats: Set<Entry> = Set(),
 ) -> List<BookOffer> {
   claim every book in result { changed.has(book) }
 
@@ -58,7 +56,6 @@ pub fn choose(
     altered_points: changed.map(book => {
       altered_points(shelf.get(book.name) else [], book.offer.entries)
     }),
-    repeaters: index_repeaters(shelf, changed, repeats),
     choice: List.filled(changed.size, Status.undecided),
   }
 
@@ -95,28 +92,6 @@ fn index_mentions(shelf: Shelf, changed: [BookOffer]) -> Map<Text, List<Mention>
 fn altered_points(accepted: [Entry], offered: [Entry]) -> Set<Text> {
   (had, has) = (Set.of(accepted), Set.of(offered))
   Set.of(books.points_read(had.difference(has).union(has.difference(had)).keys()))
-}
-
-// For each check of a missing book that has no repeat in use, lists the books that would bring one.
-fn index_repeaters(
-  shelf: Shelf,
-  changed: [BookOffer],
-  repeats: Set<Entry>,
-) -> List<Set<List<Book>>> {
-  var offered_by = Map<Entry, Set<Book>>()
-  for book, each_book in changed {
-    for entry in each_book.offer.entries {
-      if not entry.is_reading() { offered_by.get_or_insert(entry, Set()).add(book) }
-    }
-  }
-
-  changed.map(book => {
-    if book.offer.arrival is not :gone { return Set<List<Book>>() }
-    due = (shelf.get(book.name) else []).filter(
-      entry => not entry.is_reading() and not repeats.has(entry)
-    )
-    Set.of(due.map(check => offered_by.get(check)?.keys() else []))
-  })
 }
 
 fn books_that_are(status: Status, choice: Choice) -> List<Book> {
@@ -259,17 +234,12 @@ fn Search.guess(self, take trial: Choice, need: Need, edit guesses_left: Int) ->
 
 // Returns some of what the trial needs, and nothing only if it's safe.
 fn Search.needs(self, trial: Choice) -> List<Need> {
-  var points = copy @rescuing, evident = List<Need>()
+  var points = copy @rescuing
   for book in books_that_are(:taken, trial) {
-    if @choice[book] == :taken { continue }
-    points.add_all(@altered_points[book])
-    for repeaters in @repeaters[book] {
-      if repeaters.any(other => trial[other] == :taken) { continue }
-      evident.push(repeaters.filter(other => trial[other] == :undecided))
-    }
+    if @choice[book] != :taken { points.add_all(@altered_points[book]) }
   }
 
-  evident += @evident_needs(trial, points.keys())
+  evident = @evident_needs(trial, points.keys())
   if not evident.is_empty() { return evident }
 
   after = @survey(trial)

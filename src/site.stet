@@ -10,6 +10,8 @@ pub type Shelf = Map<Text, List<Entry>>
 
 pub data BookOffer { name: Text, offer: Offer<Entry> }
 
+fn BookOffer.is_gone(self) -> Bool { @offer.arrival is :gone }
+
 pub type Site {
   pub readonly shelf: Shelf,
   pub readonly stake_log: List<stakes.Entry>,
@@ -98,7 +100,7 @@ pub fn Site.offer_books(
   claim objects_to_unused(result, offered, @shelf)
 
   // A book whose entries look half-synced is held. Any other is only held if it would lose a point,
-  // or is missing with a check that has no repeat in use.
+  // or is missing with an entry that has no repeat in use.
   claim every book in offered {
     if looks_half_synced(book, offered, old @shelf) {
       result.has(book.name)
@@ -107,8 +109,8 @@ pub fn Site.offer_books(
     }
   }
 
-  // Only a closed book loses an entry, or a missing one whose checks are all in use from others.
-  claim keeps_missing_checks(offered, old @shelf, @shelf)
+  // Only a closed book loses an entry, or a missing one whose entries are all in use from others.
+  claim keeps_missing_entries(offered, old @shelf, @shelf)
   claim every book in offered {
     if book.offer.arrival is :open | :being_written and not result.has(book.name) {
       keeps_entries(version(old @shelf, book.name), version(@shelf, book.name))
@@ -150,7 +152,10 @@ pub fn Site.offer_books(
       and @is_changed(book)
       and not screened_out.has(book.name)
   )
-  if not forced.is_empty() { @accept_closed(forced, candidates, offered) }
+  if not forced.is_empty() {
+    @accept_closed(forced, candidates.filter(book => not book.is_gone()), offered)
+  }
+
   held = @accept_safe(candidates, offered)
   prove every book in offered {
     candidates.has(book)
@@ -212,13 +217,7 @@ pub spec fn looks_half_synced(book: BookOffer, offered: [BookOffer], shelf: Shel
     :closed => false
     :being_written => not had.is_prefix_of(has)
     :open => not keeps_entries(had, has)
-    :gone => any entry in had {
-      not if entry.is_reading() {
-        is_offered(entry.point, offered)
-      } else {
-        is_repeated(entry, offered)
-      }
-    }
+    :gone => any entry in had { not is_repeated(entry, offered) }
   }
 }
 
@@ -251,14 +250,8 @@ spec fn is_first_half_synced(
     }
 }
 
-pub spec fn is_offered(point: Text, offered: [BookOffer]) -> Bool {
-  any book in offered {
-    any entry in book.offer.entries { entry.is_reading() and entry.point == point }
-  }
-}
-
-pub spec fn is_repeated(check: Entry, offered: [BookOffer]) -> Bool {
-  any book in offered { book.offer.entries.has(check) }
+pub spec fn is_repeated(entry: Entry, offered: [BookOffer]) -> Bool {
+  any book in offered { book.offer.entries.has(entry) }
 }
 
 // No point has been withdrawn, or lost its position.
@@ -278,24 +271,22 @@ spec fn loses_a_point(book: BookOffer, shelf: Shelf) -> Bool {
   }
 }
 
-pub spec fn has_repeat_in_use(check: Entry, offered: [BookOffer], shelf: Shelf) -> Bool {
+pub spec fn has_repeat_in_use(entry: Entry, offered: [BookOffer], shelf: Shelf) -> Bool {
   any book in offered {
-    book.offer.entries.has(check) and version(shelf, book.name).has(check)
+    book.offer.entries.has(entry) and version(shelf, book.name).has(entry)
   }
 }
 
 spec fn has_repeats_in_use(entries: [Entry], offered: [BookOffer], shelf: Shelf) -> Bool {
-  every entry in entries {
-    entry.is_reading() or has_repeat_in_use(entry, offered, shelf)
-  }
+  every entry in entries { has_repeat_in_use(entry, offered, shelf) }
 }
 
 spec fn awaits_a_repeat(book: BookOffer, offered: [BookOffer], shelf: Shelf) -> Bool {
   book.offer.arrival is :gone and not has_repeats_in_use(version(shelf, book.name), offered, shelf)
 }
 
-// Each missing book is as it was, unless a repeat of each of its checks is in use.
-pub spec fn keeps_missing_checks(offered: [BookOffer], before: Shelf, after: Shelf) -> Bool {
+// Each missing book is as it was, unless a repeat of each of its entries is in use.
+pub spec fn keeps_missing_entries(offered: [BookOffer], before: Shelf, after: Shelf) -> Bool {
   every book in offered {
     book.offer.arrival is not :gone
       or version(after, book.name) == version(before, book.name)
@@ -336,7 +327,12 @@ fn Site.screen(self, offered: [BookOffer]) -> Map<Text, Objection> {
   }
 
   var held = Map<Text, Objection>()
-  (points_on_disk, checks_on_disk) = (offered_points(offered), offered_checks(offered))
+  on_disk = if offered.any(book => book.is_gone()) {
+    offered_entries(offered)
+  } else {
+    Set<Entry>()
+  }
+
   for at, book in offered {
     invariant every name, _ in held {
       any earlier in offered[..at] {
@@ -348,68 +344,33 @@ fn Site.screen(self, offered: [BookOffer]) -> Map<Text, Objection> {
       if looks_half_synced(earlier, offered, @shelf) { held.has(earlier.name) }
     }
 
-    if @own_objection(book, points_on_disk, checks_on_disk) is some(objection) {
-      held[book.name] = objection
-    }
+    if @own_objection(book, on_disk) is some(objection) { held[book.name] = objection }
   }
 
   held
 }
 
-fn offered_points(offered: [BookOffer]) -> Set<Text> {
-  claim every point: Text { result.has(point) == is_offered(point, offered) }
+fn offered_entries(offered: [BookOffer]) -> Set<Entry> {
+  claim every entry: Entry { result.has(entry) == is_repeated(entry, offered) }
 
-  var points = Set<Text>()
-  for done, book in offered {
-    for at, entry in book.offer.entries {
-      invariant every point: Text {
-        points.has(point)
-          == (is_offered(point, offered[..done]) or any earlier in book.offer.entries[..at] {
-            earlier.is_reading() and earlier.point == point
-          })
-      }
-
-      if entry.is_reading() { points.add(entry.point) }
-    }
-  }
-
-  points
+  Set.of(offered.flat_map(book => book.offer.entries))
 }
 
-fn offered_checks(offered: [BookOffer]) -> Set<Entry> {
-  claim every entry: Entry {
-    result.has(entry) == (not entry.is_reading() and is_repeated(entry, offered))
-  }
-
-  Set.of(offered.flat_map(book => books.checks(book.offer.entries)))
-}
-
-fn Site.own_objection(
-  self,
-  book: BookOffer,
-  points_on_disk: Set<Text>,
-  checks_on_disk: Set<Entry>,
-) -> Objection? {
+fn Site.own_objection(self, book: BookOffer, on_disk: Set<Entry>) -> Objection? {
   claim (result is none) == match book.offer.arrival {
     :closed => true
     :being_written => version(@shelf, book.name).is_prefix_of(book.offer.entries)
     :open => keeps_entries(version(@shelf, book.name), book.offer.entries)
-    :gone => is_in_use(book, @shelf) or every entry in version(@shelf, book.name) {
-      if entry.is_reading() { points_on_disk.has(entry.point) } else { checks_on_disk.has(entry) }
-    }
+    :gone => is_in_use(book, @shelf)
+      or every entry in version(@shelf, book.name) { on_disk.has(entry) }
   }
 
   accepted = @entries(book.name)
   if book.offer.arrival is :closed or book.offer.entries == accepted { return none }
 
-  // A book may go if its points and checks are in others, as when it was renamed or was a spare
-  // copy.
-  if book.offer.arrival is :gone {
-    is_spare = accepted.all(entry => {
-      if entry.is_reading() { points_on_disk.has(entry.point) } else { checks_on_disk.has(entry) }
-    })
-
-    return if is_spare { none } else { :gone }
+  // A book may go if others repeat it exactly, as when it was renamed or was a spare copy.
+  if book.is_gone() {
+    return if accepted.all(entry => on_disk.has(entry)) { none } else { :gone }
   }
 
   objection = offers.objection(
@@ -433,7 +394,8 @@ fn Site.is_changed(self, book: BookOffer) -> Bool { book.offer.entries != @entri
 fn Site.accept_closed(edit self, closed: [BookOffer], open: [BookOffer], offered: [BookOffer]) {
   proved require are_distinct(closed + open) and are_distinct(offered)
   proved require every book in closed { offered.has(book) and book.offer.arrival is :closed }
-  claim keeps_missing_checks(offered, old @shelf, @shelf)
+  proved require every book in open { offered.has(book) and book.offer.arrival is not :gone }
+  claim keeps_missing_entries(offered, old @shelf, @shelf)
   claim every book in closed { is_in_use(book, @shelf) }
   claim takes_only(closed + open, old @shelf, @shelf) and @stake_log == old @stake_log
   claim keeps_shared_points(old @current, Survey.of(with_books(old @shelf, closed)), @current)
@@ -445,10 +407,9 @@ fn Site.accept_closed(edit self, closed: [BookOffer], open: [BookOffer], offered
     return
   }
 
-  chosen = choices.choose(@shelf, @current, closed + open, repeats: repeats_in_use(offered, @shelf))
+  chosen = choices.choose(@shelf, @current, closed + open)
   next = Site.new(with_books(closed_alone.shelf, chosen), @stake_log)
   is_safe = first_loss(@current, closed_alone.current, next.current) is none
-    and not forgets_a_check(offered, @shelf, next.shelf)
   self = if is_safe { next } else { closed_alone }
 }
 
@@ -467,13 +428,14 @@ fn Site.accept_safe(
 
   claim takes_only(candidates, old @shelf, @shelf) and @stake_log == old @stake_log
   claim keeps_points(old @current, @current)
-  claim keeps_missing_checks(offered, old @shelf, @shelf)
+  claim keeps_missing_entries(offered, old @shelf, @shelf)
 
   waiting = candidates.filter(book => @is_changed(book))
   if waiting.size > 1 and @accept_all(waiting, offered) is not none {
-    repeats = repeats_in_use(offered, @shelf)
-    chosen = choices.choose(@shelf, @current, waiting, closed_can_wait: true, repeats: repeats)
-    _ = @accept_all(chosen, offered)
+    // Missing books come last, so that none has a say in which of the others are taken.
+    present = waiting.filter(book => not book.is_gone())
+    _ = @accept_all(choices.choose(@shelf, @current, present, closed_can_wait: true), offered)
+    _ = @accept_all(@spares(waiting, offered), offered)
   }
 
   // Each book that's left is tried alone, so its notice says what it would do to those now in use.
@@ -481,13 +443,13 @@ fn Site.accept_safe(
   loop {
     invariant takes_only(candidates, old @shelf, @shelf) and @stake_log == old @stake_log
     invariant keeps_points(old @current, @current)
-    invariant keeps_missing_checks(offered, old @shelf, @shelf)
+    invariant keeps_missing_entries(offered, old @shelf, @shelf)
 
     var held = Map<Text, Objection>(), took_any = false
     for at, book in candidates {
       invariant takes_only(candidates, old @shelf, @shelf) and @stake_log == old @stake_log
       invariant keeps_points(old @current, @current)
-      invariant keeps_missing_checks(offered, old @shelf, @shelf)
+      invariant keeps_missing_entries(offered, old @shelf, @shelf)
       invariant took_any or objects_to_unused(held, candidates[..at], @shelf)
       invariant took_any or every earlier in candidates[..at] {
         if held.has(earlier.name) {
@@ -505,6 +467,15 @@ fn Site.accept_safe(
 
     if not took_any { return held }
   }
+}
+
+// Returns the missing books in the group that have a repeat of every entry in use.
+fn Site.spares(self, group: [BookOffer], offered: [BookOffer]) -> List<BookOffer> {
+  claim every book in result { group.has(book) }
+
+  if not group.any(book => book.is_gone()) { return [] }
+  repeats = repeats_in_use(offered, @shelf)
+  group.filter(book => book.is_gone() and @entries(book.name).all(entry => repeats.has(entry)))
 }
 
 // Hundreds of closed books may be waiting with the same benchmark, so this spares them working out
@@ -528,10 +499,10 @@ fn Site.evident_loss(self, book: BookOffer) -> Objection? {
 
 fn Site.accept_all(edit self, group: [BookOffer], offered: [BookOffer]) -> Objection? {
   claim keeps_points(old @current, @current)
-  claim keeps_missing_checks(offered, old @shelf, @shelf)
+  claim keeps_missing_entries(offered, old @shelf, @shelf)
   claim if result is not none {
     identical(self, old self)
-      and (not keeps_missing_checks(offered, @shelf, with_books(@shelf, group))
+      and (not keeps_missing_entries(offered, @shelf, with_books(@shelf, group))
         or not keeps_points(@current, Survey.of(with_books(@shelf, group))))
   }
 
@@ -542,7 +513,7 @@ fn Site.accept_all(edit self, group: [BookOffer], offered: [BookOffer]) -> Objec
 
   if group.is_empty() { return none }
   shelf = with_books(@shelf, group)
-  if forgets_a_check(offered, @shelf, shelf) { return :gone }
+  if forgets_an_entry(offered, @shelf, shelf) { return :gone }
   next = Survey.of(shelf)
   if first_loss(@current, @current, next) is some(loss) { return loss }
   (@shelf, @current) = (shelf, next)
@@ -613,28 +584,29 @@ fn first_loss(before: Survey, floor: Survey, after: Survey) -> Objection? {
   none
 }
 
-// Says whether a missing book has been forgotten before a repeat of each of its checks is in use.
-fn forgets_a_check(offered: [BookOffer], before: Shelf, after: Shelf) -> Bool {
-  claim result == not keeps_missing_checks(offered, before, after)
+// Says whether a missing book has been forgotten before a repeat of each of its entries is in use.
+fn forgets_an_entry(offered: [BookOffer], before: Shelf, after: Shelf) -> Bool {
+  claim result == not keeps_missing_entries(offered, before, after)
+
+  forgotten = offered.filter(book => {
+    book.is_gone() and (after.get(book.name) else []) != (before.get(book.name) else [])
+  })
+
+  if forgotten.is_empty() { return false }
 
   repeats = repeats_in_use(offered, after)
-  offered.any(book => {
-    had: [Entry] = before.get(book.name) else []
-    book.offer.arrival is :gone
-      and (after.get(book.name) else []) != had
-      and had.any(entry => not entry.is_reading() and not repeats.has(entry))
-  })
+  forgotten.any(book => (before.get(book.name) else []).any(entry => not repeats.has(entry)))
 }
 
-// Returns the checks that are both in a book's file and in the version of it that's in use. So
+// Returns the entries that are both in a book's file and in the version of it that's in use. So
 // taking more of the books never removes one.
 fn repeats_in_use(offered: [BookOffer], shelf: Shelf) -> Set<Entry> {
   claim every entry: Entry {
-    result.has(entry) == (not entry.is_reading() and has_repeat_in_use(entry, offered, shelf))
+    result.has(entry) == has_repeat_in_use(entry, offered, shelf)
   }
 
   Set.of(offered.flat_map(book => {
-    on_disk = Set.of(books.checks(book.offer.entries))
-    (shelf.get(book.name) else []).filter(entry => not entry.is_reading() and on_disk.has(entry))
+    on_disk = Set.of(book.offer.entries)
+    (shelf.get(book.name) else []).filter(entry => on_disk.has(entry))
   }))
 }

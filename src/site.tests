@@ -108,20 +108,25 @@ test "a half-synced book can't make a loop while a closed one has its benchmark 
   expect held.keys() == ["a"] and site.east("C") == 16_000
 }
 
-test "a book can be renamed, but the old name stays until the new one has every point" {
+test "a book can be renamed, but the old name stays until the new one repeats every reading" {
   var site = after_monday()
   expect site.offer_books([gone("mon"), book("day1", "known A 0 0\n")]).keys() == ["mon"]
-  expect site.offer_books([gone("mon"), book("day1", monday.replace("g 10", "g 11"))]).is_empty()
-  expect site.shelf.keys() == ["day1"] and site.east("C") == 11_000
+  corrected = book("day1", monday.replace("g 10", "g 11") + each("", "end 3\n"))
+  expect site.offer_books([gone("mon"), corrected]).size == 2 and site.east("C") == 10_000
+  expect site.offer_books([gone("mon"), book("day1", monday)]).is_empty()
+  expect site.shelf.keys() == ["day1"]
+  expect site.offer_books([corrected]).is_empty() and site.east("C") == 11_000
 }
 
-test "a book can be renamed and corrected while another is held" {
+test "a book can be renamed while another is held, and corrected too if the old name is closed" {
   var site = after_monday()
   _ = site.offer_books([book("tue", "known D 0 0\n")])
   name = each("a", "e", "z")
-  offered = [gone("mon"), book("day1", monday.replace("g 10", "g 11")), book(name, "known D 7 7\n")]
+  (old_name, distance) = each((book("mon", "end 0\n"), 11), (gone("mon"), 10))
+  renamed = book("day1", monday.replace("g 10", "g {distance}"))
+  offered = [old_name, renamed, book(name, "known D 7 7\n")]
   expect site.offer_books(offered.sorted_by(offer => offer.name[..])).keys() == [name]
-  expect site.entries("mon").is_empty() and site.east("C") == 11_000
+  expect site.entries("mon").is_empty() and site.east("C") == distance * 1000
 }
 
 test "a book that's being written may grow, but its corrections wait" {
@@ -192,26 +197,35 @@ test "a missing book is only forgotten once the repeats of its checks are in use
   expect site.offer_books(others + [book("wed", check_b)]).is_empty()
 }
 
-test "a closed book can dispute a missing one, until the repeat of that one's check is in use" {
+test "a closed book can dispute a missing one whose repeats are in a held book" {
   var site = after_checking()
   renamed: List<BookOffer> = [book("day1", monday.replace("g 10", "g 11") + "end 3\n"), gone("mon")]
-  held = site.offer_books(renamed + [book("tue", "{check_b}known A 7 7\n")])
+  held = site.offer_books(renamed + [book("tue", "{monday}{check_b}known A 7 7\n")])
   expect held.keys() == ["mon", "tue"] and site.east("B") is none
-  expect site.offer_books(renamed + [book("tue", check_b)]).is_empty() and site.east("B") == 11_000
+  expect site.offer_books(renamed + [book("tue", check_b)]).keys() == ["mon"]
+  expect site.east("B") is none
 }
 
-test "a book with a check can be split and corrected while another is held" {
+test "a book with a check can be split while another is held" {
   var site = after_checking()
   _ = site.offer_books([book("tue", "known D 0 0\n")])
   name = each("a", "e", "z")
   offered = [
     gone("mon"),
-    book("day1", monday.replace("g 10", "g 11") + each("", "end 3\n")),
+    book("day1", monday + each("", "end 3\n")),
     book(each("checks", "other checks"), check_b),
     book(name, "known D 7 7\n" + each("", check_b)),
   ]
   expect site.offer_books(offered.sorted_by(offer => offer.name[..])).keys() == [name]
-  expect site.entries("mon").is_empty() and site.east("C") == 11_000
+  expect site.entries("mon").is_empty() and site.east("C") == 10_000
+}
+
+test "a missing book doesn't put the one that repeats it ahead of an earlier name" {
+  var site = Site.new()
+  _ = site.offer_books([book("a", monday), book("x", "known D 0 0\n")])
+  held =
+    site.offer_books([gone("a"), book("x", "known D 1 0\n"), book("z", "{monday}known D 0 0\n")])
+  expect held.keys() == ["a", "z"] and site.east("D") == 1000
 }
 
 test "a stake log can be corrected, but only shortened once it's closed" {
@@ -348,13 +362,22 @@ fn harms(before: Survey, after: Survey) -> Set<Harm> {
   found
 }
 
-// An open book is held, whatever else changes, if it has lost an entry or is missing with a point.
+// A book is held, whatever else changes, if it's open and has lost an entry, or is missing with one
+// that no other repeats.
 fn Site.is_cut_short(self, each_book: BookOffer, offered: [BookOffer]) -> Bool {
-  if each_book.offer.arrival is :closed { return false }
-  sources = if each_book.offer.arrival is :gone { copy offered } else { [each_book] }
-  @entries(each_book.name).any(had => {
-    not sources.any(source => source.offer.entries.any(has => has.point == had.point))
+  @entries(each_book.name).any(had => match each_book.offer.arrival {
+    :closed => false
+    :gone => not offered.any(other => other.offer.entries.has(had))
+    else => not each_book.offer.entries.any(has => has.point == had.point)
   })
+}
+
+// Each entry of a missing book that's taken has to be in a file that's taken or had it already.
+fn Site.has_repeats(self, taken: [BookOffer], offered: [BookOffer]) -> Bool {
+  missing = taken.filter(each_book => each_book.offer.arrival is :gone)
+  missing.all(each_book => @entries(each_book.name).all(entry => offered.any(other => {
+    other.offer.entries.has(entry) and (taken.has(other) or @entries(other.name).has(entry))
+  })))
 }
 
 fn nonempty_subsets(all: [BookOffer]) -> List<List<BookOffer>> {
@@ -378,7 +401,7 @@ test "the books that are taken are safe together, and no set of those that are h
     taken = offered.filter(each_book => not held.has(each_book.name))
     expect taken.all(each_book => site.entries(each_book.name) == each_book.offer.entries)
     expect not taken.any(each_book => before.is_cut_short(each_book, offered))
-    expect harms(before.current, site.current).is_empty()
+    expect harms(before.current, site.current).is_empty() and before.has_repeats(taken, offered)
 
     whole = offered.filter(each_book => {
       held.has(each_book.name) and not before.is_cut_short(each_book, offered)
@@ -386,6 +409,7 @@ test "the books that are taken are safe together, and no set of those that are h
 
     for more in nonempty_subsets(whole) {
       expect not harms(before.current, before.survey_with(taken + more)).is_empty()
+        or not before.has_repeats(taken + more, offered)
     }
   }
 }
@@ -415,13 +439,17 @@ test "the books that arrive with a closed one lose no point that it would keep" 
     // No other choice among the open books would avoid all the harm, or save a position for free.
     for others in nonempty_subsets(open) {
       instead = harms(before.current, before.survey_with(closed + others))
-      if not harmed.has_all(instead) { continue }
+      if not harmed.has_all(instead) or not before.has_repeats(closed + others, offered) {
+        continue
+      }
+
       expect harmed.is_empty() or not instead.is_empty()
       expect harmed.difference(instead).all(harm => harm is :withdrawn(_))
     }
 
     for more in nonempty_subsets(open.filter(each_book => held.has(each_book.name))) {
       expect not harms(site.current, site.survey_with(more)).is_empty()
+        or not site.has_repeats(more, offered)
     }
   }
 }
@@ -447,6 +475,7 @@ test "while a book looks half-synced, all that's safe is taken and no more, clos
     closed = whole.filter(each_book => each_book.offer.arrival is :closed)
     for group in nonempty_subsets(whole) {
       if not harms(before.current, before.survey_with(group)).is_empty() { continue }
+      if not before.has_repeats(group, offered) { continue }
       if taken.all(each_book => group.has(each_book)) { expect group == taken }
       if closed.all(each_book => group.has(each_book)) {
         expect closed.all(each_book => taken.has(each_book))
@@ -499,14 +528,6 @@ fn draw_checked_sync(edit rng: random.Rng) -> (Site, List<BookOffer>) {
 
 fn Site.checks(self, book_name: Str) -> List<Entry> {
   @entries(book_name).filter(entry => entry.source is :check(_))
-}
-
-// Each check of a missing book that's taken has to be in a file that's taken or had it already.
-fn Site.has_repeats(self, taken: [BookOffer], offered: [BookOffer]) -> Bool {
-  missing = taken.filter(each_book => each_book.offer.arrival is :gone)
-  missing.flat_map(each_book => @checks(each_book.name)).all(check => offered.any(other => {
-    other.offer.entries.has(check) and (taken.has(other) or @checks(other.name).has(check))
-  }))
 }
 
 test "only a closed book withdraws a check, and no safe set of books is held for one" (seed: u64) {

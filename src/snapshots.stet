@@ -92,13 +92,7 @@ spec fn all_look_whole(book_files: [File], shelf: site.Shelf) -> Bool {
 spec fn looks_half_synced(file: File, book_files: [File], shelf: site.Shelf) -> Bool {
   had = site.version(shelf, file.name)
   match file.found {
-    :missing => any entry in had {
-      not if entry.is_reading() {
-        is_on_disk(entry.point, book_files)
-      } else {
-        is_repeated(entry, book_files)
-      }
-    }
+    :missing => any entry in had { not is_repeated(entry, book_files) }
     :unreadable(_) => true
     :contents(contents, is_at_rest) => is_damaged(file)
       or (books.parse(contents) returns sheet
@@ -121,16 +115,8 @@ spec fn is_damaged(file: File) -> Bool {
       and not contents.ends_with("\n"))
 }
 
-spec fn is_on_disk(point: Text, book_files: [File]) -> Bool {
-  any file in book_files {
-    file.found is :contents(contents, _)
-      and books.parse(contents) returns sheet
-      and any entry in sheet.entries { entry.is_reading() and entry.point == point }
-  }
-}
-
-spec fn is_repeated(check: Entry, book_files: [File]) -> Bool {
-  any file in book_files { has_entry(file, check) }
+spec fn is_repeated(entry: Entry, book_files: [File]) -> Bool {
+  any file in book_files { has_entry(file, entry) }
 }
 
 spec fn has_entry(file: File, entry: Entry) -> Bool {
@@ -139,8 +125,7 @@ spec fn has_entry(file: File, entry: Entry) -> Bool {
     and sheet.entries.has(entry)
 }
 
-// Only a closed book loses an entry, or a missing one whose entries are all in use from other
-// files.
+// Only a closed book loses an entry, or a missing one whose entries are all in use from others.
 spec fn keeps_entries(book_files: [File], before: site.Shelf, after: site.Shelf) -> Bool {
   every file in book_files {
     (had, has) = (site.version(before, file.name), site.version(after, file.name))
@@ -224,8 +209,8 @@ fn offer_books(edit state: Site, book_files: [File]) -> List<Notice> {
 
   // With no file damaged, each has an offer, which looks half-synced just when the file does.
   prove if damaged.is_empty() {
-    every point: Text {
-      site.is_offered(point, offered) == is_on_disk(point, book_files)
+    every entry: Entry {
+      site.is_repeated(entry, offered) == is_repeated(entry, book_files)
     }
   }
 
