@@ -1237,3 +1237,24 @@ test "a disputed point stays unresolved while one of its books is missing" with 
     expect once().exit_code == 3 and saved_list().ends_with(disputed)
   })
 }
+
+fn copy_notice(name: Str) -> Text {
+  "{name}: it may be a copy of the stake log, and isn't used. "
+    + "Add what stakes.txt lacks, and move it away"
+}
+
+test "a copy of the stake log is reported and isn't used, and the export can't pass for one"
+    with scenarios {
+  with_b_off(() => {
+    name = "stakes (conflicted copy).txt"
+    write_file("site/mon.book", "end 0\n")
+    write_file("site/mon (conflicted copy).book", old_copy)
+    write_file("site/{name}", "placed B 10 0\nplaced A 0.300 0\n")
+    list = "Stakes to revisit: 0 of 1\n\nThis list may be out of date:\n  {copy_notice(name)}\n"
+    expect_list(3, list)
+
+    result = once("--export site/Stakes-off.TXT")
+    expect result.exit_code == 1 and result.stdout == "" and saved_list() == list
+    expect result.stderr.contains("Stakes-off.TXT") and read_file("site/Stakes-off.TXT") is none
+  })
+}
