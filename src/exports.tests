@@ -31,14 +31,17 @@ fn expect_refused(file: Path, out_folder: Path = "out") {
 
 test "a book's or a list's name is free in any other folder" {
   expect_saved("stick/{each("day1.txt", "mon.book", "stakes.txt", "points.txt")}")
-  for name in ["points.txt", ".mon.book", "mon.book.csv"] { expect_saved("site/{name}") }
-  for name in ["mon.book", "stakes.txt"] { expect_saved("out/{name}") }
+  for name in ["points.txt", ".mon.book", "mon.book.csv", "stakes.csv"] {
+    expect_saved("site/{name}")
+  }
+
+  for name in ["mon.book", "stakes.txt", "stakes 2.txt"] { expect_saved("out/{name}") }
   expect_saved("site/old/mon.book")
 }
 
-test "the export can't be a book or the stake log, however its folder is named" {
+test "the export can't be a book, the stake log or a copy of it, however its folder is named" {
   file_details.make_symlink("site", "synced")
-  name = each("mon.book", "new.book", "NEW.BOOK", "stakes.txt", "Stakes.TXT")
+  name = each("mon.book", "new.book", "NEW.BOOK", "stakes.txt", "Stakes.TXT", "Stakes 2.txt")
   expect_refused("site/{name}")
   expect_refused("./stick/../site/{name}")
   expect_refused("synced/{name}")

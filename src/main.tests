@@ -1258,3 +1258,29 @@ test "a copy of the stake log is reported and isn't used, and the export can't p
     expect result.stderr.contains("Stakes-off.TXT") and read_file("site/Stakes-off.TXT") is none
   })
 }
+
+test "each other file that's named like the stake log is reported at once, and changes nothing else"
+    with scenarios {
+  set_time_limit(120s)
+  with_site(() => {
+    (start, starts_right) =
+      each(("stakes", true), ("STAKES", true), ("stake", false), (".stakes", false))
+    (end, ends_right) = each((".txt", true), (".Txt", true), (".txt~", false), (".txt/a", false))
+    name = start + each("", " (1).sync-conflict") + end
+    if name == "stakes.txt" { return }
+
+    _ = start_watching()
+    tables = [read_file("out/points.txt"), read_file("out/checks.txt")]
+    write_file("site/{name}", "placed A 0 0\npulled B\n")
+    _ = tasks.sleep(1s)
+    section = "\nThis list may be out of date:\n  {copy_notice(name)}\n"
+    expect saved_list() == all_right + if starts_right and ends_right { section } else { "" }
+    expect [read_file("out/points.txt"), read_file("out/checks.txt")] == tables
+
+    // Nothing waits for it, and its notice goes when it does.
+    write_file("site/mon.book", "end 0\n")
+    expect becomes_true(1s, () => saved_list().starts_with("Stakes to revisit: 2 of 2\n"))
+    remove_file("site/{name}")
+    expect becomes_true(1s, () => not saved_list().contains("out of date"))
+  })
+}
