@@ -83,6 +83,8 @@ None.
 - A notice only says which `end N` to add if the file's last line is whole, and isn't an `end` line.
 - Hidden files and whatever is in a subfolder are ignored, and `.book` may be in capitals. A folder,
   a link or a pipe with a book's name is reported, and not read, so it looks half-synced.
+- A link or a pipe that's named like a copy of the stake log gets a copy's notice, but a folder
+  doesn't. `Stakes.txt` is a copy, unless the disk ignores capitals and so makes it the log itself.
 - The watcher looks at the files after a 200 ms pause in a sync, or 2 s at the most, and every 30 s
   in any case. If it can't watch the folder or save the lists, it logs that and tries every 2 s.
 - Only one watcher can use an OUT. It stops at its next look if OUT is removed, or another folder
@@ -91,10 +93,10 @@ None.
   the save fail.
 - The export is saved after the lists, so it stays as it was if one of them can't be saved. Like a
   list, it's left alone if it's already right, so that it isn't synced again.
-- The export can't have a name that would break rule 7 or 14. In SITE it can't have that of a book
-  or the stake log, and in OUT it can't have that of a list or `accepted.dat`. Capitals don't help,
-  since a stick or a tablet may ignore them. Such a FILE counts as one that can't be saved, so the
-  lists still are. Any other folder may have those names, even if it's another site's.
+- The export can't have a name that would break rule 7 or 14. In SITE it can't have that of a book,
+  the stake log or a copy of it, and in OUT it can't have that of a list or `accepted.dat`. Capitals
+  don't help, since a stick or a tablet may ignore them. Such a FILE counts as one that can't be
+  saved, so the lists still are. Any other folder may have those names, even if it's another site's.
 - If FILE is a link, the link itself is replaced, since it could lead to a book. So a link to the
   stick doesn't get the export there. A link to a folder makes the save fail, as a folder does.
 - A limit: `end N` has no checksum. So a sync that overwrites a closed book in place goes unseen if

@@ -14,6 +14,9 @@ SITE is the folder that you sync. It has the field books, named `*.book`, and th
 result in `checks.txt`, and `accepted.dat`, which is what the watcher remembers between runs. Give
 each site its own OUT.
 
+Any other file in SITE whose name begins with `stakes` and ends with `.txt`, in capitals or not, may
+be a sync's copy of the stake log. It isn't used, and the list has a notice until it's moved away.
+
 It runs until it's stopped, and logs what was appended, corrected and moved on standard error. With
 `--once` it prints the list and exits: with 0, with 3 if some file isn't used as it stands, or else
 with 4 if some check doesn't pass. It exits with 1 if it failed, or with 2 for a wrong command line.
@@ -53,9 +56,9 @@ There's no header, and lines end with LF. A name with a comma or a double quote 
 quotes, with its own doubled. An unresolved stake has no line, and doubt makes no difference. FILE
 has no notices, so read the list to see whether it may be out of date.
 
-FILE may be in any folder that exists. But in SITE it can't have the name of a book or the stake
-log, and in OUT it can't have that of one of the four files, even in capitals. A link is replaced,
-and not followed.
+FILE may be in any folder that exists. But in SITE it can't have the name of a book, the stake log
+or a copy of it, and in OUT it can't have that of one of the four files, even in capitals. A link is
+replaced, and not followed.
 
 If FILE can't be saved, the lists still are. `--once` then prints no list, names FILE on standard
 error and exits with 1. A running watcher logs it once, and tries again every 2 s.
@@ -122,7 +125,7 @@ same point is a correction. If a check is inserted above an older one of the sam
 book is cut off between them, the older one is off the list until it arrives.
 
 `points.txt` and `checks.txt` begin with the same notices as the list, apart from those about the
-stake log, which changes no coordinate. With none, each is just its table.
+stake log or its copies, which change no coordinate. With none, each is just its table.
 ```text
 These coordinates may be out of date:
   b.book: line 3 isn't used until it has a line break
@@ -176,8 +179,8 @@ there's no limit on how many can be corrected together.
 The proofs are about one update that finishes. They all leave these to the tests:
 - That the folders and options are the ones on the command line, and that each update starts from
   the versions that the last one accepted.
-- Which names count as books, whether a file is being written, and what a line's words and numbers
-  mean.
+- Which files count as books or as copies of the stake log, whether a file is being written, and
+  what a line's words and numbers mean.
 - Where a shot or a check lands, and so whether that's on the grid.
 - How things are printed: the digits of a coordinate, the order and columns of the rows, the wording
   of notices and results, and the table in `checks.txt`.
@@ -200,9 +203,10 @@ The first two rules are about files that can be read and have no bad line.
   that's cut off just after a `pulled` line can still drop that stake until the rest arrives.
 - **Notices.** The list has a notice for a book or the stake log just when the entries in use aren't
   those of all the file's lines, blanks and comments aside. So a missing book has one while it's
-  still in use. There's also one if the stake log is missing, or the folder can't be read.
-  `points.txt` and `checks.txt` have each notice that isn't about the stake log. `--once` prints the
-  list that it saved, and exits with 3 just when that has a notice.
+  still in use. There's also one for each copy of the stake log, and if the log is missing or the
+  folder can't be read. `points.txt` and `checks.txt` have each notice that isn't about the stake
+  log or a copy. `--once` prints the list that it saved, and exits with 3 just when that has a
+  notice.
 - **Positions.** Every position follows from known points by a chain of readings in use, with no
   break, no loop and no reading that another contradicts. Every point that has such a chain is
   resolved, unless one of its shots gives no position. A backsight is refused just when it's less

@@ -20,7 +20,8 @@ pub NotSaved is Shown {
 type NameIsKept {}
 
 pub fn Export.save(self, contents: [u8]) {
-  // The export never takes the name of a book or the stake log in SITE, or of a file of OUT's.
+  // The export never takes the name of a book, the stake log or a copy of it in SITE, or of a file
+  // of OUT's.
   claim before replace_file(folder, name, saved) {
     saved == contents
       and (not inputs.is_input(name) or is_apart(folder, @site_folder))

@@ -3,7 +3,8 @@ import io
 import ./reports { Notice }
 import ./site { Site }
 import ./snapshots {
-  File, Found, Snapshot, is_book_in_use, is_log_in_use, has_notice, stake_log_name,
+  File, Found, Snapshot, is_book_in_use, is_log_in_use, is_like_stake_log, has_notice,
+  stake_log_name,
 }
 
 // Sync programs give a file a hidden name or another ending until it has arrived.
@@ -11,7 +12,7 @@ fn is_book(name: [u8]) -> Bool {
   name.lower_ascii().ends_with(".book") and not name.starts_with(".")
 }
 
-pub fn is_input(name: [u8]) -> Bool { is_book(name) or name == stake_log_name }
+pub fn is_input(name: [u8]) -> Bool { is_book(name) or is_like_stake_log(name) }
 
 // Brings the site up to date, and returns a notice for each file that isn't used as it stands.
 pub fn read_into(edit state: Site, path: Path) -> List<Notice> {
@@ -19,6 +20,7 @@ pub fn read_into(edit state: Site, path: Path) -> List<Notice> {
   claim if succeeds {
     any take_snapshot(_, _) returned snapshot {
       (has_notice(result, stake_log_name) or is_log_in_use(snapshot.stake_log, state.stake_log))
+        and (every name in snapshot.log_copies { has_notice(result, name) })
         and (every name, _ in old state.shelf { has_book(snapshot, name) })
         and every file in snapshot.book_files {
           has_notice(result, file.name) or is_book_in_use(file, state.shelf)
@@ -33,8 +35,8 @@ fn take_snapshot(folder: io.Folder, in_use: [Text]) -> Snapshot {
   claim if succeeds {
     result.book_files.all_distinct(file => file.name)
       and (every name in in_use { has_book(result, name) })
-      and any io.Folder.list_names(_, _) returned listed {
-        every name in listed {
+      and any io.Folder.list_names(_, _) returned names {
+        every name in names {
           if is_book(name) { has_book(result, name) }
         }
       }
@@ -46,7 +48,8 @@ fn take_snapshot(folder: io.Folder, in_use: [Text]) -> Snapshot {
       and every file in result.book_files { was_found(file.name, file.found) }
   }
 
-  var book_names = Set.of(folder.list_names().filter(name => is_book(name)))
+  listed = folder.list_names()
+  var book_names = Set.of(listed.filter(name => is_book(name)))
   book_names.extend(in_use)
 
   var book_files = List<File>()
@@ -58,7 +61,23 @@ fn take_snapshot(folder: io.Folder, in_use: [Text]) -> Snapshot {
     book_files.push(File { name, found: find_file(folder, name) })
   }
 
-  Snapshot { book_files, stake_log: find_file(folder, stake_log_name) }
+  stake_log = find_file(folder, stake_log_name)
+  Snapshot { book_files, log_copies: log_copies(folder, listed, stake_log), stake_log }
+}
+
+fn log_copies(folder: io.Folder, listed: [Text], stake_log: Found) -> List<Text> {
+  // A disk that ignores capitals may list the stake log itself with some.
+  ignores_capitals = stake_log is not :missing and not listed.has(stake_log_name)
+  listed.filter(name => {
+    is_like_stake_log(name)
+      and (if ignores_capitals { name.lower_ascii() } else { name }) != stake_log_name
+      and not is_folder(folder, name)
+  })
+}
+
+// What can't be looked at may be a file.
+fn is_folder(folder: io.Folder, name: Str) -> Bool {
+  (folder.stat(name)?.kind == :folder) catch _ { false }
 }
 
 spec fn has_book(snapshot: Snapshot, name: Text) -> Bool {

@@ -23,3 +23,12 @@ test "a file that's open for writing withdraws nothing, even above its old end l
   expect read_into(edit state, "site").is_empty()
   expect state.shelf != accepted.shelf or state.stake_log != accepted.stake_log
 }
+
+test "on a disk that ignores capitals, the stake log isn't taken for a copy of itself" {
+  Fs.ignores_case = true
+  Fs.files["site/Stakes.txt"] = "placed A 0 0\n".bytes
+  Fs.files["site/Stakes 2.txt"] = []
+  var state = Site.new()
+  expect read_into(edit state, "site").map(notice => notice.file) == ["Stakes 2.txt"]
+  expect state.stake_log.size == 1
+}

@@ -1267,7 +1267,7 @@ test "each other file that's named like the stake log is reported at once, and c
       each(("stakes", true), ("STAKES", true), ("stake", false), (".stakes", false))
     (end, ends_right) = each((".txt", true), (".Txt", true), (".txt~", false), (".txt/a", false))
     name = start + each("", " (1).sync-conflict") + end
-    if name == "stakes.txt" { return }
+    if name.cut('/').0 == "stakes.txt" { return }  // That name is taken.
 
     _ = start_watching()
     tables = [read_file("out/points.txt"), read_file("out/checks.txt")]

@@ -10,11 +10,20 @@ import ./stakes
 
 pub const stake_log_name = "stakes.txt"
 
+// This is true of the stake log's own name, and of those that a sync gives to its copies.
+pub fn is_like_stake_log(name: [u8]) -> Bool {
+  lower = name.lower_ascii()
+  lower.starts_with("stakes") and lower.ends_with(".txt")
+}
+
+const copy_problem = "it may be a copy of the stake log, and isn't used. "
+  + "Add what {stake_log_name} lacks, and move it away"
+
 // A file is at rest if no program was writing it while it was read.
 pub type Found = missing | unreadable(FsError) | contents(List<u8>, is_at_rest: Bool)
 
 pub data File { name: Text, found: Found }
-pub data Snapshot { book_files: List<File>, stake_log: Found }
+pub data Snapshot { book_files: List<File>, stake_log: Found, log_copies: List<Text> = [] }
 
 // Brings the site up to date, and returns a notice for each file that isn't used as it stands.
 pub fn Snapshot.offer_to(self, edit state: Site) -> List<Notice> {
@@ -25,10 +34,12 @@ pub fn Snapshot.offer_to(self, edit state: Site) -> List<Notice> {
   }
 
   claim has_notice(result, stake_log_name) or is_log_in_use(@stake_log, state.stake_log)
+  claim every name in @log_copies { has_notice(result, name) }
 
   // There are no false alarms.
   claim every notice in result {
     (notice.file == stake_log_name and not is_log_in_use(@stake_log, state.stake_log))
+      or @log_copies.has(notice.file)
       or any file in @book_files {
         file.name == notice.file and not is_book_in_use(file, state.shelf)
       }
@@ -53,7 +64,9 @@ pub fn Snapshot.offer_to(self, edit state: Site) -> List<Notice> {
 
   claim if is_closed_log(@stake_log) { is_log_in_use(@stake_log, state.stake_log) }
 
-  notices = offer_books(edit state, @book_files) + offer_stake_log(edit state, @stake_log)
+  notices = offer_books(edit state, @book_files)
+    + offer_stake_log(edit state, @stake_log)
+    + @log_copies.map(name => Notice { file: name, problem: copy_problem })
   notices.sorted_by(notice => notice.file[..])
 }
 

@@ -12,7 +12,7 @@ import ./inputs
 import ./outputs { Output }
 import ./reports { Notice }
 import ./site { Site }
-import ./snapshots { stake_log_name }
+import ./snapshots { is_like_stake_log }
 import ./stakes
 import ./visits { Tolerance }
 
@@ -103,11 +103,12 @@ pub fn Watcher.refresh(edit self) -> Outcome {
     }) or (inputs.read_into failed _ and not result.notices.is_empty())
   }
 
-  // The lists of points and checks have each notice too, unless it's about the stake log.
+  // The lists of points and checks have each notice too, unless it's about the stake log or a
+  // copy of it.
   claim if succeeds {
     any Output.publish(_, _, points, _, checked) returned _ {
       every notice in result.notices {
-        notice.file == stake_log_name
+        is_like_stake_log(notice.file)
           or (points.contains(notice.text()) and checked.contains(notice.text()))
       }
     }
@@ -163,7 +164,7 @@ pub fn Watcher.refresh(edit self) -> Outcome {
 
 // The stake log changes no coordinate and no check.
 fn about_books(notices: [Notice]) -> List<Notice> {
-  notices.filter(notice => notice.file != stake_log_name)
+  notices.filter(notice => not is_like_stake_log(notice.file))
 }
 
 // Runs until the task is canceled, or the output folder is removed or replaced.
