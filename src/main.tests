@@ -1284,3 +1284,18 @@ test "each other file that's named like the stake log is reported at once, and c
     expect becomes_true(1s, () => not saved_list().contains("out of date"))
   })
 }
+
+test "a book that's cut off inside a comment isn't advised to close" with scenarios {
+  with_b_off(() => {
+    write_file("site/mon.book", "known A 0 0\n# second se")
+    expect_list(3, """
+      Stakes to revisit: 1 of 1
+
+      This list may be out of date:
+        mon.book: line 2 isn't used until it has a line break
+        mon.book: it has lost an entry for B, so it may be half-synced
+
+      {b_is_off}
+      """)
+  })
+}
