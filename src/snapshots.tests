@@ -49,6 +49,23 @@ test "adding the line that a notice advises gets the file used, wherever it was 
   }
 }
 
+test "a file that's cut off inside a comment reads like one that's cut inside an entry, if it's held" {
+  (name, entries) = each(lossy_versions + [("mon.book", monday), (stake_log_name, placed)])
+  lines = ["\u{feff}# Monday"] + entries.lines().map(line => "{line} # a note\r")
+  above = lines[..each(0..=lines.size)].map(line => "{line}\n").join("")
+  comment = "  # second setup\r"
+  cut_off = above + comment[..each(1..=comment.size)]
+  is_at_rest = each(true, false)
+
+  said = problems(name, :contents(cut_off.bytes, is_at_rest))
+  expect advised_line(said) is none
+  if problems(name, :contents(above.bytes, is_at_rest)).is_empty() {
+    expect said.is_empty()
+  } else {
+    expect said == problems(name, :contents("{above}kn".bytes, is_at_rest))
+  }
+}
+
 test "a missing book is said to be missing, whatever book has its points" {
   other = each("", "known A 0 0\n", "{monday}known A 1 1\n", "known A 0 0\nshot B X north 0g 1\n")
   book_files = [
