@@ -34,9 +34,9 @@ None.
   it does to a check's result.
 - A closed book only waits for a half-synced one if it would lose a point. So a check that's moving
   from a closed book to one that's cut off is off the list until its line arrives.
-- A comment with no line break is an unfinished last line, unless it's below `end N`, so a closed
-  book can wait for such a book. That book has no notice of its own, as all its entries are in use.
-  Adding the line break ends the wait.
+- A comment with no line break is an unfinished last line, unless it's below `end N`, and so is a
+  line of spaces. A closed book can wait for such a book, until the line break is added. A held book
+  or stake log gets the notice for an unfinished line, but one whose entries are all in use doesn't.
 - If a closed book and an open one are each safe but contradict each other, the closed one wins
   whatever their names are, even while a third looks half-synced.
 - If a closed book and an open one lose a point between them, the open one is held. Say the closed

@@ -11,7 +11,9 @@ pub data Offer<T> {
   entries: List<T>,
   arrival: Arrival,
   can_be_closed: Bool = false,  // Its last line is whole, and isn't an `end` line already.
-  is_unfinished: Bool = false,  // It stops partway through a line, and hasn't had an `end` line.
+
+  // The number of a last line with no entry and no line break, unless it's below an `end` line.
+  unfinished_comment: Int? = none,
 }
 
 // Why an offer has to wait.

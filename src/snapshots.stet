@@ -215,7 +215,10 @@ fn offer_books(edit state: Site, book_files: [File]) -> List<Notice> {
     invariant damaged.is_empty() == every earlier in book_files[..at] { not is_damaged(earlier) }
 
     (offer, problem) = examine_book(file)
-    if problem is not none or offer?.offer.is_unfinished == true { damaged.push(file.name) }
+    if problem is not none or offer?.offer.unfinished_comment is not none {
+      damaged.push(file.name)
+    }
+
     if problem is some(text) { notices.push(Notice { file: file.name, problem: text }) }
     if take offer is some(book) { offered.push(book) }
   }
@@ -252,9 +255,9 @@ fn held_notices(held: Map<Text, Objection>, offered: [BookOffer]) -> List<Notice
 
   claim every notice in result { held.has(notice.file) }
 
-  offered
-    .filter(book => held.has(book.name))
-    .map(book => Notice { file: book.name, problem: explain(held[book.name], book.offer) })
+  offered.filter(book => held.has(book.name)).flat_map(book => {
+    held_problems(held[book.name], book.offer).map(problem => Notice { file: book.name, problem })
+  })
 }
 
 spec fn is_whole(file: File) -> Bool {
@@ -279,7 +282,7 @@ spec fn is_offer_of(book: BookOffer, file: File) -> Bool {
 fn examine_book(file: File) -> (BookOffer?, Text?) {
   claim if result.0 is some(book) { is_offer_of(book, file) } else { result.1 is not none }
   claim (result.1 is none) == is_whole(file)
-  claim is_damaged(file) == (result.1 is not none or result.0?.offer.is_unfinished == true)
+  claim is_damaged(file) == (result.1 is not none or result.0?.offer.unfinished_comment is not none)
 
   (offer, problem) = examine(file.found, contents => books.parse(contents))
   match take offer {
@@ -304,7 +307,7 @@ fn offer_stake_log(edit state: Site, found: Found) -> List<Notice> {
   if problem is some(text) { problems.push(text) }
   if examined is some(offer) {
     if state.offer_stake_log(offer) is some(objection) {
-      problems.push(explain(objection, offer))
+      problems += held_problems(objection, offer)
     } else if offer.arrival is :gone {
       // A log with the wrong name would otherwise look like good news.
       problems.push("it's missing, so no stakes are known")
@@ -339,17 +342,28 @@ fn examine<T: Owned>(
         :open
       }
 
-      problem: Text? = if sheet.unfinished_line is some(number) {
-        "line {number} isn't used until it has a line break"
+      problem = sheet.unfinished_line.map(number => awaits_line_break(number))
+      is_open = problem is none and not sheet.is_closed
+      unfinished_comment: Int? = if is_open and sheets.ends_mid_line(contents) {
+        contents.count(byte => byte == '\n') + 1
       } else {
         none
       }
 
-      can_be_closed = problem is none and not sheet.is_closed
-      is_unfinished = not sheet.is_closed and sheets.ends_mid_line(contents)
-      (Offer<T> { entries: sheet.entries, arrival, can_be_closed, is_unfinished }, problem)
+      can_be_closed = is_open and unfinished_comment is none
+      (Offer<T> { entries: sheet.entries, arrival, can_be_closed, unfinished_comment }, problem)
     }
   }
+}
+
+fn awaits_line_break(line_number: Int) -> Text {
+  "line {line_number} isn't used until it has a line break"
+}
+
+// An unfinished comment hides no entry, so it's only mentioned if the file is held.
+fn held_problems<T>(objection: Objection, offer: Offer<T>) -> List<Text> {
+  why = explain(objection, offer)
+  if offer.unfinished_comment is some(number) { [awaits_line_break(number), why] } else { [why] }
 }
 
 fn explain<T>(objection: Objection, offer: Offer<T>) -> Text {
