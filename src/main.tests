@@ -1299,3 +1299,31 @@ test "a book that's cut off inside a comment isn't advised to close" with scenar
       """)
   })
 }
+
+fn day_three(east: Str) -> Text {
+  "known BM1 {east} 6300000.000\nshot P3 BM1 north 200g 5.000\n"
+}
+
+test "a notice names the book that wasn't corrected, or the one with a wrong shot" with scenarios {
+  scenarios.run(main, autostart: false, () => {
+    write_file("site/a.book", day_one("345000.000"))
+    write_file("site/b.book", day_two("345000.000"))
+    write_file("site/c.book", day_three("345000.000"))
+    write_file("site/stakes.txt", "placed P1 345025.000 6300000.000\n")
+    expect_list(0, "Stakes to revisit: 0 of 1\n")
+
+    top = "Stakes to revisit: 0 of 1\n\nThis list may be out of date:\n"
+    write_file("site/a.book", day_one("345000.050"))
+    write_file("site/b.book", day_two("345000.050"))
+    forgotten = conflict_notice("a.book", "BM1", "a.book and c.book", 2)
+      + conflict_notice("b.book", "BM1", "a.book and c.book", 2)
+    expect_list(3, top + forgotten)
+
+    write_file("site/b.book", "{day_two("345000.050")}shot P1 BM1 north 100g 25.002\n")
+    write_file("site/c.book", day_three("345000.050"))
+    wrong_shot = conflict_notice("a.book", "P1", "a.book and b.book", 2)
+      + conflict_notice("b.book", "P1", "a.book and b.book", 3)
+      + waits("c.book", "the other held books")
+    expect_list(3, top + wrong_shot)
+  })
+}
