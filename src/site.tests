@@ -582,3 +582,111 @@ test "every point is just where it would be if the missing books were still ther
     }
   }
 }
+
+fn readings_of(point: Str, entries: [Entry]) -> Set<books.Source> {
+  Set.of(entries.filter(entry => entry.point == point).map(entry => entry.source))
+}
+
+// Most books repeat a benchmark that's being corrected, so that several are held together.
+fn draw_held_sync(edit rng: random.Rng) -> (Site, List<BookOffer>, List<Text>) {
+  var (site, offered) = if rng.below(2) == 0 {
+    draw_sync(edit rng)
+  } else {
+    draw_closed_sync(edit rng)
+  }
+
+  var shelf = copy site.shelf
+  for edit each_book in offered {
+    if each_book.offer.arrival is :gone or rng.below(2) == 0 { continue }
+    shelf.get_or_insert(each_book.name, []).extend(books.parse("known BM 0 0\n").entries)
+    each_book.offer.entries += books.parse("known BM {min(rng.below(8), 1)} 0\n").entries
+  }
+
+  // A book with an unfinished last line is damaged, though its other lines are offered.
+  damaged = offered.filter(each_book => each_book.offer.arrival is :open and rng.below(12) == 0)
+  (Site.new(shelf), offered, damaged.map(each_book => each_book.name))
+}
+
+test "no notice says that two books disagree if their files agree and look whole" (seed: u64) {
+  set_time_limit(120s)
+  var rng = random.new(seed)
+  for _ in 0..20 {
+    (before, offered, damaged) = draw_held_sync(edit rng)
+    whole = offered.filter(each_book => {
+      not damaged.has(each_book.name) and not before.is_cut_short(each_book, offered)
+    })
+
+    var site = copy before
+    for _, objection in site.offer_books(offered, damaged) {
+      :unresolves(_, why) = objection else continue
+      [point, "has", "different", "readings", "in", one, "and", other] =
+        why.words().list() else continue
+      named = whole.filter(each_book => each_book.name == one or each_book.name == other)
+      [first, second] =
+        named.map(each_book => readings_of(point, each_book.offer.entries)) else continue
+      expect first != second and not first.is_empty() and not second.is_empty()
+    }
+  }
+}
+
+// Says whether that's so of these books, by looking at all their entries.
+fn is_so(cause: survey.Cause, shelf: Shelf) -> Bool {
+  entries = shelf.values().flat_map(version => version)
+  match cause.fault {
+    :missing => readings_of(cause.point, entries).is_empty()
+    :conflict(name, rival) => {
+      (ours, theirs) = (shelf.get(name) else [], shelf.get(rival) else [])
+      (first, second) = (readings_of(cause.point, ours), readings_of(cause.point, theirs))
+      if name == rival { return first.size > 1 }
+      first != second and not first.is_empty() and not second.is_empty()
+    }
+    :looped => {
+      var reached: List<Text> = [cause.point]
+      drawn_points.any(_ => {
+        reached = reached.flat_map(point => {
+          if readings_of(point, entries).keys() is [only] { only.relies_on() } else { [] }
+        })
+
+        reached.has(cause.point)
+      })
+    }
+    :misfire(_) => {
+      after = Survey.of(shelf)
+      after.position(cause.point) is none and after.cause(cause.point) == cause
+    }
+  }
+}
+
+fn Site.first_lost(self, points: [Text], after: Survey) -> Text? {
+  points.first_where(
+    point => @current.position(point) is not none and after.position(point) is none
+  )
+}
+
+test "a notice has the first loss that its book alone would cause, unless the others would mend it" (
+  seed: u64,
+) {
+  set_time_limit(120s)
+  var rng = random.new(seed)
+  for _ in 0..20 {
+    (before, offered, damaged) = draw_held_sync(edit rng)
+    var site = copy before
+    held = site.offer_books(offered, damaged)
+    candidates = offered.filter(each_book => not before.is_cut_short(each_book, offered))
+    for own in candidates.filter(other => other.offer.arrival is :open and held.has(other.name)) {
+      alone = site.survey_with([own])
+      point = site.first_lost(site.current.points(), alone) else panic("it's held for nothing")
+
+      taken = candidates.filter(other => other == own or not damaged.has(other.name))
+      shelf = with_books(site.shelf, taken)
+      together = Survey.of(shelf)
+      if is_so(alone.cause(point), shelf) {
+        expect held[own.name] == :unresolves(point, alone.cause(point).text())
+      } else if site.first_lost(books.points_read(own.offer.entries), together) is some(first) {
+        expect held[own.name] == :unresolves(first, together.cause(first).text())
+      } else {
+        expect held[own.name] is not :unresolves(_, _) and held.size > 1
+      }
+    }
+  }
+}
