@@ -1,7 +1,10 @@
 # Notes
 
 ## Open questions about the spec
-None.
+- **What does a half-synced book's own notice say?** A book with an unfinished last line can also be
+  held because it would leave a point unresolved. If it were left out of the books that are supposed
+  taken, it would be told to wait "for the other held books", even with none. So for its own notice
+  it's supposed taken too.
 
 ## Rules that must always hold
 1. Every stake that's off is on the list, and no stake that's right. It's judged in whole
@@ -27,6 +30,7 @@ None.
 13. The export has just the stakes that the list gives as off, with the same coordinates.
 14. Asking for an export never changes what the lists say.
 15. A book going missing never moves a point or settles a dispute.
+16. No notice says that two books disagree when their files agree, unless one looks half-synced.
 
 ## Other rules
 - A change that would withdraw a point or a check, or leave a point unresolved, waits until the book
@@ -80,6 +84,8 @@ None.
   unresolved, as it would be if the book were there.
 - The log has a line of its own for a book's checks, as in `mon.book: checks: 1 appended (BM3)`. If
   a point loses one check and gains another, that's a correction.
+- A notice's cause still holds if what it says would be so, even if the point would have other
+  faults too. Two books with the same readings of a point agree, and a disputed point is on no loop.
 - A notice only says which `end N` to add if the file's last line is whole, and isn't an `end` line.
 - Hidden files and whatever is in a subfolder are ignored, and `.book` may be in capitals. A folder,
   a link or a pipe with a book's name is reported, and not read, so it looks half-synced.

@@ -157,8 +157,13 @@ there, or a benchmark that's corrected in both, can be lost until the rest arriv
 
 ### When several books change
 Changes that are safe together are taken together, whichever other books are held. So a benchmark
-that's repeated in several books is corrected once every copy has been. A held book's notice says
-what that book alone would do to the versions that are in use.
+that's repeated in several books is corrected once every copy has been.
+
+A held book's notice names the first point that it alone would leave unresolved, if the cause would
+still hold with every book that doesn't look half-synced taken as it stands. Otherwise it names the
+first of its own points that would then lose its position, and why. If there's none, it says:
+
+    c.book: it would leave a point without a position, so it waits for the other held books
 
 Changed books can contradict each other, as when a new book has the benchmark that two others have
 just corrected. The rule is then:
@@ -250,6 +255,8 @@ made and is right.
 - That every safe change is taken, that closed books come first, and that open books save what
   points they can from a closed one, against every subset of small random syncs.
 - That every point is where it would be if the missing books were still there, on the same syncs.
+- Which point and cause a notice gives, and that it never says that two whole books disagree when
+  their files agree, on those too.
 - The trigonometry, on drawn stations, backsights, angles and distances against a surveyor's azimuth
   formula, and on a few shots that were worked out to 60 digits.
 - Numbers, against exact arithmetic, and files that are cut off at any byte.

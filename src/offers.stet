@@ -1,5 +1,6 @@
 // An offer is a file as it now stands on the disk. It only replaces the version that was accepted
 // earlier if that would be safe even for a half-synced copy.
+import ./survey { Cause }
 
 pub type Arrival =
   | being_written  // A program has it open, so it may be part old and part new.
@@ -22,9 +23,10 @@ pub type Objection =
   | gone
   | lacks(point: Text)
   | lacks_check(point: Text)
-  | unresolves(point: Text, why: Text)
+  | unresolves(point: Text, why: Cause)
   | corrects_and_pulls(stake: Text)
   | waits_for(book: Text)  // It's closed, but would lose a point while that one looks half-synced.
+  | waits_for_others       // It would lose a point by itself, and needs books that are held.
 
 pub fn has_only_grown<T: Equal>(accepted: [T], offered: [T]) -> Bool {
   offered.size >= accepted.size and offered[..accepted.size] == accepted

@@ -1,4 +1,5 @@
 // The versions of the books and the stake log that are in use, and when newer ones replace them.
+import ./blame
 import ./books { Entry, points_of }
 import ./choices
 import ./offers { Objection, Offer }
@@ -173,8 +174,10 @@ pub fn Site.offer_books(
     }
   }
 
-  objections = merged(held, screened_out)
-  if awaited is some(name) { with_closed_waiting(objections, offered, name) } else { objections }
+  whole = candidates.filter(book => held.has(book.name) and not damaged.has(book.name))
+  var objections = merged(held, screened_out)
+  if awaited is some(name) { objections = with_closed_waiting(objections, offered, name) }
+  blame.reconsider(objections, offered, whole, @shelf, @current)
 }
 
 // No book is offered in two versions.
@@ -490,7 +493,7 @@ fn Site.evident_loss(self, book: BookOffer) -> Objection? {
         survey.dispute_unresolves(@shelf, with_books(@shelf, [book]), book.name, entry)
       }
 
-      return :unresolves(cause.point, cause.text())
+      return :unresolves(cause.point, cause)
     }
   }
 
@@ -577,7 +580,7 @@ fn first_loss(before: Survey, floor: Survey, after: Survey) -> Objection? {
     if after.position(point) is none
         and before.position(point) is not none
         and floor.position(point) is not none {
-      return :unresolves(point, after.cause(point).text())
+      return :unresolves(point, after.cause(point))
     }
   }
 

@@ -620,7 +620,7 @@ test "no notice says that two books disagree if their files agree and look whole
     for _, objection in site.offer_books(offered, damaged) {
       :unresolves(_, why) = objection else continue
       [point, "has", "different", "readings", "in", one, "and", other] =
-        why.words().list() else continue
+        why.text().words().list() else continue
       named = whole.filter(each_book => each_book.name == one or each_book.name == other)
       [first, second] =
         named.map(each_book => readings_of(point, each_book.offer.entries)) else continue
@@ -681,12 +681,30 @@ test "a notice has the first loss that its book alone would cause, unless the ot
       shelf = with_books(site.shelf, taken)
       together = Survey.of(shelf)
       if is_so(alone.cause(point), shelf) {
-        expect held[own.name] == :unresolves(point, alone.cause(point).text())
+        expect held[own.name] == :unresolves(point, alone.cause(point))
       } else if site.first_lost(books.points_read(own.offer.entries), together) is some(first) {
-        expect held[own.name] == :unresolves(first, together.cause(first).text())
+        expect held[own.name] == :unresolves(first, together.cause(first))
       } else {
-        expect held[own.name] is not :unresolves(_, _) and held.size > 1
+        expect held[own.name] == :waits_for_others and held.size > 1
       }
     }
   }
+}
+
+test "a notice keeps its cause while that holds, though another book has the same fault" {
+  var site = after_monday()
+  held = site.offer_books([book("tue", "known A 1 0\n"), book("wed", "known A 2 0\n")])
+  expect held["wed"] is :unresolves("A", survey.Cause { fault: :conflict("mon", "wed"), .. })
+}
+
+test "a book with an unfinished line is told what it would do, but no other is blamed for it" {
+  var site = after_monday()
+  _ = site.offer_books([book("tue", "known A 0 0\n")])
+  offered = [
+    book("mon", monday.replace("A 0 0", "A 1 0")),
+    book("tue", "known A 1 0\nknown B 7 7\n"),
+  ]
+  held = site.offer_books(offered, damaged: ["tue"])
+  expect held["mon"] is :unresolves("A", survey.Cause { fault: :conflict("mon", "tue"), .. })
+  expect held["tue"] is :unresolves("B", survey.Cause { fault: :conflict("mon", "tue"), .. })
 }

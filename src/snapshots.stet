@@ -379,8 +379,10 @@ fn explain<T>(objection: Objection, offer: Offer<T>) -> Text {
     :gone => "it's missing, so its last version is used. To withdraw that, save it as just `end 0`"
     :lacks(point) => "it has lost an entry for {point}, {advice}"
     :lacks_check(point) => "it has lost a check of {point}, {advice}"
-    :unresolves(point, why) => "it would leave {point} unresolved ({why}), {advice}"
+    :unresolves(point, why) => "it would leave {point} unresolved ({why.text()}), {advice}"
     :corrects_and_pulls(stake) => "it both corrects {stake} and leaves it pulled, {advice}"
     :waits_for(book) => "it would leave a point without a position, so it waits for {book}"
+    :waits_for_others =>
+      "it would leave a point without a position, so it waits for the other held books"
   }
 }
