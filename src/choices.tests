@@ -1,3 +1,4 @@
+import ./books
 import ./offers { Offer }
 
 // Takes each book's name and contents, before and after a sync. Returns the names that are chosen.

@@ -1,4 +1,5 @@
 import random
+import ./network { Network, Status }
 
 const monday = "known A 0 0\nshot B A north 100g 10\nshot C B A 100g 5\n"
 
@@ -707,4 +708,30 @@ test "a book with an unfinished line is told what it would do, but no other is b
   held = site.offer_books(offered, damaged: ["tue"])
   expect held["mon"] is :unresolves("A", survey.Cause { fault: :conflict("mon", "tue"), .. })
   expect held["tue"] is :unresolves("B", survey.Cause { fault: :conflict("mon", "tue"), .. })
+}
+
+test "the network resolves just the points that a survey does, whatever was tried before" (
+  seed: u64,
+) {
+  var rng = random.new(seed)
+  (site, offered) = draw_closed_sync(edit rng)
+  var trials = Network.new(site.shelf, site.current, offered)
+  var choice = offered.map(_ => Status.undecided)
+  var before = copy site.current
+  for _ in 0..20 {
+    for _ in 0..=rng.below(2) { choice[rng.below(choice.size)] = Status.all[rng.below(3)] }
+    lost = trials.suppose(choice).map(point => trials.name(point))
+    after = site.survey_with(
+      offered.filter(each_book => offered.find(each_book) is some(at) and choice[at] == :taken)
+    )
+    for point in 0..trials.mentions.size {
+      expect trials.is_resolved(point) == (after.position(trials.name(point)) is not none)
+    }
+
+    expect lost.sorted() == drawn_points.filter(point => {
+      before.position(point) is not none and after.position(point) is none
+    })
+
+    before = after
+  }
 }
