@@ -3,6 +3,8 @@
 // Some changes are only safe together, such as those to each copy of a benchmark. So a book is
 // tried along with the others that it turns out to need. A book that it doesn't need is left out of
 // the trial, and so can't hold it up.
+part rescues
+
 import ./network { Book, Choice, Network, Point, Status, Version }
 import ./site { BookOffer, Shelf }
 import ./survey { Survey }
@@ -22,6 +24,8 @@ type Search {
   must_resolve: List<Bool>,      // Says which points a safe trial gives a position.
   rescuing: List<Point> = [],    // Those of them that closed books lose, but a trial has to save.
   unresolved: List<Point> = [],  // Those of them that have none in the latest trial.
+  given_up: Set<Point> = Set(),  // The points that no safe trial resolves.
+  tried: Set<Book> = Set(),      // The books that the latest rescue has tried.
 }
 
 // Returns books that are safe together, and all the closed ones unless those can wait. No set of
@@ -78,64 +82,6 @@ fn Search.take_closed(edit self, can_wait: Bool) {
   if can_wait { @decide(closed, @max_guesses) } else { @take_despite_losses(closed) }
 }
 
-// The points that open books can save are saved before anything else is decided, or a half-synced
-// book could break their chains unnoticed.
-fn Search.take_despite_losses(edit self, closed: [Book]) {
-  for book in closed { @choice[book] = :taken }
-  @suppose(@choice)
-  forfeited = @unresolved.sorted()
-  for point in forfeited { @must_resolve[point] = false }
-
-  // Each rescue starts afresh, since the books that saved one point may be bad for the next.
-  var best = copy @choice, beyond_rescue = Set<Point>(), failed_setups = Set<Setup>()
-  for point in forfeited {
-    if @must_resolve[point] { continue }
-    @rescuing.push(point)
-    @unresolved.push(point)
-    @must_resolve[point] = true
-    setup = @only_setup(point)
-    var guesses_left = @max_guesses
-    if not (setup is some(shared) and failed_setups.has(shared))
-        and @has_usable_reading(point, beyond_rescue)
-        and @complete(@choice, [], edit guesses_left) is :safe(choice) {
-      best = choice
-      for other in forfeited { @must_resolve[other] = @network.is_resolved(other) }
-    } else {
-      _ = @rescuing.pop()
-      @must_resolve[point] = false
-      beyond_rescue.add(point)
-      if setup is some(failed) { failed_setups.add(failed) }
-    }
-  }
-
-  (@choice, @rescuing) = (best, [])
-}
-
-// This saves a trial for each point that hangs from one that's lost for good.
-fn Search.has_usable_reading(self, point: Point, lost: Set<Point>) -> Bool {
-  @network.mentions[point].any(mention => {
-    mention.is_possible(@choice) and not mention.setup.any(station => lost.has(station))
-  })
-}
-
-// A shot's station, and then its backsight.
-type Setup = List<Point>
-
-// Returns none unless the point has the same reading whichever books are taken. Such a point is
-// saved by saving its setup, so one search does for all the shots from there.
-fn Search.only_setup(self, point: Point) -> Setup? {
-  mentions = @network.mentions[point].filter(mention => mention.is_possible(@choice))
-  first = try mentions.first()
-  for mention in mentions {
-    if mention.source != first.source { return none }
-    if mention.undecided_book(@choice) is some(book) and @network.altered_points[book].has(point) {
-      return none
-    }
-  }
-
-  first.setup
-}
-
 fn Search.decides_any(edit self, guesses: Int) -> Bool {
   undecided = books_that_are(:undecided, @choice)
   @decide(undecided, guesses)
@@ -178,10 +124,17 @@ fn Search.complete(
 ) -> Outcome {
   for book in group { trial[book] = :taken }
 
+  need = @settle(edit trial, @choice) else return :safe(trial)
+  @guess(trial, need, edit guesses_left)
+}
+
+// Adds the books that the trial can't do without. Returns none if it's then safe, and otherwise the
+// need that leaves the fewest to guess from.
+fn Search.settle(edit self, edit trial: Choice, parent: Choice) -> Need? {
   loop {
-    needs = @needs(trial)
-    narrowest = needs.min_by(need => need.size) else return :safe(trial)
-    if narrowest.size != 1 { return @guess(trial, narrowest, edit guesses_left) }
+    needs = @needs(trial, parent)
+    narrowest = try needs.min_by(need => need.size)
+    if narrowest.size != 1 { return narrowest }
     for need in needs {
       if need is [book] { trial[book] = :taken }
     }
@@ -200,11 +153,14 @@ fn Search.guess(edit self, take trial: Choice, need: Need, edit guesses_left: In
   :impossible
 }
 
-// Returns some of what the trial needs, and nothing only if it's safe.
-fn Search.needs(edit self, trial: Choice) -> List<Need> {
+// Returns some of what the trial needs, and nothing only if it's safe. The books that its parent
+// takes have been looked through already.
+fn Search.needs(edit self, trial: Choice, parent: Choice) -> List<Need> {
   var points = Set.of(@rescuing)
   for book in books_that_are(:taken, trial) {
-    if @choice[book] != :taken { points.add_all(@network.altered_points[book]) }
+    if parent[book] == :taken { continue }
+    @tried.add(book)
+    points.add_all(@network.altered_points[book])
   }
 
   evident = @evident_needs(trial, points.keys())
@@ -246,35 +202,47 @@ fn Search.evident_needs(self, trial: Choice, points: [Point]) -> List<Need> {
   needs
 }
 
-// A lost point stays lost until a reading changes on the way to where its chain goes wrong. If
-// that's a shot that gives no position, then any reading that it rests on could be to blame, unless
-// its station is its own backsight.
+// A lost point stays lost until a reading changes on the way to where its chain goes wrong.
 fn Search.chain_need(self, trial: Choice, lost: Point) -> Need {
   var need = Set<Book>(), chain = Set<Point>(), due: List<Point> = [lost]
   while due.pop() is some(point) {
     if chain.has(point) { continue }
     chain.add(point)
-    mentions = @network.mentions[point]
-    stations = mentions.first_where(mention => mention.is_in_use(trial))?.setup else []
-
-    // It's no help to take a book that measures the point from the same unresolved station.
-    var no_help = Set<Version>()
-    if stations.first_where(station => not @network.is_resolved(station)) is some(unresolved) {
-      due.push(unresolved)
-      for mention in mentions {
-        if mention.setup.has(unresolved) { no_help.add(mention.version) }
-      }
-    } else if not (stations is [station, backsight] and station == backsight) {
-      due.extend(stations)
-    }
-
-    for mention in mentions {
-      book = mention.undecided_book(trial) else continue
-      if @network.altered_points[book].has(point) and not no_help.has(:offered(book)) {
-        need.add(book)
-      }
-    }
+    link = @link(trial, point)
+    need.extend(link.books)
+    due.extend(link.blamed)
   }
 
   need.keys().sorted()
+}
+
+// The books that could mend a point's own reading, and the points that could be to blame instead.
+data Link { books: List<Book> = [], blamed: List<Point> = [] }
+
+// If a shot gives no position, then any reading that it rests on could be to blame, unless its
+// station is its own backsight.
+fn Search.link(self, trial: Choice, point: Point) -> Link {
+  mentions = @network.mentions[point]
+  setup = @network.reading(point)?.setup else []
+  var link = Link {}
+
+  // It's no help to take a book that measures the point from the same unresolved station.
+  var no_help = Set<Version>()
+  if @network.weak_link(point) is some(unresolved) {
+    link.blamed.push(unresolved)
+    for mention in mentions {
+      if mention.setup.has(unresolved) { no_help.add(mention.version) }
+    }
+  } else if not (setup is [station, backsight] and station == backsight) {
+    link.blamed.extend(setup)
+  }
+
+  for mention in mentions {
+    book = mention.undecided_book(trial) else continue
+    if @network.altered_points[book].has(point) and not no_help.has(:offered(book)) {
+      link.books.push(book)
+    }
+  }
+
+  link
 }

@@ -122,3 +122,60 @@ test "a shot that's in dispute doesn't keep the others from its setup from being
   ]
   expect choose(shelf, Survey.of(shelf), changed).map(book => book.name) == ["fan", "new 2"]
 }
+
+// Returns the names that are chosen when the closed book drops all of its 3,000 shots and Q.
+fn chosen_after_drop(open: [(Text, Text)]) -> List<Text> {
+  shots = lines_for(index => "shot P{index} BM north 0g 1")
+  shelf: Shelf = Map.of_pairs([
+    ("closed", books.parse("known BM 0 0\n{shots}known Q 0 0\n").entries),
+    ("mark", books.parse("known M 0 0\n").entries),
+  ])
+  changed = [offer_of("closed", "known BM 1 0\nend 1\n")]
+    + open.map(((name, contents)) => offer_of(name, contents))
+  choose(shelf, Survey.of(shelf), changed).map(book => book.name)
+}
+
+fn lines_for(line: fn(Int) -> Text) -> Text {
+  List.filled_by(3000, index => "{line(index)}\n").join("")
+}
+
+// A search for each shot would take far longer than a test may. In each case `new` or `mark` could
+// be taken but not both, and only `new` saves a point.
+test "however the dropped shots fail, a point that's in the same book is still saved" {
+  (shots, mark) = each(
+    (lines_for(index => "shot P{index} S{index} north 0g 1"), ""),
+    (lines_for(index => "shot P{index} P{index} north 0g 1"), ""),
+    (lines_for(index => "shot P{index} BM north 100g 100000000"), ""),
+    (lines_for(index => "known P{index} 0 0\nknown P{index} 1 1"), ""),
+    (
+      lines_for(index => "shot P{index} S{index} north 0g 1"),
+      lines_for(index => "known S{index} 0 0"),
+    ),
+  )
+  open: List<(Text, Text)> = [
+    ("mark", "known M 1 1\n{mark}"),
+    ("new", "known M 0 0\n{shots}known Q 0 0\n"),
+  ]
+  expect chosen_after_drop(open) == ["closed", "new"]
+}
+
+test "an old backup costs no guesses, so any number of other books can save its points" {
+  shots = lines_for(index => "shot P{index} BM north 0g 1")
+  var open: List<(Text, Text)> = [("backup", "known BM 0 0\n{shots}")]
+  for day, lines in shots.lines().chunks(20).list() {
+    open.push(("new {day}", "known M 0 0\n{lines.join("\n")}\n"))
+  }
+
+  // This has the first name, and would keep out any book that's left until later.
+  open.insert(1, ("mark", "known M 1 1\n"))
+  expect chosen_after_drop(open) == ["closed"] + open[2..].map(((name, _)) => name)
+}
+
+test "of two books that contradict each other, the one that saves the earlier point is taken" {
+  (first, second) = each(("P1", "P2"), ("P2", "P1"))
+  open: List<(Text, Text)> = [
+    ("mark", "known M 1 1\nshot P0 X north 0g 1\nknown {first} 0 0\n"),
+    ("new", "known M 0 0\nknown {second} 0 0\n"),
+  ]
+  expect chosen_after_drop(open) == ["closed", if first == "P1" { "mark" } else { "new" }]
+}

@@ -27,9 +27,10 @@ pub type Network {
   pub readonly altered_points: List<Set<Point>> = [],
   names: List<Text> = [],
   numbers: Map<Text, Point> = Map(),
-  dependents: List<List<Point>> = [],  // The points that are shot from each, in any version.
-  supposed: Choice,                    // The choice that the next two are for.
-  agreed: List<Int?> = [],             // Each point's first mention in use, if the others agree.
+  // The points that are shot from each, in any version.
+  pub readonly dependents: List<List<Point>> = [],
+  supposed: Choice,         // The choice that the next two are for.
+  agreed: List<Int?> = [],  // Each point's first mention in use, if the others agree.
   positions: List<Position?> = [],
 }
 
