@@ -168,7 +168,7 @@ fn Search.needs(edit self, trial: Choice, parent: Choice) -> List<Need> {
 
   @suppose(trial)
   lost = @unresolved.min() else return []
-  root = @network.broken_chain(lost).last() else lost
+  root = @network.root(lost)
   [@chain_need(trial, if @must_resolve[root] { root } else { lost })]
 }
 

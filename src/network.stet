@@ -5,7 +5,7 @@
 import ./books { Entry, Source }
 import ./grid { Position }
 import ./site { BookOffer, Shelf }
-import ./survey { Survey }
+import ./survey { Cause, Survey }
 
 // A changed book's index.
 pub type Book = Int
@@ -19,7 +19,7 @@ pub type Choice = List<Status>
 pub type Version = unchanged | accepted(Book) | offered(Book)
 
 // A reading in one version of a book. `setup` is its station, and then its backsight.
-pub data Mention { version: Version, source: read Source, setup: List<Point> }
+pub data Mention { version: Version, book: Str, line: Int, source: read Source, setup: List<Point> }
 
 pub type Network {
   pub readonly mentions: List<List<Mention>> = [],  // Each point's readings.
@@ -46,11 +46,11 @@ pub fn Network.new(shelf: Shelf, current: Survey, changed: [BookOffer]) -> Netwo
   var versions = Map<Text, Version>()
   for book, each_book in changed {
     versions[each_book.name] = :accepted(book)
-    network.add(:offered(book), each_book.offer.entries)
+    network.add(:offered(book), each_book.name, each_book.offer.entries)
   }
 
   for name, entries in shelf {
-    network.add(versions.get(name) else Version.unchanged, entries)
+    network.add(versions.get(name) else Version.unchanged, name, entries)
   }
 
   for book in changed {
@@ -74,15 +74,17 @@ fn Network.number(edit self, name: Str) -> Point {
 
 pub fn Network.name(self, point: Point) -> Str { @names[point] }
 
-fn Network.add(edit self, version: Version, entries: [Entry]) {
-  from entries
+pub fn Network.point(self, name: Str) -> Point { @numbers[name] }
 
-  for entry in entries {
+fn Network.add(edit self, version: Version, book: Str, entries: [Entry]) {
+  from book, entries
+
+  for line, entry in entries {
     if not entry.is_reading() { continue }
     point = @number(entry.point)
     setup = entry.source.relies_on().map(name => @number(name))
     for station in setup { @dependents[station].push(point) }
-    @mentions[point].push(Mention { version, source: entry.source, setup })
+    @mentions[point].push(Mention { version, book, line, source: entry.source, setup })
   }
 }
 
@@ -144,7 +146,7 @@ fn Network.clear(edit self, take due: List<Point>) -> List<Point> {
 fn Network.locate_all(edit self, take due: List<Point>) {
   while due.pop() is some(point) {
     if @is_resolved(point) { continue }
-    @positions[point] = @locate(point) else continue
+    @positions[point] = (@locate(point) catch _ { none }) else continue
     due.extend(@dependents[point])
   }
 }
@@ -156,7 +158,7 @@ fn Network.locate(self, point: Point) -> Position? {
     :shot(shot) => {
       station = try @positions[reading.setup[0]]
       backsight: Position? = if reading.setup is [_, name] { try @positions[name] } else { none }
-      grid.shoot(station, backsight, shot.angle, shot.distance) catch _ { return none }
+      grid.shoot(station, backsight, shot.angle, shot.distance)
     }
     :check(_) => panic("a check defines no point")
   }
@@ -181,6 +183,50 @@ pub fn Network.broken_chain(self, lost: Point) -> List<Point> {
   }
 
   chain.keys()
+}
+
+// Says why a point has no position, just as a survey would.
+pub fn Network.cause(self, lost: Point) -> Cause {
+  root = @root(lost)
+  point = @names[root]
+  if @weak_link(root) is not none {
+    return Cause { point: @names[@loop_entry(root)], fault: :looped }
+  }
+
+  in_use = @readings_in_use(root)
+  first = in_use.first() else return Cause { point, fault: :missing }
+  if in_use.first_where(mention => mention.source != first.source) is some(rival) {
+    return Cause { point, fault: :conflict(first.book, rival.book) }
+  }
+
+  _ = @locate(root) catch misfire { return Cause { point, fault: :misfire(misfire) } }
+  panic("every point that can be located has been")
+}
+
+pub fn Network.root(self, lost: Point) -> Point { @broken_chain(lost).last() else lost }
+
+// They're in the order of their books' names, and then of their lines.
+fn Network.readings_in_use(self, point: Point) -> List<Mention> {
+  @mentions[point]
+    .filter(mention => mention.is_in_use(@supposed))
+    .sorted_by(mention => (mention.book, mention.line))
+}
+
+// A survey names a loop after the point where it's reached from the first line that leads there.
+fn Network.loop_entry(self, on_loop: Point) -> Point {
+  var leading = Set<Point>(), due: List<Point> = [on_loop]
+  while due.pop() is some(point) {
+    if leading.has(point) { continue }
+    leading.add(point)
+    due += @dependents[point].filter(other => @weak_link(other) == point)
+  }
+
+  first = leading.keys().min_by(point => {
+    mention = @readings_in_use(point)[0]
+    (mention.book, mention.line)
+  }) else on_loop
+
+  @weak_link(@root(first)) else panic("it leads to the loop")
 }
 
 pub fn Mention.is_in_use(self, trial: Choice) -> Bool {

@@ -2,6 +2,7 @@
 import ./blame
 import ./books { Entry, points_of }
 import ./choices
+import ./losses
 import ./offers { Objection, Offer }
 import ./stakes
 import ./survey { Survey }
@@ -266,7 +267,7 @@ pub spec fn keeps_points(before: Survey, after: Survey) -> Bool {
 }
 
 // Taking that book alone would withdraw a point or leave one unresolved.
-spec fn loses_a_point(book: BookOffer, shelf: Shelf) -> Bool {
+pub spec fn loses_a_point(book: BookOffer, shelf: Shelf) -> Bool {
   if Survey.of(shelf) returns current
       and with_books(shelf, [book]) returns taken
       and Survey.of(taken) returns next {
@@ -286,6 +287,10 @@ spec fn has_repeats_in_use(entries: [Entry], offered: [BookOffer], shelf: Shelf)
 
 spec fn awaits_a_repeat(book: BookOffer, offered: [BookOffer], shelf: Shelf) -> Bool {
   book.offer.arrival is :gone and not has_repeats_in_use(version(shelf, book.name), offered, shelf)
+}
+
+spec fn would_be_held(book: BookOffer, offered: [BookOffer], shelf: Shelf) -> Bool {
+  loses_a_point(book, shelf) or awaits_a_repeat(book, offered, shelf)
 }
 
 // Each missing book is as it was, unless a repeat of each of its entries is in use.
@@ -448,11 +453,16 @@ fn Site.accept_safe(
     invariant keeps_points(old @current, @current)
     invariant keeps_missing_entries(offered, old @shelf, @shelf)
 
+    foreseen = @foresee(candidates, offered)
     var held = Map<Text, Objection>(), took_any = false
     for at, book in candidates {
       invariant takes_only(candidates, old @shelf, @shelf) and @stake_log == old @stake_log
       invariant keeps_points(old @current, @current)
       invariant keeps_missing_entries(offered, old @shelf, @shelf)
+      invariant took_any or every other in candidates {
+        if foreseen.has(other.name) { would_be_held(other, offered, @shelf) }
+      }
+
       invariant took_any or objects_to_unused(held, candidates[..at], @shelf)
       invariant took_any or every earlier in candidates[..at] {
         if held.has(earlier.name) {
@@ -461,7 +471,7 @@ fn Site.accept_safe(
       }
 
       if not @is_changed(book) { continue }
-      if (@evident_loss(book) else @accept_all([book], offered)) is some(objection) {
+      if (foreseen.get(book.name) else @accept_all([book], offered)) is some(objection) {
         held[book.name] = objection
       } else {
         took_any = true
@@ -475,14 +485,46 @@ fn Site.accept_safe(
 // Returns the missing books in the group that have a repeat of every entry in use.
 fn Site.spares(self, group: [BookOffer], offered: [BookOffer]) -> List<BookOffer> {
   claim every book in result { group.has(book) }
+  claim every book in group {
+    if book.offer.arrival is :gone { result.has(book) or awaits_a_repeat(book, offered, @shelf) }
+  }
 
   if not group.any(book => book.is_gone()) { return [] }
   repeats = repeats_in_use(offered, @shelf)
   group.filter(book => book.is_gone() and @entries(book.name).all(entry => repeats.has(entry)))
 }
 
-// Hundreds of closed books may be waiting with the same benchmark, so this spares them working out
-// the positions. An open book's notice needs those, to name the first point that it would lose.
+// Hundreds of books may be held, so this finds what's wrong with most of them without a survey
+// each.
+fn Site.foresee(self, candidates: [BookOffer], offered: [BookOffer]) -> Map<Text, Objection> {
+  claim every name, _ in result {
+    any book in candidates { book.name == name and would_be_held(book, offered, @shelf) }
+  }
+
+  waiting = candidates.filter(book => @is_changed(book))
+  spares = @spares(waiting, offered)
+  var found = Map<Text, Objection>(), others = List<BookOffer>()
+  for book in waiting {
+    invariant every name, _ in found {
+      any other in candidates { other.name == name and would_be_held(other, offered, @shelf) }
+    }
+
+    invariant every other in others { candidates.has(other) }
+
+    if book.is_gone() {
+      if not spares.has(book) { found[book.name] = :gone }
+    } else if @evident_loss(book) is some(objection) {
+      found[book.name] = objection
+    } else {
+      others.push(book)
+    }
+  }
+
+  merged(found, losses.foresee(@shelf, @current, others))
+}
+
+// This spares a closed book working out any positions. An open book's notice needs those, to name
+// the first point that it would lose.
 fn Site.evident_loss(self, book: BookOffer) -> Objection? {
   claim if result is not none { loses_a_point(book, @shelf) }
 

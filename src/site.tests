@@ -710,9 +710,7 @@ test "a book with an unfinished line is told what it would do, but no other is b
   expect held["tue"] is :unresolves("B", survey.Cause { fault: :conflict("mon", "tue"), .. })
 }
 
-test "the network resolves just the points that a survey does, whatever was tried before" (
-  seed: u64,
-) {
+test "the network has a survey's points and causes, whatever was tried before" (seed: u64) {
   var rng = random.new(seed)
   (site, offered) = draw_closed_sync(edit rng)
   var trials = Network.new(site.shelf, site.current, offered)
@@ -725,7 +723,9 @@ test "the network resolves just the points that a survey does, whatever was trie
       offered.filter(each_book => offered.find(each_book) is some(at) and choice[at] == :taken)
     )
     for point in 0..trials.mentions.size {
-      expect trials.is_resolved(point) == (after.position(trials.name(point)) is not none)
+      name = trials.name(point)
+      expect trials.is_resolved(point) == (after.position(name) is not none)
+      if not trials.is_resolved(point) { expect trials.cause(point) == after.cause(name) }
     }
 
     expect lost.sorted() == drawn_points.filter(point => {
@@ -733,5 +733,26 @@ test "the network resolves just the points that a survey does, whatever was trie
     })
 
     before = after
+  }
+}
+
+test "each loss is foreseen as a survey would find it, unless it takes coordinates to see" (
+  seed: u64,
+) {
+  var rng = random.new(seed)
+  for _ in 0..10 {
+    (site, offered, _) = draw_held_sync(edit rng)
+    foreseen = losses.foresee(site.shelf, site.current, offered)
+    for each_book in offered {
+      alone = site.survey_with([each_book])
+      lost = site.first_lost(site.current.points(), alone)
+      if foreseen.get(each_book.name) is some(objection) {
+        expect lost is some(point) and objection == :unresolves(point, alone.cause(point))
+      } else if lost is some(point) {
+        cause = alone.cause(point)
+        expect cause.fault is :misfire(_)
+          and not (alone.setup(cause.point) is [one, other] and one == other)
+      }
+    }
   }
 }

@@ -1,0 +1,68 @@
+// Finds the first point that each of many books would lose if it were taken alone, without a survey
+// for each. The network proposes the loss, and a proved check confirms it.
+import ./books { Entry }
+import ./network { Network, Point, Status }
+import ./offers { Objection }
+import ./site { BookOffer, Shelf }
+import ./survey { Survey }
+
+// Returns what's wrong with each book that would break a chain, loop it or dispute a point. It may
+// leave out one that would lose a point in some other way.
+pub fn foresee(shelf: Shelf, current: Survey, group: [BookOffer]) -> Map<Text, Objection> {
+  proved require identical(current, Survey.of(shelf))
+  claim every name, _ in result {
+    any book in group { book.name == name and site.loses_a_point(book, shelf) }
+  }
+
+  // One survey is quicker than making the network.
+  var found = Map<Text, Objection>()
+  if group.size <= 1 { return found }
+
+  var trials = Network.new(shelf, current, group)
+  resolved = current.points()
+    .filter(name => current.position(name) is not none)
+    .map(name => trials.point(name))
+  for at, book in group {
+    invariant every name, _ in found {
+      any other in group { other.name == name and site.loses_a_point(other, shelf) }
+    }
+
+    _ = trials.suppose(List.filled_by(group.size, other => if other == at {
+      Status.taken
+    } else {
+      Status.held
+    }))
+
+    lost = resolved.first_where(point => not trials.is_resolved(point)) else continue
+
+    // The end of the chain is enough to check, from its last point that has a position now.
+    last = trials.broken_chain(lost).last_where(point => point < resolved.size) else lost
+    chain = Set.of(trials.broken_chain(last).map(point => copy trials.name(point)))
+    if is_lost(trials.name(last), chain, book, shelf, current) {
+      found[book.name] = :unresolves(trials.name(lost), trials.cause(lost))
+    }
+  }
+
+  found
+}
+
+// Says whether the chain shows that taking the book would cost the point its position.
+fn is_lost(point: Text, chain: Set<Text>, book: BookOffer, shelf: Shelf, current: Survey) -> Bool {
+  proved require identical(current, Survey.of(shelf))
+  claim if result { site.loses_a_point(book, shelf) }
+
+  var readings = readings_in(book.offer.entries, chain)
+  for name, entries in shelf {
+    if name != book.name { readings += readings_in(entries, chain) }
+  }
+
+  current.position(point) is not none and chain.has(point) and readings.all(entry => {
+    entry.source.relies_on().any(station => chain.has(station))
+      or (entry.source is :shot(shot) and shot.backsight == shot.station)
+      or readings.any(other => other.point == entry.point and other.source != entry.source)
+  })
+}
+
+fn readings_in(entries: [Entry], points: Set<Text>) -> List<Entry> {
+  entries.filter(entry => entry.is_reading() and points.has(entry.point))
+}
