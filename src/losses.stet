@@ -51,16 +51,34 @@ fn is_lost(point: Text, chain: Set<Text>, book: BookOffer, shelf: Shelf, current
   proved require identical(current, Survey.of(shelf))
   claim if result { site.loses_a_point(book, shelf) }
 
-  var readings = readings_in(book.offer.entries, chain)
-  for name, entries in shelf {
-    if name != book.name { readings += readings_in(entries, chain) }
-  }
-
-  current.position(point) is not none and chain.has(point) and readings.all(entry => {
-    entry.source.relies_on().any(station => chain.has(station))
-      or (entry.source is :shot(shot) and shot.backsight == shot.station)
+  readings = readings_with(book, shelf, chain)
+  is_cut_off = readings.all(entry => {
+    survey.hangs_from(entry.source, chain)
       or readings.any(other => other.point == entry.point and other.source != entry.source)
   })
+
+  if not is_cut_off or not chain.has(point) { return false }
+
+  proof survey.cut_off_is_unresolved(site.with_books(shelf, [book]), chain, point)
+  current.position(point) is not none
+}
+
+// Returns the readings of these points that would be in use if the book were taken.
+fn readings_with(book: BookOffer, shelf: Shelf, points: Set<Text>) -> List<Entry> {
+  claim every entry: Entry {
+    result.has(entry)
+      == (entry.is_reading()
+        and points.has(entry.point)
+        and (book.offer.entries.has(entry)
+          or any name, entries in shelf { name != book.name and entries.has(entry) }))
+  }
+
+  var readings = readings_in(book.offer.entries, points)
+  for name, entries in shelf {
+    if name != book.name { readings += readings_in(entries, points) }
+  }
+
+  readings
 }
 
 fn readings_in(entries: [Entry], points: Set<Text>) -> List<Entry> {

@@ -210,6 +210,46 @@ pub proof fn dispute_unresolves(
   }
 }
 
+// The shot starts from one of these points or sights on one, or has its station as its backsight.
+pub fn hangs_from(source: Source, points: Set<Text>) -> Bool {
+  :shot(shot) = source else return false
+  points.has(shot.station)
+    or (shot.backsight is some(name) and (points.has(name) or name == shot.station))
+}
+
+// No reading of these points leads away from them, unless it's in dispute.
+pub spec fn are_cut_off(points: Set<Text>, shelf: Map<Text, List<Entry>>) -> Bool {
+  every _, book in shelf {
+    every entry in book {
+      if entry.is_reading() and points.has(entry.point) {
+        hangs_from(entry.source, points) or is_disputed(entry, shelf)
+      }
+    }
+  }
+}
+
+pub proof fn cut_off_is_unresolved(shelf: Map<Text, List<Entry>>, points: Set<Text>, point: Text) {
+  require are_cut_off(points, shelf), points.has(point)
+  claim if Survey.of(shelf) returns survey { survey.position(point) is none }
+
+  if Survey.of(shelf) returns survey { has_no_start(survey, points, point) }
+}
+
+// A chain that stayed among these points would have no known point to start from.
+proof fn has_no_start(survey: Survey, points: Set<Text>, point: Text) {
+  require every other in points {
+    survey.position(other) is none or hangs_from(survey.definitions[other].source, points)
+  }
+
+  decreases survey.legs(point)
+  claim if points.has(point) { survey.position(point) is none }
+
+  if survey.position(point) is not none and survey.own_shot(point) is some(shot) {
+    has_no_start(survey, points, shot.station)
+    if shot.backsight is some(name) { has_no_start(survey, points, name) }
+  }
+}
+
 spec fn is_heeded(entry: Entry, definitions: Map<Text, Definition>) -> Bool {
   if not entry.is_reading() { return true }
   definitions.get(entry.point) is some(definition)
