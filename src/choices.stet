@@ -25,7 +25,8 @@ type Search {
   rescuing: List<Point> = [],    // Those of them that closed books lose, but a trial has to save.
   unresolved: List<Point> = [],  // Those of them that have none in the latest trial.
   given_up: Set<Point> = Set(),  // The points that no safe trial resolves.
-  tried: Set<Book> = Set(),      // The books that the latest rescue has tried.
+  tried: Set<Book> = Set(),      // The books that the latest rescue has tried, in that order.
+  sifted: Set<Book> = Set(),     // Those whose points have been sifted since a rescue succeeded.
 }
 
 // Returns books that are safe together, and all the closed ones unless those can wait. No set of

@@ -12,7 +12,7 @@ fn Search.take_despite_losses(edit self, closed: [Book]) {
   forfeited = @unresolved.sorted()
   for point in forfeited { @must_resolve[point] = false }
 
-  var best = copy @choice, failed_setups = Set<Setup>(), sifted = Set<Book>()
+  var best = copy @choice, failed_setups = Set<Setup>()
   for point in forfeited {
     if @must_resolve[point] or @given_up.has(point) { continue }
     setup = @only_setup(point)
@@ -24,18 +24,14 @@ fn Search.take_despite_losses(edit self, closed: [Book]) {
     rescued = @rescue(point)
     if rescued is some(choice) {
       for other in forfeited { @must_resolve[other] = @network.is_resolved(other) }
-      (best, sifted) = (choice, Set())  // Its books may be in the way of points that were sifted.
+      (best, @sifted) = (choice, Set())  // Its books may be in the way of points that were sifted.
     }
 
-    for book in @tried.keys().reversed() { @examine(book) }
-    if rescued is not none or @given_up.has(point) { continue }
-
-    helper = @first_helpers(copy @choice, [point])[point]
-    @give_up([point])
-    if setup is some(failed) { failed_setups.add(failed) }
-    if helper is some(book) and not sifted.has(book) {
-      sifted.add(book)
-      @sift(book)
+    tried = @tried.keys()
+    for book in reverse tried { @examine(book) }
+    if rescued is none and not @given_up.has(point) {
+      @give_up_with_peers(point, tried)
+      if setup is some(failed) { failed_setups.add(failed) }
     }
   }
 
@@ -87,15 +83,35 @@ fn Search.examine(edit self, book: Book) {
   @give_up(if is_unsafe { lost } else { @helpless(taken, lost) })
 }
 
-// Gives up on those of the book's points that also need others, with which it isn't safe.
-fn Search.sift(edit self, book: Book) {
+// No one book is to blame for this point, so some that were tried are only unsafe together.
+fn Search.give_up_with_peers(edit self, point: Point, tried: [Book]) {
+  helper = @first_helpers(@choice, [point])[point]
+  @give_up([point])
+
+  // Its chain may run through hundreds of books. The last of them whose own points fail too takes
+  // all the earlier ones' with it, so this bisects to find that one.
+  var low = 0, high = tried.size
+  while low < high {
+    middle = (low + high) / 2
+    if @sift(tried[middle]) { low = middle + 1 } else { high = middle }
+  }
+
+  if helper is some(book) { _ = @sift(book) }
+}
+
+// Gives up on those of the book's own points that are beyond rescue, and says if there were any.
+fn Search.sift(edit self, book: Book) -> Bool {
+  if @sifted.has(book) { return false }
+  @sifted.add(book)
   points = @network.altered_points[book].keys()
   helpers = @first_helpers(@choice, points)
   peers = points.filter(
     point => not @must_resolve[point] and helpers.get(point) is some(some(first)) and first == book
   )
   var guesses_left = @max_guesses
-  @give_up(@beyond_rescue(@choice, @choice, peers, edit guesses_left))
+  lost = @beyond_rescue(@choice, @choice, peers, edit guesses_left)
+  @give_up(lost)
+  not lost.is_empty()
 }
 
 // Returns points that no safe choice can save if it builds on this trial. They're sorted by a book
