@@ -31,8 +31,7 @@ type Search {
 
 // Returns books that are safe together, and all the closed ones unless those can wait. No set of
 // the others could be added to them, unless finding it would take too many guesses. If two
-// contradict each other, a closed one is taken before an open one, and otherwise the earlier one
-// is.
+// contradict each other, a closed one is taken before an open one, and otherwise the first is.
 pub fn choose(
   shelf: Shelf,
   current: Survey,

@@ -34,7 +34,8 @@ pub fn Export.save(self, contents: [u8]) {
   @try_save(contents) catch e {
     why = match e {
       io.Error(failure) => "{failure.reason}"
-      NameIsKept(_) => "in that folder, its name is for a book, the stake log or one of OUT's files"
+      NameIsKept(_) => "in that folder, its name is for a book, the stake log or a copy of it, "
+        + "or one of OUT's files"
     }
 
     fail NotSaved { file: @file.display(), why }

@@ -18,17 +18,17 @@ pub type Choice = List<Status>
 
 pub type Version = unchanged | accepted(Book) | offered(Book)
 
-// A reading in one version of a book. `setup` is its station, and then its backsight.
+// A reading in one version of a book. `line` is its place among that version's entries, and `setup`
+// is its station and then its backsight.
 pub data Mention { version: Version, book: Str, line: Int, source: read Source, setup: List<Point> }
 
 pub type Network {
-  pub readonly mentions: List<List<Mention>> = [],  // Each point's readings.
-  // Those whose readings each book would alter.
-  pub readonly altered_points: List<Set<Point>> = [],
   names: List<Text> = [],
   numbers: Map<Text, Point> = Map(),
-  // The points that are shot from each, in any version.
-  pub readonly dependents: List<List<Point>> = [],
+  pub readonly mentions: List<List<Mention>> = [],  // Each point's readings.
+  pub readonly dependents: List<List<Point>> = [],  // The points that any version shoots from each.
+  pub readonly altered_points: List<Set<Point>> = [],  // Those whose readings each book alters.
+
   supposed: Choice,         // The choice that the next two are for.
   agreed: List<Int?> = [],  // Each point's first mention in use, if the others agree.
   positions: List<Position?> = [],
