@@ -31,6 +31,8 @@
 14. Asking for an export never changes what the lists say.
 15. A book going missing never moves a point or settles a dispute.
 16. No notice says that two books disagree when their files agree, unless one looks half-synced.
+17. Where nothing has to be guessed, dropping points from a closed book adds seconds at most, even
+    at 100,000 points.
 
 ## Other rules
 - A change that would withdraw a point or a check, or leave a point unresolved, waits until the book
@@ -82,6 +84,8 @@
 - A missing book doesn't look half-synced while its repeats are in a held book, so a closed book
   doesn't wait for it. If that has another reading of one of the missing book's points, the point is
   unresolved, as it would be if the book were there.
+- A missing book has no say in which other books are taken, except that closed ones can wait for it
+  while it looks half-synced.
 - The log has a line of its own for a book's checks, as in `mon.book: checks: 1 appended (BM3)`. If
   a point loses one check and gains another, that's a correction.
 - A notice's cause still holds if what it says would be so, even if the point would have other

@@ -114,8 +114,8 @@ of the list says so. The same goes for a stake log that corrects a stake and lea
 for a file that's missing or has a bad line. To add to a file later, remove its `end` line first.
 
 A missing book is only forgotten once each of its entries has an exact repeat in use, as after a
-plain rename. **To rename a book and correct it at once,** also save just `end 0` under its old name.
-You can delete that file once it has no notice.
+plain rename. **To rename a book and correct it at once,** also save just `end 0` under its old
+name. You can delete that file once it has no notice.
 
 A check is an entry, and counts toward `end N`. A point's checks and its readings are counted
 separately, so neither makes up for losing the other.
@@ -231,10 +231,10 @@ The first two rules are about files that can be read and have no bad line.
 - **The export.** It has a line for each row that the list gives as off and no other, in the same
   order, with that row's name, quoted as above, and its coordinates. It's saved after the lists, and
   changes nothing that they say. If saving it fails, so does `--once`. It never takes the name of a
-  book or the stake log in SITE, or of one of the four files in OUT, though `STAKES.TXT` and the
-  like are only tested. It isn't proved that any other FILE can be saved, or that the lists are
-  saved whatever FILE is. REVIEWS.md has cases with links where each fails. The message and trying
-  again are only tested.
+  book, the stake log or a copy of it in SITE, or of one of the four files in OUT, though
+  `POINTS.TXT` and the like are only tested. It isn't proved that any other FILE can be saved, or
+  that the lists are saved whatever FILE is. REVIEWS.md has cases with links where each fails. The
+  message and trying again are only tested.
 - **What's written.** Apart from the export, the program only makes and locks OUT, and saves its
   four files there. None has the name of a book or the stake log. The lists are only written once
   `accepted.dat` has been saved, with bytes that read back as the books and stake log in use. A new
@@ -257,6 +257,7 @@ made and is right.
 - That every point is where it would be if the missing books were still there, on the same syncs.
 - Which point and cause a notice gives, and that it never says that two whole books disagree when
   their files agree, on those too.
+- That dropping points is quick, on 31 syncs of 100,000 points.
 - The trigonometry, on drawn stations, backsights, angles and distances against a surveyor's azimuth
   formula, and on a few shots that were worked out to 60 digits.
 - Numbers, against exact arithmetic, and files that are cut off at any byte.
@@ -267,8 +268,11 @@ made and is right.
 
 ## Speed
 A site of 100,000 points and stakes in 500 books takes about half a second and 200 MB for each
-update, and 1 to 5 seconds and 270 MB when every book changes while a few are held. At that size
-each held book adds about 0.1 s, and using up the guesses can add half a minute, for each book or
-lost station that needs them. Closed books that are waiting with a corrected benchmark add next to
-nothing, however many there are. Ten thousand failed checks add about 0.2 s, even on one traverse
-through all the points.
+update. It takes 1 to 5 seconds and up to 400 MB when every book changes, hundreds are held, or a
+closed book drops points, wherever they have gone. On one traverse through all the points, hundreds
+of held books can take 10 seconds.
+
+At that size, a held book adds up to 0.1 s more if it has an unfinished last line, drops only
+unresolved points, or has a shot that's off the grid or whose station lands on its backsight. Using
+up the guesses can add half a minute, for each book or lost station that needs them. Ten thousand
+failed checks add about 0.2 s, even on one traverse through all the points.

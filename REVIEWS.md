@@ -1,4 +1,7 @@
 # Reviews
+Each review describes the program at its commit. Bugs 1, 5, 6 and 7 have since been fixed, and for 8
+NOTES.md was corrected. Bugs 2, 3 and 4 are open. The gaps about an old copy of a book, a disputed
+stake, a copy of the stake log and a forgotten benchmark are closed.
 
 ## 2027-01-07, at f7fcaef
 Four bugs: one stall, and three to do with links. None gave a wrong coordinate.
