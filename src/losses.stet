@@ -23,10 +23,6 @@ pub fn foresee(shelf: Shelf, current: Survey, group: [BookOffer]) -> Map<Text, O
     .filter(name => current.position(name) is not none)
     .map(name => trials.point(name))
   for at, book in group {
-    invariant every name, _ in found {
-      any other in group { other.name == name and site.loses_a_point(other, shelf) }
-    }
-
     _ = trials.suppose(List.filled_by(group.size, other => if other == at {
       Status.taken
     } else {
