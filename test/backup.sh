@@ -1,6 +1,6 @@
 #!/bin/sh
-# Runs the built program, $PROGRAM, on a book of 40,000 shots that's copied as a backup, and then has
-# its benchmark corrected, half its shots deleted, and is closed.
+# Runs the built program, $PROGRAM, on a book of 40,000 shots that's copied as a backup, and then
+# has its benchmark corrected, half its shots deleted, and is closed.
 set -eu
 
 # book EAST SHOTS

@@ -91,7 +91,8 @@ done
 # The traverse is measured again from its far end, so each of 500 books needs the next. Two of the
 # last few contradict each other, and only the points beyond them can be saved.
 fate=reversed
-awk '{ print "shot", $2, NR < 50000 ? "P" 50001 + NR : "BM", "north 0g 1" }' dropped | deal new 500 ''
+awk '{ print "shot", $2, NR < 50000 ? "P" 50001 + NR : "BM", "north 0g 1" }' dropped |
+  deal new 500 ''
 echo 'known M1 9 9' >> site/new490.book
 { echo 'known M1 7 7'; cat site/new495.book; } > site/mark1.book
 rm site/new495.book
