@@ -443,6 +443,12 @@ fn Site.accept_safe(
     // Missing books come last, so that none has a say in which of the others are taken.
     present = waiting.filter(book => not book.is_gone())
     _ = @accept_all(choices.choose(@shelf, @current, present, closed_can_wait: true), offered)
+    prove every book in offered {
+      if book.offer.arrival is :gone {
+        version(@shelf, book.name) == version(old @shelf, book.name)
+      }
+    }
+
     _ = @accept_all(@spares(waiting, offered), offered)
   }
 
