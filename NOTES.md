@@ -1,10 +1,7 @@
 # Notes
 
 ## Open questions about the spec
-- **What does a half-synced book's own notice say?** A book with an unfinished last line can also be
-  held because it would leave a point unresolved. If it were left out of the books that are supposed
-  taken, it would be told to wait "for the other held books", even with none. So for its own notice
-  it's supposed taken too.
+There are none.
 
 ## Rules that must always hold
 1. Every stake that's off is on the list, and no stake that's right. It's judged in whole
@@ -90,6 +87,8 @@
   a point loses one check and gains another, that's a correction.
 - A notice's cause still holds if what it says would be so, even if the point would have other
   faults too. Two books with the same readings of a point agree, and a disputed point is on no loop.
+- For its own notice, a held book with an unfinished last line is supposed taken, along with the
+  books that look whole. So it isn't told to wait "for the other held books" when there are none.
 - A notice only says which `end N` to add if the file's last line is whole, and isn't an `end` line.
 - Hidden files and whatever is in a subfolder are ignored, and `.book` may be in capitals. A folder,
   a link or a pipe with a book's name is reported, and not read, so it looks half-synced.
@@ -108,7 +107,8 @@
   don't help, since a stick or a tablet may ignore them. Such a FILE counts as one that can't be
   saved, so the lists still are. Any other folder may have those names, even if it's another site's.
 - If FILE is a link, the link itself is replaced, since it could lead to a book. So a link to the
-  stick doesn't get the export there. A link to a folder makes the save fail, as a folder does.
+  stick doesn't get the export there. A link to a folder makes the save fail, as a folder does,
+  unless it's in OUT and leads out of it. Such a link is replaced.
 - A limit: `end N` has no checksum. So a sync that overwrites a closed book in place goes unseen if
   it dies leaving new lines above old ones that are all valid and add up to the old count. So does
   one that's still running, if it's another user's or another machine's. Truncating or renaming
