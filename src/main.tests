@@ -1327,3 +1327,121 @@ test "a notice names the book that wasn't corrected, or the one with a wrong sho
     expect_list(3, top + wrong_shot)
   })
 }
+
+test "a loop, a dispute and a shot off the grid each give their cause in the list" with scenarios {
+  scenarios.run(main, autostart: false, () => {
+    lines = [
+      "known A 0 0",
+      "shot B C north 0g 1",
+      "shot C B north 0g 1",
+      "known D 1 1",
+      "known D 1 2",
+      "shot E A north 0g 100000000",
+      "shot F E north 0g 1",
+    ]
+    write_file("site/MON.BOOK", lines.map(line => "{line}\r\n").join(""))
+    write_file("site/.tue.book", "junk\n")
+    write_file("site/old/wed.book", "junk\n")
+    write_file("site/stakes.txt", "placed A 0 0\nplaced C 0 0\nplaced D 1 1\nplaced F 0 0\n")
+    expect_list(0, """
+      Stakes to revisit: 3 of 4
+
+      Stake  Unresolved, because
+      C      the chain loops through B
+      D      D has different readings in MON.BOOK
+      F      F would be over 100,000 km from the grid's origin
+
+      """)
+  })
+}
+
+test "a corrected and pulled stake waits for `end`, and a closed book for a folder" with scenarios {
+  scenarios.run(main, autostart: false, () => {
+    book = "known A 0 0\nshot B A north 100g 10.005\nshot C A north 0g 10.006\n"
+    write_file("site/mon.book", book)
+    write_file("site/stakes.txt", "placed B 10 0\nplaced C 0 10\n")
+    c_is_off = """
+      Stake  Off by  To the  Move it  New east  New north
+      C        6 mm  S       6 mm N      0.000     10.006
+
+      """
+    expect_list(0, "Stakes to revisit: 1 of 2\n\n{c_is_off}", "--tolerance 5")
+
+    log = "placed B 10 0\nplaced C 0 10.001\npulled C\n"
+    write_file("site/stakes.txt", log)
+    expect_list(
+      3,
+      """
+        Stakes to revisit: 1 of 2
+
+        This list may be out of date:
+          stakes.txt: it both corrects C and leaves it pulled, so it may be half-synced. If it's complete, add the last line `end 3`
+
+        {c_is_off}
+        """,
+      "--tolerance 5",
+    )
+
+    remove_file("site/mon.book")
+    write_file("site/monday.book", book)
+    write_file("site/stakes.txt", "{log}end 3\n")
+    b_is_short = """
+      Stake  Off by  To the  Move it  New east  New north
+      B        5 mm  W       5 mm E     10.005      0.000
+
+      """
+    expect_list(0, "Stakes to revisit: 1 of 1\n\n{b_is_short}")
+
+    write_file("site/monday.book", "known A 0 0\nshot C A north 0g 10.006\nend 2\n")
+    write_file("site/old.book/notes.txt", "x\n")
+    expect_list(3, """
+      Stakes to revisit: 1 of 1
+
+      This list may be out of date:
+        monday.book: it would leave a point without a position, so it waits for old.book
+        old.book: it can't be read: it's a folder
+
+      {b_is_short}
+      """)
+  })
+}
+
+test "a held book with an unfinished line isn't told to wait for other books" with scenarios {
+  scenarios.run(main, autostart: false, () => {
+    book = "known A 0 0\nshot B A north 100g 10\nshot C A north 0g 10\n"
+    write_file("site/a.book", book)
+    write_file("site/stakes.txt", "placed B 10 0\nplaced C 0 10\n")
+    expect_list(0, all_right)
+
+    write_file("site/a.book", "known A 0.007 0\nend 1\n")
+    write_file("site/backup.book", book)
+    write_file("site/tue.book", "shot B A north 100g 10\n")
+    rows = """
+      Stake  Off by  To the  Move it  New east  New north
+      B        7 mm  W       7 mm E     10.007      0.000
+
+      Stake  Unresolved, because
+      C      C is in no field book
+
+      """
+    expect_list(3, """
+      Stakes to revisit: 2 of 2
+
+      This list may be out of date:
+      {conflict_notice("backup.book", "A", "a.book and backup.book", 3)}
+      {rows}
+      """)
+
+    write_file("site/backup.book", "end 0\n")
+    write_file("site/tue.book", "shot B X north 100g 10\nshot C A no")
+    expect_list(3, """
+      Stakes to revisit: 2 of 2
+
+      This list may be out of date:
+        tue.book: line 2 isn't used until it has a line break
+        tue.book: it would leave B unresolved (X is in no field book), so it may be half-synced
+
+      {rows}
+      """)
+  })
+}
