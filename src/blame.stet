@@ -1,9 +1,9 @@
 // Decides what a held book's notice blames. The book was tried alone, against the old versions of
 // the other held books. But the surveyor is looking at their files, where that fault may be mended.
-import ./books { Entry, Source }
+import ./books { Shelf, Source }
 import ./offers { Objection }
-import ./site { BookOffer, Shelf }
 import ./survey { Cause, Survey }
+import ./versions { BookOffer }
 
 // The books as they would be if some held ones were taken, and the positions that they would give.
 type Outlook { shelf: Shelf, after: Survey }
@@ -42,7 +42,7 @@ pub fn reconsider(
 }
 
 fn Outlook.of(in_use: Shelf, taken: [BookOffer]) -> Outlook {
-  shelf = site.with_books(in_use, taken)
+  shelf = versions.with_books(in_use, taken)
   Outlook { after: Survey.of(shelf), shelf }
 }
 
@@ -70,7 +70,7 @@ fn Outlook.bears_out(self, cause: Cause) -> Bool {
 }
 
 fn Outlook.readings(self, point: Str, book: Str) -> Set<Source> {
-  entries: [Entry] = @shelf.get(book) else []
+  entries = versions.accepted(@shelf, book)
   Set.of(
     entries.filter(entry => entry.is_reading() and entry.point == point).map(entry => entry.source)
   )

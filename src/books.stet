@@ -8,6 +8,9 @@ pub data Shot { station: Text, backsight: Text?, angle: Angle, distance: Distanc
 pub type Source = known(Position) | shot(Shot) | check(Shot)
 pub data Entry { point: Text, source: Source }
 
+// Each book's entries, by its file's name.
+pub type Shelf = Map<Text, List<Entry>>
+
 // A reading defines its point. The other entries are checks, which are only compared with it.
 pub fn Entry.is_reading(self) -> Bool { @source is not :check(_) }
 

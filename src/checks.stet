@@ -1,7 +1,6 @@
 // Compares where each check shot lands with the point that it was taken to.
-import ./books { Entry, Shot }
+import ./books { Entry, Shelf, Shot }
 import ./grid { Position }
-import ./site { Shelf }
 import ./survey { Cause, Survey }
 import ./visits { Offset, Tolerance }
 

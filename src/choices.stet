@@ -5,9 +5,10 @@
 // the trial, and so can't hold it up.
 part rescues
 
+import ./books { Shelf }
 import ./network { Book, Choice, Network, Point, Status, Version }
-import ./site { BookOffer, Shelf }
 import ./survey { Survey }
+import ./versions { BookOffer }
 
 // In general the search takes exponential time, so it gives up on a book after this many guesses.
 const default_max_guesses = 100

@@ -1,4 +1,3 @@
-import ./books
 import ./offers { Offer }
 
 // Takes each book's name and contents, before and after a sync. Returns the names that are chosen.

@@ -1,6 +1,5 @@
 import random
-import ./books { Shot }
-import ./site { Shelf }
+import ./books { Shelf, Shot }
 
 fn shelf_of(book: Str) -> Shelf { Map.of_pairs([("book", books.parse(book).entries)]) }
 

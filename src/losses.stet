@@ -1,10 +1,11 @@
 // Finds the first point that each of many books would lose if it were taken alone, without a survey
 // for each. The network proposes the loss, and a proved check confirms it.
-import ./books { Entry }
+import ./books { Entry, Shelf }
 import ./network { Network, Point, Status }
 import ./offers { Objection }
-import ./site { BookOffer, Shelf }
+import ./site
 import ./survey { Survey }
+import ./versions { BookOffer }
 
 // Returns what's wrong with each book that would break a chain, loop it or dispute a point. It may
 // leave out one that would lose a point in some other way.
@@ -55,7 +56,7 @@ fn is_lost(point: Text, chain: Set<Text>, book: BookOffer, shelf: Shelf, current
 
   if not is_cut_off or not chain.has(point) { return false }
 
-  proof survey.cut_off_is_unresolved(site.with_books(shelf, [book]), chain, point)
+  proof survey.cut_off_is_unresolved(versions.with_books(shelf, [book]), chain, point)
   current.position(point) is not none
 }
 

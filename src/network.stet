@@ -2,10 +2,10 @@
 //
 // A search tries many choices that differ by a book or two. So points go by number, and only those
 // that rest on a changed reading are worked out again.
-import ./books { Entry, Source }
+import ./books { Entry, Shelf, Source }
 import ./grid { Position }
-import ./site { BookOffer, Shelf }
 import ./survey { Cause, Survey }
+import ./versions { BookOffer }
 
 // A changed book's index.
 pub type Book = Int
@@ -43,18 +43,18 @@ pub fn Network.new(shelf: Shelf, current: Survey, changed: [BookOffer]) -> Netwo
 
   for name in current.points() { _ = network.number(name) }
 
-  var versions = Map<Text, Version>()
+  var changed_books = Map<Text, Version>()
   for book, each_book in changed {
-    versions[each_book.name] = :accepted(book)
+    changed_books[each_book.name] = :accepted(book)
     network.add(:offered(book), each_book.name, each_book.offer.entries)
   }
 
   for name, entries in shelf {
-    network.add(versions.get(name) else Version.unchanged, name, entries)
+    network.add(changed_books.get(name) else Version.unchanged, name, entries)
   }
 
   for book in changed {
-    altered = altered_points(shelf.get(book.name) else [], book.offer.entries)
+    altered = altered_points(versions.accepted(shelf, book.name), book.offer.entries)
     network.altered_points.push(Set.of(altered.map(name => network.numbers[name])))
   }
 

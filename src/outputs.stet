@@ -3,11 +3,12 @@
 import bytes { Bytes }
 import error
 import io
+import ./books { Shelf }
 import ./inputs
 import ./site { Site }
 import ./stakes
 
-data Accepted { shelf: site.Shelf, stake_log: List<stakes.Entry> }
+data Accepted { shelf: Shelf, stake_log: List<stakes.Entry> }
 Accepted is Bytes { is_saved = true }
 
 table OutputFile | file_name: Str {

@@ -1,7 +1,6 @@
 import csv
 import random
 import ./books
-import ./site
 import ./stakes
 
 fn survey_of(book: Str) -> Survey {
@@ -55,7 +54,7 @@ test "the list of checks has every one, below the notices" {
     check X A B 0g 1
 
     """
-  shelf: site.Shelf = Map.of_pairs([("mon.book", books.parse(book).entries)])
+  shelf: books.Shelf = Map.of_pairs([("mon.book", books.parse(book).entries)])
   judged = checks.judge_all(shelf, Survey.of(shelf), 10)
   expect check_list(judged, [Notice { file: "tue.book", problem: "it's missing" }]) == """
     These checks may be out of date:

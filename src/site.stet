@@ -1,18 +1,12 @@
 // The versions of the books and the stake log that are in use, and when newer ones replace them.
 import ./blame
-import ./books { Entry, points_of }
+import ./books { Entry, Shelf, points_of }
 import ./choices
 import ./losses
 import ./offers { Objection, Offer }
 import ./stakes
 import ./survey { Survey }
-
-// Each book's entries, by its file's name.
-pub type Shelf = Map<Text, List<Entry>>
-
-pub data BookOffer { name: Text, offer: Offer<Entry> }
-
-fn BookOffer.is_gone(self) -> Bool { @offer.arrival is :gone }
+import ./versions { BookOffer, are_distinct, is_in_use, takes_only, version, with_books }
 
 pub type Site {
   pub readonly shelf: Shelf,
@@ -151,7 +145,7 @@ pub fn Site.offer_books(
   forced = if awaited is none { @closed_changes(offered) } else { [] }
   candidates = offered.filter(
     book => (book.offer.arrival is not :closed or awaited is not none)
-      and @is_changed(book)
+      and book.differs_from(@shelf)
       and not screened_out.has(book.name)
   )
   if not forced.is_empty() {
@@ -179,28 +173,6 @@ pub fn Site.offer_books(
   var objections = merged(held, screened_out)
   if awaited is some(name) { objections = with_closed_waiting(objections, offered, name) }
   blame.reconsider(objections, offered, whole, @shelf, @current)
-}
-
-// No book is offered in two versions.
-pub spec fn are_distinct(group: [BookOffer]) -> Bool {
-  every book in group {
-    every other in group { other.name != book.name or other == book }
-  }
-}
-
-// A book that has no entries is the same as one that isn't there.
-pub spec fn version(shelf: Shelf, name: Text) -> [Entry] { shelf.get(name) else [] }
-
-pub spec fn is_in_use(book: BookOffer, shelf: Shelf) -> Bool {
-  version(shelf, book.name) == book.offer.entries
-}
-
-// Every book is as it was before, or as the group has it.
-pub spec fn takes_only(group: [BookOffer], before: Shelf, after: Shelf) -> Bool {
-  every name: Text {
-    version(after, name) == version(before, name)
-      or any book in group { book.name == name and is_in_use(book, after) }
-  }
 }
 
 pub spec fn objects_to_unused(
@@ -318,7 +290,7 @@ fn Site.closed_changes(self, offered: [BookOffer]) -> List<BookOffer> {
     result.has(book) == (book.offer.arrival is :closed and not is_in_use(book, @shelf))
   }
 
-  offered.filter(book => book.offer.arrival is :closed and @is_changed(book))
+  offered.filter(book => book.offer.arrival is :closed and book.differs_from(@shelf))
 }
 
 // Returns the objections to the books that can be held without working out any positions.
@@ -392,9 +364,7 @@ fn Site.own_objection(self, book: BookOffer, on_disk: Set<Entry>) -> Objection? 
   :lacks_check(try offers.first_lost(had, has))
 }
 
-pub fn Site.entries(self, book: Str) -> [Entry] { @shelf.get(book) else [] }
-
-fn Site.is_changed(self, book: BookOffer) -> Bool { book.offer.entries != @entries(book.name) }
+pub fn Site.entries(self, book: Str) -> [Entry] { versions.accepted(@shelf, book) }
 
 // Open books may be needed to make up for the closed ones, as when they repeat a benchmark. If the
 // closed ones went first, its points would be unresolved for a moment, with nothing to protect
@@ -438,7 +408,7 @@ fn Site.accept_safe(
   claim keeps_points(old @current, @current)
   claim keeps_missing_entries(offered, old @shelf, @shelf)
 
-  waiting = candidates.filter(book => @is_changed(book))
+  waiting = candidates.filter(book => book.differs_from(@shelf))
   if waiting.size > 1 and @accept_all(waiting, offered) is not none {
     // Missing books come last, so that none has a say in which of the others are taken.
     present = waiting.filter(book => not book.is_gone())
@@ -476,7 +446,7 @@ fn Site.accept_safe(
         }
       }
 
-      if not @is_changed(book) { continue }
+      if not book.differs_from(@shelf) { continue }
       if (foreseen.get(book.name) else @accept_all([book], offered)) is some(objection) {
         held[book.name] = objection
       } else {
@@ -507,7 +477,7 @@ fn Site.foresee(self, candidates: [BookOffer], offered: [BookOffer]) -> Map<Text
     any book in candidates { book.name == name and would_be_held(book, offered, @shelf) }
   }
 
-  waiting = candidates.filter(book => @is_changed(book))
+  waiting = candidates.filter(book => book.differs_from(@shelf))
   spares = @spares(waiting, offered)
   var found = Map<Text, Objection>(), others = List<BookOffer>()
   for book in waiting {
@@ -569,25 +539,6 @@ fn Site.accept_all(edit self, group: [BookOffer], offered: [BookOffer]) -> Objec
   if first_loss(@current, @current, next) is some(loss) { return loss }
   (@shelf, @current) = (shelf, next)
   none
-}
-
-pub fn with_books(take shelf: Shelf, group: [BookOffer]) -> Shelf {
-  claim takes_only(group, old shelf, result)
-  claim if are_distinct(group) {
-    every book in group { is_in_use(book, result) }
-  }
-
-  for book in group {
-    invariant takes_only(group, old shelf, shelf)
-
-    if book.offer.entries.is_empty() {
-      _ = shelf.swap_remove(book.name)
-    } else {
-      shelf[book.name] = book.offer.entries
-    }
-  }
-
-  shelf
 }
 
 fn merged(take first: Map<Text, Objection>, second: Map<Text, Objection>) -> Map<Text, Objection> {

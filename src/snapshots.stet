@@ -1,12 +1,13 @@
 // Offers the site's files to the Site, as they were found on the disk, and says which of them
 // aren't used as they stand.
 import system { FsError }
-import ./books { Entry }
+import ./books { Entry, Shelf }
 import ./offers { Objection, Offer }
 import ./reports { Notice }
 import ./sheets { BadLine, Sheet }
-import ./site { BookOffer, Site }
+import ./site { Site }
 import ./stakes
+import ./versions { BookOffer, version }
 
 pub const stake_log_name = "stakes.txt"
 
@@ -75,13 +76,13 @@ pub spec fn has_notice(notices: [Notice], file: Text) -> Bool {
 }
 
 // The entries in use are those of every line of the file.
-pub spec fn is_book_in_use(file: File, shelf: site.Shelf) -> Bool {
+pub spec fn is_book_in_use(file: File, shelf: Shelf) -> Bool {
   match file.found {
-    :missing => site.version(shelf, file.name).is_empty()
+    :missing => version(shelf, file.name).is_empty()
     :unreadable(_) => false
     :contents(contents, _) => books.parse(contents) returns sheet
       and sheet.unfinished_line is none
-      and sheet.entries == site.version(shelf, file.name)
+      and sheet.entries == version(shelf, file.name)
   }
 }
 
@@ -98,12 +99,12 @@ spec fn is_closed_book(file: File) -> Bool {
     and sheet.is_closed
 }
 
-spec fn all_look_whole(book_files: [File], shelf: site.Shelf) -> Bool {
+spec fn all_look_whole(book_files: [File], shelf: Shelf) -> Bool {
   every file in book_files { not looks_half_synced(file, book_files, shelf) }
 }
 
-spec fn looks_half_synced(file: File, book_files: [File], shelf: site.Shelf) -> Bool {
-  had = site.version(shelf, file.name)
+spec fn looks_half_synced(file: File, book_files: [File], shelf: Shelf) -> Bool {
+  had = version(shelf, file.name)
   match file.found {
     :missing => any entry in had { not is_repeated(entry, book_files) }
     :unreadable(_) => true
@@ -139,9 +140,9 @@ spec fn has_entry(file: File, entry: Entry) -> Bool {
 }
 
 // Only a closed book loses an entry, or a missing one whose entries are all in use from others.
-spec fn keeps_entries(book_files: [File], before: site.Shelf, after: site.Shelf) -> Bool {
+spec fn keeps_entries(book_files: [File], before: Shelf, after: Shelf) -> Bool {
   every file in book_files {
-    (had, has) = (site.version(before, file.name), site.version(after, file.name))
+    (had, has) = (version(before, file.name), version(after, file.name))
     has == had
       or if file.found is :missing {
         every entry in had { has_repeat_in_use(entry, book_files, after) }
@@ -151,9 +152,9 @@ spec fn keeps_entries(book_files: [File], before: site.Shelf, after: site.Shelf)
   }
 }
 
-spec fn has_repeat_in_use(entry: Entry, book_files: [File], shelf: site.Shelf) -> Bool {
+spec fn has_repeat_in_use(entry: Entry, book_files: [File], shelf: Shelf) -> Bool {
   any file in book_files {
-    has_entry(file, entry) and site.version(shelf, file.name).has(entry)
+    has_entry(file, entry) and version(shelf, file.name).has(entry)
   }
 }
 
@@ -195,7 +196,7 @@ fn offer_books(edit state: Site, book_files: [File]) -> List<Notice> {
 
   var notices = List<Notice>(), offered = List<BookOffer>(), damaged = List<Text>()
   for at, file in book_files {
-    invariant site.are_distinct(offered)
+    invariant versions.are_distinct(offered)
     invariant every book in offered {
       any earlier in book_files[..at] { is_offer_of(book, earlier) }
     }

@@ -163,7 +163,7 @@ test "nothing waits for a book that has only been renamed" {
 const checked = "{tuesday}check B A north 100g 10\ncheck C A north 50g 1\ncheck B C A 0g 1\n"
 
 test "a book that's cut off at any byte keeps its checks, and a closed book waits for it" {
-  shelf: site.Shelf = Map.of_pairs([
+  shelf: Shelf = Map.of_pairs([
     ("mon.book", books.parse(monday).entries),
     ("tue.book", books.parse(checked).entries),
   ])

@@ -1,5 +1,5 @@
 // Works out every point's position from the readings of all the books. Checks take no part.
-import ./books { Entry, Shot, Source }
+import ./books { Entry, Shelf, Shot, Source }
 import ./grid { Position }
 
 // A point's reading, and the book that it's in. `rival` is a book, perhaps the same one, that has a
@@ -59,7 +59,7 @@ spec fn is_shot_from(definitions: Map<Text, Definition>, point: Text, base: Text
     and (shot.station == base or shot.backsight == base)
 }
 
-spec fn is_disputed(entry: Entry, shelf: Map<Text, List<Entry>>) -> Bool {
+spec fn is_disputed(entry: Entry, shelf: Shelf) -> Bool {
   any _, book in shelf {
     any other in book {
       other.is_reading() and other.point == entry.point and other.source != entry.source
@@ -85,8 +85,7 @@ spec fn hit(outcome: Aim) -> Position? {
   if outcome is :hit(position) { position } else { none }
 }
 
-// Takes each book's entries, by the book's name.
-pub fn Survey.of(shelf: Map<Text, List<Entry>>) -> Survey {
+pub fn Survey.of(shelf: Shelf) -> Survey {
   // A point's position is never worked out from one reading while another says something else.
   claim every _, book in shelf {
     every entry in book { is_heeded(entry, result.definitions) }
@@ -193,12 +192,7 @@ pub fn Survey.dispute(self, book: Text, entry: Entry) -> Cause? {
 
 // A disputed point does lose its position, once that book has the reading and the others are as
 // they were.
-pub proof fn dispute_unresolves(
-  before: Map<Text, List<Entry>>,
-  after: Map<Text, List<Entry>>,
-  book: Text,
-  entry: Entry,
-) {
+pub proof fn dispute_unresolves(before: Shelf, after: Shelf, book: Text, entry: Entry) {
   claim if Survey.of(before) returns was
       and Survey.of(after) returns now
       and was.dispute(book, entry) is not none
@@ -218,7 +212,7 @@ pub fn hangs_from(source: Source, points: Set<Text>) -> Bool {
 }
 
 // No reading of these points leads away from them, unless it's in dispute.
-pub spec fn are_cut_off(points: Set<Text>, shelf: Map<Text, List<Entry>>) -> Bool {
+pub spec fn are_cut_off(points: Set<Text>, shelf: Shelf) -> Bool {
   every _, book in shelf {
     every entry in book {
       if entry.is_reading() and points.has(entry.point) {
@@ -228,7 +222,7 @@ pub spec fn are_cut_off(points: Set<Text>, shelf: Map<Text, List<Entry>>) -> Boo
   }
 }
 
-pub proof fn cut_off_is_unresolved(shelf: Map<Text, List<Entry>>, points: Set<Text>, point: Text) {
+pub proof fn cut_off_is_unresolved(shelf: Shelf, points: Set<Text>, point: Text) {
   require are_cut_off(points, shelf), points.has(point)
   claim if Survey.of(shelf) returns survey { survey.position(point) is none }
 
@@ -256,7 +250,7 @@ spec fn is_heeded(entry: Entry, definitions: Map<Text, Definition>) -> Bool {
     and (definition.source == entry.source or definition.rival is not none)
 }
 
-spec fn comes_from(definitions: Map<Text, Definition>, shelf: Map<Text, List<Entry>>) -> Bool {
+spec fn comes_from(definitions: Map<Text, Definition>, shelf: Shelf) -> Bool {
   every point, definition in definitions {
     shelf.get(definition.book) is some(book) and any entry in book {
       entry.is_reading() and entry.point == point and entry.source == definition.source
@@ -265,7 +259,7 @@ spec fn comes_from(definitions: Map<Text, Definition>, shelf: Map<Text, List<Ent
 }
 
 // A point only has a rival if that book really has a different reading of it.
-spec fn has_real_rivals(definitions: Map<Text, Definition>, shelf: Map<Text, List<Entry>>) -> Bool {
+spec fn has_real_rivals(definitions: Map<Text, Definition>, shelf: Shelf) -> Bool {
   every point, definition in definitions {
     if definition.rival is some(rival) {
       shelf.get(rival) is some(book) and any entry in book {
@@ -275,7 +269,7 @@ spec fn has_real_rivals(definitions: Map<Text, Definition>, shelf: Map<Text, Lis
   }
 }
 
-fn define_points(shelf: Map<Text, List<Entry>>) -> Map<Text, Definition> {
+fn define_points(shelf: Shelf) -> Map<Text, Definition> {
   claim every _, book in shelf {
     every entry in book { is_heeded(entry, result) }
   }

@@ -1,5 +1,5 @@
 fn survey_of(texts: [Str]) -> Survey {
-  var readings = Map<Text, List<Entry>>()
+  var readings = Shelf()
   for index, text in texts { readings["book{index + 1}"] = books.parse(text).entries }
   Survey.of(readings)
 }
