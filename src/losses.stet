@@ -3,7 +3,7 @@
 import ./books { Entry, Shelf }
 import ./network { Network, Point, Status }
 import ./offers { Objection }
-import ./site
+import ./rules { loses_a_point }
 import ./survey { Survey }
 import ./versions { BookOffer }
 
@@ -12,7 +12,7 @@ import ./versions { BookOffer }
 pub fn foresee(shelf: Shelf, current: Survey, group: [BookOffer]) -> Map<Text, Objection> {
   proved require identical(current, Survey.of(shelf))
   claim every name, _ in result {
-    any book in group { book.name == name and site.loses_a_point(book, shelf) }
+    any book in group { book.name == name and loses_a_point(book, shelf) }
   }
 
   // One survey is quicker than making the network.
@@ -46,7 +46,7 @@ pub fn foresee(shelf: Shelf, current: Survey, group: [BookOffer]) -> Map<Text, O
 // Says whether the chain shows that taking the book would cost the point its position.
 fn is_lost(point: Text, chain: Set<Text>, book: BookOffer, shelf: Shelf, current: Survey) -> Bool {
   proved require identical(current, Survey.of(shelf))
-  claim if result { site.loses_a_point(book, shelf) }
+  claim if result { loses_a_point(book, shelf) }
 
   readings = readings_with(book, shelf, chain)
   is_cut_off = readings.all(entry => {

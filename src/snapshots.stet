@@ -4,6 +4,7 @@ import system { FsError }
 import ./books { Entry, Shelf }
 import ./offers { Objection, Offer }
 import ./reports { Notice }
+import ./rules
 import ./sheets { BadLine, Sheet }
 import ./site { Site }
 import ./stakes
@@ -47,7 +48,7 @@ pub fn Snapshot.offer_to(self, edit state: Site) -> List<Notice> {
   }
 
   // Only a changed file that ends with `end N`, and that nothing is writing, takes anything away.
-  claim site.keeps_points(old state.current, state.current) or any file in @book_files {
+  claim rules.keeps_points(old state.current, state.current) or any file in @book_files {
     is_closed_book(file) and not is_book_in_use(file, old state.shelf)
   }
 
@@ -60,7 +61,7 @@ pub fn Snapshot.offer_to(self, edit state: Site) -> List<Notice> {
       if is_closed_book(file) { is_book_in_use(file, state.shelf) }
     }
   } else {
-    site.keeps_points(old state.current, state.current)
+    rules.keeps_points(old state.current, state.current)
   }
 
   claim if is_closed_log(@stake_log) { is_log_in_use(@stake_log, state.stake_log) }
@@ -111,7 +112,7 @@ spec fn looks_half_synced(file: File, book_files: [File], shelf: Shelf) -> Bool 
     :contents(contents, is_at_rest) => is_damaged(file)
       or (books.parse(contents) returns sheet
         and if is_at_rest {
-          not sheet.is_closed and not site.keeps_entries(had, sheet.entries)
+          not sheet.is_closed and not rules.keeps_entries(had, sheet.entries)
         } else {
           not had.is_prefix_of(sheet.entries)
         })
@@ -147,7 +148,7 @@ spec fn keeps_entries(book_files: [File], before: Shelf, after: Shelf) -> Bool {
       or if file.found is :missing {
         every entry in had { has_repeat_in_use(entry, book_files, after) }
       } else {
-        is_closed_book(file) or site.keeps_entries(had, has)
+        is_closed_book(file) or rules.keeps_entries(had, has)
       }
   }
 }
@@ -179,7 +180,7 @@ fn offer_books(edit state: Site, book_files: [File]) -> List<Notice> {
     }
   }
 
-  claim site.keeps_points(old state.current, state.current) or any file in book_files {
+  claim rules.keeps_points(old state.current, state.current) or any file in book_files {
     is_closed_book(file) and not is_book_in_use(file, old state.shelf)
   }
 
@@ -188,7 +189,7 @@ fn offer_books(edit state: Site, book_files: [File]) -> List<Notice> {
       if is_closed_book(file) { is_book_in_use(file, state.shelf) }
     }
   } else {
-    site.keeps_points(old state.current, state.current)
+    rules.keeps_points(old state.current, state.current)
   }
 
   claim keeps_entries(book_files, old state.shelf, state.shelf)
@@ -227,7 +228,7 @@ fn offer_books(edit state: Site, book_files: [File]) -> List<Notice> {
   // With no file damaged, each has an offer, which looks half-synced just when the file does.
   prove if damaged.is_empty() {
     every entry: Entry {
-      site.is_repeated(entry, offered) == is_repeated(entry, book_files)
+      rules.is_repeated(entry, offered) == is_repeated(entry, book_files)
     }
   }
 
@@ -235,7 +236,7 @@ fn offer_books(edit state: Site, book_files: [File]) -> List<Notice> {
     every book in offered {
       every file in book_files {
         if is_offer_of(book, file) {
-          site.looks_half_synced(book, offered, state.shelf)
+          rules.looks_half_synced(book, offered, state.shelf)
             == looks_half_synced(file, book_files, state.shelf)
         }
       }
@@ -243,7 +244,7 @@ fn offer_books(edit state: Site, book_files: [File]) -> List<Notice> {
   }
 
   // So a closed book waits for the offers just when it should wait for the files.
-  prove site.all_look_whole(offered, damaged, state.shelf)
+  prove rules.all_look_whole(offered, damaged, state.shelf)
     == all_look_whole(book_files, state.shelf)
   held = state.offer_books(offered, damaged)
   notices + held_notices(held, offered)
