@@ -4,11 +4,13 @@ import ./books { Entry, Shelf }
 import ./choices
 import ./losses
 import ./offers { Objection, Offer }
+import ./repeats
 import ./rules {
-  all_look_whole, awaits_a_repeat, growing_keeps_entries, has_repeat_in_use, is_first_half_synced,
-  is_repeated, keeps_entries, keeps_missing_entries, keeps_points, keeps_shared_points,
-  looks_half_synced, loses_a_point, objects_to_unused, would_be_held,
+  all_look_whole, growing_keeps_entries, is_first_half_synced, keeps_entries, keeps_missing_entries,
+  keeps_points, keeps_shared_points, looks_half_synced, loses_a_point, objects_to_unused,
+  would_be_held,
 }
+import ./screening
 import ./stakes
 import ./survey { Survey }
 import ./versions { BookOffer, are_distinct, is_in_use, takes_only, version, with_books }
@@ -134,7 +136,7 @@ pub fn Site.offer_books(
     @current,
   )
 
-  screened_out = @screen(offered)
+  screened_out = screening.screen(@shelf, offered)
   prove every book in offered {
     if book.offer.arrival is :open | :being_written and not screened_out.has(book.name) {
       keeps_entries(version(@shelf, book.name), book.offer.entries)
@@ -187,77 +189,6 @@ fn Site.closed_changes(self, offered: [BookOffer]) -> List<BookOffer> {
   }
 
   offered.filter(book => book.offer.arrival is :closed and book.differs_from(@shelf))
-}
-
-// Returns the objections to the books that can be held without working out any positions.
-fn Site.screen(self, offered: [BookOffer]) -> Map<Text, Objection> {
-  proved require are_distinct(offered)
-  claim every name, _ in result {
-    any book in offered {
-      book.name == name and book.offer.arrival is not :closed and not is_in_use(book, @shelf)
-    }
-  }
-
-  claim every book in offered {
-    result.has(book.name) == looks_half_synced(book, offered, @shelf)
-  }
-
-  var held = Map<Text, Objection>()
-  on_disk = if offered.any(book => book.is_gone()) {
-    offered_entries(offered)
-  } else {
-    Set<Entry>()
-  }
-
-  for at, book in offered {
-    invariant every name, _ in held {
-      any earlier in offered[..at] {
-        earlier.name == name and looks_half_synced(earlier, offered, @shelf)
-      }
-    }
-
-    invariant every earlier in offered[..at] {
-      if looks_half_synced(earlier, offered, @shelf) { held.has(earlier.name) }
-    }
-
-    if @own_objection(book, on_disk) is some(objection) { held[book.name] = objection }
-  }
-
-  held
-}
-
-fn offered_entries(offered: [BookOffer]) -> Set<Entry> {
-  claim every entry: Entry { result.has(entry) == is_repeated(entry, offered) }
-
-  Set.of(offered.flat_map(book => book.offer.entries))
-}
-
-fn Site.own_objection(self, book: BookOffer, on_disk: Set<Entry>) -> Objection? {
-  claim (result is none) == match book.offer.arrival {
-    :closed => true
-    :being_written => version(@shelf, book.name).is_prefix_of(book.offer.entries)
-    :open => keeps_entries(version(@shelf, book.name), book.offer.entries)
-    :gone => is_in_use(book, @shelf)
-      or every entry in version(@shelf, book.name) { on_disk.has(entry) }
-  }
-
-  accepted = @entries(book.name)
-  if book.offer.arrival is :closed or book.offer.entries == accepted { return none }
-
-  // A book may go if others repeat it exactly, as when it was renamed or was a spare copy.
-  if book.is_gone() {
-    return if accepted.all(entry => on_disk.has(entry)) { none } else { :gone }
-  }
-
-  objection = offers.objection(
-    book.offer.arrival,
-    offers.has_only_grown(accepted, book.offer.entries),
-    books.points_read(accepted),
-    books.points_read(book.offer.entries),
-  )
-  if objection is not none { return objection }
-  (had, has) = (books.points_checked(accepted), books.points_checked(book.offer.entries))
-  :lacks_check(try offers.first_lost(had, has))
 }
 
 pub fn Site.entries(self, book: Str) -> [Entry] { versions.accepted(@shelf, book) }
@@ -313,7 +244,7 @@ fn Site.accept_safe(
       }
     }
 
-    _ = @accept_all(@spares(waiting, offered), offered)
+    _ = @accept_all(repeats.spares(waiting, offered, @shelf), offered)
   }
 
   // Each book that's left is tried alone, so its notice says what it would do to those now in use.
@@ -350,18 +281,6 @@ fn Site.accept_safe(
   }
 }
 
-// Returns the missing books in the group that have a repeat of every entry in use.
-fn Site.spares(self, group: [BookOffer], offered: [BookOffer]) -> List<BookOffer> {
-  claim every book in result { group.has(book) }
-  claim every book in group {
-    if book.offer.arrival is :gone { result.has(book) or awaits_a_repeat(book, offered, @shelf) }
-  }
-
-  if not group.any(book => book.is_gone()) { return [] }
-  repeats = repeats_in_use(offered, @shelf)
-  group.filter(book => book.is_gone() and @entries(book.name).all(entry => repeats.has(entry)))
-}
-
 // Hundreds of books may be held, so this finds what's wrong with most of them without a survey
 // each.
 fn Site.foresee(self, candidates: [BookOffer], offered: [BookOffer]) -> Map<Text, Objection> {
@@ -370,7 +289,7 @@ fn Site.foresee(self, candidates: [BookOffer], offered: [BookOffer]) -> Map<Text
   }
 
   waiting = candidates.filter(book => book.differs_from(@shelf))
-  spares = @spares(waiting, offered)
+  spares = repeats.spares(waiting, offered, @shelf)
   var found = Map<Text, Objection>(), others = List<BookOffer>()
   for book in waiting {
     invariant every name, _ in found {
@@ -426,7 +345,7 @@ fn Site.accept_all(edit self, group: [BookOffer], offered: [BookOffer]) -> Objec
 
   if group.is_empty() { return none }
   shelf = with_books(@shelf, group)
-  if forgets_an_entry(offered, @shelf, shelf) { return :gone }
+  if repeats.forgets_an_entry(offered, @shelf, shelf) { return :gone }
   next = Survey.of(shelf)
   if first_loss(@current, @current, next) is some(loss) { return loss }
   (@shelf, @current) = (shelf, next)
@@ -476,31 +395,4 @@ fn first_loss(before: Survey, floor: Survey, after: Survey) -> Objection? {
   }
 
   none
-}
-
-// Says whether a missing book has been forgotten before a repeat of each of its entries is in use.
-fn forgets_an_entry(offered: [BookOffer], before: Shelf, after: Shelf) -> Bool {
-  claim result == not keeps_missing_entries(offered, before, after)
-
-  forgotten = offered.filter(book => {
-    book.is_gone() and (after.get(book.name) else []) != (before.get(book.name) else [])
-  })
-
-  if forgotten.is_empty() { return false }
-
-  repeats = repeats_in_use(offered, after)
-  forgotten.any(book => (before.get(book.name) else []).any(entry => not repeats.has(entry)))
-}
-
-// Returns the entries that are both in a book's file and in the version of it that's in use. So
-// taking more of the books never removes one.
-fn repeats_in_use(offered: [BookOffer], shelf: Shelf) -> Set<Entry> {
-  claim every entry: Entry {
-    result.has(entry) == has_repeat_in_use(entry, offered, shelf)
-  }
-
-  Set.of(offered.flat_map(book => {
-    on_disk = Set.of(book.offer.entries)
-    (shelf.get(book.name) else []).filter(entry => on_disk.has(entry))
-  }))
 }

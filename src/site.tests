@@ -142,7 +142,7 @@ test "a check can't take the place of a reading" {
   var site = after_monday()
   checked = monday.replace("shot C", "check C")
   expect site.offer_books([book("mon", checked)])["mon"] == :lacks("C")
-  expect site.screen([gone("mon"), book("tue", checked)]).keys() == ["mon"]
+  expect screening.screen(site.shelf, [gone("mon"), book("tue", checked)]).keys() == ["mon"]
 }
 
 test "a closed book doesn't wait for a check that disagrees with another book's shot" {
@@ -183,8 +183,11 @@ test "a check can be corrected without an end line, whatever its result" {
 test "a missing book looks half-synced unless another has an exact repeat of each check" {
   site = after_checking()
   other = each("", "check B A north 100g 10.001\n")
-  expect site.screen([gone("mon"), book("tue", monday + other)]).keys() == ["mon"]
-  expect site.screen([gone("mon"), book("tue", "{monday}check B A north 90d 10,0\n")]).is_empty()
+  expect screening.screen(site.shelf, [gone("mon"), book("tue", monday + other)]).keys() == ["mon"]
+  expect screening.screen(site.shelf, [
+    gone("mon"),
+    book("tue", "{monday}check B A north 90d 10,0\n"),
+  ]).is_empty()
 }
 
 test "a missing book is only forgotten once the repeats of its checks are in use" {
@@ -547,7 +550,7 @@ test "only a closed book withdraws a check, and no safe set of books is held for
       }
     }
 
-    half_synced = before.screen(offered)
+    half_synced = screening.screen(before.shelf, offered)
     whole = offered.filter(other => held.has(other.name) and not half_synced.has(other.name))
     for more in nonempty_subsets(whole) {
       expect not harms(site.current, site.survey_with(more)).is_empty()
