@@ -1,15 +1,39 @@
-// Decides what a held book's notice blames. The book was tried alone, against the old versions of
-// the other held books. But the surveyor is looking at their files, where that fault may be mended.
+// Decides what a held book's notice blames. Nothing here changes which books are held.
 import ./books { Shelf, Source }
 import ./offers { Objection }
 import ./survey { Cause, Survey }
 import ./versions { BookOffer }
 
+// A closed book is only ever held while another is awaited, so it's told that, whatever it would
+// lose.
+pub fn with_closed_waiting(
+  take held: Map<Text, Objection>,
+  offered: [BookOffer],
+  awaited: Text,
+) -> Map<Text, Objection> {
+  claim every name: Text { result.has(name) == (old held).has(name) }
+  claim every book in offered {
+    if book.offer.arrival is :closed and result.has(book.name) {
+      result[book.name] == :waits_for(awaited)
+    }
+  }
+
+  for book in offered {
+    if book.offer.arrival is :closed and held.has(book.name) {
+      held[book.name] = :waits_for(awaited)
+    }
+  }
+
+  held
+}
+
 // The books as they would be if some held ones were taken, and the positions that they would give.
 type Outlook { shelf: Shelf, after: Survey }
 
-// Rewords each objection whose cause would go if the `whole` books were taken as they stand. Those
-// are the held books that don't look half-synced.
+// Each book was tried alone, against the old versions of the other held books. But the surveyor is
+// looking at their files, where that fault may be mended. So this rewords each objection whose
+// cause would go if the `whole` books were taken, which are the held ones that don't look
+// half-synced.
 pub fn reconsider(
   take held: Map<Text, Objection>,
   offered: [BookOffer],

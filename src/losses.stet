@@ -1,14 +1,50 @@
-// Finds the first point that each of many books would lose if it were taken alone, without a survey
-// for each. The network proposes the loss, and a proved check confirms it.
+// Three ways to find a point that taking books would lose. `first_loss` always finds it, but needs
+// a survey of the whole site for each book. The other two only save that time, and may miss a loss.
 import ./books { Entry, Shelf }
 import ./network { Network, Point, Status }
 import ./offers { Objection }
-import ./rules { loses_a_point }
+import ./rules { keeps_shared_points, loses_a_point }
 import ./survey { Survey }
 import ./versions { BookOffer }
 
-// Returns what's wrong with each book that would break a chain, loop it or dispute a point. It may
-// leave out one that would lose a point in some other way.
+// Finds the first point that's withdrawn or loses its position. It passes over those that `floor`
+// has lost too, so `floor` is `before` unless some losses are allowed.
+pub fn first_loss(before: Survey, floor: Survey, after: Survey) -> Objection? {
+  claim (result is none) == keeps_shared_points(before, floor, after)
+
+  for point in before.points() {
+    if not after.has(point) and floor.has(point) { return :lacks(point) }
+    if after.position(point) is none
+        and before.position(point) is not none
+        and floor.position(point) is not none {
+      return :unresolves(point, after.cause(point))
+    }
+  }
+
+  none
+}
+
+// Finds a reading that another book contradicts. That's the quickest way, but its point may not be
+// the first that the book would lose.
+pub fn find_dispute(shelf: Shelf, current: Survey, book: BookOffer) -> Objection? {
+  proved require identical(current, Survey.of(shelf))
+  claim if result is not none { loses_a_point(book, shelf) }
+
+  for entry in book.offer.entries {
+    if current.dispute(book.name, entry) is some(cause) {
+      prove loses_a_point(book, shelf) by {
+        survey.dispute_unresolves(shelf, versions.with_books(shelf, [book]), book.name, entry)
+      }
+
+      return :unresolves(cause.point, cause)
+    }
+  }
+
+  none
+}
+
+// Finds the first loss of each book that, taken alone, would break a chain, loop it or dispute a
+// point. The network proposes the loss, and a proved check confirms it.
 pub fn foresee(shelf: Shelf, current: Survey, group: [BookOffer]) -> Map<Text, Objection> {
   proved require identical(current, Survey.of(shelf))
   claim every name, _ in result {
