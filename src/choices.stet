@@ -20,7 +20,6 @@ type Search {
   changed: [BookOffer],
   max_guesses: Int,
   network: Network,
-  old_count: Int,                // How many of the network's points are there now.
   choice: Choice,                // The books that are taken so far are safe together.
   must_resolve: List<Bool>,      // Says which points a safe trial gives a position.
   rescuing: List<Point> = [],    // Those of them that closed books lose, but a trial has to save.
@@ -43,13 +42,11 @@ pub fn choose(
   claim every book in result { changed.has(book) }
 
   network = Network.new(shelf, current, changed)
-  resolved_count = current.resolved_points().size
   var search = Search {
     changed,
     max_guesses,
-    old_count: current.points().size,
     choice: List.filled(changed.size, Status.undecided),
-    must_resolve: List.filled_by(network.mentions.size, point => point < resolved_count),
+    must_resolve: List.filled_by(network.mentions.size, point => network.had_position(point)),
     network,
   }
 
@@ -177,7 +174,7 @@ fn Search.needs(edit self, trial: Choice, parent: Choice) -> List<Need> {
 // rely on. That takes no positions, so it's quick even if hundreds of books each need the next.
 fn Search.evident_needs(self, trial: Choice, points: [Point]) -> List<Need> {
   var needs = List<Need>(), new_stations = Set<Point>()
-  var due = points.filter(point => point < @old_count)
+  var due = points.filter(point => @network.had_reading(point))
   while due.pop() is some(point) {
     mentions = @network.mentions[point]
     in_use = mentions.filter(mention => mention.is_in_use(trial))

@@ -68,8 +68,8 @@ pub fn foresee(shelf: Shelf, current: Survey, group: [BookOffer]) -> Map<Text, O
 
     lost = resolved.first_where(point => not trials.is_resolved(point)) else continue
 
-    // The end of the chain is enough to check, from its last point that has a position now.
-    last = trials.broken_chain(lost).last_where(point => point < resolved.size) else lost
+    // The end of the chain is enough to check, from its last point that had a position.
+    last = trials.broken_chain(lost).last_where(point => trials.had_position(point)) else lost
     chain = Set.of(trials.broken_chain(last).map(point => copy trials.name(point)))
     if is_lost(trials.name(last), chain, book, shelf, current) {
       found[book.name] = :unresolves(trials.name(lost), trials.cause(lost))

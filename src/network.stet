@@ -10,7 +10,8 @@ import ./versions { BookOffer }
 // A changed book's index.
 pub type Book = Int
 
-// The points that have a position now come first, each after its setup, and the new ones come last.
+// The points that had a position before the sync come first, each after its setup. Then come the
+// others that had a reading, and the new ones come last.
 pub type Point = Int
 
 pub type Status = undecided | taken | held
@@ -25,6 +26,8 @@ pub data Mention { version: Version, book: Str, line: Int, source: read Source, 
 pub type Network {
   names: List<Text> = [],
   numbers: Map<Text, Point> = Map(),
+  first_unresolved: Point = 0,
+  first_new: Point = 0,
   pub readonly mentions: List<List<Mention>> = [],  // Each point's readings.
   pub readonly dependents: List<List<Point>> = [],  // The points that any version shoots from each.
   pub readonly altered_points: List<Set<Point>> = [],  // Those whose readings each book alters.
@@ -41,7 +44,9 @@ pub fn Network.new(shelf: Shelf, current: Survey, changed: [BookOffer]) -> Netwo
     network.positions[point] = current.position(name)
   }
 
+  network.first_unresolved = network.names.size
   for name in current.points() { _ = network.number(name) }
+  network.first_new = network.names.size
 
   var changed_books = Map<Text, Version>()
   for book, each_book in changed {
@@ -75,6 +80,11 @@ fn Network.number(edit self, name: Str) -> Point {
 pub fn Network.name(self, point: Point) -> Str { @names[point] }
 
 pub fn Network.point(self, name: Str) -> Point { @numbers[name] }
+
+// These two are about the books that are in use, whatever has been supposed since.
+pub fn Network.had_position(self, point: Point) -> Bool { point < @first_unresolved }
+
+pub fn Network.had_reading(self, point: Point) -> Bool { point < @first_new }
 
 fn Network.add(edit self, version: Version, book: Str, entries: [Entry]) {
   from book, entries
