@@ -51,20 +51,24 @@ test "of two changes that contradict each other, the one that has the first name
 }
 
 test "books that take too many guesses are held, and don't hold up the others" {
+  stations = ["A", "B", "C"]
+  known = stations.map(station => "known P{station} 0 0\n").join("")
+  shot = stations.map(station => "shot P{station} {station} north 0g 1\n").join("")
   var files: List<(Text, Text, Text)> = [
     ("a", "known BM 0 0\n", "known BM 1 0\n"),
-    ("gone", "known A 0 0\nknown B 0 0\nknown C 0 0\n", ""),
+    ("moved", "known M 0 0\n{known}", "known M 1 0\n{shot}"),
     ("z", "known BM 0 0\n", "known BM 1 0\n"),
   ]
 
-  // Each point of the book that has gone is in two new ones, which disagree.
-  for point in ["A", "B", "C"] {
+  // Each of the moved book's new stations is in two new books, which disagree. They have its
+  // corrected mark too, so none can be taken without it.
+  for station in stations {
     for east in [1, 2] {
-      files.push(("new {point}{east}", "", "known {point} {east} 0\n"))
+      files.push(("new {station}{east}", "", "known M 1 0\nknown {station} {east} 0\n"))
     }
   }
 
-  expect chosen(files, max_guesses: 3) == ["a", "gone", "new A1", "new B1", "new C1", "z"]
+  expect chosen(files, max_guesses: 3) == ["a", "moved", "new A1", "new B1", "new C1", "z"]
   expect chosen(files, max_guesses: 1) == ["a", "z"]
 }
 
