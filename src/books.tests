@@ -28,7 +28,7 @@ test "a check is read like a shot, and counts toward the end line" {
   words = each("B A north 100g 3", "C B A 45-13-30 0,25")
   book = parse("shot {words}\ncheck {words}\nend 2\n")
   [Entry { point, source: :shot(shot) }, check] = book.entries else panic("there are two entries")
-  expect book.is_closed and check == Entry { point, source: :check(shot) }
+  expect book.is_closed() and check == Entry { point, source: :check(shot) }
 }
 
 test "a bad check is refused like a bad shot" {

@@ -85,7 +85,10 @@ fn offer_of(name: Str, contents: Str) -> BookOffer {
   sheet = books.parse(contents)
   BookOffer {
     name,
-    offer: Offer { entries: sheet.entries, arrival: if sheet.is_closed { :closed } else { :open } },
+    offer: Offer {
+      entries: sheet.entries,
+      arrival: if sheet.is_closed() { :closed } else { :open },
+    },
   }
 }
 

@@ -1,10 +1,10 @@
 // Reads the site's folder, and offers its files to the Site.
 import io
+import ./conditions { Found }
 import ./reports { Notice }
 import ./site { Site }
 import ./snapshots {
-  File, Found, Snapshot, is_book_in_use, is_log_in_use, is_like_stake_log, has_notice,
-  stake_log_name,
+  File, Snapshot, is_book_in_use, is_log_in_use, is_like_stake_log, has_notice, stake_log_name,
 }
 
 // Sync programs give a file a hidden name or another ending until it has arrived.

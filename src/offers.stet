@@ -8,14 +8,7 @@ pub type Arrival =
   | closed         // All of it has arrived.
   | gone           // The file isn't there, so it has no entries.
 
-pub data Offer<T> {
-  entries: List<T>,
-  arrival: Arrival,
-  can_be_closed: Bool = false,  // Its last line is whole, and isn't an `end` line already.
-
-  // The number of a last line with no entry and no line break, unless it's below an `end` line.
-  unfinished_comment: Int? = none,
-}
+pub data Offer<T> { entries: List<T>, arrival: Arrival }
 
 // Why an offer has to wait.
 pub type Objection =

@@ -1,25 +1,29 @@
 // What field books and the stake log have in common: an entry on each line, comments after #, and
 // an optional last line `end N`, which shows that the whole file has arrived.
 
-pub data Sheet<T> {
-  entries: List<T> = [],
-  is_closed: Bool = false,       // It has an `end` line that counts its entries.
-  unfinished_line: Int? = none,  // The number of a last line that has no line break yet.
-}
+// How a file ends. A last line is unfinished until it has a line break, unless it's the `end` line
+// or filler below that. Filler is a comment, or just spaces.
+pub type Ending =
+  | open    // Its lines are all whole, but more may be on the way.
+  | closed  // It has an `end` line that counts its entries.
+  | unfinished_entry(line_number: Int)
+  | unfinished_filler(line_number: Int)
+
+pub data Sheet<T> { entries: List<T> = [], ending: Ending = :open }
+
+pub fn Sheet.is_closed(self) -> Bool { @ending is :closed }
 
 pub data BadEntry { message: Text }
 pub data BadLine { line_number: Int, message: Text }
 
 pub fn parse<T: Owned>(contents: [u8], parse_entry: fn([Str]) -> T fails BadEntry) -> Sheet<T> {
-  claim if succeeds and result.is_closed { result.unfinished_line is none }
-
   // No line is passed over: each that isn't blank or a comment is an entry, or the `end` line.
-  claim if succeeds and result.unfinished_line is none {
+  claim if succeeds and result.ending is not :unfinished_entry(_) {
     lines_of(contents).count(line => has_code(line))
-      == result.entries.size + if result.is_closed { 1 } else { 0 }
+      == result.entries.size + if result.is_closed() { 1 } else { 0 }
   }
 
-  claim if succeeds and result.is_closed {
+  claim if succeeds and result.is_closed() {
     any line in lines_of(contents) { is_end_line(line.cut('#').0.trim(), result.entries.size) }
   }
 
@@ -27,7 +31,7 @@ pub fn parse<T: Owned>(contents: [u8], parse_entry: fn([Str]) -> T fails BadEntr
   lines = (contents.strip_prefix("\u{feff}") else contents).split('\n').list()
   for index, line in lines {
     invariant lines[..index].count(earlier => has_code(earlier))
-      == sheet.entries.size + if sheet.is_closed { 1 } else { 0 }
+      == sheet.entries.size + if sheet.is_closed() { 1 } else { 0 }
 
     line_number = index + 1
 
@@ -43,19 +47,18 @@ pub fn parse<T: Owned>(contents: [u8], parse_entry: fn([Str]) -> T fails BadEntr
     // A line with no line break may have lost its last digits, and would still read as a number.
     // An `end` line is safe, since a count that has lost digits is wrong.
     is_right_end = is_end_line(code, sheet.entries.size)
-    if line_number == lines.size and (sheet.is_closed or not is_right_end) {
-      sheet.is_closed = false
-      sheet.unfinished_line = line_number
-      break
+    if line_number == lines.size and (sheet.is_closed() or not is_right_end) {
+      sheet.ending = :unfinished_entry(line_number)
+      return sheet
     }
 
     // If entries could follow an `end`, a file that was cut off there would look complete.
-    if sheet.is_closed {
+    if sheet.is_closed() {
       fail BadLine { line_number, message: "nothing may follow the `end` line" }
     }
 
     if is_right_end {
-      sheet.is_closed = true
+      sheet.ending = :closed
     } else {
       entry = parse_entry(entry_words(code, sheet.entries.size)) catch BadEntry { message } {
         fail BadLine { line_number, message }
@@ -65,11 +68,14 @@ pub fn parse<T: Owned>(contents: [u8], parse_entry: fn([Str]) -> T fails BadEntr
     }
   }
 
+  if not sheet.is_closed() and ends_mid_line(contents) {
+    sheet.ending = :unfinished_filler(lines.size)
+  }
+
   sheet
 }
 
-// This is also true of a last line that's just a comment, or only has spaces so far.
-pub fn ends_mid_line(contents: [u8]) -> Bool {
+fn ends_mid_line(contents: [u8]) -> Bool {
   text = contents.strip_prefix("\u{feff}") else contents
   not text.is_empty() and not text.ends_with("\n")
 }

@@ -5,7 +5,7 @@ const monday = "known A 0 0\nshot B A north 100g 10\nshot C B A 100g 5\n"
 
 fn book(name: Str, contents: [u8]) -> BookOffer {
   sheet = books.parse(contents)
-  arrival: offers.Arrival = if sheet.is_closed { :closed } else { :open }
+  arrival: offers.Arrival = if sheet.is_closed() { :closed } else { :open }
   BookOffer { name, offer: Offer { entries: sheet.entries, arrival } }
 }
 

@@ -1,14 +1,14 @@
 // Offers the site's files to the Site, as they were found on the disk, and says which of them
 // aren't used as they stand.
-import system { FsError }
 import ./books { Entry, Shelf }
-import ./offers { Objection, Offer }
+import ./conditions { Condition, Found, examine }
+import ./offers { Objection }
 import ./reports { Notice }
 import ./rules
-import ./sheets { BadLine, Sheet }
 import ./site { Site }
 import ./stakes
 import ./versions { BookOffer, version }
+import ./wording
 
 pub const stake_log_name = "stakes.txt"
 
@@ -17,12 +17,6 @@ pub fn is_like_stake_log(name: [u8]) -> Bool {
   lower = name.lower_ascii()
   lower.starts_with("stakes") and lower.ends_with(".txt")
 }
-
-const copy_problem = "it may be a copy of the stake log, and isn't used. "
-  + "Add what {stake_log_name} lacks, and move it away"
-
-// A file is at rest if no program was writing it while it was read.
-pub type Found = missing | unreadable(FsError) | contents(List<u8>, is_at_rest: Bool)
 
 pub data File { name: Text, found: Found }
 pub data Snapshot { book_files: List<File>, stake_log: Found, log_copies: List<Text> = [] }
@@ -68,7 +62,7 @@ pub fn Snapshot.offer_to(self, edit state: Site) -> List<Notice> {
 
   notices = offer_books(edit state, @book_files)
     + offer_stake_log(edit state, @stake_log)
-    + @log_copies.map(name => Notice { file: name, problem: copy_problem })
+    + @log_copies.map(name => Notice { file: name, problem: wording.copy_of(stake_log_name) })
   notices.sorted_by(notice => notice.file[..])
 }
 
@@ -82,7 +76,7 @@ pub spec fn is_book_in_use(file: File, shelf: Shelf) -> Bool {
     :missing => version(shelf, file.name).is_empty()
     :unreadable(_) => false
     :contents(contents, _) => books.parse(contents) returns sheet
-      and sheet.unfinished_line is none
+      and sheet.ending is not :unfinished_entry(_)
       and sheet.entries == version(shelf, file.name)
   }
 }
@@ -90,14 +84,14 @@ pub spec fn is_book_in_use(file: File, shelf: Shelf) -> Bool {
 pub spec fn is_log_in_use(found: Found, stake_log: [stakes.Entry]) -> Bool {
   found is :contents(contents, _)
     and stakes.parse(contents) returns sheet
-    and sheet.unfinished_line is none
+    and sheet.ending is not :unfinished_entry(_)
     and sheet.entries == stake_log
 }
 
 spec fn is_closed_book(file: File) -> Bool {
   file.found is :contents(contents, true)
     and books.parse(contents) returns sheet
-    and sheet.is_closed
+    and sheet.is_closed()
 }
 
 spec fn all_look_whole(book_files: [File], shelf: Shelf) -> Bool {
@@ -112,7 +106,7 @@ spec fn looks_half_synced(file: File, book_files: [File], shelf: Shelf) -> Bool 
     :contents(contents, is_at_rest) => is_damaged(file)
       or (books.parse(contents) returns sheet
         and if is_at_rest {
-          not sheet.is_closed and not rules.keeps_entries(had, sheet.entries)
+          not sheet.is_closed() and not rules.keeps_entries(had, sheet.entries)
         } else {
           not had.is_prefix_of(sheet.entries)
         })
@@ -124,7 +118,7 @@ spec fn is_damaged(file: File) -> Bool {
   not is_whole(file)
     or (file.found is :contents(contents, _)
       and books.parse(contents) returns sheet
-      and not sheet.is_closed
+      and not sheet.is_closed()
       and not contents.is_empty()
       and contents != "\u{feff}"
       and not contents.ends_with("\n"))
@@ -160,7 +154,7 @@ spec fn has_repeat_in_use(entry: Entry, book_files: [File], shelf: Shelf) -> Boo
 }
 
 spec fn is_closed_log(found: Found) -> Bool {
-  found is :contents(contents, true) and stakes.parse(contents) returns sheet and sheet.is_closed
+  found is :contents(contents, true) and stakes.parse(contents) returns sheet and sheet.is_closed()
 }
 
 spec fn keeps_stakes(before: [stakes.Entry], after: [stakes.Entry]) -> Bool {
@@ -195,7 +189,7 @@ fn offer_books(edit state: Site, book_files: [File]) -> List<Notice> {
   claim keeps_entries(book_files, old state.shelf, state.shelf)
   claim state.stake_log == old state.stake_log
 
-  var notices = List<Notice>(), offered = List<BookOffer>(), damaged = List<Text>()
+  var book_conditions = List<BookCondition>(), offered = List<BookOffer>()
   for at, file in book_files {
     invariant versions.are_distinct(offered)
     invariant every book in offered {
@@ -205,25 +199,24 @@ fn offer_books(edit state: Site, book_files: [File]) -> List<Notice> {
     invariant every earlier in book_files[..at] {
       if is_whole(earlier) {
         any book in offered { is_offer_of(book, earlier) }
-      } else {
-        has_notice(notices, earlier.name)
       }
     }
 
-    invariant every notice in notices {
-      any earlier in book_files[..at] { earlier.name == notice.file and not is_whole(earlier) }
+    invariant every book in book_conditions {
+      any earlier in book_files[..at] { is_condition_of(book, earlier) }
     }
 
-    invariant damaged.is_empty() == every earlier in book_files[..at] { not is_damaged(earlier) }
-
-    (offer, problem) = examine_book(file)
-    if problem is not none or offer?.offer.unfinished_comment is not none {
-      damaged.push(file.name)
+    invariant every earlier in book_files[..at] {
+      any book in book_conditions { is_condition_of(book, earlier) }
     }
 
-    if problem is some(text) { notices.push(Notice { file: file.name, problem: text }) }
-    if take offer is some(book) { offered.push(book) }
+    examined = examine(file.found, contents => books.parse(contents))
+    book_conditions.push(BookCondition { name: file.name, condition: examined.condition })
+    if examined.into_offer() is some(offer) { offered.push(BookOffer { name: file.name, offer }) }
   }
+
+  damaged = book_conditions.filter(book => book.condition.is_damaged()).map(book => book.name)
+  prove damaged.is_empty() == every file in book_files { not is_damaged(file) }
 
   // With no file damaged, each has an offer, which looks half-synced just when the file does.
   prove if damaged.is_empty() {
@@ -247,26 +240,61 @@ fn offer_books(edit state: Site, book_files: [File]) -> List<Notice> {
   prove rules.all_look_whole(offered, damaged, state.shelf)
     == all_look_whole(book_files, state.shelf)
   held = state.offer_books(offered, damaged)
-  notices + held_notices(held, offered)
-}
 
-fn held_notices(held: Map<Text, Objection>, offered: [BookOffer]) -> List<Notice> {
-  claim every book in offered {
-    if held.has(book.name) { has_notice(result, book.name) }
+  // What's known of the offers carries over to the files.
+  prove every entry: Entry {
+    if rules.has_repeat_in_use(entry, offered, state.shelf) {
+      has_repeat_in_use(entry, book_files, state.shelf)
+    }
   }
 
-  claim every notice in result { held.has(notice.file) }
+  // A file that makes no offer is left as it was.
+  prove every file in book_files {
+    version(state.shelf, file.name) == version(old state.shelf, file.name)
+      or any book in offered { is_offer_of(book, file) }
+  }
 
-  offered.filter(book => held.has(book.name)).flat_map(book => {
-    held_problems(held[book.name], book.offer).map(problem => Notice { file: book.name, problem })
-  })
+  book_notices(book_conditions, held)
+}
+
+data BookCondition { name: Text, condition: Condition }
+
+fn book_notices(book_conditions: [BookCondition], held: Map<Text, Objection>) -> List<Notice> {
+  claim every book in book_conditions {
+    if held.has(book.name) or hides_entries(book.condition) { has_notice(result, book.name) }
+  }
+
+  claim every notice in result {
+    any book in book_conditions {
+      book.name == notice.file and (held.has(book.name) or hides_entries(book.condition))
+    }
+  }
+
+  book_conditions.flat_map(book => notices_about(book.name, book.condition, held.get(book.name)))
+}
+
+fn notices_about(file: Text, condition: Condition, objection: Objection?) -> List<Notice> {
+  claim result.is_empty() == (objection is none and not hides_entries(condition))
+  claim every notice in result { notice.file == file }
+
+  wording.problems(condition, objection).map(problem => Notice { file, problem })
+}
+
+spec fn hides_entries(condition: Condition) -> Bool {
+  condition is :unreadable(_) | :bad_line(_) | :parsed(:unfinished_entry(_), _)
+}
+
+spec fn is_condition_of(book: BookCondition, file: File) -> Bool {
+  book.name == file.name
+    and hides_entries(book.condition) == not is_whole(file)
+    and book.condition.is_damaged() == is_damaged(file)
 }
 
 spec fn is_whole(file: File) -> Bool {
   file.found is :missing
     or (file.found is :contents(contents, _)
       and books.parse(contents) returns sheet
-      and sheet.unfinished_line is none)
+      and sheet.ending is not :unfinished_entry(_))
 }
 
 spec fn is_offer_of(book: BookOffer, file: File) -> Bool {
@@ -275,21 +303,9 @@ spec fn is_offer_of(book: BookOffer, file: File) -> Bool {
     :unreadable(_) => false
     :contents(contents, is_at_rest) => books.parse(contents) returns sheet
       and book.offer.entries == sheet.entries
-      and (book.offer.arrival is :closed) == (is_at_rest and sheet.is_closed)
-      and (book.offer.arrival is :open) == (is_at_rest and not sheet.is_closed)
+      and (book.offer.arrival is :closed) == (is_at_rest and sheet.is_closed())
+      and (book.offer.arrival is :open) == (is_at_rest and not sheet.is_closed())
       and (book.offer.arrival is :being_written) == not is_at_rest
-  }
-}
-
-fn examine_book(file: File) -> (BookOffer?, Text?) {
-  claim if result.0 is some(book) { is_offer_of(book, file) } else { result.1 is not none }
-  claim (result.1 is none) == is_whole(file)
-  claim is_damaged(file) == (result.1 is not none or result.0?.offer.unfinished_comment is not none)
-
-  (offer, problem) = examine(file.found, contents => books.parse(contents))
-  match take offer {
-    some(made) => (BookOffer { name: file.name, offer: made }, problem)
-    none => (none, problem)
   }
 }
 
@@ -302,89 +318,20 @@ fn offer_stake_log(edit state: Site, found: Found) -> List<Notice> {
   }
 
   claim result.is_empty() == is_log_in_use(found, state.stake_log)
+  claim result.is_empty() or has_notice(result, stake_log_name)
   claim every notice in result { notice.file == stake_log_name }
 
-  var problems = List<Text>()
-  (examined, problem) = examine(found, contents => stakes.parse(contents))
-  if problem is some(text) { problems.push(text) }
-  if examined is some(offer) {
-    if state.offer_stake_log(offer) is some(objection) {
-      problems += held_problems(objection, offer)
-    } else if offer.arrival is :gone {
-      // A log with the wrong name would otherwise look like good news.
-      problems.push("it's missing, so no stakes are known")
-    }
+  examined = examine(found, contents => stakes.parse(contents))
+  condition = copy examined.condition
+  objection: Objection? = if examined.into_offer() is some(offer) {
+    state.offer_stake_log(offer)
+  } else {
+    none
   }
 
-  problems.map(text => Notice { file: stake_log_name, problem: text })
-}
-
-// Returns what the file offers, unless it can't be read or has a bad line, and what's wrong with
-// it.
-fn examine<T: Owned>(
-  found: Found,
-  parse: fn([u8]) -> Sheet<T> fails BadLine,
-) -> (Offer<T>?, Text?) {
-  match found {
-    :missing => (Offer<T> { entries: [], arrival: :gone }, none)
-    :unreadable(reason) => (none, "it can't be read: {reason}")
-    :contents(contents, is_at_rest) => {
-      sheet = parse(contents) catch BadLine { line_number, message } {
-        return (
-          none,
-          "line {line_number}: {message}. No change to the file is used until that's mended",
-        )
-      }
-
-      arrival: offers.Arrival = if not is_at_rest {
-        :being_written
-      } else if sheet.is_closed {
-        :closed
-      } else {
-        :open
-      }
-
-      problem = sheet.unfinished_line.map(number => awaits_line_break(number))
-      is_open = problem is none and not sheet.is_closed
-      unfinished_comment: Int? = if is_open and sheets.ends_mid_line(contents) {
-        contents.count(byte => byte == '\n') + 1
-      } else {
-        none
-      }
-
-      can_be_closed = is_open and unfinished_comment is none
-      (Offer<T> { entries: sheet.entries, arrival, can_be_closed, unfinished_comment }, problem)
-    }
-  }
-}
-
-fn awaits_line_break(line_number: Int) -> Text {
-  "line {line_number} isn't used until it has a line break"
-}
-
-// An unfinished comment hides no entry, so it's only mentioned if the file is held.
-fn held_problems<T>(objection: Objection, offer: Offer<T>) -> List<Text> {
-  why = explain(objection, offer)
-  if offer.unfinished_comment is some(number) { [awaits_line_break(number), why] } else { [why] }
-}
-
-fn explain<T>(objection: Objection, offer: Offer<T>) -> Text {
-  var advice = "so it may be half-synced"
-  if offer.can_be_closed {
-    advice += ". If it's complete, add the last line `end {offer.entries.size}`"
+  if condition is :missing and objection is none {
+    return [Notice { file: stake_log_name, problem: wording.no_stake_log }]
   }
 
-  // A missing book may be held for the points that it would lose, but it has no lines to mend.
-  reason: Objection = if offer.arrival is :gone { :gone } else { objection }
-  match reason {
-    :being_written => "its corrections wait until the program that's writing it closes it"
-    :gone => "it's missing, so its last version is used. To withdraw that, save it as just `end 0`"
-    :lacks(point) => "it has lost an entry for {point}, {advice}"
-    :lacks_check(point) => "it has lost a check of {point}, {advice}"
-    :unresolves(point, why) => "it would leave {point} unresolved ({why.text()}), {advice}"
-    :corrects_and_pulls(stake) => "it both corrects {stake} and leaves it pulled, {advice}"
-    :waits_for(book) => "it would leave a point without a position, so it waits for {book}"
-    :waits_for_others =>
-      "it would leave a point without a position, so it waits for the other held books"
-  }
+  notices_about(stake_log_name, condition, objection)
 }
