@@ -162,6 +162,12 @@ pub fn Site.offer_books(
   // What a closed book lacks may be in the part of another that hasn't arrived. So while any book
   // is awaited, a closed one is a candidate like the rest.
   forced = if awaited is none { @closed_changes(offered) } else { [] }
+
+  // This keeps the proof that only a closed book's change withdraws a point quick.
+  prove forced.is_empty() or any book in offered {
+    book.offer.arrival is :closed and book.offer.entries != @entries(book.name)
+  }
+
   candidates = offered.filter(
     book => (book.offer.arrival is not :closed or awaited is not none)
       and book.differs_from(@shelf)
