@@ -21,12 +21,23 @@ const both_off = """
 
   """
 
+fn with_empty_disk(scene: fn()) { scenarios.run(main, autostart: false, scene) }
+
+// Starts with Monday's book, and with its two stakes in the right places.
 fn with_site(scene: fn()) {
   files: [(Str, [u8]); 2] = [("site/mon.book", monday), ("site/stakes.txt", placed)]
   scenarios.run(main, autostart: false, files: files, scene)
 }
 
 fn once(options: Str = "") -> CommandResult { run_command("site out --once {options}") }
+
+fn expect_list(exit_code: Int, list: Str, options: Str = "") {
+  result = once(options)
+  expect result.stdout == list and saved_list() == list
+  expect result.exit_code == exit_code
+}
+
+fn saved_list() -> Text { read_file("out/return-visit.txt") else "no list" }
 
 fn notices(result: CommandResult) -> List<Text> {
   result.stdout.lines().filter_map(line => line.strip_prefix("  ")).map(line => copy line)
@@ -107,8 +118,6 @@ test "a wrong command line is refused" with scenarios {
       == CommandResult { exit_code: 1, stderr: "stakewatch: \"nowhere\": no such file or folder\n" }
   })
 }
-
-fn saved_list() -> Text { read_file("out/return-visit.txt") else "no list" }
 
 // What points.txt or checks.txt should be, if it has that table and the list is as it's now saved.
 fn under_notices(table: Str, subject: Str = "coordinates") -> Text {
@@ -439,12 +448,26 @@ test "whenever OUT is replaced, the watcher leaves the new folder alone, and sto
   })
 }
 
-fn day_one(east: Str) -> Text {
-  "known BM1 {east} 6300000.000\nshot P1 BM1 north 100g 25.000\n"
-}
+const day_shots: List<Text> = [
+  "shot P1 BM1 north 100g 25.000\n",
+  "shot P2 BM1 north 0g 10.000\n",
+  "shot P3 BM1 north 200g 5.000\n",
+]
 
-fn day_two(east: Str) -> Text {
-  "known BM1 {east} 6300000.000\nshot P2 BM1 north 0g 10.000\n"
+// Each day's book repeats the benchmark, and has one shot from it.
+fn day_book(day: Int, east: Str) -> Text { "known BM1 {east} 6300000.000\n{day_shots[day - 1]}" }
+
+// The list once the stakes of the first two days are west of their points, by these millimeters.
+fn both_west(first: Int, second: Int, held: Str = "") -> Text {
+  section = if held.is_empty() { "" } else { "This list may be out of date:\n{held}\n" }
+  """
+    Stakes to revisit: 2 of 2
+
+    {section}Stake  Off by  To the  Move it    New east    New north
+    P1      {first} mm  W       {first} mm E  345025.0{first}  6300000.000
+    P2      {second} mm  W       {second} mm E  345000.0{second}  6300010.000
+
+    """
 }
 
 fn conflict_notice(book: Str, point: Str, rivals: Str, entry_count: Int) -> Text {
@@ -452,51 +475,28 @@ fn conflict_notice(book: Str, point: Str, rivals: Str, entry_count: Int) -> Text
     + "so it may be half-synced. If it's complete, add the last line `end {entry_count}`\n"
 }
 
-fn expect_both_west(millimeters: Int, held: Str) {
-  result = once()
-  expect result.exit_code == 3
-  expect result.stdout == """
-    Stakes to revisit: 2 of 2
-
-    This list may be out of date:
-    {held}
-    Stake  Off by  To the  Move it    New east    New north
-    P1      {millimeters} mm  W       {millimeters} mm E  345025.0{millimeters}  6300000.000
-    P2      {millimeters} mm  W       {millimeters} mm E  345000.0{millimeters}  6300010.000
-
-    """
-}
-
 test "a repeated benchmark is corrected once every copy is, while other books are held"
     with scenarios {
-  scenarios.run(main, autostart: false, () => {
-    write_file("site/01-04.book", day_one("345000.000"))
-    write_file("site/01-05.book", day_two("345000.000"))
-    write_file(
-      "site/stakes.txt",
-      "placed P1 345025.000 6300000.000\nplaced P2 345000.000 6300010.000\n",
-    )
-    first = once()
-    expect first.exit_code == 0 and first.stdout == all_right
+  with_empty_disk(() => {
+    write_file("site/01-04.book", day_book(1, "345000.000"))
+    write_file("site/01-05.book", day_book(2, "345000.000"))
+    write_file("site/stakes.txt", two_stakes)
+    expect_list(0, all_right)
 
-    write_file("site/01-04.book", day_one("345000.050"))
-    write_file("site/01-05.book", day_two("345000.050"))
+    write_file("site/01-04.book", day_book(1, "345000.050"))
+    write_file("site/01-05.book", day_book(2, "345000.050"))
     write_file("site/01-06.book", "shot P1 BM1 north 100g 25.002\n")
     held = conflict_notice("01-06.book", "P1", "01-04.book and 01-06.book", 1)
-    expect_both_west(50, held)
+    expect_list(3, both_west(50, 50, held))
 
-    write_file("site/01-04.book", day_one("345000.070"))
-    expect_both_west(
-      50,
-      conflict_notice("01-04.book", "BM1", "01-04.book and 01-05.book", 2) + held,
-    )
+    write_file("site/01-04.book", day_book(1, "345000.070"))
+    stale = conflict_notice("01-04.book", "BM1", "01-04.book and 01-05.book", 2)
+    expect_list(3, both_west(50, 50, stale + held))
 
-    write_file("site/01-05.book", day_two("345000.070"))
+    write_file("site/01-05.book", day_book(2, "345000.070"))
     write_file("site/01-04b.book", "shot P2 BM1 north 0g 10.003\n")
-    expect_both_west(
-      70,
-      conflict_notice("01-04b.book", "P2", "01-04b.book and 01-05.book", 1) + held,
-    )
+    rival = conflict_notice("01-04b.book", "P2", "01-04b.book and 01-05.book", 1)
+    expect_list(3, both_west(70, 70, rival + held))
   })
 }
 
@@ -565,31 +565,15 @@ fn waits(book: Str, awaited: Str) -> Text {
   "  {book}: it would leave a point without a position, so it waits for {awaited}\n"
 }
 
-// P1 is off by that much, and P2 by 50 mm.
-fn expect_moved(millimeters: Int, held: Str) {
-  section = if held.is_empty() { "" } else { "This list may be out of date:\n{held}\n" }
-  result = once()
-  expect result.exit_code == if held.is_empty() { 0 } else { 3 }
-  expect result.stdout == """
-    Stakes to revisit: 2 of 2
-
-    {section}Stake  Off by  To the  Move it    New east    New north
-    P1      {millimeters} mm  W       {millimeters} mm E  345025.0{millimeters}  6300000.000
-    P2      50 mm  W       50 mm E  345000.050  6300010.000
-
-    """
-}
-
 test "a closed book that would lose a point waits while another is cut off" with scenarios {
-  scenarios.run(main, autostart: false, () => {
-    write_file("site/a.book", "{day_one("345000.000")}end 2\n")
-    write_file("site/b.book", "{day_two("345000.000")}end 2\n")
+  with_empty_disk(() => {
+    write_file("site/a.book", "{day_book(1, "345000.000")}end 2\n")
+    write_file("site/b.book", "{day_book(2, "345000.000")}end 2\n")
     write_file("site/stakes.txt", two_stakes)
-    first = once()
-    expect first.exit_code == 0 and first.stdout == all_right
+    expect_list(0, all_right)
 
     // The benchmark is corrected in both books.
-    write_file("site/a.book", "{day_one("345000.050")}end 2\n")
+    write_file("site/a.book", "{day_book(1, "345000.050")}end 2\n")
     write_file("site/b.book", "{bm1}shot P2 BM1 no")
     cut_off = once()
     expect cut_off.exit_code == 3
@@ -603,17 +587,17 @@ test "a closed book that would lose a point waits while another is cut off" with
 
       """
     write_file("site/b.book", "{bm1}{p2}end 2\n")
-    expect_moved(50, "")
+    expect_list(0, both_west(50, 50))
 
     // P1 moves from one book to the other.
     write_file("site/a.book", "{bm1}end 1\n")
     write_file("site/b.book", "{bm1}{p2}shot P1 BM1 nor")
     unfinished = "  b.book: line 3 isn't used until it has a line break\n"
-    expect_moved(50, waits("a.book", "b.book") + unfinished)
+    expect_list(3, both_west(50, 50, waits("a.book", "b.book") + unfinished))
 
     // A safe correction doesn't wait.
     write_file("site/a.book", "{bm1}{p1}end 2\n")
-    expect_moved(60, unfinished)
+    expect_list(3, both_west(60, 50, unfinished))
 
     // Nor do two books that are safe together.
     write_file("site/a.book", "{bm1}end 1\n")
@@ -621,10 +605,10 @@ test "a closed book that would lose a point waits while another is cut off" with
     write_file("site/c.book", "shot P3 BM1 north 200 5.000\n")
     bad_line = "  c.book: line 1: 200 isn't an angle such as 50.25g, 45.225d or 45-13-30. "
       + "No change to the file is used until that's mended\n"
-    expect_moved(60, bad_line)
+    expect_list(3, both_west(60, 50, bad_line))
 
     write_file("site/b.book", "{bm1}{p2}end 2\n")
-    expect_moved(60, waits("b.book", "c.book") + bad_line)
+    expect_list(3, both_west(60, 50, waits("b.book", "c.book") + bad_line))
 
     // Nothing waits for the stake log, or for a book that's only held for what it would do.
     write_file("site/c.book", "shot P2 BM1 north 0g 10.004\n")
@@ -649,7 +633,7 @@ test "a closed book that would lose a point waits while another is cut off" with
 }
 
 test "points.txt says that a book isn't used as it stands, until it is" with scenarios {
-  scenarios.run(main, autostart: false, () => {
+  with_empty_disk(() => {
     write_file("site/a.book", "{bm1}{p1}end 2\n")
     write_file("site/b.book", "{bm1}{p2}shot P1 BM1 nor")
     write_file("site/stakes.txt", "{two_stakes}pulled P")
@@ -699,12 +683,6 @@ test "points.txt and checks.txt begin with all the list's notices about books or
   })
 }
 
-fn expect_list(exit_code: Int, list: Str, options: Str = "") {
-  result = once(options)
-  expect result.stdout == list and saved_list() == list
-  expect result.exit_code == exit_code
-}
-
 test "a check that doesn't pass is listed, and exits with 4 unless there's a notice"
     with scenarios {
   with_site(() => {
@@ -738,7 +716,7 @@ const mistyped = """
 
 test "a closing check shows a typo, and the stakes that rest on it, until it's corrected"
     with scenarios {
-  scenarios.run(main, autostart: false, () => {
+  with_empty_disk(() => {
     write_file("site/mon.book", mistyped)
     write_file(
       "site/stakes.txt",
@@ -819,7 +797,7 @@ const fan = """
   """
 
 test "each stake in the ground has the first check that puts it in doubt" with scenarios {
-  scenarios.run(main, autostart: false, () => {
+  with_empty_disk(() => {
     check_p = "check P T K 100g 20.011\n"
     write_file("site/a.book", fan)
     write_file("site/b.book", "check Q P T 0g 40.0104\n{check_p}")
@@ -890,7 +868,7 @@ const five_checks = """
 
 test "unresolved checks are listed, and a closed book waits for one that has lost a check"
     with scenarios {
-  scenarios.run(main, autostart: false, () => {
+  with_empty_disk(() => {
     write_file("site/a.book", three_known)
     write_file("site/b.book", five_checks)
     write_file("site/stakes.txt", "placed A 10 0\nplaced B 100 10\nplaced U 0 5\n")
@@ -984,7 +962,7 @@ const traverse = """
   """
 
 test "the export follows the list, in SITE or on a stick" with scenarios {
-  scenarios.run(main, autostart: false, () => {
+  with_empty_disk(() => {
     write_file("site/mon.book", traverse)
     write_file(
       "site/stakes.txt",
@@ -1035,7 +1013,7 @@ test "the export follows the list, in SITE or on a stick" with scenarios {
 }
 
 test "an export in a new OUT has no stake that's unresolved, or only in doubt" with scenarios {
-  scenarios.run(main, autostart: false, () => {
+  with_empty_disk(() => {
     write_file(
       "site/mon.book",
       """
@@ -1198,7 +1176,7 @@ const b_is_off = """
 
 // Runs the scene once B has been listed as 20 mm off.
 fn with_b_off(scene: fn()) {
-  scenarios.run(main, autostart: false, () => {
+  with_empty_disk(() => {
     write_file("site/mon.book", "known A 0 0\n# second setup\nshot B A north 100g 10.020\n")
     write_file("site/stakes.txt", "placed B 10 0\n")
     expect_list(0, "Stakes to revisit: 1 of 1\n\n{b_is_off}")
@@ -1300,27 +1278,23 @@ test "a book that's cut off inside a comment isn't advised to close" with scenar
   })
 }
 
-fn day_three(east: Str) -> Text {
-  "known BM1 {east} 6300000.000\nshot P3 BM1 north 200g 5.000\n"
-}
-
 test "a notice names the book that wasn't corrected, or the one with a wrong shot" with scenarios {
-  scenarios.run(main, autostart: false, () => {
-    write_file("site/a.book", day_one("345000.000"))
-    write_file("site/b.book", day_two("345000.000"))
-    write_file("site/c.book", day_three("345000.000"))
+  with_empty_disk(() => {
+    write_file("site/a.book", day_book(1, "345000.000"))
+    write_file("site/b.book", day_book(2, "345000.000"))
+    write_file("site/c.book", day_book(3, "345000.000"))
     write_file("site/stakes.txt", "placed P1 345025.000 6300000.000\n")
     expect_list(0, "Stakes to revisit: 0 of 1\n")
 
     top = "Stakes to revisit: 0 of 1\n\nThis list may be out of date:\n"
-    write_file("site/a.book", day_one("345000.050"))
-    write_file("site/b.book", day_two("345000.050"))
+    write_file("site/a.book", day_book(1, "345000.050"))
+    write_file("site/b.book", day_book(2, "345000.050"))
     forgotten = conflict_notice("a.book", "BM1", "a.book and c.book", 2)
       + conflict_notice("b.book", "BM1", "a.book and c.book", 2)
     expect_list(3, top + forgotten)
 
-    write_file("site/b.book", "{day_two("345000.050")}shot P1 BM1 north 100g 25.002\n")
-    write_file("site/c.book", day_three("345000.050"))
+    write_file("site/b.book", "{day_book(2, "345000.050")}shot P1 BM1 north 100g 25.002\n")
+    write_file("site/c.book", day_book(3, "345000.050"))
     wrong_shot = conflict_notice("a.book", "P1", "a.book and b.book", 2)
       + conflict_notice("b.book", "P1", "a.book and b.book", 3)
       + waits("c.book", "the other held books")
@@ -1329,7 +1303,7 @@ test "a notice names the book that wasn't corrected, or the one with a wrong sho
 }
 
 test "a loop, a dispute and a shot off the grid each give their cause in the list" with scenarios {
-  scenarios.run(main, autostart: false, () => {
+  with_empty_disk(() => {
     lines = [
       "known A 0 0",
       "shot B C north 0g 1",
@@ -1356,7 +1330,7 @@ test "a loop, a dispute and a shot off the grid each give their cause in the lis
 }
 
 test "a corrected and pulled stake waits for `end`, and a closed book for a folder" with scenarios {
-  scenarios.run(main, autostart: false, () => {
+  with_empty_disk(() => {
     book = "known A 0 0\nshot B A north 100g 10.005\nshot C A north 0g 10.006\n"
     write_file("site/mon.book", book)
     write_file("site/stakes.txt", "placed B 10 0\nplaced C 0 10\n")
@@ -1407,7 +1381,7 @@ test "a corrected and pulled stake waits for `end`, and a closed book for a fold
 }
 
 test "a held book with an unfinished line isn't told to wait for other books" with scenarios {
-  scenarios.run(main, autostart: false, () => {
+  with_empty_disk(() => {
     book = "known A 0 0\nshot B A north 100g 10\nshot C A north 0g 10\n"
     write_file("site/a.book", book)
     write_file("site/stakes.txt", "placed B 10 0\nplaced C 0 10\n")
