@@ -1,4 +1,4 @@
-// These tests run the real main on a simulated machine.
+// These tests, and those in scenes/, run the real main on a simulated machine.
 import codec
 import io
 import sim
@@ -8,11 +8,11 @@ import server/scenarios {
   run_command, start_command, write_file,
 }
 
-const monday = "known A 100 200\nshot B A north 100g 10\nshot C B A 100g 5\n"
-const placed = "placed B 110 200\nplaced C 110 205\n"
-const all_right = "Stakes to revisit: 0 of 2\n"
-const no_checks = "Check  From  Book  Result\n"
-const both_off = """
+pub const monday = "known A 100 200\nshot B A north 100g 10\nshot C B A 100g 5\n"
+pub const placed = "placed B 110 200\nplaced C 110 205\n"
+pub const all_right = "Stakes to revisit: 0 of 2\n"
+pub const no_checks = "Check  From  Book  Result\n"
+pub const both_off = """
   Stakes to revisit: 2 of 2
 
   Stake  Off by  To the  Move it  New east  New north
@@ -21,29 +21,25 @@ const both_off = """
 
   """
 
-fn with_empty_disk(scene: fn()) { scenarios.run(main, autostart: false, scene) }
+pub fn with_empty_disk(scene: fn()) { scenarios.run(main, autostart: false, scene) }
 
 // Starts with Monday's book, and with its two stakes in the right places.
-fn with_site(scene: fn()) {
+pub fn with_site(scene: fn()) {
   files: [(Str, [u8]); 2] = [("site/mon.book", monday), ("site/stakes.txt", placed)]
   scenarios.run(main, autostart: false, files: files, scene)
 }
 
-fn once(options: Str = "") -> CommandResult { run_command("site out --once {options}") }
+pub fn once(options: Str = "") -> CommandResult { run_command("site out --once {options}") }
 
-fn expect_list(exit_code: Int, list: Str, options: Str = "") {
+pub fn expect_list(exit_code: Int, list: Str, options: Str = "") {
   result = once(options)
   expect result.stdout == list and saved_list() == list
   expect result.exit_code == exit_code
 }
 
-fn saved_list() -> Text { read_file("out/return-visit.txt") else "no list" }
+pub fn saved_list() -> Text { read_file("out/return-visit.txt") else "no list" }
 
-fn notices(result: CommandResult) -> List<Text> {
-  result.stdout.lines().filter_map(line => line.strip_prefix("  ")).map(line => copy line)
-}
-
-fn corrected(distance: Str) -> Text { monday.replace("g 10\n", "g {distance}\n") }
+pub fn corrected(distance: Str) -> Text { monday.replace("g 10\n", "g {distance}\n") }
 
 test "a correction lists the stakes that depend on it" with scenarios {
   with_site(() => {
@@ -80,36 +76,6 @@ test "only the site's own books are read" with scenarios {
   })
 }
 
-test "the list names each file that isn't used as it stands" with scenarios {
-  with_site(() => {
-    write_file("site/tue.book", "known D 1 x\n")
-    write_file("site/wed.book", "known E 1 2")
-    write_file("site/thu.book/inside", "")
-    remove_file("site/stakes.txt")
-    result = once()
-    expect result.exit_code == 3
-    expect result.stdout == """
-      Stakes to revisit: 0 of 0
-
-      This list may be out of date:
-        stakes.txt: it's missing, so no stakes are known
-        thu.book: it can't be read: it's a folder
-        tue.book: line 1: x isn't a coordinate in meters. No change to the file is used until that's mended
-        wed.book: line 1 isn't used until it has a line break
-
-      """
-  })
-}
-
-test "a stake log whose lines end with CR alone doesn't pass for an empty one" with scenarios {
-  with_site(() => {
-    write_file("site/stakes.txt", "# Monday\rplaced B 0 0\r")
-    result = once()
-    expect result.exit_code == 3
-    expect result.stdout.contains("stakes.txt: line 1: a line has to end with LF or CR LF")
-  })
-}
-
 test "a wrong command line is refused" with scenarios {
   with_site(() => {
     expect once("--tolerance -1").exit_code == 2
@@ -120,7 +86,7 @@ test "a wrong command line is refused" with scenarios {
 }
 
 // What points.txt or checks.txt should be, if it has that table and the list is as it's now saved.
-fn under_notices(table: Str, subject: Str = "coordinates") -> Text {
+pub fn under_notices(table: Str, subject: Str = "coordinates") -> Text {
   lines = saved_list().lines().filter(line => {
     line.starts_with("  ") and not line.starts_with("  stakes.txt: ")
   })
@@ -143,95 +109,6 @@ test "the lists are saved, and the site's files are left alone" with scenarios {
       """
     expect read_file("{out}/checks.txt") == no_checks
     expect read_file("site/mon.book") == monday and read_file("site/stakes.txt") == placed
-  })
-}
-
-test "a book that's cut off, damaged or missing keeps its points in a later run" with scenarios {
-  with_site(() => {
-    write_file("site/mon.book", corrected("10.020"))
-    _ = once()
-    points = read_file("out/points.txt") else panic("it was saved")
-    contents: Str? = each(none, "", "known A 0 0\nshot B A north 100g 1", "known A 0 0\nend 3\n")
-    if contents is some(text) {
-      write_file("site/mon.book", text)
-    } else {
-      remove_file("site/mon.book")
-    }
-
-    expect once().exit_code == 3 and read_file("out/points.txt") == under_notices(points)
-    expect saved_list().contains("\n  mon.book: ")
-    expect saved_list().ends_with(both_off.trim_prefix("Stakes to revisit: 2 of 2\n"))
-  })
-}
-
-test "a stake log that's cut off or missing keeps its stakes in a later run" with scenarios {
-  with_site(() => {
-    _ = once()
-    write_file("site/mon.book", corrected("10.020"))
-    if each(false, true) {
-      remove_file("site/stakes.txt")
-    } else {
-      write_file("site/stakes.txt", placed[..33])
-    }
-
-    expect once().exit_code == 3 and saved_list().contains("\n  stakes.txt: ")
-    expect saved_list().ends_with(both_off.trim_prefix("Stakes to revisit: 2 of 2\n"))
-  })
-}
-
-test "a stake log that's cut off below an inserted pull keeps the stake" with scenarios {
-  with_site(() => {
-    write_file("site/stakes.txt", "placed B 110 200\nplaced B 110.5 200\n")
-    expect once().stdout.contains("\nB      500 mm")
-
-    // The pull between the two was entered later, and the last line hasn't arrived.
-    write_file("site/stakes.txt", "placed B 110 200\npulled B\n")
-    result = once()
-    expect result.exit_code == 3 and result.stdout.contains("\nB      500 mm")
-
-    write_file("site/stakes.txt", "placed B 110 200\npulled B\nplaced B 110.5 200\n")
-    expect once().exit_code == 0 and saved_list().contains("\nB      500 mm")
-  })
-}
-
-test "closing a shortened book withdraws its points, as the notice says" with scenarios {
-  with_site(() => {
-    _ = once()
-    shortened = "known A 100 200\nshot C B A 100g 5\n"
-    write_file("site/mon.book", shortened)
-    expect once().stdout.contains(
-      "mon.book: it has lost an entry for B, so it may be half-synced. If it's complete, add the last line `end 2`"
-    )
-    write_file("site/mon.book", "{shortened}end 2\n")
-    expect once().exit_code == 0 and saved_list() == """
-      Stakes to revisit: 2 of 2
-
-      Stake  Unresolved, because
-      B      B is in no field book
-      C      B is in no field book
-
-      """
-  })
-}
-
-test "a notice gives no count for `end` while the last line is unfinished" with scenarios {
-  with_site(() => {
-    _ = once()
-    write_file("site/mon.book", corrected("10.020").trim_end())
-    expect notices(once()) == [
-      "mon.book: line 3 isn't used until it has a line break",
-      "mon.book: it has lost an entry for C, so it may be half-synced",
-    ]
-  })
-}
-
-test "a renamed book's old name is reported as missing while the new one is held" with scenarios {
-  with_site(() => {
-    write_file("site/tue.book", "known D 0 0\n")
-    _ = once()
-    remove_file("site/mon.book")
-    write_file("site/day1.book", "{monday}known D 1 1\n")
-    expect once().stdout.contains("\n  mon.book: it's missing, so its last version is used")
   })
 }
 
@@ -331,7 +208,7 @@ test "the log tells appended readings from corrections, even across runs" with s
   })
 }
 
-fn start_watching() -> scenarios.HostProcess {
+pub fn start_watching() -> scenarios.HostProcess {
   process = start_command("site out")
   expect becomes_true(1s, () => saved_list() == all_right)
   process
@@ -455,10 +332,12 @@ const day_shots: List<Text> = [
 ]
 
 // Each day's book repeats the benchmark, and has one shot from it.
-fn day_book(day: Int, east: Str) -> Text { "known BM1 {east} 6300000.000\n{day_shots[day - 1]}" }
+pub fn day_book(day: Int, east: Str) -> Text {
+  "known BM1 {east} 6300000.000\n{day_shots[day - 1]}"
+}
 
 // The list once the stakes of the first two days are west of their points, by these millimeters.
-fn both_west(first: Int, second: Int, held: Str = "") -> Text {
+pub fn both_west(first: Int, second: Int, held: Str = "") -> Text {
   section = if held.is_empty() { "" } else { "This list may be out of date:\n{held}\n" }
   """
     Stakes to revisit: 2 of 2
@@ -470,34 +349,9 @@ fn both_west(first: Int, second: Int, held: Str = "") -> Text {
     """
 }
 
-fn conflict_notice(book: Str, point: Str, rivals: Str, entry_count: Int) -> Text {
+pub fn conflict_notice(book: Str, point: Str, rivals: Str, entry_count: Int) -> Text {
   "  {book}: it would leave {point} unresolved ({point} has different readings in {rivals}), "
     + "so it may be half-synced. If it's complete, add the last line `end {entry_count}`\n"
-}
-
-test "a repeated benchmark is corrected once every copy is, while other books are held"
-    with scenarios {
-  with_empty_disk(() => {
-    write_file("site/01-04.book", day_book(1, "345000.000"))
-    write_file("site/01-05.book", day_book(2, "345000.000"))
-    write_file("site/stakes.txt", two_stakes)
-    expect_list(0, all_right)
-
-    write_file("site/01-04.book", day_book(1, "345000.050"))
-    write_file("site/01-05.book", day_book(2, "345000.050"))
-    write_file("site/01-06.book", "shot P1 BM1 north 100g 25.002\n")
-    held = conflict_notice("01-06.book", "P1", "01-04.book and 01-06.book", 1)
-    expect_list(3, both_west(50, 50, held))
-
-    write_file("site/01-04.book", day_book(1, "345000.070"))
-    stale = conflict_notice("01-04.book", "BM1", "01-04.book and 01-05.book", 2)
-    expect_list(3, both_west(50, 50, stale + held))
-
-    write_file("site/01-05.book", day_book(2, "345000.070"))
-    write_file("site/01-04b.book", "shot P2 BM1 north 0g 10.003\n")
-    rival = conflict_notice("01-04b.book", "P2", "01-04b.book and 01-05.book", 1)
-    expect_list(3, both_west(70, 70, rival + held))
-  })
 }
 
 test "numbers with many decimals are read, in a book and in the stake log" with scenarios {
@@ -556,131 +410,13 @@ test "an angle with many decimals that's over a full turn is a bad line" with sc
   })
 }
 
-const bm1 = "known BM1 345000.050 6300000.000\n"
-const p1 = "shot P1 BM1 north 100g 25.010\n"
-const p2 = "shot P2 BM1 north 0g 10.000\n"
-const two_stakes = "placed P1 345025.000 6300000.000\nplaced P2 345000.000 6300010.000\n"
+pub const bm1 = "known BM1 345000.050 6300000.000\n"
+pub const p1 = "shot P1 BM1 north 100g 25.010\n"
+pub const p2 = "shot P2 BM1 north 0g 10.000\n"
+pub const two_stakes = "placed P1 345025.000 6300000.000\nplaced P2 345000.000 6300010.000\n"
 
-fn waits(book: Str, awaited: Str) -> Text {
+pub fn waits(book: Str, awaited: Str) -> Text {
   "  {book}: it would leave a point without a position, so it waits for {awaited}\n"
-}
-
-test "a closed book that would lose a point waits while another is cut off" with scenarios {
-  with_empty_disk(() => {
-    write_file("site/a.book", "{day_book(1, "345000.000")}end 2\n")
-    write_file("site/b.book", "{day_book(2, "345000.000")}end 2\n")
-    write_file("site/stakes.txt", two_stakes)
-    expect_list(0, all_right)
-
-    // The benchmark is corrected in both books.
-    write_file("site/a.book", "{day_book(1, "345000.050")}end 2\n")
-    write_file("site/b.book", "{bm1}shot P2 BM1 no")
-    cut_off = once()
-    expect cut_off.exit_code == 3
-    expect cut_off.stdout == """
-      Stakes to revisit: 0 of 2
-
-      This list may be out of date:
-        a.book: it would leave a point without a position, so it waits for b.book
-        b.book: line 2 isn't used until it has a line break
-        b.book: it has lost an entry for P2, so it may be half-synced
-
-      """
-    write_file("site/b.book", "{bm1}{p2}end 2\n")
-    expect_list(0, both_west(50, 50))
-
-    // P1 moves from one book to the other.
-    write_file("site/a.book", "{bm1}end 1\n")
-    write_file("site/b.book", "{bm1}{p2}shot P1 BM1 nor")
-    unfinished = "  b.book: line 3 isn't used until it has a line break\n"
-    expect_list(3, both_west(50, 50, waits("a.book", "b.book") + unfinished))
-
-    // A safe correction doesn't wait.
-    write_file("site/a.book", "{bm1}{p1}end 2\n")
-    expect_list(3, both_west(60, 50, unfinished))
-
-    // Nor do two books that are safe together.
-    write_file("site/a.book", "{bm1}end 1\n")
-    write_file("site/b.book", "{bm1}{p2}{p1}end 3\n")
-    write_file("site/c.book", "shot P3 BM1 north 200 5.000\n")
-    bad_line = "  c.book: line 1: 200 isn't an angle such as 50.25g, 45.225d or 45-13-30. "
-      + "No change to the file is used until that's mended\n"
-    expect_list(3, both_west(60, 50, bad_line))
-
-    write_file("site/b.book", "{bm1}{p2}end 2\n")
-    expect_list(3, both_west(60, 50, waits("b.book", "c.book") + bad_line))
-
-    // Nothing waits for the stake log, or for a book that's only held for what it would do.
-    write_file("site/c.book", "shot P2 BM1 north 0g 10.004\n")
-    write_file("site/stakes.txt", "{two_stakes}pulled P")
-    held = conflict_notice("c.book", "P2", "b.book and c.book", 1)
-    last = once()
-    expect last.exit_code == 3
-    expect last.stdout == """
-      Stakes to revisit: 2 of 2
-
-      This list may be out of date:
-      {held}  stakes.txt: line 3 isn't used until it has a line break
-
-      Stake  Off by  To the  Move it    New east    New north
-      P2      50 mm  W       50 mm E  345000.050  6300010.000
-
-      Stake  Unresolved, because
-      P1     P1 is in no field book
-
-      """
-  })
-}
-
-test "points.txt says that a book isn't used as it stands, until it is" with scenarios {
-  with_empty_disk(() => {
-    write_file("site/a.book", "{bm1}{p1}end 2\n")
-    write_file("site/b.book", "{bm1}{p2}shot P1 BM1 nor")
-    write_file("site/stakes.txt", "{two_stakes}pulled P")
-    points = """
-      Point        East        North
-      BM1    345000.050  6300000.000
-      P1     345025.060  6300000.000
-      P2     345000.050  6300010.000
-
-      """
-    expect once().exit_code == 3
-    expect read_file("out/points.txt") == """
-      These coordinates may be out of date:
-        b.book: line 3 isn't used until it has a line break
-
-      {points}
-      """
-
-    // The stake log still has its notice.
-    write_file("site/b.book", "{bm1}{p2}")
-    expect once().exit_code == 3 and read_file("out/points.txt") == points
-  })
-}
-
-test "points.txt and checks.txt begin with all the list's notices about books or the folder"
-    with scenarios {
-  with_site(() => {
-    _ = start_watching()
-    table = read_file("out/points.txt") else panic("it was saved")
-    if each(false, true) { write_file("site/stakes.txt", "junk\n") }
-    match each(0..7) {
-      0 => write_file("site/mon.book", "{corrected("10.300")}junk\n")
-      1 => write_file("site/mon.book", monday.trim_end())
-      2 => remove_file("site/mon.book")
-      3 => write_file("site/tue.book", "known A 0 0\n")
-      4 => write_file("site/tue\nstakes.txt: .book/inside", "")
-      5 => io.rename("site", "old")
-      else => {
-        write_file("site/mon.book", "end 0\n")
-        write_file("site/z.book", "junk\n")
-      }
-    }
-
-    _ = tasks.sleep(31s)
-    expect under_notices(table) != table and read_file("out/points.txt") == under_notices(table)
-    expect read_file("out/checks.txt") == under_notices(no_checks, "checks")
-  })
 }
 
 test "a check that doesn't pass is listed, and exits with 4 unless there's a notice"
@@ -933,25 +669,6 @@ test "unresolved checks are listed, and a closed book waits for one that has los
   })
 }
 
-test "a missing book keeps its check in later runs, until another book repeats it" with scenarios {
-  with_site(() => {
-    check = "check C A north 0g 1\n"
-    write_file("site/tue.book", check)
-    expect once().exit_code == 4
-    table = read_file("out/checks.txt") else panic("it was saved")
-
-    remove_file("site/tue.book")
-    for unusable in ["", check.trim_end(), "{check}junk\n", "{check}known A 0 0\n"] {
-      write_file("site/wed.book", unusable)
-      expect once().exit_code == 3 and saved_list().contains("tue.book: it's missing")
-      expect read_file("out/checks.txt") == under_notices(table, "checks")
-    }
-
-    write_file("site/wed.book", check)
-    expect once().exit_code == 4 and read_file("out/checks.txt") == table.replace("tue", "wed")
-  })
-}
-
 const traverse = """
   known BM1 345000.000 6300000.000
   shot P1 BM1 north 100g 25.000
@@ -1168,14 +885,14 @@ test "whenever SITE is moved away, an export with a book's name leaves the book 
   })
 }
 
-const b_is_off = """
+pub const b_is_off = """
   Stake  Off by  To the  Move it  New east  New north
   B       20 mm  W       20 mm E    10.020      0.000
 
   """
 
 // Runs the scene once B has been listed as 20 mm off.
-fn with_b_off(scene: fn()) {
+pub fn with_b_off(scene: fn()) {
   with_empty_disk(() => {
     write_file("site/mon.book", "known A 0 0\n# second setup\nshot B A north 100g 10.020\n")
     write_file("site/stakes.txt", "placed B 10 0\n")
@@ -1184,123 +901,7 @@ fn with_b_off(scene: fn()) {
   })
 }
 
-const old_copy = "known A 0 0\nshot B A north 100g 10.000\n"
-
-test "an old copy only takes over from a missing book once that's saved as `end 0`" with scenarios {
-  with_b_off(() => {
-    remove_file("site/mon.book")
-    write_file("site/mon (conflicted copy).book", old_copy)
-    expect_list(3, """
-      Stakes to revisit: 1 of 1
-
-      This list may be out of date:
-        mon (conflicted copy).book: it would leave B unresolved (B has different readings in mon (conflicted copy).book and mon.book), so it may be half-synced. If it's complete, add the last line `end 2`
-        mon.book: it's missing, so its last version is used. To withdraw that, save it as just `end 0`
-
-      {b_is_off}
-      """)
-
-    write_file("site/mon.book", "end 0\n")
-    expect_list(0, "Stakes to revisit: 0 of 1\n")
-  })
-}
-
-test "a disputed point stays unresolved while one of its books is missing" with scenarios {
-  with_b_off(() => {
-    write_file("site/tue.book", "{old_copy}end 2\n")
-    disputed = "\nB      B has different readings in mon.book and tue.book\n"
-    expect once().stdout.ends_with(disputed)
-
-    remove_file(each("site/mon.book", "site/tue.book"))
-    expect once().exit_code == 3 and saved_list().ends_with(disputed)
-  })
-}
-
-fn copy_notice(name: Str) -> Text {
-  "{name}: it may be a copy of the stake log, and isn't used. "
-    + "Add what stakes.txt lacks, and move it away"
-}
-
-test "a copy of the stake log is reported and isn't used, and the export can't pass for one"
-    with scenarios {
-  with_b_off(() => {
-    name = "stakes (conflicted copy).txt"
-    write_file("site/mon.book", "end 0\n")
-    write_file("site/mon (conflicted copy).book", old_copy)
-    write_file("site/{name}", "placed B 10 0\nplaced A 0.300 0\n")
-    list = "Stakes to revisit: 0 of 1\n\nThis list may be out of date:\n  {copy_notice(name)}\n"
-    expect_list(3, list)
-
-    result = once("--export site/Stakes-off.TXT")
-    expect result.exit_code == 1 and result.stdout == "" and saved_list() == list
-    expect result.stderr.contains("Stakes-off.TXT") and read_file("site/Stakes-off.TXT") is none
-  })
-}
-
-test "each other file that's named like the stake log is reported at once, and changes nothing else"
-    with scenarios {
-  set_time_limit(120s)
-  with_site(() => {
-    (start, starts_right) =
-      each(("stakes", true), ("STAKES", true), ("stake", false), (".stakes", false))
-    (end, ends_right) = each((".txt", true), (".Txt", true), (".txt~", false), (".txt/a", false))
-    name = start + each("", " (1).sync-conflict") + end
-    if name.cut('/').0 == "stakes.txt" { return }  // That name is taken.
-
-    _ = start_watching()
-    tables = [read_file("out/points.txt"), read_file("out/checks.txt")]
-    write_file("site/{name}", "placed A 0 0\npulled B\n")
-    _ = tasks.sleep(1s)
-    section = "\nThis list may be out of date:\n  {copy_notice(name)}\n"
-    expect saved_list() == all_right + if starts_right and ends_right { section } else { "" }
-    expect [read_file("out/points.txt"), read_file("out/checks.txt")] == tables
-
-    // Nothing waits for it, and its notice goes when it does.
-    write_file("site/mon.book", "end 0\n")
-    expect becomes_true(1s, () => saved_list().starts_with("Stakes to revisit: 2 of 2\n"))
-    remove_file("site/{name}")
-    expect becomes_true(1s, () => not saved_list().contains("out of date"))
-  })
-}
-
-test "a book that's cut off inside a comment isn't advised to close" with scenarios {
-  with_b_off(() => {
-    write_file("site/mon.book", "known A 0 0\n# second se")
-    expect_list(3, """
-      Stakes to revisit: 1 of 1
-
-      This list may be out of date:
-        mon.book: line 2 isn't used until it has a line break
-        mon.book: it has lost an entry for B, so it may be half-synced
-
-      {b_is_off}
-      """)
-  })
-}
-
-test "a notice names the book that wasn't corrected, or the one with a wrong shot" with scenarios {
-  with_empty_disk(() => {
-    write_file("site/a.book", day_book(1, "345000.000"))
-    write_file("site/b.book", day_book(2, "345000.000"))
-    write_file("site/c.book", day_book(3, "345000.000"))
-    write_file("site/stakes.txt", "placed P1 345025.000 6300000.000\n")
-    expect_list(0, "Stakes to revisit: 0 of 1\n")
-
-    top = "Stakes to revisit: 0 of 1\n\nThis list may be out of date:\n"
-    write_file("site/a.book", day_book(1, "345000.050"))
-    write_file("site/b.book", day_book(2, "345000.050"))
-    forgotten = conflict_notice("a.book", "BM1", "a.book and c.book", 2)
-      + conflict_notice("b.book", "BM1", "a.book and c.book", 2)
-    expect_list(3, top + forgotten)
-
-    write_file("site/b.book", "{day_book(2, "345000.050")}shot P1 BM1 north 100g 25.002\n")
-    write_file("site/c.book", day_book(3, "345000.050"))
-    wrong_shot = conflict_notice("a.book", "P1", "a.book and b.book", 2)
-      + conflict_notice("b.book", "P1", "a.book and b.book", 3)
-      + waits("c.book", "the other held books")
-    expect_list(3, top + wrong_shot)
-  })
-}
+pub const old_copy = "known A 0 0\nshot B A north 100g 10.000\n"
 
 test "a loop, a dispute and a shot off the grid each give their cause in the list" with scenarios {
   with_empty_disk(() => {
@@ -1325,97 +926,6 @@ test "a loop, a dispute and a shot off the grid each give their cause in the lis
       D      D has different readings in MON.BOOK
       F      F would be over 100,000 km from the grid's origin
 
-      """)
-  })
-}
-
-test "a corrected and pulled stake waits for `end`, and a closed book for a folder" with scenarios {
-  with_empty_disk(() => {
-    book = "known A 0 0\nshot B A north 100g 10.005\nshot C A north 0g 10.006\n"
-    write_file("site/mon.book", book)
-    write_file("site/stakes.txt", "placed B 10 0\nplaced C 0 10\n")
-    c_is_off = """
-      Stake  Off by  To the  Move it  New east  New north
-      C        6 mm  S       6 mm N      0.000     10.006
-
-      """
-    expect_list(0, "Stakes to revisit: 1 of 2\n\n{c_is_off}", "--tolerance 5")
-
-    log = "placed B 10 0\nplaced C 0 10.001\npulled C\n"
-    write_file("site/stakes.txt", log)
-    expect_list(
-      3,
-      """
-        Stakes to revisit: 1 of 2
-
-        This list may be out of date:
-          stakes.txt: it both corrects C and leaves it pulled, so it may be half-synced. If it's complete, add the last line `end 3`
-
-        {c_is_off}
-        """,
-      "--tolerance 5",
-    )
-
-    remove_file("site/mon.book")
-    write_file("site/monday.book", book)
-    write_file("site/stakes.txt", "{log}end 3\n")
-    b_is_short = """
-      Stake  Off by  To the  Move it  New east  New north
-      B        5 mm  W       5 mm E     10.005      0.000
-
-      """
-    expect_list(0, "Stakes to revisit: 1 of 1\n\n{b_is_short}")
-
-    write_file("site/monday.book", "known A 0 0\nshot C A north 0g 10.006\nend 2\n")
-    write_file("site/old.book/notes.txt", "x\n")
-    expect_list(3, """
-      Stakes to revisit: 1 of 1
-
-      This list may be out of date:
-        monday.book: it would leave a point without a position, so it waits for old.book
-        old.book: it can't be read: it's a folder
-
-      {b_is_short}
-      """)
-  })
-}
-
-test "a held book with an unfinished line isn't told to wait for other books" with scenarios {
-  with_empty_disk(() => {
-    book = "known A 0 0\nshot B A north 100g 10\nshot C A north 0g 10\n"
-    write_file("site/a.book", book)
-    write_file("site/stakes.txt", "placed B 10 0\nplaced C 0 10\n")
-    expect_list(0, all_right)
-
-    write_file("site/a.book", "known A 0.007 0\nend 1\n")
-    write_file("site/backup.book", book)
-    write_file("site/tue.book", "shot B A north 100g 10\n")
-    rows = """
-      Stake  Off by  To the  Move it  New east  New north
-      B        7 mm  W       7 mm E     10.007      0.000
-
-      Stake  Unresolved, because
-      C      C is in no field book
-
-      """
-    expect_list(3, """
-      Stakes to revisit: 2 of 2
-
-      This list may be out of date:
-      {conflict_notice("backup.book", "A", "a.book and backup.book", 3)}
-      {rows}
-      """)
-
-    write_file("site/backup.book", "end 0\n")
-    write_file("site/tue.book", "shot B X north 100g 10\nshot C A no")
-    expect_list(3, """
-      Stakes to revisit: 2 of 2
-
-      This list may be out of date:
-        tue.book: line 2 isn't used until it has a line break
-        tue.book: it would leave B unresolved (X is in no field book), so it may be half-synced
-
-      {rows}
       """)
   })
 }
