@@ -1,9 +1,10 @@
+import ./samples { shelf_of }
 import ./stakes
 
 const monday = "known A 0 0\nshot B A north 100g 10\nshot C B A 100g 5\nshot D A north 0g 1\n"
 
 fn site_of(book: Str, log: Str = "") -> Site {
-  Site.new(Map.of_pairs([("mon", books.parse(book).entries)]), stakes.parse(log).entries)
+  Site.new(shelf_of([("mon", book)]), stakes.parse(log).entries)
 }
 
 fn change_to(book: Str) -> Text { describe(site_of(monday), site_of(book)).join("; ") }

@@ -1,6 +1,4 @@
-fn shelf_of(files: [(Str, Str)]) -> Shelf {
-  Map.of(files, ((name, contents)) => (copy name, books.parse(contents).entries))
-}
+import ./samples { shelf_of }
 
 const control = "known A 0 0\nknown B 0 10.0004\nshot U GONE north 0g 1\nshot L L north 0g 1\n"
 

@@ -1,12 +1,9 @@
-import ./offers { Offer }
+import ./samples { offer_of, shelf_of }
 
 // Takes each book's name and contents, before and after a sync. Returns the names that are chosen.
 fn chosen(files: [(Text, Text, Text)], max_guesses: Int = default_max_guesses) -> List<Text> {
-  shelf = Map.of(files, ((name, had, _)) => (name, books.parse(had).entries))
-  changed = files.filter(((_, had, has)) => had != has).map(((name, _, has)) => BookOffer {
-    name,
-    offer: Offer { entries: books.parse(has).entries, arrival: :open },
-  })
+  shelf = shelf_of(files.map(((name, had, _)) => (name[..], had[..])))
+  changed = files.filter(((_, had, has)) => had != has).map(((name, _, has)) => offer_of(name, has))
 
   choose(shelf, Survey.of(shelf), changed.sorted_by(book => book.name[..]), max_guesses)
     .map(book => book.name)
@@ -81,17 +78,6 @@ test "a backsight that falls on its station can be mended by a book further up t
   ]) == ["a", "d"]
 }
 
-fn offer_of(name: Str, contents: Str) -> BookOffer {
-  sheet = books.parse(contents)
-  BookOffer {
-    name,
-    offer: Offer {
-      entries: sheet.entries,
-      arrival: if sheet.is_closed() { :closed } else { :open },
-    },
-  }
-}
-
 // A search for each shot would take far longer than a test may.
 test "however a closed book loses a station's many shots, the open books are soon chosen" {
   (station, rest) = each(
@@ -107,8 +93,7 @@ test "however a closed book loses a station's many shots, the open books are soo
   shots = List.filled_by(3000, index => "shot P{index} S B {index % 400}g {index}\n").join("")
   moved = shots.replace(" S B ", " {station} B ") + rest
   control = "known S 0 1\nknown B 0 10\n"
-  shelf: Shelf =
-    Map.of_pairs([("control", books.parse(control).entries), ("fan", books.parse(shots).entries)])
+  shelf = shelf_of([("control", control), ("fan", shots)])
 
   var changed: List<BookOffer> = [offer_of("fan", "{moved}end {moved.lines().size}\n")]
   for day in 0..3 {
@@ -120,7 +105,7 @@ test "however a closed book loses a station's many shots, the open books are soo
 
 test "a shot that's in dispute doesn't keep the others from its setup from being saved" {
   shots = "shot P S north 0g 1\nshot Q S north 0g 2\n"
-  shelf: Shelf = Map.of_pairs([("fan", books.parse("known S 0 0\n{shots}").entries)])
+  shelf = shelf_of([("fan", "known S 0 0\n{shots}")])
   changed: List<BookOffer> = [
     offer_of("fan", "{shots.replace(" S ", " T ")}known S 0 0\nknown P 7 7\nend 4\n"),
     offer_of("new 1", "known T 1 1\nknown T 2 2\n"),
@@ -132,10 +117,7 @@ test "a shot that's in dispute doesn't keep the others from its setup from being
 // Returns the names that are chosen when the closed book drops all of its 3,000 shots and Q.
 fn chosen_after_drop(open: [(Text, Text)]) -> List<Text> {
   shots = lines_for(index => "shot P{index} BM north 0g 1")
-  shelf: Shelf = Map.of_pairs([
-    ("closed", books.parse("known BM 0 0\n{shots}known Q 0 0\n").entries),
-    ("mark", books.parse("known M 0 0\n").entries),
-  ])
+  shelf = shelf_of([("closed", "known BM 0 0\n{shots}known Q 0 0\n"), ("mark", "known M 0 0\n")])
   changed = [offer_of("closed", "known BM 1 0\nend 1\n")]
     + open.map(((name, contents)) => offer_of(name, contents))
   choose(shelf, Survey.of(shelf), changed).map(book => book.name)

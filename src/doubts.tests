@@ -1,7 +1,6 @@
 import random
-import ./books { Shelf, Shot }
-
-fn shelf_of(book: Str) -> Shelf { Map.of_pairs([("book", books.parse(book).entries)]) }
+import ./books { Shot }
+import ./samples { shelf_of }
 
 const traverse = """
   known K 0 0
@@ -17,7 +16,7 @@ const traverse = """
 
 // Returns each point in doubt, followed by the index of its check.
 fn doubted(lines: [Str]) -> Text {
-  shelf = shelf_of(traverse + lines.map(line => "check {line}\n").join(""))
+  shelf = shelf_of([("book", traverse + lines.map(line => "check {line}\n").join(""))])
   current = Survey.of(shelf)
   marks = find(checks.judge_all(shelf, current, 10), current)
   marks.map((point, index) => "{point}{index}").sorted().join(" ")
@@ -95,7 +94,7 @@ fn draw_book(edit rng: random.Rng) -> Text {
 test "the points in doubt, and the first check of each, agree with a plain model" (seed: u64) {
   var rng = random.new(seed)
   for _ in 0..10 {
-    shelf = shelf_of(draw_book(edit rng))
+    shelf = shelf_of([("book", draw_book(edit rng))])
     current = Survey.of(shelf)
     judged = checks.judge_all(shelf, current, 10)
 

@@ -1,14 +1,10 @@
 import csv
 import random
-import ./books
+import ./samples { shelf_of, survey_of }
 import ./stakes
 
-fn survey_of(book: Str) -> Survey {
-  Survey.of(Map.of_pairs([("book", books.parse(book).entries)]))
-}
-
 fn list(book: Str, log: Str, notices: [Notice] = []) -> Text {
-  (current, standing) = (survey_of(book), stakes.standing(stakes.parse(log).entries))
+  (current, standing) = (survey_of([book]), stakes.standing(stakes.parse(log).entries))
   visit_list(visits.find(standing, current, 0), standing.size, current, notices)
 }
 
@@ -35,7 +31,7 @@ test "a notice comes first, and a file's name can't forge a line" {
 }
 
 test "the points are listed by name" {
-  current = survey_of("shot C X north 0g 1\nknown A -1.5 6300000\n")
+  current = survey_of(["shot C X north 0g 1\nknown A -1.5 6300000\n"])
   expect point_list(current, [], Marks(), []) == """
     Point    East        North
     A      -1.500  6300000.000
@@ -54,7 +50,7 @@ test "the list of checks has every one, below the notices" {
     check X A B 0g 1
 
     """
-  shelf: books.Shelf = Map.of_pairs([("mon.book", books.parse(book).entries)])
+  shelf = shelf_of([("mon.book", book)])
   judged = checks.judge_all(shelf, Survey.of(shelf), 10)
   expect check_list(judged, [Notice { file: "tue.book", problem: "it's missing" }]) == """
     These checks may be out of date:
@@ -149,7 +145,7 @@ test "the printed list has a true row for each stake that's off, worst first" (s
 }
 
 fn export(book: Str, log: Str) -> Text {
-  current = survey_of(book)
+  current = survey_of([book])
   export_lines(visits.find(stakes.standing(stakes.parse(log).entries), current, 0), current)
 }
 

@@ -1,21 +1,12 @@
 import random
 import ./network { Network, Status }
+import ./samples { gone, offer_of }
 
 const monday = "known A 0 0\nshot B A north 100g 10\nshot C B A 100g 5\n"
 
-fn book(name: Str, contents: [u8]) -> BookOffer {
-  sheet = books.parse(contents)
-  arrival: offers.Arrival = if sheet.is_closed() { :closed } else { :open }
-  BookOffer { name, offer: Offer { entries: sheet.entries, arrival } }
-}
-
-fn gone(name: Str) -> BookOffer {
-  BookOffer { name, offer: Offer { entries: [], arrival: :gone } }
-}
-
 fn after_monday() -> Site {
   var site = Site.new()
-  expect site.offer_books([book("mon", monday)]).is_empty()
+  expect site.offer_books([offer_of("mon", monday)]).is_empty()
   site
 }
 
@@ -23,40 +14,40 @@ fn Site.east(self, point: Str) -> Int? { @current.position(point)?.rounded().eas
 
 test "a correction needs no end line, and moves what depends on it" {
   var site = after_monday()
-  expect site.offer_books([book("mon", monday.replace("g 10", "g 10.02"))]).is_empty()
+  expect site.offer_books([offer_of("mon", monday.replace("g 10", "g 10.02"))]).is_empty()
   expect site.east("A") == 0 and site.east("B") == 10_020 and site.east("C") == 10_020
 }
 
 test "only a closed book can withdraw a point" {
   var site = after_monday()
-  expect site.offer_books([book("mon", "known A 1 1\n")])["mon"] == :lacks("B")
+  expect site.offer_books([offer_of("mon", "known A 1 1\n")])["mon"] == :lacks("B")
   expect site.offer_books([gone("mon")])["mon"] == :gone
   expect site.east("A") == 0 and site.east("C") == 10_000
-  expect site.offer_books([book("mon", "known A 1 1\nend 1\n")]).is_empty()
+  expect site.offer_books([offer_of("mon", "known A 1 1\nend 1\n")]).is_empty()
   expect site.current.points() == ["A"]
 }
 
 test "only a closed book can break a chain, or make it loop" {
   var site = after_monday()
   broken = monday.replace("shot B A", each("shot B X", "shot B C"))
-  expect site.offer_books([book("mon", broken)])["mon"] is :unresolves("B", _)
-  expect site.offer_books([book("mon", "{broken}end 3\n")]).is_empty()
+  expect site.offer_books([offer_of("mon", broken)])["mon"] is :unresolves("B", _)
+  expect site.offer_books([offer_of("mon", "{broken}end 3\n")]).is_empty()
   expect site.east("B") is none and site.east("C") is none
 }
 
 test "a corrected book that's cut off at any byte withdraws nothing" {
   var site = after_monday()
   corrected = "{monday.replace("shot B A", "shot B X")}known X 0.25 0\nend 4\n"
-  _ = site.offer_books([book("mon", corrected.bytes[..each(0..=corrected.size)])])
+  _ = site.offer_books([offer_of("mon", corrected.bytes[..each(0..=corrected.size)])])
   expect site.east("C") == 10_000 or site.east("C") == 10_250
 }
 
 test "a book that's held doesn't hold up the others" {
   var site = after_monday()
   held = site.offer_books([
-    book("tue", "shot D C north 100g 1\n"),
-    book("wed", "known B 7 7\n"),
-    book("thu", "shot E D north 100g 1\nend 1\n"),
+    offer_of("tue", "shot D C north 100g 1\n"),
+    offer_of("wed", "known B 7 7\n"),
+    offer_of("thu", "shot E D north 100g 1\nend 1\n"),
   ])
   expect held.keys() == ["wed"] and site.east("E") == 12_000
 }
@@ -64,31 +55,33 @@ test "a book that's held doesn't hold up the others" {
 test "a book is tried again once another has made way for it" {
   var site = after_monday()
   held = site.offer_books([
-    book("mon", monday.replace("shot B A", "shot B X")),
-    book("tue", "known A 7 7\n"),
-    book("wed", "known X 1 0\nend 1\n"),
+    offer_of("mon", monday.replace("shot B A", "shot B X")),
+    offer_of("tue", "known A 7 7\n"),
+    offer_of("wed", "known X 1 0\nend 1\n"),
   ])
   expect held.keys() == ["tue"] and site.east("C") == 11_000
 }
 
 test "a half-synced book can't break a chain by arriving with a closed one" {
   var site = after_monday()
-  _ = site.offer_books([book("tue", "known X 1 0\n")])
+  _ = site.offer_books([offer_of("tue", "known X 1 0\n")])
 
   // X is moving from one book to the other, and its line hasn't arrived.
-  held =
-    site.offer_books([book("mon", monday.replace("shot B A", "shot B X")), book("tue", "end 0\n")])
+  held = site.offer_books([
+    offer_of("mon", monday.replace("shot B A", "shot B X")),
+    offer_of("tue", "end 0\n"),
+  ])
   expect held.keys() == ["mon"] and site.east("C") == 10_000 and not site.current.has("X")
 }
 
 test "a benchmark that's corrected in a closed book and an open one lets no half-synced book in" {
   var site = after_monday()
-  _ = site.offer_books([book("tue", "known A 0 0\nknown X 0 0\nend 2\n")])
+  _ = site.offer_books([offer_of("tue", "known A 0 0\nknown X 0 0\nend 2\n")])
   name = each("a", "z")
   offered = [
-    book("mon", monday.replace("A 0 0", "A 1 0")),
-    book("tue", "known A 1 0\nend 1\n"),
-    book(name, each("known B 7 7\n", "known A 0 0\n")),
+    offer_of("mon", monday.replace("A 0 0", "A 1 0")),
+    offer_of("tue", "known A 1 0\nend 1\n"),
+    offer_of(name, each("known B 7 7\n", "known A 0 0\n")),
   ]
   expect site.offer_books(offered.sorted_by(offer => offer.name[..])).keys() == [name]
   expect site.east("C") == 11_000 and not site.current.has("X")
@@ -97,41 +90,41 @@ test "a benchmark that's corrected in a closed book and an open one lets no half
 test "a half-synced book can't make a loop while a closed one has its benchmark in doubt" {
   var site = Site.new()
   _ = site.offer_books([
-    book("a", "shot B A north 100g 10\n"),
-    book("b", "known A 0 0\nknown X 0 0\nend 2\n"),
-    book("c", "known A 0 0\nshot C B north 100g 5\n"),
+    offer_of("a", "shot B A north 100g 10\n"),
+    offer_of("b", "known A 0 0\nknown X 0 0\nend 2\n"),
+    offer_of("c", "known A 0 0\nshot C B north 100g 5\n"),
   ])
   held = site.offer_books([
-    book("a", "shot B C north 100g 10\n"),
-    book("b", each("known A 1 0\nend 1\n", "known A 1 0\nknown X 0 0\nend 2\n")),
-    book("c", "known A 1 0\nshot C B north 100g 5\n"),
+    offer_of("a", "shot B C north 100g 10\n"),
+    offer_of("b", each("known A 1 0\nend 1\n", "known A 1 0\nknown X 0 0\nend 2\n")),
+    offer_of("c", "known A 1 0\nshot C B north 100g 5\n"),
   ])
   expect held.keys() == ["a"] and site.east("C") == 16_000
 }
 
 test "a book can be renamed, but the old name stays until the new one repeats every reading" {
   var site = after_monday()
-  expect site.offer_books([gone("mon"), book("day1", "known A 0 0\n")]).keys() == ["mon"]
-  corrected = book("day1", monday.replace("g 10", "g 11") + each("", "end 3\n"))
+  expect site.offer_books([gone("mon"), offer_of("day1", "known A 0 0\n")]).keys() == ["mon"]
+  corrected = offer_of("day1", monday.replace("g 10", "g 11") + each("", "end 3\n"))
   expect site.offer_books([gone("mon"), corrected]).size == 2 and site.east("C") == 10_000
-  expect site.offer_books([gone("mon"), book("day1", monday)]).is_empty()
+  expect site.offer_books([gone("mon"), offer_of("day1", monday)]).is_empty()
   expect site.shelf.keys() == ["day1"]
   expect site.offer_books([corrected]).is_empty() and site.east("C") == 11_000
 }
 
 test "a book can be renamed while another is held, and corrected too if the old name is closed" {
   var site = after_monday()
-  _ = site.offer_books([book("tue", "known D 0 0\n")])
+  _ = site.offer_books([offer_of("tue", "known D 0 0\n")])
   name = each("a", "e", "z")
-  (old_name, distance) = each((book("mon", "end 0\n"), 11), (gone("mon"), 10))
-  renamed = book("day1", monday.replace("g 10", "g {distance}"))
-  offered = [old_name, renamed, book(name, "known D 7 7\n")]
+  (old_name, distance) = each((offer_of("mon", "end 0\n"), 11), (gone("mon"), 10))
+  renamed = offer_of("day1", monday.replace("g 10", "g {distance}"))
+  offered = [old_name, renamed, offer_of(name, "known D 7 7\n")]
   expect site.offer_books(offered.sorted_by(offer => offer.name[..])).keys() == [name]
   expect site.entries("mon").is_empty() and site.east("C") == distance * 1000
 }
 
 test "a book that's being written may grow, but its corrections wait" {
-  var site = after_monday(), offered = book("mon", "{monday}known D 7 0\n")
+  var site = after_monday(), offered = offer_of("mon", "{monday}known D 7 0\n")
   offered.offer.arrival = :being_written
   expect site.offer_books([offered]).is_empty() and site.east("D") == 7000
   offered.offer.entries = books.parse("{monday}known D 8 0\n").entries
@@ -141,13 +134,13 @@ test "a book that's being written may grow, but its corrections wait" {
 test "a check can't take the place of a reading" {
   var site = after_monday()
   checked = monday.replace("shot C", "check C")
-  expect site.offer_books([book("mon", checked)])["mon"] == :lacks("C")
-  expect screening.screen(site.shelf, [gone("mon"), book("tue", checked)]).keys() == ["mon"]
+  expect site.offer_books([offer_of("mon", checked)])["mon"] == :lacks("C")
+  expect screening.screen(site.shelf, [gone("mon"), offer_of("tue", checked)]).keys() == ["mon"]
 }
 
 test "a closed book doesn't wait for a check that disagrees with another book's shot" {
   var site = after_monday()
-  held = site.offer_books([book("tue", "check B A north 100g 11\nend 1\n")], ["unreadable"])
+  held = site.offer_books([offer_of("tue", "check B A north 100g 11\nend 1\n")], ["unreadable"])
   expect held.is_empty() and site.east("B") == 10_000
 }
 
@@ -155,70 +148,82 @@ const check_b = "check B A north 100g 10\n"
 
 fn after_checking() -> Site {
   var site = Site.new()
-  expect site.offer_books([book("mon", monday + check_b + check_b)]).is_empty()
+  expect site.offer_books([offer_of("mon", monday + check_b + check_b)]).is_empty()
   site
 }
 
 test "only a closed book may have fewer checks of a point, whatever else it has gained" {
   var site = after_checking()
   fewer = monday + check_b + each("", "shot B A north 100g 10\n", "check C B A 100g 5\n")
-  expect site.offer_books([book("mon", fewer)])["mon"] == :lacks_check("B")
+  expect site.offer_books([offer_of("mon", fewer)])["mon"] == :lacks_check("B")
   expect site.shelf == after_checking().shelf
-  closed = book("mon", "{fewer}end {fewer.lines().size}\n")
+  closed = offer_of("mon", "{fewer}end {fewer.lines().size}\n")
   expect site.offer_books([closed], ["unreadable"]).is_empty()
 }
 
 test "a lost reading is named before a lost check" {
   var site = Site.new()
-  _ = site.offer_books([book("mon", check_b + monday)])
-  expect site.offer_books([book("mon", "")])["mon"] == :lacks("A")
+  _ = site.offer_books([offer_of("mon", check_b + monday)])
+  expect site.offer_books([offer_of("mon", "")])["mon"] == :lacks("A")
 }
 
 test "a check can be corrected without an end line, whatever its result" {
   var site = after_checking()
   corrected = each("check B A north 100g 99\n", "check B X Y 0g 1\n")
-  expect site.offer_books([book("mon", monday + check_b + corrected)]).is_empty()
+  expect site.offer_books([offer_of("mon", monday + check_b + corrected)]).is_empty()
 }
 
 test "a missing book looks half-synced unless another has an exact repeat of each check" {
   site = after_checking()
   other = each("", "check B A north 100g 10.001\n")
-  expect screening.screen(site.shelf, [gone("mon"), book("tue", monday + other)]).keys() == ["mon"]
+  expect screening.screen(site.shelf, [gone("mon"), offer_of("tue", monday + other)]).keys()
+    == ["mon"]
   expect screening.screen(site.shelf, [
     gone("mon"),
-    book("tue", "{monday}check B A north 90d 10,0\n"),
+    offer_of("tue", "{monday}check B A north 90d 10,0\n"),
   ]).is_empty()
 }
 
 test "a missing book is only forgotten once the repeats of its checks are in use" {
   var site = after_monday()
-  _ = site.offer_books([book("a", check_b), book("b", check_b), book("tue", "known X 0 0\n")])
+  _ = site.offer_books([
+    offer_of("a", check_b),
+    offer_of("b", check_b),
+    offer_of("tue", "known X 0 0\n"),
+  ])
 
   // Neither missing book stands in for the other, and the closed book doesn't wait for them.
-  others: List<BookOffer> = [gone("a"), gone("b"), book("tue", each("known X 0 0\n", "end 0\n"))]
-  held = site.offer_books(others + [book("wed", "{check_b}known A 7 7\n")])
+  others: List<BookOffer> = [
+    gone("a"),
+    gone("b"),
+    offer_of("tue", each("known X 0 0\n", "end 0\n")),
+  ]
+  held = site.offer_books(others + [offer_of("wed", "{check_b}known A 7 7\n")])
   expect held.keys() == ["a", "b", "wed"] and held["a"] == :gone
-  expect site.offer_books(others + [book("wed", check_b)]).is_empty()
+  expect site.offer_books(others + [offer_of("wed", check_b)]).is_empty()
 }
 
 test "a closed book can dispute a missing one whose repeats are in a held book" {
   var site = after_checking()
-  renamed: List<BookOffer> = [book("day1", monday.replace("g 10", "g 11") + "end 3\n"), gone("mon")]
-  held = site.offer_books(renamed + [book("tue", "{monday}{check_b}known A 7 7\n")])
+  renamed: List<BookOffer> = [
+    offer_of("day1", monday.replace("g 10", "g 11") + "end 3\n"),
+    gone("mon"),
+  ]
+  held = site.offer_books(renamed + [offer_of("tue", "{monday}{check_b}known A 7 7\n")])
   expect held.keys() == ["mon", "tue"] and site.east("B") is none
-  expect site.offer_books(renamed + [book("tue", check_b)]).keys() == ["mon"]
+  expect site.offer_books(renamed + [offer_of("tue", check_b)]).keys() == ["mon"]
   expect site.east("B") is none
 }
 
 test "a book with a check can be split while another is held" {
   var site = after_checking()
-  _ = site.offer_books([book("tue", "known D 0 0\n")])
+  _ = site.offer_books([offer_of("tue", "known D 0 0\n")])
   name = each("a", "e", "z")
   offered = [
     gone("mon"),
-    book("day1", monday + each("", "end 3\n")),
-    book(each("checks", "other checks"), check_b),
-    book(name, "known D 7 7\n" + each("", check_b)),
+    offer_of("day1", monday + each("", "end 3\n")),
+    offer_of(each("checks", "other checks"), check_b),
+    offer_of(name, "known D 7 7\n" + each("", check_b)),
   ]
   expect site.offer_books(offered.sorted_by(offer => offer.name[..])).keys() == [name]
   expect site.entries("mon").is_empty() and site.east("C") == 10_000
@@ -226,9 +231,12 @@ test "a book with a check can be split while another is held" {
 
 test "a missing book doesn't put the one that repeats it ahead of an earlier name" {
   var site = Site.new()
-  _ = site.offer_books([book("a", monday), book("x", "known D 0 0\n")])
-  held =
-    site.offer_books([gone("a"), book("x", "known D 1 0\n"), book("z", "{monday}known D 0 0\n")])
+  _ = site.offer_books([offer_of("a", monday), offer_of("x", "known D 0 0\n")])
+  held = site.offer_books([
+    gone("a"),
+    offer_of("x", "known D 1 0\n"),
+    offer_of("z", "{monday}known D 0 0\n"),
+  ])
   expect held.keys() == ["a", "z"] and site.east("D") == 1000
 }
 
@@ -265,7 +273,7 @@ fn Version.offer(self, name: Str) -> BookOffer {
     :shot(point, station, distance) => "shot {point} {station} north 100g {distance}\n"
   })
 
-  book(name, lines.join("") + if @is_closed { "end {lines.size}\n" } else { "" })
+  offer_of(name, lines.join("") + if @is_closed { "end {lines.size}\n" } else { "" })
 }
 
 test "each book is in use or held, and offering it again changes nothing" (
@@ -330,7 +338,7 @@ fn draw_sync(edit rng: random.Rng) -> (Site, List<BookOffer>) {
     }
 
     if not had.is_empty() { shelf["{number}"] = books.parse(had).entries }
-    offered.push(if rng.below(6) == 0 { gone("{number}") } else { book("{number}", has) })
+    offered.push(if rng.below(6) == 0 { gone("{number}") } else { offer_of("{number}", has) })
   }
 
   (Site.new(shelf), offered)
@@ -697,16 +705,16 @@ test "a notice has the first loss that its book alone would cause, unless the ot
 
 test "a notice keeps its cause while that holds, though another book has the same fault" {
   var site = after_monday()
-  held = site.offer_books([book("tue", "known A 1 0\n"), book("wed", "known A 2 0\n")])
+  held = site.offer_books([offer_of("tue", "known A 1 0\n"), offer_of("wed", "known A 2 0\n")])
   expect held["wed"] is :unresolves("A", survey.Cause { fault: :conflict("mon", "wed"), .. })
 }
 
 test "a book with an unfinished line is told what it would do, but no other is blamed for it" {
   var site = after_monday()
-  _ = site.offer_books([book("tue", "known A 0 0\n")])
+  _ = site.offer_books([offer_of("tue", "known A 0 0\n")])
   offered = [
-    book("mon", monday.replace("A 0 0", "A 1 0")),
-    book("tue", "known A 1 0\nknown B 7 7\n"),
+    offer_of("mon", monday.replace("A 0 0", "A 1 0")),
+    offer_of("tue", "known A 1 0\nknown B 7 7\n"),
   ]
   held = site.offer_books(offered, damaged: ["tue"])
   expect held["mon"] is :unresolves("A", survey.Cause { fault: :conflict("mon", "tue"), .. })

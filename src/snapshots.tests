@@ -1,3 +1,5 @@
+import ./samples { shelf_of }
+
 const monday = "known A 0 0\nshot B A north 100g 10\n"
 const placed = "placed A 0 0\nplaced B 10 0\n"
 
@@ -13,7 +15,7 @@ const lossy_versions: List<(Text, Text)> = [
 fn whole(contents: [u8]) -> Found { :contents(copy contents, true) }
 
 fn accepted_site() -> Site {
-  Site.new(Map.of_pairs([("mon.book", books.parse(monday).entries)]), stakes.parse(placed).entries)
+  Site.new(shelf_of([("mon.book", monday)]), stakes.parse(placed).entries)
 }
 
 // Returns what the list says of that file, when the other is unchanged.
@@ -82,10 +84,7 @@ const shot_b = "shot B A north 100g 10\n"
 
 // Offers the books to a site that has accepted Monday's and Tuesday's.
 fn after_sync(book_files: [File]) -> (Site, List<Text>) {
-  var state = Site.new(Map.of_pairs([
-    ("mon.book", books.parse(monday).entries),
-    ("tue.book", books.parse(tuesday).entries),
-  ]))
+  var state = Site.new(shelf_of([("mon.book", monday), ("tue.book", tuesday)]))
   snapshot = Snapshot { book_files: copy book_files, stake_log: whole(placed) }
   notices = snapshot.offer_to(edit state).map(notice => notice.text())
   (state, notices)
@@ -163,10 +162,7 @@ test "nothing waits for a book that has only been renamed" {
 const checked = "{tuesday}check B A north 100g 10\ncheck C A north 50g 1\ncheck B C A 0g 1\n"
 
 test "a book that's cut off at any byte keeps its checks, and a closed book waits for it" {
-  shelf: Shelf = Map.of_pairs([
-    ("mon.book", books.parse(monday).entries),
-    ("tue.book", books.parse(checked).entries),
-  ])
+  shelf = shelf_of([("mon.book", monday), ("tue.book", checked)])
   arrived = copy checked.bytes[..each(0..checked.size)]
   book_files = [
     File { name: "mon.book", found: whole("known A 0 0\nend 1\n") },

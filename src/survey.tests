@@ -1,8 +1,4 @@
-fn survey_of(texts: [Str]) -> Survey {
-  var readings = Shelf()
-  for index, text in texts { readings["book{index + 1}"] = books.parse(text).entries }
-  Survey.of(readings)
-}
+import ./samples { survey_of }
 
 fn Survey.describe(self, point: Str) -> Text {
   position = (@position(point) else return @cause(point).text()).rounded()

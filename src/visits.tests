@@ -1,8 +1,8 @@
-import ./books
+import ./samples { survey_of }
 import ./stakes
 
 fn findings(book: Str, log: Str, tolerance: Tolerance = 0) -> Text {
-  current = Survey.of(Map.of_pairs([("book", books.parse(book).entries)]))
+  current = survey_of([book])
   visits = find(stakes.standing(stakes.parse(log).entries), current, tolerance)
   visits
     .map(visit => match visit.finding {
