@@ -1,10 +1,10 @@
 import random
-import ./network { Network, Status }
 import ./samples { gone, offer_of }
+import ./syncs { draw_closed_sync, draw_sync, drawn_points, is_cut_short, survey_with }
 
-const monday = "known A 0 0\nshot B A north 100g 10\nshot C B A 100g 5\n"
+pub const monday = "known A 0 0\nshot B A north 100g 10\nshot C B A 100g 5\n"
 
-fn after_monday() -> Site {
+pub fn after_monday() -> Site {
   var site = Site.new()
   expect site.offer_books([offer_of("mon", monday)]).is_empty()
   site
@@ -301,65 +301,6 @@ test "each book is in use or held, and offering it again changes nothing" (
   }
 }
 
-// Books that are drawn line by line seldom agree, so these are mostly copied from one set of
-// readings, and then from a corrected set.
-const drawn_points = ["A", "B", "C", "D", "E", "F"]
-
-// A shot usually starts from an earlier point, but it may break, loop or have no direction.
-fn draw_line(edit rng: random.Rng, index: Int) -> Text {
-  point = drawn_points[index]
-  if index == 0 or rng.below(4) == 0 { return "known {point} {rng.below(3)} 0\n" }
-  reach = if rng.below(4) == 0 { drawn_points.size } else { index }
-  station = drawn_points[rng.below(reach)]
-  backsight = if rng.below(3) == 0 { drawn_points[rng.below(reach)] } else { "north" }
-  "shot {point} {station} {backsight} 100g {rng.below(3)}\n"
-}
-
-// Returns a site, and its books after a sync that corrects, extends, cuts, adds and removes some.
-fn draw_sync(edit rng: random.Rng) -> (Site, List<BookOffer>) {
-  first = List.filled_by(drawn_points.size, index => draw_line(edit rng, index))
-  corrected = List.filled_by(drawn_points.size, index => {
-    if rng.below(2) == 0 { draw_line(edit rng, index) } else { first[index] }
-  })
-
-  var shelf = Shelf(), offered = List<BookOffer>()
-  for number in 0..6 {
-    var had = "", has = ""
-    is_new = rng.below(3) == 0
-    for index in 0..drawn_points.size {
-      if rng.below(3) > 0 { continue }
-      if not is_new and rng.below(5) > 0 { had += first[index] }
-      match rng.below(16) {
-        0 => {}
-        1 => has += first[index]
-        2 | 3 => has += draw_line(edit rng, index)
-        else => has += corrected[index]
-      }
-    }
-
-    if not had.is_empty() { shelf["{number}"] = books.parse(had).entries }
-    offered.push(if rng.below(6) == 0 { gone("{number}") } else { offer_of("{number}", has) })
-  }
-
-  (Site.new(shelf), offered)
-}
-
-// The same, with some of the books closed.
-fn draw_closed_sync(edit rng: random.Rng) -> (Site, List<BookOffer>) {
-  var (site, offered) = draw_sync(edit rng)
-  for edit each_book in offered {
-    if rng.below(3) == 0 { each_book.offer.arrival = :closed }
-  }
-
-  (site, offered)
-}
-
-fn Site.survey_with(self, taken: [BookOffer]) -> Survey {
-  var shelf = copy @shelf
-  for each_book in taken { shelf[each_book.name] = each_book.offer.entries }
-  Survey.of(shelf)
-}
-
 type Harm = withdrawn(Text) | no_position(Text)
 
 fn harms(before: Survey, after: Survey) -> Set<Harm> {
@@ -372,16 +313,6 @@ fn harms(before: Survey, after: Survey) -> Set<Harm> {
   }
 
   found
-}
-
-// A book is held, whatever else changes, if it's open and has lost an entry, or is missing with one
-// that no other repeats.
-fn Site.is_cut_short(self, each_book: BookOffer, offered: [BookOffer]) -> Bool {
-  @entries(each_book.name).any(had => match each_book.offer.arrival {
-    :closed => false
-    :gone => not offered.any(other => other.offer.entries.has(had))
-    else => not each_book.offer.entries.any(has => has.point == had.point)
-  })
 }
 
 // Each entry of a missing book that's taken has to be in a file that's taken or had it already.
@@ -412,15 +343,15 @@ test "the books that are taken are safe together, and no set of those that are h
     held = site.offer_books(offered)
     taken = offered.filter(each_book => not held.has(each_book.name))
     expect taken.all(each_book => site.entries(each_book.name) == each_book.offer.entries)
-    expect not taken.any(each_book => before.is_cut_short(each_book, offered))
+    expect not taken.any(each_book => is_cut_short(before, each_book, offered))
     expect harms(before.current, site.current).is_empty() and before.has_repeats(taken, offered)
 
     whole = offered.filter(each_book => {
-      held.has(each_book.name) and not before.is_cut_short(each_book, offered)
+      held.has(each_book.name) and not is_cut_short(before, each_book, offered)
     })
 
     for more in nonempty_subsets(whole) {
-      expect not harms(before.current, before.survey_with(taken + more)).is_empty()
+      expect not harms(before.current, survey_with(before, taken + more)).is_empty()
         or not before.has_repeats(taken + more, offered)
     }
   }
@@ -434,7 +365,7 @@ test "the books that arrive with a closed one lose no point that it would keep" 
 
     // A closed book could wait for one that's cut short, which the next test covers.
     var offered = copy drawn
-    while offered.find_where(each_book => before.is_cut_short(each_book, offered)) is some(at) {
+    while offered.find_where(each_book => is_cut_short(before, each_book, offered)) is some(at) {
       _ = offered.remove(at)
     }
 
@@ -444,13 +375,13 @@ test "the books that arrive with a closed one lose no point that it would keep" 
     expect closed.all(each_book => site.entries(each_book.name) == each_book.offer.entries)
 
     harmed = harms(before.current, site.current)
-    expect harms(before.current, before.survey_with(closed)).has_all(harmed)
+    expect harms(before.current, survey_with(before, closed)).has_all(harmed)
 
     open = offered.filter(each_book => each_book.offer.arrival is not :closed)
 
     // No other choice among the open books would avoid all the harm, or save a position for free.
     for others in nonempty_subsets(open) {
-      instead = harms(before.current, before.survey_with(closed + others))
+      instead = harms(before.current, survey_with(before, closed + others))
       if not harmed.has_all(instead) or not before.has_repeats(closed + others, offered) {
         continue
       }
@@ -460,7 +391,7 @@ test "the books that arrive with a closed one lose no point that it would keep" 
     }
 
     for more in nonempty_subsets(open.filter(each_book => held.has(each_book.name))) {
-      expect not harms(site.current, site.survey_with(more)).is_empty()
+      expect not harms(site.current, survey_with(site, more)).is_empty()
         or not site.has_repeats(more, offered)
     }
   }
@@ -473,7 +404,7 @@ test "while a book looks half-synced, all that's safe is taken and no more, clos
   var rng = random.new(seed)
   for _ in 0..40 {
     (before, offered) = draw_closed_sync(edit rng)
-    whole = offered.filter(each_book => not before.is_cut_short(each_book, offered))
+    whole = offered.filter(each_book => not is_cut_short(before, each_book, offered))
     damaged: List<Text> = if whole == offered { ["unreadable"] } else { [] }
 
     var site = copy before
@@ -486,7 +417,7 @@ test "while a book looks half-synced, all that's safe is taken and no more, clos
 
     closed = whole.filter(each_book => each_book.offer.arrival is :closed)
     for group in nonempty_subsets(whole) {
-      if not harms(before.current, before.survey_with(group)).is_empty() { continue }
+      if not harms(before.current, survey_with(before, group)).is_empty() { continue }
       if not before.has_repeats(group, offered) { continue }
       if taken.all(each_book => group.has(each_book)) { expect group == taken }
       if closed.all(each_book => group.has(each_book)) {
@@ -561,7 +492,7 @@ test "only a closed book withdraws a check, and no safe set of books is held for
     half_synced = screening.screen(before.shelf, offered)
     whole = offered.filter(other => held.has(other.name) and not half_synced.has(other.name))
     for more in nonempty_subsets(whole) {
-      expect not harms(site.current, site.survey_with(more)).is_empty()
+      expect not harms(site.current, survey_with(site, more)).is_empty()
         or not site.has_repeats(more, offered)
     }
   }
@@ -591,179 +522,6 @@ test "every point is just where it would be if the missing books were still ther
     for point in drawn_points {
       expect site.current.has(point) == undisturbed.current.has(point)
       expect site.current.position(point) == undisturbed.current.position(point)
-    }
-  }
-}
-
-fn readings_of(point: Str, entries: [Entry]) -> Set<books.Source> {
-  Set.of(entries.filter(entry => entry.point == point).map(entry => entry.source))
-}
-
-// Most books repeat a benchmark that's being corrected, so that several are held together.
-fn draw_held_sync(edit rng: random.Rng) -> (Site, List<BookOffer>, List<Text>) {
-  var (site, offered) = if rng.below(2) == 0 {
-    draw_sync(edit rng)
-  } else {
-    draw_closed_sync(edit rng)
-  }
-
-  var shelf = copy site.shelf
-  for edit each_book in offered {
-    if each_book.offer.arrival is :gone or rng.below(2) == 0 { continue }
-    shelf.get_or_insert(each_book.name, []).extend(books.parse("known BM 0 0\n").entries)
-    each_book.offer.entries += books.parse("known BM {min(rng.below(8), 1)} 0\n").entries
-  }
-
-  // A book with an unfinished last line is damaged, though its other lines are offered.
-  damaged = offered.filter(each_book => each_book.offer.arrival is :open and rng.below(12) == 0)
-  (Site.new(shelf), offered, damaged.map(each_book => each_book.name))
-}
-
-test "no notice says that two books disagree if their files agree and look whole" (seed: u64) {
-  set_time_limit(120s)
-  var rng = random.new(seed)
-  for _ in 0..20 {
-    (before, offered, damaged) = draw_held_sync(edit rng)
-    whole = offered.filter(each_book => {
-      not damaged.has(each_book.name) and not before.is_cut_short(each_book, offered)
-    })
-
-    var site = copy before
-    for _, objection in site.offer_books(offered, damaged) {
-      :unresolves(_, why) = objection else continue
-      [point, "has", "different", "readings", "in", one, "and", other] =
-        why.text().words().list() else continue
-      named = whole.filter(each_book => each_book.name == one or each_book.name == other)
-      [first, second] =
-        named.map(each_book => readings_of(point, each_book.offer.entries)) else continue
-      expect first != second and not first.is_empty() and not second.is_empty()
-    }
-  }
-}
-
-// Says whether that's so of these books, by looking at all their entries.
-fn is_so(cause: survey.Cause, shelf: Shelf) -> Bool {
-  entries = shelf.values().flat_map(version => version)
-  match cause.fault {
-    :missing => readings_of(cause.point, entries).is_empty()
-    :conflict(name, rival) => {
-      (ours, theirs) = (shelf.get(name) else [], shelf.get(rival) else [])
-      (first, second) = (readings_of(cause.point, ours), readings_of(cause.point, theirs))
-      if name == rival { return first.size > 1 }
-      first != second and not first.is_empty() and not second.is_empty()
-    }
-    :looped => {
-      var reached: List<Text> = [cause.point]
-      drawn_points.any(_ => {
-        reached = reached.flat_map(point => {
-          if readings_of(point, entries).keys() is [only] { only.relies_on() } else { [] }
-        })
-
-        reached.has(cause.point)
-      })
-    }
-    :misfire(_) => {
-      after = Survey.of(shelf)
-      after.position(cause.point) is none and after.cause(cause.point) == cause
-    }
-  }
-}
-
-fn Site.first_lost(self, points: [Text], after: Survey) -> Text? {
-  points.first_where(
-    point => @current.position(point) is not none and after.position(point) is none
-  )
-}
-
-test "a notice has the first loss that its book alone would cause, unless the others would mend it" (
-  seed: u64,
-) {
-  set_time_limit(120s)
-  var rng = random.new(seed)
-  for _ in 0..20 {
-    (before, offered, damaged) = draw_held_sync(edit rng)
-    var site = copy before
-    held = site.offer_books(offered, damaged)
-    candidates = offered.filter(each_book => not before.is_cut_short(each_book, offered))
-    for own in candidates.filter(other => other.offer.arrival is :open and held.has(other.name)) {
-      alone = site.survey_with([own])
-      point = site.first_lost(site.current.points(), alone) else panic("it's held for nothing")
-
-      taken = candidates.filter(other => other == own or not damaged.has(other.name))
-      shelf = with_books(site.shelf, taken)
-      together = Survey.of(shelf)
-      if is_so(alone.cause(point), shelf) {
-        expect held[own.name] == :unresolves(point, alone.cause(point))
-      } else if site.first_lost(books.points_read(own.offer.entries), together) is some(first) {
-        expect held[own.name] == :unresolves(first, together.cause(first))
-      } else {
-        expect held[own.name] == :waits_for_others and held.size > 1
-      }
-    }
-  }
-}
-
-test "a notice keeps its cause while that holds, though another book has the same fault" {
-  var site = after_monday()
-  held = site.offer_books([offer_of("tue", "known A 1 0\n"), offer_of("wed", "known A 2 0\n")])
-  expect held["wed"] is :unresolves("A", survey.Cause { fault: :conflict("mon", "wed"), .. })
-}
-
-test "a book with an unfinished line is told what it would do, but no other is blamed for it" {
-  var site = after_monday()
-  _ = site.offer_books([offer_of("tue", "known A 0 0\n")])
-  offered = [
-    offer_of("mon", monday.replace("A 0 0", "A 1 0")),
-    offer_of("tue", "known A 1 0\nknown B 7 7\n"),
-  ]
-  held = site.offer_books(offered, damaged: ["tue"])
-  expect held["mon"] is :unresolves("A", survey.Cause { fault: :conflict("mon", "tue"), .. })
-  expect held["tue"] is :unresolves("B", survey.Cause { fault: :conflict("mon", "tue"), .. })
-}
-
-test "the network has a survey's points and causes, whatever was tried before" (seed: u64) {
-  var rng = random.new(seed)
-  (site, offered) = draw_closed_sync(edit rng)
-  var trials = Network.new(site.shelf, site.current, offered)
-  var choice = offered.map(_ => Status.undecided)
-  var before = copy site.current
-  for _ in 0..20 {
-    for _ in 0..=rng.below(2) { choice[rng.below(choice.size)] = Status.all[rng.below(3)] }
-    lost = trials.suppose(choice).map(point => trials.name(point))
-    after = site.survey_with(
-      offered.filter(each_book => offered.find(each_book) is some(at) and choice[at] == :taken)
-    )
-    for point in 0..trials.mentions.size {
-      name = trials.name(point)
-      expect trials.is_resolved(point) == (after.position(name) is not none)
-      if not trials.is_resolved(point) { expect trials.cause(point) == after.cause(name) }
-    }
-
-    expect lost.sorted() == drawn_points.filter(point => {
-      before.position(point) is not none and after.position(point) is none
-    })
-
-    before = after
-  }
-}
-
-test "each loss is foreseen as a survey would find it, unless it takes coordinates to see" (
-  seed: u64,
-) {
-  var rng = random.new(seed)
-  for _ in 0..10 {
-    (site, offered, _) = draw_held_sync(edit rng)
-    foreseen = losses.foresee(site.shelf, site.current, offered)
-    for each_book in offered {
-      alone = site.survey_with([each_book])
-      lost = site.first_lost(site.current.points(), alone)
-      if foreseen.get(each_book.name) is some(objection) {
-        expect lost is some(point) and objection == :unresolves(point, alone.cause(point))
-      } else if lost is some(point) {
-        cause = alone.cause(point)
-        expect cause.fault is :misfire(_)
-          and not (alone.setup(cause.point) is [one, other] and one == other)
-      }
     }
   }
 }
