@@ -3,6 +3,7 @@
 # and drops half of them, while 500 open books correct it too. It tries each shape of survey with
 # each fate of the dropped shots, in one book and in 500. Every update has to be right, and quick.
 set -eu
+. "$(dirname "$0")/helpers.sh"
 
 # shots FIRST LAST: prints those shots, from one station, from one each, or along a traverse.
 shots() {
@@ -39,14 +40,10 @@ fill() { yes '' | head -n 50000 | deal "$1" 500 "$2"; }
 expect_update() {
   rm -rf out
   cp -R accepted out
-  status=0
-  timeout 20 "$PROGRAM" site out --once > list 2> log || status=$?
-  found="$status $(grep -c '^P[0-9]*  *0.007 ' out/points.txt || :) $(grep -c '^  ' list || :)"
-  expected="$(($2 > 0 ? 3 : 0)) $1 $2"
-  if [ "$found" != "$expected" ]; then
-    echo "$shape, $fate, in $count: expected $expected, but got $found"
-    exit 1
-  fi
+  echo "$shape, $fate, in $count"
+  update $(($2 > 0 ? 3 : 0))
+  expect_lines "$1" '^P[0-9]*  *0.007 ' out/points.txt
+  expect_lines "$2" '^  ' list
 }
 
 for shape in fan pairs traverse; do
@@ -56,7 +53,7 @@ for shape in fan pairs traverse; do
   { printf 'known BM 0 0\nknown OLD 5 5\n'; shots 1 100000; } > site/mon.book
   fill day 'known BM 0 0'
   fill mark 'known M% 9 9'
-  "$PROGRAM" site accepted --once > list 2> log
+  run 0 site accepted --once
 
   # No other book has OLD, so a point is always lost.
   { echo 'known BM 0.007 0'; shots 1 50000; echo 'end 50001'; } > site/mon.book

@@ -2,27 +2,13 @@
 # Tests --export in the built program, $PROGRAM, with real folders and links, and under the limits
 # in package.stet.
 set -eu
+. "$(dirname "$0")/helpers.sh"
 
 exported() { test "$(cat "$1" 2> /dev/null)" = "B,$2,200.000"; }
 book() { printf 'known A 100 200\nshot B A north 100g %s\n' "$1" > site/mon.book; }
 
-# wait_for TEST...: waits up to 20 seconds for the test to pass.
-wait_for() {
-  for _ in $(seq 200); do
-    if "$@"; then return; fi
-    sleep 0.1
-  done
-  echo "still not true: $*"
-  cat log
-  exit 1
-}
-
 # export_to CODE FILE: runs the program once, and checks its exit code.
-export_to() {
-  status=0
-  "$PROGRAM" --export "$2" synced out --once > list 2> log || status=$?
-  if [ $status != "$1" ]; then echo "$2: expected exit code $1, but got $status"; cat log; exit 1; fi
-}
+export_to() { run "$1" --export "$2" synced out --once; }
 
 mkdir site
 ln -s site synced
@@ -55,9 +41,8 @@ cmp before site/mon.book
 test ! -e site/new.book
 
 # The stick is plugged in after the watcher has started, and later swapped for another.
-"$PROGRAM" site out --export stick/a.csv 2> log & watcher=$!
-trap 'kill $watcher' EXIT
-wait_for grep -q "stick/a.csv can't be saved" log
+start_watcher --export stick/a.csv
+wait_for grep -q "stick/a.csv can't be saved" watcher.log
 mkdir stick
 wait_for exported stick/a.csv 110.020
 mv stick old-stick

@@ -1,39 +1,18 @@
 #!/bin/sh
-# Tests the built program, $PROGRAM, with real files, notifications and signals. It runs in an empty
-# folder.
+# Tests the built program, $PROGRAM, with real files, notifications and signals.
 set -eu
-
-# wait_for TEST...: waits up to 20 seconds for the test to pass. That's less than the watcher's
-# polling interval, so a change has to be noticed by its notification.
-wait_for() {
-  for _ in $(seq 200); do
-    if "$@"; then return; fi
-    sleep 0.1
-  done
-  echo "still not true: $*"
-  cat out/return-visit.txt log
-  exit 1
-}
+. "$(dirname "$0")/helpers.sh"
 
 listed() { grep -qs -- "$1" out/return-visit.txt; }
 is_current() { ! listed 'out of date'; }
 book() { printf 'known A 100 200\nshot B A north 100g %s\nshot C B A 100g 5\nend 3\n' "$1"; }
-start() { "$PROGRAM" site out 2>> log & watcher=$!; }
-
-# expect_exit CODE: waits for the watcher to end.
-expect_exit() {
-  status=0
-  wait $watcher || status=$?
-  test $status = "$1"
-}
 
 mkdir site
 book 10.000 > site/mon.book
 echo 'placed B 110 200' > site/stakes.txt
-start
-trap 'kill $watcher 2> /dev/null || true' EXIT
+start_watcher
 wait_for listed 'revisit: 0 of 1'
-if "$PROGRAM" site out --once 2>> log; then echo "a second copy started"; exit 1; fi
+update 1  # A second copy refuses to start.
 
 # A logger keeps the stake log open, and its entries count as they arrive.
 exec 3>> site/stakes.txt
@@ -59,7 +38,7 @@ wait_for listed '^C  *30 mm  W '
 kill -KILL $watcher
 expect_exit 137
 book 10.040 | head -n 2 > site/mon.book
-start
+start_watcher
 wait_for listed 'half-synced'
 listed '^C  *30 mm  W '
 
@@ -85,31 +64,29 @@ expect_exit 143
 
 # Without its output folder, the watcher has lost its lock, so it stops.
 rm out/return-visit.txt
-start
+start_watcher
 wait_for test -e out/return-visit.txt
 mv out old-out
 touch site/mon.book
 expect_exit 1
 
 # It also stops if there's a new folder by then, which another site's run may be using.
-start
+start_watcher
 wait_for test -e out/points.txt
 rm -r out
 mkdir other
 echo 'placed Z 0 0' > other/stakes.txt
-"$PROGRAM" other out --once > other-list 2>> log
+run 0 other out --once
 touch site/mon.book
 sleep 1
-cmp other-list out/return-visit.txt
+cmp list out/return-visit.txt
 expect_exit 1
-trap - EXIT
 
 # If the lists are kept in the site's folder, a link there can't have a book overwritten.
 cp site/mon.book before
 for name in checks.txt points.txt return-visit.txt; do
   rm -f site/checks.txt site/points.txt site/return-visit.txt
   ln -s mon.book site/$name
-  "$PROGRAM" site site --once 2>> log & watcher=$!
-  expect_exit 1
+  run 1 site site --once
   cmp before site/mon.book
 done

@@ -2,6 +2,7 @@
 # Runs the built program, $PROGRAM, on 100,000 shots in 500 closed books that repeat a benchmark.
 # It's corrected in them all, and the sync stops partway through one.
 set -eu
+. "$(dirname "$0")/helpers.sh"
 
 # write_books EAST
 write_books() {
@@ -19,17 +20,15 @@ write_books() {
 mkdir site
 echo 'placed BM 0 0' > site/stakes.txt
 write_books 0
-"$PROGRAM" site out --once > list 2> log
+update 0
 cp out/points.txt before
 
 write_books 0.050
 truncate -s 1000 site/250.book
-status=0
-timeout 20 "$PROGRAM" site out --once > list 2> log || status=$?
-test $status = 3
-test "$(grep -c 'so it waits for 250.book$' out/points.txt)" = 499
+update 3
+expect_lines 499 'so it waits for 250.book$' out/points.txt
 sed '1,/^$/d' out/points.txt | cmp - before
 
 write_books 0.050
-"$PROGRAM" site out --once > list 2> log
+update 0
 grep -q '^BM  *50 mm  W ' list
