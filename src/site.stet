@@ -159,11 +159,14 @@ pub fn Site.offer_books(
 
   awaited = (damaged + screened_out.keys()).min()
 
+  // That's the book which closed ones are told to wait for.
+  prove if awaited is some(name) { is_first_half_synced(name, offered, damaged, @shelf) }
+
   // What a closed book lacks may be in the part of another that hasn't arrived. So while any book
   // is awaited, a closed one is a candidate like the rest.
   forced = if awaited is none { @closed_changes(offered) } else { [] }
 
-  // This keeps the proof that only a closed book's change withdraws a point quick.
+  // So if a point is withdrawn, a closed book has changed.
   prove forced.is_empty() or any book in offered {
     book.offer.arrival is :closed and book.offer.entries != @entries(book.name)
   }

@@ -70,14 +70,14 @@ fn Site.accept_safe(
   // Taking one changes those, so the rest are then tried again.
   loop {
     invariant takes_only(candidates, old @shelf, @shelf) and @stake_log == old @stake_log
+
+    // Nothing is lost, however many books are taken one by one.
     invariant keeps_points(old @current, @current)
     invariant keeps_missing_entries(offered, old @shelf, @shelf)
 
     found = @quick_objections(candidates, offered)
     var held = Map<Text, Objection>(), took_any = false
     for at, book in candidates {
-      invariant takes_only(candidates, old @shelf, @shelf) and @stake_log == old @stake_log
-      invariant keeps_points(old @current, @current)
       invariant keeps_missing_entries(offered, old @shelf, @shelf)
       invariant took_any or every other in candidates {
         if found.has(other.name) { would_be_held(other, offered, @shelf) }
