@@ -9,8 +9,7 @@ import ./offers { Objection, Offer }
 import ./repeats
 import ./rules {
   all_look_whole, growing_keeps_entries, is_first_half_synced, keeps_entries, keeps_missing_entries,
-  keeps_points, keeps_shared_points, looks_half_synced, loses_a_point, objects_to_unused,
-  would_be_held,
+  keeps_points, keeps_shared_points, looks_half_synced, objects_to_unused, would_be_held,
 }
 import ./screening
 import ./stakes

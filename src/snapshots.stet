@@ -115,7 +115,7 @@ spec fn looks_half_synced(file: File, book_files: [File], shelf: Shelf) -> Bool 
 
 // It can't be read, or has a bad line or an unfinished last line, even one that's just a comment.
 spec fn is_damaged(file: File) -> Bool {
-  not is_whole(file)
+  not is_fully_read(file)
     or (file.found is :contents(contents, _)
       and books.parse(contents) returns sheet
       and not sheet.is_closed()
@@ -197,7 +197,7 @@ fn offer_books(edit state: Site, book_files: [File]) -> List<Notice> {
     }
 
     invariant every earlier in book_files[..at] {
-      if is_whole(earlier) {
+      if is_fully_read(earlier) {
         any book in offered { is_offer_of(book, earlier) }
       }
     }
@@ -286,11 +286,12 @@ spec fn hides_entries(condition: Condition) -> Bool {
 
 spec fn is_condition_of(book: BookCondition, file: File) -> Bool {
   book.name == file.name
-    and hides_entries(book.condition) == not is_whole(file)
+    and hides_entries(book.condition) == not is_fully_read(file)
     and book.condition.is_damaged() == is_damaged(file)
 }
 
-spec fn is_whole(file: File) -> Bool {
+// Every entry of the file could be read, though it may stop partway through a comment.
+spec fn is_fully_read(file: File) -> Bool {
   file.found is :missing
     or (file.found is :contents(contents, _)
       and books.parse(contents) returns sheet
